@@ -1,0 +1,191 @@
+// Checksummed blocks that are never updated in place, and a root that commits them all at once.
+//
+// The disk starts with a ring of root slots, and the rest is data. Each commit takes the next two
+// slots, so that no block is written by every commit, and one bad block can't undo a commit.
+//
+//     root:  checksum (4 bytes), magic, then as varints the disk's size, the sequence number and
+//            the allocator's position, then the contents with their size, then zeros
+
+import crc
+import cursor
+import leb128
+import ../device { Device, DeviceError, block_size }
+import ./space { Space }
+
+pub const min_blocks = 16
+pub const max_blocks = 1 << 32
+
+const magic = "sortedruns 1"
+const cache_size = 256
+
+// The disk doesn't hold what a volume would have written there.
+pub type VolumeError = not_formatted | wrong_size | damaged
+
+VolumeError is Shown {
+  fn text(self) -> Text {
+    match self {
+      :not_formatted => "the disk holds no volume"
+      :wrong_size => "a disk needs {min_blocks} to {max_blocks} blocks, and can't be resized"
+      :damaged => "the volume is damaged"
+    }
+  }
+}
+
+// The change would leave more than `Store.block_limit` blocks in use.
+pub data Crowded {}
+
+// The checksum is kept with the address, so a lost or misplaced write is caught too.
+pub data BlockRef { address: u32, checksum: u32 }
+
+type Root { block_count: Size, sequence: Size, next_block: Size, contents: List<u8> }
+
+type Cached { holds: BlockRef? = none, block: List<u8> = [] }
+
+pub type Store {
+  root: Root,
+  // Whether the disk might not have `root` durably as its newest, as after a commit that failed.
+  is_root_unsure: Bool = true,
+  space: Space,
+  cache: List<Cached> = List.filled(cache_size, Cached {}),
+}
+
+// Starts a store with no blocks, in place of any that the disk holds.
+pub fn Store.format(contents: [u8]) -> Store {
+  block_count = checked_block_count()
+  sequence = newest_root(block_count)?.sequence else 0
+  var store = Store {
+    root: Root { block_count, sequence, next_block: 0, contents },
+    space: Space.new(block_count - ring_size(block_count), 0),
+  }
+
+  store.begin()
+  store
+}
+
+// Opens the last commit. The caller has to adopt every block that its contents lead to.
+pub fn Store.open() -> Store {
+  block_count = checked_block_count()
+  root = newest_root(block_count) else fail VolumeError.not_formatted
+  if root.block_count != block_count { fail VolumeError.wrong_size }
+  data_blocks = block_count - ring_size(block_count)
+  if root.next_block > data_blocks { fail VolumeError.damaged }
+  Store { space: Space.new(data_blocks, root.next_block), root }
+}
+
+pub fn Store.contents(self) -> [u8] { @root.contents }
+
+pub fn Store.used_blocks(self) -> Int { @space.used() }
+
+// A commit uses at most half of the data blocks, so the next one can always replace them all.
+pub fn Store.block_limit(self) -> Int { @space.size() / 2 }
+
+pub fn Store.adopt(edit self, ref: BlockRef) -> edit [u8] fails DeviceError | VolumeError {
+  if not @space.adopt(ref.address - @data_start()) { fail VolumeError.damaged }
+  @read(ref)
+}
+
+pub fn Store.read(edit self, ref: BlockRef) -> edit [u8] fails DeviceError | VolumeError {
+  edit cached = @cache[ref.address % cache_size]
+  if cached.holds != ref {
+    cached.holds = none
+    cached.block.grow_to(block_size, 0)
+    Device.read(ref.address, edit cached.block)
+    if crc.crc32c(0, cached.block) != ref.checksum { fail VolumeError.damaged }
+    cached.holds = ref
+  }
+
+  cached.block
+}
+
+// Starts a change, and drops any that wasn't committed. The last commit is durable afterward.
+pub fn Store.begin(edit self) {
+  // The root of a failed commit may be on the disk. Its blocks can be reused once it's replaced.
+  if @is_root_unsure { @write_root(@root.contents) }
+  @space.roll_back()
+}
+
+pub fn Store.write(edit self, block: [u8]) -> BlockRef {
+  require block.size == block_size
+
+  address = @data_start() + (@space.allocate() else fail Crowded {})
+  @cache[address % cache_size].holds = none
+  Device.write(address, block)
+  BlockRef { address: u32(address), checksum: crc.crc32c(0, block) }
+}
+
+pub fn Store.release(edit self, ref: BlockRef) { @space.release(ref.address - @data_start()) }
+
+pub fn Store.commit(edit self, contents: [u8]) {
+  claim before Space.commit { Store.write_root returned _ }
+
+  if @used_blocks() > @block_limit() { fail Crowded {} }
+  @write_root(contents)
+  @space.commit()
+}
+
+fn Store.write_root(edit self, contents: [u8]) {
+  // The blocks that a root leads to are durable before it's written, and it's durable on return.
+  claim before Device.write { Device.flush.calls.size == 1 and Device.flush returned _ }
+  claim if succeeds {
+    Device.flush.calls.size == 2 and last Device.flush returned _
+  }
+
+  root = Root { ..@root, sequence: @root.sequence + 1, next_block: @space.next, contents }
+  block = root.encode()
+  slot = 2 * root.sequence % @data_start()
+  Device.flush()
+  @is_root_unsure = true
+  Device.write(slot, block)
+  Device.write(slot + 1, block)
+  Device.flush()
+  @is_root_unsure = false
+  @root = root
+}
+
+fn Store.data_start(self) -> Int { ring_size(@root.block_count) }
+
+// A longer ring spreads the roots' wear further, but opening the store reads all of it.
+fn ring_size(block_count: Size) -> Int { 2 * (block_count / 32).clamp(2, 512) }
+
+fn checked_block_count() -> Size {
+  block_count = Device.block_count()
+  if not (min_blocks <= block_count <= max_blocks) { fail VolumeError.wrong_size }
+  block_count
+}
+
+fn newest_root(block_count: Size) -> Root? {
+  var newest: Root? = none, block = List.filled(block_size, u8(0))
+  for slot in 0..ring_size(block_count) {
+    Device.read(slot, edit block)
+    root = decode_root(block) else continue
+    if root.sequence > (newest?.sequence else 0) { newest = root }
+  }
+
+  newest
+}
+
+fn Root.encode(self) -> List<u8> {
+  var block = concat([[0, 0, 0, 0], magic])
+  for number in [@block_count, @sequence, @next_block] { leb128.put(edit block, u64(number)) }
+  cursor.put_length_prefixed(edit block, @contents)
+  if block.size > block_size { panic("a root's contents fit in its block") }
+  block.grow_to(block_size, 0)
+  block.store_le32(0, crc.crc32c(0, block[4..]))
+  block
+}
+
+// Returns none for a slot that's unused, torn or damaged.
+fn decode_root(block: [u8]) -> Root? {
+  if block.load_le32(0) != crc.crc32c(0, block[4..]) { return none }
+  var input = cursor.new(try block[4..].strip_prefix(magic))
+  {
+    Root {
+      block_count: input.varint_size(),
+      sequence: input.varint_size(),
+      next_block: input.varint_size(),
+      contents: input.length_prefixed(),
+    }
+  } catch _ {
+    none
+  }
+}
