@@ -60,7 +60,7 @@ pub type Builder {
   entries: List<u8> = [],
   restarts: List<u8> = [],
   count: Int = 0,
-  last_key: List<u8> = [],
+  pub readonly last_key: List<u8> = [],
 }
 
 pub fn Builder.new() -> Builder { Builder {} }

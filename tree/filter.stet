@@ -1,0 +1,41 @@
+// A Bloom filter that keeps each key's bits in one cache line. It's built in memory and never
+// saved.
+
+import xxh
+
+// With 16 bits for each key, it's wrong about 1 absent key in 750.
+const keys_per_bucket = 16
+
+// Odd multipliers, each of which picks a key's bit in one word of its bucket.
+const salts: [u32; 8] = [
+  0x47b6_137b, 0x4497_4d91, 0x8824_ad5b, 0xa2b7_289d,
+  0x7054_95c7, 0x2df1_424b, 0x9efc_4947, 0x5c6b_fb31,
+]
+
+pub type Filter { buckets: List<[u32; 8]> } where buckets.size > 0
+
+pub fn hash(key: [u8]) -> u64 { xxh.xxh64(key) }
+
+pub fn Filter.of(hashes: [u64]) -> Filter {
+  // A key that's there is never ruled out, or a merge could drop the marker that hides it.
+  tested claim hashes.all(hash => result.may_hold(hash))
+
+  var buckets = List.filled(hashes.size / keys_per_bucket + 1, [u32(0); 8])
+  for hash in hashes {
+    edit bucket = buckets[bucket_index(hash, buckets.size)]
+    for word in 0..8 { bucket[word] |= bit(hash, word) }
+  }
+
+  Filter { buckets }
+}
+
+pub fn Filter.may_hold(self, hash: u64) -> Bool {
+  bucket = @buckets[bucket_index(hash, @buckets.size)]
+  var missing: u32 = 0
+  for word in 0..8 { missing |= bit(hash, word) & ~bucket[word] }
+  missing == 0
+}
+
+fn bucket_index(hash: u64, count: Size) -> Int { Int(hash.mul_high(u64(count))) }
+
+fn bit(hash: u64, word: Int) -> u32 { u32(1) << ((u32.wrap(hash) *% salts[word]) >> 27) }

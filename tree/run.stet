@@ -1,0 +1,161 @@
+// A run is a list of pages in key order, with each key at most once.
+//
+// On the disk, a chain of index blocks lists its pages. Each page's key range and the run's filter
+// are kept only in memory, and are rebuilt when it's loaded, so that they cost no writes.
+//
+//     index block:  the next index block's ref or zeros, a count (4 bytes), that many pages' refs
+//     ref:          address (4 bytes), checksum (4 bytes)
+
+import ../device { block_size }
+import ./filter { Filter }
+import ./keys
+import ./page
+import ./store { BlockRef, Store, VolumeError }
+
+const ref_size = 8
+const index_header_size = ref_size + 4
+const refs_per_index_block = (block_size - index_header_size) / ref_size
+
+type Page { ref: BlockRef, first_key: List<u8>, last_key: List<u8>, weight: Int }
+
+pub type Run {
+  pages: List<Page>,
+  index: List<BlockRef>,
+  filter: Filter,
+  // The sum of its entries' `page.weight`.
+  pub readonly weight: Int,
+}
+
+// What a run says about a key.
+pub type Version = live(List<u8>) | deleted
+
+// The greatest weight of entries that's sure to fit in a run of this many blocks.
+pub fn capacity(blocks: Int) -> Int {
+  pages = blocks - blocks.ceil_div(refs_per_index_block)
+  pages * page.full_page_weight
+}
+
+// Reads the whole run whose index starts at `head`, and adopts its blocks.
+pub fn Run.load(edit store: Store, head: BlockRef) -> Run {
+  var index = List<BlockRef>(), refs = List<BlockRef>(), next = head
+  while next.address != 0 {
+    block = store.adopt(next)
+    count = block.load_le32(ref_size)
+    if not (1 <= count <= refs_per_index_block) { fail VolumeError.damaged }
+    for i in 0..count { refs.push(ref_at(block, index_header_size + i * ref_size)) }
+    index.push(next)
+    next = ref_at(block, 0)
+  }
+
+  var pages = List<Page>(), hashes = List<u64>()
+  for ref in refs {
+    loaded = survey_page(ref, store.adopt(ref), edit hashes)
+    if pages.last() is some(previous) and not previous.last_key.less(loaded.first_key) {
+      fail VolumeError.damaged
+    }
+
+    pages.push(loaded)
+  }
+
+  if pages.is_empty() { fail VolumeError.damaged }
+  Run { weight: pages.sum(each => each.weight), pages, index, filter: Filter.of(hashes) }
+}
+
+fn survey_page(ref: BlockRef, block: [u8], edit hashes: List<u64>) -> Page {
+  if not page.is_valid(block) { fail VolumeError.damaged }
+  var reader = page.Reader.new(), first_key = List<u8>(), weight = 0
+  while reader.advance(block) {
+    if weight == 0 { first_key = reader.key }
+    weight += page.weight(reader.key.size, reader.value(block)?.size else 0)
+    hashes.push(filter.hash(reader.key))
+  }
+
+  Page { ref, first_key, last_key: reader.key, weight }
+}
+
+// The ref that `load` takes.
+pub fn Run.head(self) -> BlockRef { @index[0] }
+
+pub fn Run.release(self, edit store: Store) {
+  for each in @pages { store.release(each.ref) }
+  for ref in @index { store.release(ref) }
+}
+
+// Never false for a key that the run holds. It takes the key's `filter.hash`, and reads no block.
+pub fn Run.may_hold(self, hash: u64) -> Bool { @filter.may_hold(hash) }
+
+// Reads at most one block.
+pub fn Run.get(self, edit store: Store, key: [u8]) -> Version? {
+  candidate = try @pages.get(@pages.partition_point(each => each.last_key.less(key)))
+  if key.less(candidate.first_key) { return none }
+  block = store.read(candidate.ref)
+  var reader = page.Reader.new()
+  if not reader.seek(block, key) or reader.key != key { return none }
+  if reader.value(block) is some(value) { :live(value) } else { :deleted }
+}
+
+// Writes a new run from entries that come in key order.
+pub type Writer {
+  pages: List<Page> = [],
+  hashes: List<u64> = [],
+  // These describe the page that's being filled.
+  builder: page.Builder = page.Builder.new(),
+  first_key: List<u8> = [],
+  weight: Int = 0,
+}
+
+pub fn Writer.new() -> Writer { Writer {} }
+
+pub fn Writer.add(edit self, edit store: Store, key: [u8], value: [u8]?) {
+  if not @builder.add(key, value) {
+    @end_page(edit store)
+    if not @builder.add(key, value) { panic("an empty page has room for any entry") }
+  }
+
+  if @weight == 0 { @first_key = key }
+  @weight += page.weight(key.size, value?.size else 0)
+  @hashes.push(filter.hash(key))
+}
+
+fn Writer.end_page(edit self, edit store: Store) {
+  if @builder.is_empty() { return }
+  builder = replace(edit @builder, page.Builder.new())
+  last_key = copy builder.last_key
+  ref = store.write(builder.finish())
+  @pages.push(Page { ref, first_key: @first_key.take(), last_key, weight: @weight })
+  @weight = 0
+}
+
+// Returns none if no entry was added.
+pub fn Writer.finish(edit self, edit store: Store) -> Run? {
+  @end_page(edit store)
+  if @pages.is_empty() { return none }
+  index = write_index(edit store, @pages.map(each => each.ref))
+  weight = @pages.sum(each => each.weight)
+  Run { pages: @pages.take(), index, filter: Filter.of(@hashes.take()), weight }
+}
+
+// Each block holds the next one's checksum, so they're written from the last to the first.
+fn write_index(edit store: Store, refs: [BlockRef]) -> List<BlockRef> {
+  var index = List<BlockRef>(), next = BlockRef { address: 0, checksum: 0 }
+  for chunk in reverse refs.chunks(refs_per_index_block).list() {
+    var block = List<u8>()
+    put_ref(edit block, next)
+    block.put_le32(u32(chunk.size))
+    for ref in chunk { put_ref(edit block, ref) }
+    block.grow_to(block_size, 0)
+    next = store.write(block)
+    index.push(next)
+  }
+
+  index.reversed()
+}
+
+fn put_ref(edit bytes: List<u8>, ref: BlockRef) {
+  bytes.put_le32(ref.address)
+  bytes.put_le32(ref.checksum)
+}
+
+fn ref_at(bytes: [u8], at: Int) -> BlockRef {
+  BlockRef { address: bytes.load_le32(at), checksum: bytes.load_le32(at + 4) }
+}

@@ -1,0 +1,62 @@
+import ../device { Device }
+import ../simulated { SimulatedDisk }
+
+with Device = SimulatedDisk.new(1200)
+
+fn key(number: Int) -> List<u8> { keys.of(1, number.zero_pad(5)) }
+
+// The even numbers below `end` are held, and each multiple of 14 is a marker.
+fn expected(number: Int, end: Int, value_size: Size) -> Version? {
+  if number % 2 == 1 or number >= end { return none }
+  if number % 14 == 0 { :deleted } else { :live(List.filled(value_size, u8.wrap(number))) }
+}
+
+fn write_numbers(edit store: Store, end: Int, value_size: Size) -> Run {
+  var writer = Writer.new()
+  for number in 0..end by 2 {
+    match expected(number, end, value_size) {
+      some(:live(value)) => writer.add(edit store, key(number), value)
+      else => writer.add(edit store, key(number), none)
+    }
+  }
+
+  writer.finish(edit store) else panic("the run has entries")
+}
+
+test "a run finds what was written, before and after it's loaded" {
+  (end, value_size, index_blocks) = each((1, 0, 1), (2000, 3, 1), (8600, 513, 2))
+  var store = Store.format("")
+  written = write_numbers(edit store, end, value_size)
+  store.commit("")
+  used = store.used_blocks()
+
+  store = Store.open()
+  loaded = Run.load(edit store, written.head())
+  expect loaded == written and loaded.index.size == index_blocks and store.used_blocks() == used
+  for number in 0..end + 2 {
+    expect loaded.get(edit store, key(number)) == expected(number, end, value_size)
+  }
+
+  loaded.release(edit store)
+  expect store.used_blocks() == 0
+}
+
+test "the heaviest entries fit in the blocks that capacity allows them" {
+  blocks = each(2, 3, 50)
+  value = List.filled(each(0, 415, 513), u8(1))
+  var store = Store.format(""), writer = Writer.new()
+  for number in 0..capacity(blocks) / page.weight(keys.max_key_size, value.size) {
+    writer.add(edit store, keys.of(u64(number) << 48, "n".repeat(255)), value)
+  }
+
+  expect writer.finish(edit store) is not none and store.used_blocks() <= blocks
+}
+
+test "a block that isn't a page or an index is refused, even with the right checksum" {
+  var store = Store.format("")
+  junk = store.write(List.filled(block_size, u8(0xab)))
+  head = each(junk, write_index(edit store, [junk])[0])
+  store.commit("")
+  store = Store.open()
+  expect Run.load(edit store, head) fails :damaged
+}
