@@ -102,6 +102,7 @@ pub fn Builder.finish(take self) -> List<u8> {
 // A position in a page. It doesn't hold the page, so each call is given the same valid block.
 pub type Reader {
   pub readonly key: List<u8> = [],
+  entry_start: Int = 0,
   value_start: Int = 0,
   next_entry: Int = 0,
   is_marker: Bool = false,
@@ -116,11 +117,14 @@ pub fn Reader.value(self, block: [u8]) -> [u8]? {
   if @is_marker { none } else { block[@value_start..@next_entry] }
 }
 
+pub fn Reader.stored_size(self) -> Int { @next_entry - @entry_start }
+
 // Moves to the next entry, or returns false if there's none.
 pub fn Reader.advance(edit self, block: [u8]) -> Bool {
   if @next_entry == entries_end(block) { return false }
   header = header_at(block, @next_entry)
-  key_start = @next_entry + header_size
+  @entry_start = @next_entry
+  key_start = @entry_start + header_size
   @value_start = key_start + header.rest
   @next_entry = @value_start + header.value_size
   @is_marker = header.is_marker

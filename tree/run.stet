@@ -8,7 +8,7 @@
 
 import ../device { block_size }
 import ./filter { Filter }
-import ./keys
+import ./keys { Range }
 import ./page
 import ./store { BlockRef, Store, VolumeError }
 
@@ -92,6 +92,52 @@ pub fn Run.get(self, edit store: Store, key: [u8]) -> Version? {
   var reader = page.Reader.new()
   if not reader.seek(block, key) or reader.key != key { return none }
   if reader.value(block) is some(value) { :live(value) } else { :deleted }
+}
+
+// The positions of the pages that may hold keys in a range, as a start and an end.
+fn Run.span(self, range: Range) -> (Int, Int) {
+  start = @pages.partition_point(each => each.last_key.less(range.low))
+  (start, start + @pages[start..].partition_point(each => each.first_key.less(range.high)))
+}
+
+// Reads the entries of a run that are in a range. It's always at one of them.
+pub type Cursor {
+  // The page that's in `block`, and those after it.
+  pages: [Page],
+  high: List<u8>,
+  block: List<u8>,
+  reader: page.Reader,
+}
+
+// Returns none if the run has no entry in the range.
+pub fn Run.cursor(self, edit store: Store, range: Range) -> Cursor? {
+  from self
+
+  (start, end) = @span(range)
+  if start == end { return none }
+  block = copy store.read(@pages[start].ref)
+  var reader = page.Reader.new()
+  if not reader.seek(block, range.low) or not reader.key.less(range.high) { return none }
+  Cursor { pages: @pages[start..end], high: range.high, block, reader }
+}
+
+pub fn Cursor.key(self) -> [u8] { @reader.key }
+
+pub fn Cursor.value(self) -> [u8]? { @reader.value(@block) }
+
+// How many bytes of its page the entry takes.
+pub fn Cursor.stored_size(self) -> Int { @reader.stored_size() }
+
+// Moves to the next entry. Once this has returned false, the cursor is finished.
+pub fn Cursor.advance(edit self, edit store: Store) -> Bool {
+  while not @reader.advance(@block) {
+    if @pages.size == 1 { return false }
+    @pages = @pages[1..]
+    @block.copy_from(store.read(@pages[0].ref))
+    @reader = page.Reader.new()
+  }
+
+  @pages.size > 1 or @reader.key.less(@high)
 }
 
 // Writes a new run from entries that come in key order.

@@ -1,0 +1,101 @@
+// Reads the buffer and some runs side by side, and gives each key once, in order, with its newest
+// version. Listings and merges both go through here.
+
+import sorted { SortedMap }
+import ./keys { Range }
+import ./run { Cursor, Run, Version }
+import ./store { Store }
+
+pub type Buffer = SortedMap<List<u8>, Version>
+
+type Source { age: Int, cursor: Cursor }
+
+pub type Scan {
+  buffered: read sorted.Entry<List<u8>, Version>?,
+  later_buffered: sorted.Iter<List<u8>, Version>,
+  // Ordered by their keys, and by age where those are equal.
+  sources: List<Source> = [],
+  runs_added: Int = 0,
+  // The rest describe the entry that `next` moved to.
+  pub readonly key: List<u8> = [],
+  value: List<u8> = [],
+  is_marker: Bool = false,
+  // How many bytes of the runs' pages were a marker or a hidden version of this key.
+  pub readonly dead_bytes: Int = 0,
+}
+
+pub fn Scan.new(buffer: Buffer, range: Range) -> Scan {
+  var entries = buffer.iter().at_least(range.low).less_than(range.high)
+  buffered = entries.next()
+  Scan { buffered, later_buffered: entries }
+}
+
+// Includes a range of a run that's older than the buffer, and than each run that was added before.
+pub fn Scan.add(edit self, edit store: Store, run: read Run, range: Range) {
+  from run
+
+  cursor = run.cursor(edit store, range) else return
+  @sources.insert(0, Source { age: @runs_added, cursor })
+  @runs_added += 1
+  @sift_first()
+}
+
+// Returns none for a deletion marker.
+pub fn Scan.value(self) -> [u8]? {
+  if @is_marker { none } else { @value }
+}
+
+// Moves to the next key, or returns false if there's none.
+pub fn Scan.next(edit self, edit store: Store) -> Bool {
+  @dead_bytes = 0
+  if @buffered is some(entry) and not @has_source_below(entry.key) {
+    set(edit @key, entry.key)
+    @is_marker = entry.value is :deleted
+    if entry.value is :live(value) { set(edit @value, value) }
+    @buffered = @later_buffered.next()
+  } else {
+    newest = @sources.first() else return false
+    set(edit @key, newest.cursor.key())
+    @is_marker = newest.cursor.value() is none
+    if newest.cursor.value() is some(value) {
+      set(edit @value, value)
+      @advance_first(edit store)
+    }
+  }
+
+  while @sources.first() is some(source) and source.cursor.key() == @key {
+    @dead_bytes += source.cursor.stored_size()
+    @advance_first(edit store)
+  }
+
+  true
+}
+
+fn Scan.has_source_below(self, key: [u8]) -> Bool {
+  @sources.first() is some(source) and source.cursor.key().less(key)
+}
+
+fn Scan.advance_first(edit self, edit store: Store) {
+  if @sources[0].cursor.advance(edit store) { @sift_first() } else { @sources.remove(0) }
+}
+
+// One run often has many keys in a row, and then this takes one comparison, where a heap takes two.
+fn Scan.sift_first(edit self) {
+  for i in 1..@sources.size {
+    if @sources[i - 1].comes_before(@sources[i]) { return }
+    @sources.swap(i - 1, i)
+  }
+}
+
+fn Source.comes_before(self, other: Source) -> Bool {
+  if @age < other.age {
+    not other.cursor.key().less(@cursor.key())
+  } else {
+    @cursor.key().less(other.cursor.key())
+  }
+}
+
+fn set(edit list: List<u8>, bytes: [u8]) {
+  list.clear()
+  list.extend(bytes)
+}
