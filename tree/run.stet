@@ -12,7 +12,7 @@ import ./keys { Range }
 import ./page
 import ./store { BlockRef, Store, VolumeError }
 
-const ref_size = 8
+pub const ref_size = 8
 const index_header_size = ref_size + 4
 const refs_per_index_block = (block_size - index_header_size) / ref_size
 
@@ -197,11 +197,11 @@ fn write_index(edit store: Store, refs: [BlockRef]) -> List<BlockRef> {
   index.reversed()
 }
 
-fn put_ref(edit bytes: List<u8>, ref: BlockRef) {
+pub fn put_ref(edit bytes: List<u8>, ref: BlockRef) {
   bytes.put_le32(ref.address)
   bytes.put_le32(ref.checksum)
 }
 
-fn ref_at(bytes: [u8], at: Int) -> BlockRef {
+pub fn ref_at(bytes: [u8], at: Int) -> BlockRef {
   BlockRef { address: bytes.load_le32(at), checksum: bytes.load_le32(at + 4) }
 }

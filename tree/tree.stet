@@ -1,0 +1,158 @@
+// A log-structured merge tree: a buffer of recent changes in memory, over sorted runs on the disk.
+//
+// The only way that the disk changes is a flush, which turns the buffer and some of the runs into
+// one new run, and commits it. A call that fails leaves every key's value as it was.
+
+import cursor
+import leb128
+import ./filter
+import ./keys { FolderId, Range }
+import ./merge
+import ./page
+import ./run { Run, Version }
+import ./scan { Buffer, Scan }
+import ./store { BlockRef, Crowded, Store, VolumeError }
+
+// What the root holds, apart from the runs.
+data Totals { live_weight: Size = 0, last_folder: Size = 0 }
+
+pub type Tree {
+  store: Store,
+  totals: Totals,
+  // From newest to oldest.
+  runs: List<Run> = [],
+  buffer: Buffer = Buffer.new(),
+  buffered_weight: Size = 0,
+  buffer_limit: Size,
+}
+
+pub fn Tree.format(buffer_limit: Size) -> Tree {
+  Tree { store: Store.format(encode_root(Totals {}, [])), totals: Totals {}, buffer_limit }
+}
+
+pub fn Tree.mount(buffer_limit: Size) -> Tree {
+  var store = Store.open()
+  (totals, heads) = decode_root(store.contents()) catch _ { fail VolumeError.damaged }
+  runs = heads.map(head => Run.load(edit store, head))
+  Tree { store, totals, runs, buffer_limit }
+}
+
+pub fn Tree.run_count(self) -> Size { @runs.size }
+
+pub fn Tree.used_blocks(self) -> Int { @store.used_blocks() }
+
+pub fn Tree.live_weight(self) -> Size { @totals.live_weight }
+
+// While the live entries weigh no more than this, there's always room to merge all the runs.
+pub fn Tree.capacity(self) -> Int { run.capacity(@store.block_limit()) }
+
+// Returns an id above 0 that no folder has had.
+pub fn Tree.new_folder_id(edit self) -> FolderId {
+  @totals.last_folder += 1
+  u64(@totals.last_folder)
+}
+
+pub fn Tree.get(edit self, key: [u8]) -> List<u8>? {
+  version = if @buffer.get(key) is some(buffered) { copy buffered } else { try @stored(key) }
+  if take version is :live(value) { value } else { none }
+}
+
+// The newest version of a key that any run holds.
+fn Tree.stored(edit self, key: [u8]) -> Version? {
+  hash = filter.hash(key)
+  for each in @runs {
+    if each.may_hold(hash) and each.get(edit @store, key) is some(version) { return version }
+  }
+
+  none
+}
+
+// Visits the live entries of a range in order, until `visit` returns false.
+pub fn Tree.each_live<E>(edit self, range: Range, visit: fn([u8], [u8]) -> Bool fails E) {
+  var entries = Scan.new(@buffer, range)
+  for each in @runs { entries.add(edit @store, each, range) }
+  while entries.next(edit @store) {
+    if entries.value() is some(value) and not visit(entries.key, value) { break }
+  }
+}
+
+// Flushes the buffer if it's full. Call this before a group of inserts and deletes that have to
+// reach the disk together, since they never flush it themselves.
+pub fn Tree.prepare_change(edit self) {
+  if @buffered_weight > @buffer_limit { @sync() }
+}
+
+// Adds a key that isn't live. The caller keeps the live weight within the capacity.
+pub fn Tree.insert(edit self, take key: List<u8>, take value: List<u8>) {
+  @totals.live_weight += page.weight(key.size, value.size)
+  @put(key, :live(value))
+}
+
+// Deletes a live key, given the size of its value.
+pub fn Tree.delete(edit self, take key: List<u8>, value_size: Size) {
+  // An entry that never left the buffer needs no marker, and so never costs a write.
+  needs_marker = not @buffer.has(key) or @stored(key) is not none
+  @totals.live_weight =
+    Size.of(@totals.live_weight - page.weight(key.size, value_size)) else fail VolumeError.damaged
+  if needs_marker {
+    @put(key, :deleted)
+  } else {
+    _ = @buffer.remove(key)
+    @buffered_weight -= page.weight(key.size, value_size)
+  }
+}
+
+fn Tree.put(edit self, take key: List<u8>, take version: Version) {
+  key_size = key.size
+  @buffered_weight += weight_of(key_size, version)
+  if @buffer.put(key, version) is some(earlier) { @buffered_weight -= weight_of(key_size, earlier) }
+}
+
+fn weight_of(key_size: Size, version: Version) -> Int {
+  page.weight(key_size, if version is :live(value) { value.size } else { 0 })
+}
+
+// Makes every change durable.
+pub fn Tree.sync(edit self) {
+  if @buffer.is_empty() { @store.begin() } else { @flush() }
+}
+
+fn Tree.flush(edit self) {
+  depth = merge.depth(@buffered_weight, @runs.map(each => Size(each.weight)))
+  @merge_newest(depth) catch Crowded(_) {
+    // Merging every run drops all that's dead, and the capacity leaves room for what's live. So
+    // it's only crowded again if the root understated the live weight.
+    @merge_newest(@runs.size) catch Crowded(_) { fail VolumeError.damaged }
+  }
+}
+
+fn Tree.merge_newest(edit self, depth: Size) {
+  @store.begin()
+  newest = merge.write(edit @store, @buffer, @runs[..depth], @runs[depth..])
+  for each in @runs[..depth] { each.release(edit @store) }
+  var heads = @runs[depth..].map(each => each.head())
+  if newest is some(written) { heads.insert(0, written.head()) }
+  @store.commit(encode_root(@totals, heads))
+
+  // Nothing in memory changes until the disk has it, so a flush that fails can be tried again.
+  @runs.remove_range(0, depth)
+  if take newest is some(written) { @runs.insert(0, written) }
+  @buffer.clear()
+  @buffered_weight = 0
+}
+
+// The totals as varints, and then each run's head.
+fn encode_root(totals: Totals, heads: [BlockRef]) -> List<u8> {
+  var bytes = List<u8>()
+  leb128.put(edit bytes, u64(totals.live_weight))
+  leb128.put(edit bytes, u64(totals.last_folder))
+  for head in heads { run.put_ref(edit bytes, head) }
+  bytes
+}
+
+fn decode_root(bytes: [u8]) -> (Totals, List<BlockRef>) {
+  var input = cursor.new(bytes), heads = List<BlockRef>()
+  totals = Totals { live_weight: input.varint_size(), last_folder: input.varint_size() }
+  while not input.is_at_end() { heads.push(run.ref_at(input.bytes(run.ref_size), 0)) }
+  (totals, heads)
+}

@@ -1,0 +1,105 @@
+import random
+import ../device { Device }
+import ../simulated { SimulatedDisk }
+
+with Device = SimulatedDisk.new(256)
+
+fn key(number: Int) -> List<u8> { keys.of(u64(number / 100), number.zero_pad(4)) }
+
+fn Tree.add(edit self, numbers: [Int]) {
+  for number in numbers { @insert(key(number), List.filled(200, u8.wrap(number))) }
+}
+
+fn Tree.drop(edit self, numbers: [Int]) {
+  for number in numbers { @delete(key(number), 200) }
+}
+
+fn Tree.live_keys(edit self) -> List<List<u8>> {
+  var found = List<List<u8>>()
+  @each_live(Range.everything(), (key, _) => {
+    found.push(key)
+    true
+  })
+
+  found
+}
+
+// What each run holds for a key, from newest to oldest, whatever its filter says.
+fn Tree.versions(edit self, number: Int) -> List<Version?> {
+  @runs.map(each => each.get(edit @store, key(number)))
+}
+
+fn numbers(start: Int, end: Int) -> List<Int> { List.filled_by(end - start, i => start + i) }
+
+test "an entry that dies in the buffer costs no write" {
+  var tree = Tree.format(1000)
+  before = Device.writes
+  for number in 0..100 {
+    tree.prepare_change()
+    tree.add([number])
+    tree.drop([number])
+  }
+
+  tree.sync()
+  expect Device.writes == before
+}
+
+test "a marker stays while an older run holds its key, and goes with the last of them" {
+  var tree = Tree.format(0)
+  tree.add(numbers(0, 100))
+  tree.sync()
+  tree.add([500])
+  tree.sync()
+  tree.drop([7, 500])
+  tree.sync()
+  expect tree.versions(7) is [some(:deleted), some(:live(_))]
+  expect tree.versions(500) is [none, none]
+
+  // The key's second life ends in the buffer, or else in a merge that leaves the oldest run out.
+  tree.add([7])
+  if each(true, false) { tree.sync() }
+  tree.drop([7])
+  tree.sync()
+  expect tree.versions(7) is [some(:deleted), some(:live(_))] and tree.get(key(7)) is none
+
+  tree.add(numbers(1000, 1400))
+  tree.sync()
+  expect tree.versions(7) is [none]
+}
+
+test "a tree agrees with a set through flushes, merges and mounts" (seed: u16) {
+  buffer_limit = each(0, 5000)
+  var tree = Tree.format(buffer_limit), rng = random.new(seed), live = Set<Int>()
+  for step in 1..=400 {
+    number = rng.below(200)
+    tree.prepare_change()
+    expect (tree.get(key(number)) is not none) == live.has(number)
+    if live.swap_remove(number) {
+      tree.drop([number])
+    } else {
+      tree.add([number])
+      _ = live.add(number)
+    }
+
+    if step % 200 == 0 {
+      tree.sync()
+      tree = Tree.mount(buffer_limit)
+    }
+  }
+
+  expect tree.live_keys() == live.keys().sorted().map(key)
+  expect tree.live_weight() == live.size * page.weight(12, 200)
+}
+
+test "a disk that's kept at its capacity never runs out of blocks"
+    with Device = SimulatedDisk.new(each(16, 40)) {
+  var tree = Tree.format(each(0, 3000))
+  count = tree.capacity() / page.weight(12, 200)
+  for number in 0..4 * count {
+    tree.prepare_change()
+    if number >= count { tree.drop([number - count]) }
+    tree.add([number])
+  }
+
+  expect tree.live_keys() == numbers(3 * count, 4 * count).map(key)
+}
