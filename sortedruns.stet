@@ -1,3 +1,204 @@
-// A file system that keeps its names and file records in a log-structured merge tree.
+// A file system that keeps its names and file records in a log-structured merge tree, so that a
+// storm of short-lived files costs few block writes.
+//
+// Every call needs the volume's disk as its `device.Device`. Besides a Refusal, it can fail with a
+// DeviceError or a VolumeError. A call that fails changes no file or folder.
 
 pub module
+
+import ./device { DeviceError }
+import ./tree/keys { FolderId, Range }
+import ./tree/page
+import ./tree/store
+import ./tree/tree { Tree }
+
+pub const max_name_size = keys.max_name_size
+pub const max_record_size = page.max_value_size - 1
+pub const default_buffer_size = 1 << 20
+
+const root_folder = 0
+const max_known_folders = 4096
+
+// An entry's value is one of these, followed by the file's record or the folder's id.
+const file_tag = 0
+const folder_tag = 1
+
+pub type VolumeError = store.VolumeError
+
+pub table Refusal  | reason: Str {
+  not_found        | "there's no such file or folder"
+  exists           | "that name is taken"
+  not_a_folder     | "that's a file, and not a folder"
+  is_a_folder      | "that's a folder, and not a file"
+  not_empty        | "the folder has entries"
+  is_root          | "the root can't be created, moved or removed"
+  bad_name         | "a name can have at most 255 bytes and no NUL, and can't be . or .."
+  record_too_large | "a record can have at most 512 bytes"
+  full             | "the volume is full"
+}
+
+Refusal is Shown {
+  fn text(self) -> Text { @reason }
+}
+
+// What a name refers to. A file holds its record.
+pub type Node = file(List<u8>) | folder
+
+pub data Entry { name: Text, node: Node }
+
+pub data Usage {
+  // Each live entry counts as 15 bytes, plus its name, plus its record or 8 for a folder.
+  live_bytes: Int,
+  // The most that `live_bytes` can reach.
+  capacity: Int,
+  // These include dead entries that haven't been merged away yet.
+  used_blocks: Int,
+  runs: Int,
+}
+
+// A mounted file system. A disk can have only one at a time. Dropping it is like a crash, so call
+// `sync` first.
+pub unique type Volume {
+  tree: Tree,
+  // The ids of recently used folders, by their paths.
+  known_folders: Map<Text, FolderId> = Map(),
+}
+
+// Makes an empty volume, in place of whatever the disk held. Changes wait in memory until they
+// take more than `buffer_size` bytes, so a larger buffer saves writes, but a crash can lose more.
+pub fn Volume.format(buffer_size: Size = default_buffer_size) -> Volume
+    fails DeviceError | VolumeError uses device.Device {
+  Volume { tree: Tree.format(buffer_size) }
+}
+
+// Opens the volume on the disk. This reads and checks every block that's in use, and writes none.
+pub fn Volume.mount(buffer_size: Size = default_buffer_size) -> Volume
+    fails DeviceError | VolumeError uses device.Device {
+  Volume { tree: Tree.mount(buffer_size) }
+}
+
+// Makes every earlier change durable.
+pub fn Volume.sync(edit self) fails DeviceError | VolumeError uses device.Device { @tree.sync() }
+
+pub fn Volume.usage(self) -> Usage {
+  Usage {
+    live_bytes: @tree.live_weight(),
+    capacity: @tree.capacity(),
+    used_blocks: @tree.used_blocks(),
+    runs: @tree.run_count(),
+  }
+}
+
+pub fn Volume.create_file(edit self, path: Str, record: [u8] = [])
+    fails Refusal | DeviceError | VolumeError uses device.Device {
+  if record.size > max_record_size { fail Refusal.record_too_large }
+  key = @unused_key(path)
+  @add(key, concat([[file_tag], record]))
+}
+
+pub fn Volume.create_folder(edit self, path: Str) fails Refusal | DeviceError | VolumeError
+    uses device.Device {
+  key = @unused_key(path)
+  @add(key, concat([[folder_tag], @tree.new_folder_id().be_bytes()]))
+}
+
+// Returns none if the path, or a folder on the way to it, doesn't exist.
+pub fn Volume.find(edit self, path: Str) -> Node? fails Refusal | DeviceError | VolumeError
+    uses device.Device {
+  if names_root(path) { return :folder }
+  key = @key_of(path) catch Refusal.not_found { return none }
+  node_of(try @tree.get(key))
+}
+
+// Returns the first `limit` entries whose names are above `after`, ordered by their names' bytes.
+// To go through a large folder in pieces, pass the last name of each piece as the next `after`.
+pub fn Volume.list(edit self, path: Str, after: Str = "", limit: Size? = none) -> List<Entry>
+    fails Refusal | DeviceError | VolumeError uses device.Device {
+  range = Range.in_folder(@folder_id(path), after)
+  var entries = List<Entry>()
+  if limit == 0 { return entries }
+  @tree.each_live(range, (key, value) => {
+    name = keys.name(key).utf8() else fail VolumeError.damaged
+    entries.push(Entry { name, node: node_of(value) })
+    limit != entries.size
+  })
+
+  entries
+}
+
+pub fn Volume.remove_file(edit self, path: Str) fails Refusal | DeviceError | VolumeError
+    uses device.Device {
+  key = @key_of(path)
+  value = @tree.get(key) else fail Refusal.not_found
+  if folder_in(value) is not none { fail Refusal.is_a_folder }
+  @tree.prepare_change()
+  @tree.delete(key, value.size)
+}
+
+// Removes a folder that has no live entries, however many dead ones are still on the disk.
+pub fn Volume.remove_folder(edit self, path: Str) fails Refusal | DeviceError | VolumeError
+    uses device.Device {
+  key = @key_of(path)
+  value = @tree.get(key) else fail Refusal.not_found
+  folder = folder_in(value) else fail Refusal.not_a_folder
+  @tree.each_live(Range.in_folder(folder, ""), (_, _) => fail Refusal.not_empty)
+  @tree.prepare_change()
+  @tree.delete(key, value.size)
+  @known_folders.clear()
+}
+
+fn Volume.add(edit self, take key: List<u8>, take value: List<u8>) {
+  @check_room(page.weight(key.size, value.size))
+  @tree.prepare_change()
+  @tree.insert(key, value)
+}
+
+fn Volume.check_room(self, growth: Int) {
+  if @tree.live_weight() + growth > @tree.capacity() { fail Refusal.full }
+}
+
+fn Volume.unused_key(edit self, path: Str) -> List<u8> {
+  key = @key_of(path)
+  if @tree.get(key) is not none { fail Refusal.exists }
+  key
+}
+
+// The key that a path's entry has, or would have.
+fn Volume.key_of(edit self, path: Str) -> List<u8> {
+  if names_root(path) { fail Refusal.is_root }
+  (before, after) = path.trim_chars("/").cut_last('/')
+  name = after else return entry_key(root_folder, before)
+  entry_key(@folder_id(before), name)
+}
+
+fn Volume.folder_id(edit self, path: Str) -> FolderId {
+  if @known_folders.get(path) is some(known) { return known }
+  var folder: FolderId = root_folder
+  for name in path.split('/') {
+    if name.is_empty() { continue }
+    value = @tree.get(entry_key(folder, name)) else fail Refusal.not_found
+    folder = folder_in(value) else fail Refusal.not_a_folder
+  }
+
+  if @known_folders.size == max_known_folders { @known_folders.clear() }
+  @known_folders[path] = folder
+  folder
+}
+
+fn names_root(path: Str) -> Bool { path.bytes.all(byte => byte == '/') }
+
+fn entry_key(folder: FolderId, name: Str) -> List<u8> {
+  if name.size > max_name_size or name.has(0) or name is "." | ".." { fail Refusal.bad_name }
+  keys.of(folder, name)
+}
+
+// Returns the id in a folder's value, and none for a file's.
+fn folder_in(value: [u8]) -> FolderId? {
+  if value.first() == file_tag { return none }
+  if value.size != 1 + keys.id_size or value[0] != folder_tag { fail VolumeError.damaged }
+  FolderId.of(value.load_be64(1)) else fail VolumeError.damaged
+}
+
+fn node_of(value: [u8]) -> Node {
+  if folder_in(value) is none { :file(value[1..]) } else { :folder }
+}

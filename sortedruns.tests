@@ -1,0 +1,88 @@
+import ./device { Device }
+import ./simulated { SimulatedDisk }
+
+with Device = SimulatedDisk.new(64)
+
+fn Volume.names(edit self, path: Str, after: Str = "", limit: Size? = none) -> List<Text> {
+  @list(path, after, limit).map(entry => entry.name)
+}
+
+test "a listing has each live name once, in order, wherever its versions are" {
+  var volume = Volume.format(each(0, default_buffer_size))
+  volume.create_folder("/jobs")
+  volume.create_folder("/next")
+  volume.create_file("/next/a")
+  for name in ["é", "b", "ab", "a", "B"] { volume.create_file("/jobs/{name}", "first") }
+  volume.sync()
+  volume.remove_file("/jobs/ab")
+  volume.remove_file("/jobs/b")
+  volume.create_file("/jobs/b", "second")
+
+  expect volume.names("/jobs") == ["B", "a", "b", "é"]
+  expect volume.names("/jobs", after: "a", limit: 1) == ["b"]
+  expect volume.names("/jobs", after: "z".repeat(300)) == ["é"]
+  expect volume.names("/jobs", limit: 0) == []
+  expect volume.find("jobs//b") == :file("second".bytes) and volume.find("/jobs/") == :folder
+  expect volume.find("/jobs/ab") is none and volume.find("/nowhere/a") is none
+}
+
+test "a folder can be removed once its last entry is, and its path then leads nowhere" {
+  var volume = Volume.format()
+  volume.create_folder("/jobs")
+  volume.create_file("/jobs/a")
+  if each(true, false) { volume.sync() }
+  expect volume.remove_folder("/jobs") fails :not_empty
+  volume.remove_file("/jobs/a")
+  if each(true, false) { volume.sync() }
+  volume.remove_folder("/jobs")
+  expect volume.create_file("/jobs/b") fails :not_found
+  volume.create_folder("/jobs")
+  expect volume.names("/jobs") == []
+}
+
+test "a mount finds what was synced, and gives new folders new ids" {
+  expect Volume.mount() fails :not_formatted
+  var volume = Volume.format()
+  volume.create_folder("/old")
+  volume.create_file("/old/kept")
+  volume.sync()
+  usage = volume.usage()
+  volume.create_file("/old/lost")
+
+  volume = Volume.mount()
+  expect volume.usage() == usage and usage.live_bytes == (15 + 3 + 8) + (15 + 4)
+  volume.create_folder("/new")
+  expect volume.names("/old") == ["kept"] and volume.names("/new") == []
+}
+
+test "a call that makes no sense is refused" {
+  var volume = Volume.format()
+  volume.create_folder("/folder")
+  volume.create_file("/file")
+  expect volume.create_file("/folder") fails :exists
+  expect volume.create_folder("/file") fails :exists
+  expect volume.create_file("/file/a") fails :not_a_folder
+  expect volume.list("/file") fails :not_a_folder
+  expect volume.remove_folder("/file") fails :not_a_folder
+  expect volume.remove_file("/folder") fails :is_a_folder
+  expect volume.remove_file("/other") fails :not_found
+  expect volume.remove_folder(each("", "/")) fails :is_root
+  expect volume.create_file(each("/..", "/./a", "/a\0b", "n".repeat(256))) fails :bad_name
+  expect volume.create_file("/a", "r".repeat(513)) fails :record_too_large
+  expect volume.names("/") == ["file", "folder"]
+}
+
+test "a full volume refuses new files, and can still be emptied and filled again" {
+  (name_size, record_size) = each((4, 100), (255, 512))
+  record = List.filled(record_size, u8(1))
+  var volume = Volume.format(each(0, 10_000, default_buffer_size))
+  count = volume.usage().capacity / (15 + name_size + record_size)
+  for _ in 0..2 {
+    for i in 0..count { volume.create_file("{i}".pad_end(name_size), record) }
+    expect volume.create_file("x".pad_end(name_size), record) fails :full
+    volume.sync()
+    for i in 0..count { volume.remove_file("{i}".pad_end(name_size)) }
+  }
+
+  expect volume.names("/") == [] and volume.usage().live_bytes == 0
+}
