@@ -21,6 +21,8 @@ pub data Range { low: List<u8>, high: List<u8> }
 
 pub fn Range.everything() -> Range { Range { low: [], high: copy u64.max_value().be_bytes() } }
 
+pub fn Range.nothing() -> Range { Range { low: [], high: [] } }
+
 // The keys of a folder whose names are above `name`. No name is empty, so "" gives them all.
 pub fn Range.in_folder(folder: FolderId, name: [u8]) -> Range {
   Range { low: after(of(folder, name)), high: copy (folder + 1).be_bytes() }

@@ -27,13 +27,21 @@ pub fn depth(buffered: Size, weights: [Size]) -> Size {
   count
 }
 
-// Writes the newest version of each key in the buffer and `merged`. The `older` runs will stay.
-pub fn write(edit store: Store, buffer: Buffer, merged: [Run], older: [Run]) -> Run? {
+// Writes the newest version of each key in the buffer and `merged`, and of each key of the `older`
+// runs that's in `purged`. The caller cuts that range out of them, and keeps the rest.
+pub fn write(
+  edit store: Store,
+  buffer: Buffer,
+  merged: [Run],
+  older: [Run],
+  purged: Range,
+) -> Run? {
   everything = Range.everything()
   var entries = Scan.new(buffer, everything), writer = Writer.new()
   for each in merged { entries.add(edit store, each, everything) }
+  for each in older { entries.add(edit store, each, purged) }
   while entries.next(edit store) {
-    if entries.value() is not none or needs_marker(entries.key, older) {
+    if entries.value() is not none or needs_marker(entries.key, older, purged) {
       writer.add(edit store, entries.key, entries.value())
     }
   }
@@ -43,7 +51,7 @@ pub fn write(edit store: Store, buffer: Buffer, merged: [Run], older: [Run]) -> 
 
 // A filter sometimes keeps a marker that isn't needed, until a later merge. That's cheaper than
 // reading the older runs to be sure.
-fn needs_marker(key: [u8], older: [Run]) -> Bool {
+fn needs_marker(key: [u8], older: [Run], purged: Range) -> Bool {
   hash = filter.hash(key)
-  older.any(each => each.may_hold(hash))
+  not purged.has(key) and older.any(each => each.may_hold(hash))
 }

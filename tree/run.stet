@@ -58,7 +58,7 @@ pub fn Run.load(edit store: Store, head: BlockRef) -> Run {
   }
 
   if pages.is_empty() { fail VolumeError.damaged }
-  Run { weight: pages.sum(each => each.weight), pages, index, filter: Filter.of(hashes) }
+  Run { weight: weight_of(pages), pages, index, filter: Filter.of(hashes) }
 }
 
 fn survey_page(ref: BlockRef, block: [u8], edit hashes: List<u64>) -> Page {
@@ -176,10 +176,53 @@ fn Writer.end_page(edit self, edit store: Store) {
 pub fn Writer.finish(edit self, edit store: Store) -> Run? {
   @end_page(edit store)
   if @pages.is_empty() { return none }
-  index = write_index(edit store, @pages.map(each => each.ref))
-  weight = @pages.sum(each => each.weight)
+  index = write_index(edit store, refs_of(@pages))
+  weight = weight_of(@pages)
   Run { pages: @pages.take(), index, filter: Filter.of(@hashes.take()), weight }
 }
+
+// A change that takes a range out of a run. Only the pages at the range's two ends are rewritten.
+pub type Cut { start: Int, end: Int, edge_pages: List<Page>, index: List<BlockRef> }
+
+// Writes the blocks for a cut, and releases those that it replaces. The run stays as it is until
+// `apply`. Returns none if the run has no entry in the range.
+pub fn Run.write_cut(self, edit store: Store, range: Range) -> Cut? {
+  if @cursor(edit store, range) is none { return none }
+  (start, end) = @span(range)
+  below = Range { low: @pages[start].first_key, high: range.low }
+  above = Range { low: range.high, high: keys.after(@pages[end - 1].last_key) }
+  var writer = Writer.new()
+  for edge in [below, above] {
+    var entries = @cursor(edit store, edge) else continue
+    loop {
+      writer.add(edit store, entries.key(), entries.value())
+      if not entries.advance(edit store) { break }
+    }
+  }
+
+  writer.end_page(edit store)
+  for each in @pages[start..end] { store.release(each.ref) }
+  for ref in @index { store.release(ref) }
+  refs = refs_of(@pages[..start]) + refs_of(writer.pages) + refs_of(@pages[end..])
+  Cut { start, end, edge_pages: take writer.pages, index: write_index(edit store, refs) }
+}
+
+// The run's head after the cut, or none if nothing is left of it.
+pub fn Cut.head(self) -> BlockRef? { @index.first() }
+
+// The filter keeps the bits of the keys that were cut, which only makes it say "maybe" more often.
+pub fn Run.apply(edit self, take cut: Cut) {
+  @weight -= weight_of(@pages[cut.start..cut.end])
+  @weight += weight_of(cut.edge_pages)
+  @pages.replace_range(cut.start, cut.end, take cut.edge_pages)
+  @index = take cut.index
+}
+
+pub fn Run.is_empty(self) -> Bool { @pages.is_empty() }
+
+fn weight_of(pages: [Page]) -> Int { pages.sum(each => each.weight) }
+
+fn refs_of(pages: [Page]) -> List<BlockRef> { pages.map(each => each.ref) }
 
 // Each block holds the next one's checksum, so they're written from the last to the first.
 fn write_index(edit store: Store, refs: [BlockRef]) -> List<BlockRef> {

@@ -9,7 +9,7 @@ import ./filter
 import ./keys { FolderId, Range }
 import ./merge
 import ./page
-import ./run { Run, Version }
+import ./run { Cut, Run, Version }
 import ./scan { Buffer, Scan }
 import ./store { BlockRef, Crowded, Store, VolumeError }
 
@@ -114,28 +114,43 @@ fn weight_of(key_size: Size, version: Version) -> Int {
 
 // Makes every change durable.
 pub fn Tree.sync(edit self) {
-  if @buffer.is_empty() { @store.begin() } else { @flush() }
+  if @buffer.is_empty() { @store.begin() } else { @flush(Range.nothing()) }
 }
 
-fn Tree.flush(edit self) {
+// Moves the buffer into a new run, along with the live entries that any run has in `purged`. So no
+// dead entry is left in that range.
+fn Tree.flush(edit self, purged: Range) {
   depth = merge.depth(@buffered_weight, @runs.map(each => Size(each.weight)))
-  @merge_newest(depth) catch Crowded(_) {
+  @merge_newest(depth, purged) catch Crowded(_) {
     // Merging every run drops all that's dead, and the capacity leaves room for what's live. So
     // it's only crowded again if the root understated the live weight.
-    @merge_newest(@runs.size) catch Crowded(_) { fail VolumeError.damaged }
+    @merge_newest(@runs.size, purged) catch Crowded(_) { fail VolumeError.damaged }
   }
 }
 
-fn Tree.merge_newest(edit self, depth: Size) {
+fn Tree.merge_newest(edit self, depth: Size, purged: Range) {
   @store.begin()
-  newest = merge.write(edit @store, @buffer, @runs[..depth], @runs[depth..])
+  newest = merge.write(edit @store, @buffer, @runs[..depth], @runs[depth..], purged)
   for each in @runs[..depth] { each.release(edit @store) }
-  var heads = @runs[depth..].map(each => each.head())
-  if newest is some(written) { heads.insert(0, written.head()) }
+
+  var heads = List<BlockRef>(), cuts = List<Cut?>()
+  if newest is some(written) { heads.push(written.head()) }
+  for older in @runs[depth..] {
+    cut = older.write_cut(edit @store, purged)
+    head = if cut is some(made) { made.head() } else { older.head() }
+    if head is some(ref) { heads.push(ref) }
+    cuts.push(cut)
+  }
+
   @store.commit(encode_root(@totals, heads))
 
   // Nothing in memory changes until the disk has it, so a flush that fails can be tried again.
   @runs.remove_range(0, depth)
+  for i, cut in take cuts {
+    if take cut is some(made) { @runs[i].apply(made) }
+  }
+
+  @runs.retain(each => not each.is_empty())
   if take newest is some(written) { @runs.insert(0, written) }
   @buffer.clear()
   @buffered_weight = 0

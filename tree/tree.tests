@@ -67,7 +67,31 @@ test "a marker stays while an older run holds its key, and goes with the last of
   expect tree.versions(7) is [none]
 }
 
-test "a tree agrees with a set through flushes, merges and mounts" (seed: u16) {
+test "purging a range drops its dead entries, and leaves the pages and markers outside it" {
+  var tree = Tree.format(0)
+  tree.add(numbers(0, 1000))
+  tree.sync()
+  tree.drop(numbers(399, 490) + [500])
+  if each(true, false) { tree.sync() }
+
+  before = Device.writes
+  tree.flush(Range.in_folder(4, ""))
+  expect Device.writes - before <= 8 and tree.used_blocks() > 45
+  for number in 400..490 { expect tree.versions(number).all(version => version is none) }
+  for number in [399, 500] { expect tree.versions(number).has(:deleted) }
+  expect tree.live_keys() == (numbers(0, 399) + numbers(490, 500) + numbers(501, 1000)).map(key)
+}
+
+test "a run that's purged of every entry is gone" {
+  var tree = Tree.format(0)
+  tree.add(numbers(0, 100))
+  tree.sync()
+  tree.drop(numbers(0, 100))
+  tree.flush(Range.in_folder(0, ""))
+  expect tree.run_count() == 0 and tree.used_blocks() == 0 and Tree.mount(0).run_count() == 0
+}
+
+test "a tree agrees with a set through flushes, purges and mounts" (seed: u16) {
   buffer_limit = each(0, 5000)
   var tree = Tree.format(buffer_limit), rng = random.new(seed), live = Set<Int>()
   for step in 1..=400 {
@@ -81,9 +105,16 @@ test "a tree agrees with a set through flushes, merges and mounts" (seed: u16) {
       _ = live.add(number)
     }
 
+    if step % 23 == 0 {
+      (low, high) = (rng.below(200), rng.below(220))
+      tree.flush(Range { low: key(low), high: key(high) })
+    }
+
     if step % 200 == 0 {
       tree.sync()
+      (used, weights) = (tree.used_blocks(), tree.runs.map(each => each.weight))
       tree = Tree.mount(buffer_limit)
+      expect tree.used_blocks() == used and tree.runs.map(each => each.weight) == weights
     }
   }
 
