@@ -141,10 +141,23 @@ pub fn Volume.remove_folder(edit self, path: Str) fails Refusal | DeviceError | 
   key = @key_of(path)
   value = @tree.get(key) else fail Refusal.not_found
   folder = folder_in(value) else fail Refusal.not_a_folder
-  @tree.each_live(Range.in_folder(folder, ""), (_, _) => fail Refusal.not_empty)
+  if @tree.has_live(Range.in_folder(folder, "")) { fail Refusal.not_empty }
+  @tree.forget_waste(folder)
   @tree.prepare_change()
   @tree.delete(key, value.size)
   @known_folders.clear()
+}
+
+// How many blocks' worth of dead entries have been read in a folder since it was last tidied.
+pub fn Volume.wasted_reads(edit self, path: Str) -> Int fails Refusal | DeviceError | VolumeError
+    uses device.Device {
+  @tree.wasted_reads(@folder_id(path))
+}
+
+// Merges away the dead entries that were read in the most wasteful folder, which also syncs.
+// Returns false, and does nothing, if no folder has wasted any reads.
+pub fn Volume.tidy(edit self) -> Bool fails DeviceError | VolumeError uses device.Device {
+  @tree.tidy()
 }
 
 fn Volume.add(edit self, take key: List<u8>, take value: List<u8>) {

@@ -86,3 +86,38 @@ test "a full volume refuses new files, and can still be emptied and filled again
 
   expect volume.names("/") == [] and volume.usage().live_bytes == 0
 }
+
+// Syncs this many files in a new folder, and then removes all but the last.
+fn Volume.litter(edit self, folder: Str, count: Size) {
+  @create_folder(folder)
+  for i in 0..count { @create_file("{folder}/{i.zero_pad(4)}", "r".repeat(100)) }
+  @sync()
+  for i in 0..count - 1 { @remove_file("{folder}/{i.zero_pad(4)}") }
+}
+
+test "the folder that wastes the most reads is tidied first, and not the one with most dead entries"
+    with Device = SimulatedDisk.new(512) {
+  var volume = Volume.format()
+  volume.litter("/unread", 2000)
+  volume.litter("/quiet", 300)
+  volume.litter("/busy", 100)
+  expect not volume.tidy()
+
+  _ = volume.list("/quiet")
+  for _ in 0..10 { _ = volume.list("/busy") }
+  expect volume.wasted_reads("/quiet") == 9 and volume.wasted_reads("/busy") == 26
+
+  expect volume.tidy() and volume.names("/busy") == ["0099"]
+  expect volume.wasted_reads("/quiet") == 9 and volume.wasted_reads("/busy") == 0
+  expect volume.tidy() and volume.names("/quiet") == ["0299"]
+  expect volume.wasted_reads("/quiet") == 0 and not volume.tidy()
+}
+
+test "looking up a deleted name wastes a read" {
+  var volume = Volume.format()
+  volume.litter("/locks", 100)
+  volume.sync()
+  for _ in 0..3 { expect volume.find("/locks/0007") is none }
+  expect volume.wasted_reads("/locks") == 3
+  expect volume.tidy() and volume.find("/locks/0007") is none
+}

@@ -7,7 +7,7 @@ import ../simulated { SimulatedDisk }
 
 with Device = SimulatedDisk.new(96)
 
-type Change = create(Text, Node) | remove_file(Text) | remove_folder(Text) | sync
+type Change = create(Text, Node) | remove_file(Text) | remove_folder(Text) | sync | tidy
 
 // Holds each live path, such as "/a/b", apart from the root's, which is "".
 type Model { nodes: Map<Text, Node> = Map() }
@@ -44,7 +44,7 @@ fn Model.apply(edit self, change: Change) fails Refusal {
       if @nodes.any((other, _) => parent(other) == path) { fail :not_empty }
       @nodes.swap_remove(path)
     }
-    :sync => {}
+    :sync | :tidy => {}
   }
 }
 
@@ -55,6 +55,7 @@ fn apply(edit volume: Volume, change: Change) {
     :remove_file(path) => volume.remove_file(path)
     :remove_folder(path) => volume.remove_folder(path)
     :sync => volume.sync()
+    :tidy => _ = volume.tidy()
   }
 }
 
@@ -86,12 +87,13 @@ fn random_path(edit rng: random.Rng) -> Text {
 fn random_change(edit rng: random.Rng) -> Change {
   folder = folders[rng.below(folders.size)]
   path = random_path(edit rng)
-  match rng.below(20) {
+  match rng.below(21) {
     0..=7 => :create(path, :file(List.filled(rng.below(5) * 128, u8(rng.below(256)))))
     8..=13 => :remove_file(path)
     14..=16 => :create(folder, :folder)
     17 | 18 => :remove_folder(folder)
-    else => :sync
+    19 => :sync
+    else => :tidy
   }
 }
 

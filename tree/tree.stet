@@ -5,6 +5,7 @@
 
 import cursor
 import leb128
+import ../device { block_size }
 import ./filter
 import ./keys { FolderId, Range }
 import ./merge
@@ -12,6 +13,7 @@ import ./page
 import ./run { Cut, Run, Version }
 import ./scan { Buffer, Scan }
 import ./store { BlockRef, Crowded, Store, VolumeError }
+import ./waste { Ledger, Waste }
 
 // What the root holds, apart from the runs.
 data Totals { live_weight: Size = 0, last_folder: Size = 0 }
@@ -24,6 +26,7 @@ pub type Tree {
   buffer: Buffer = Buffer.new(),
   buffered_weight: Size = 0,
   buffer_limit: Size,
+  waste: Ledger = Ledger.new(),
 }
 
 pub fn Tree.format(buffer_limit: Size) -> Tree {
@@ -61,19 +64,59 @@ pub fn Tree.get(edit self, key: [u8]) -> List<u8>? {
 fn Tree.stored(edit self, key: [u8]) -> Version? {
   hash = filter.hash(key)
   for each in @runs {
-    if each.may_hold(hash) and each.get(edit @store, key) is some(version) { return version }
+    if not each.may_hold(hash) { continue }
+    version = each.get(edit @store, key) else continue
+    if version is :deleted { @waste.record(Waste.at(key, block_size)) }
+    return version
   }
 
   none
 }
 
-// Visits the live entries of a range in order, until `visit` returns false.
+// Visits the live entries of a range of one folder in order, until `visit` returns false.
 pub fn Tree.each_live<E>(edit self, range: Range, visit: fn([u8], [u8]) -> Bool fails E) {
-  var entries = Scan.new(@buffer, range)
+  var entries = Scan.new(@buffer, range), wasted: Waste? = none
   for each in @runs { entries.add(edit @store, each, range) }
   while entries.next(edit @store) {
+    if entries.dead_bytes > 0 {
+      if edit wasted is some(so_far) {
+        so_far.add(entries.key, entries.dead_bytes)
+      } else {
+        wasted = Waste.at(entries.key, entries.dead_bytes)
+      }
+    }
+
     if entries.value() is some(value) and not visit(entries.key, value) { break }
   }
+
+  if take wasted is some(total) { @waste.record(total) }
+}
+
+pub fn Tree.has_live(edit self, range: Range) -> Bool {
+  var found = false
+  @each_live(range, (_, _) => {
+    found = true
+    false
+  })
+
+  found
+}
+
+pub fn Tree.wasted_reads(self, folder: FolderId) -> Int { @waste.get(folder)?.reads() else 0 }
+
+// A removed folder is never read again, so its dead entries can wait for an ordinary merge.
+pub fn Tree.forget_waste(edit self, folder: FolderId) { @waste.forget(folder) }
+
+// Merges the range that has wasted the most reads, or returns false if none has wasted any.
+pub fn Tree.tidy(edit self) -> Bool {
+  [worst] = @waste.worst(1) else return false
+  @purge(worst)
+  true
+}
+
+fn Tree.purge(edit self, waste: Waste) {
+  @flush(waste.range)
+  @waste.forget(waste.folder())
 }
 
 // Flushes the buffer if it's full. Call this before a group of inserts and deletes that have to
@@ -145,6 +188,7 @@ fn Tree.merge_newest(edit self, depth: Size, purged: Range) {
   @store.commit(encode_root(@totals, heads))
 
   // Nothing in memory changes until the disk has it, so a flush that fails can be tried again.
+  if depth == @runs.size { @waste = Ledger.new() }
   @runs.remove_range(0, depth)
   for i, cut in take cuts {
     if take cut is some(made) { @runs[i].apply(made) }
