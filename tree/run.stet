@@ -184,6 +184,12 @@ pub fn Writer.finish(edit self, edit store: Store) -> Run? {
 // A change that takes a range out of a run. Only the pages at the range's two ends are rewritten.
 pub type Cut { start: Int, end: Int, edge_pages: List<Page>, index: List<BlockRef> }
 
+// Estimates the writes that it takes to move a range to another run, as if it were all live.
+pub fn Run.blocks_to_move(self, range: Range) -> Int {
+  (start, end) = @span(range)
+  if start == end { 0 } else { end - start + @index.size }
+}
+
 // Writes the blocks for a cut, and releases those that it replaces. The run stays as it is until
 // `apply`. Returns none if the run has no entry in the range.
 pub fn Run.write_cut(self, edit store: Store, range: Range) -> Cut? {

@@ -9,11 +9,15 @@ import ../device { block_size }
 import ./filter
 import ./keys { FolderId, Range }
 import ./merge
+import ./pacing { Candidate, Pacer }
 import ./page
 import ./run { Cut, Run, Version }
 import ./scan { Buffer, Scan }
 import ./store { BlockRef, Crowded, Store, VolumeError }
 import ./waste { Ledger, Waste }
+
+// The least that a flush writes is a page, an index block and the root's two copies.
+const min_flush_blocks = 4
 
 // What the root holds, apart from the runs.
 data Totals { live_weight: Size = 0, last_folder: Size = 0 }
@@ -27,6 +31,7 @@ pub type Tree {
   buffered_weight: Size = 0,
   buffer_limit: Size,
   waste: Ledger = Ledger.new(),
+  pacer: Pacer = Pacer.new(),
 }
 
 pub fn Tree.format(buffer_limit: Size) -> Tree {
@@ -119,10 +124,20 @@ fn Tree.purge(edit self, waste: Waste) {
   @waste.forget(waste.folder())
 }
 
-// Flushes the buffer if it's full. Call this before a group of inserts and deletes that have to
-// reach the disk together, since they never flush it themselves.
+// Merges a wasteful range if one is due, and flushes the buffer if it's full. Call this before a
+// group of inserts and deletes that have to reach the disk together, since they never flush.
 pub fn Tree.prepare_change(edit self) {
+  if @pacer.count_change() {
+    worst = @waste.worst(pacing.max_candidates)
+    if @pacer.approve(worst.map(each => @candidate(each))) is some(i) { @purge(worst[i]) }
+  }
+
   if @buffered_weight > @buffer_limit { @sync() }
+}
+
+fn Tree.candidate(self, waste: Waste) -> Candidate {
+  blocks = min_flush_blocks + @runs.sum(each => each.blocks_to_move(waste.range))
+  Candidate { wasted_reads: waste.reads(), blocks }
 }
 
 // Adds a key that isn't live. The caller keeps the live weight within the capacity.

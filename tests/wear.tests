@@ -1,0 +1,73 @@
+// What storms of files cost the disk.
+
+import sortedruns { Volume }
+import ../device { Device }
+import ../simulated { SimulatedDisk }
+
+with Device = SimulatedDisk.new(1024)
+
+const files = 20_000
+
+// A sixteenth of the default, so that these small storms go through several rounds of merging.
+const buffer_size = 1 << 16
+
+// The names come in no order, so that every run overlaps every other.
+fn scattered(number: Int) -> Text { "/{(number * 7919 % files).zero_pad(6)}.done" }
+
+fn queued(number: Int) -> Text { "/{number.zero_pad(6)}.job" }
+
+test "a file costs under a fortieth of a block write, however long it lives" {
+  lifetime = each(10, 5000, files)
+  var volume = Volume.format(buffer_size)
+  for number in 0..files {
+    volume.create_file(scattered(number))
+    if number >= lifetime { volume.remove_file(scattered(number - lifetime)) }
+  }
+
+  volume.sync()
+  expect Device.writes < files / 40 and Device.wear.max() == 1
+  expect volume.list("/").size == lifetime
+}
+
+test "a queue that's read from its head is tidied as it goes" {
+  var volume = Volume.format(buffer_size)
+  for number in 0..files { volume.create_file(queued(number)) }
+
+  before = Device.writes
+  for first in 0..files by 20 {
+    batch = volume.list("/", limit: 20)
+    expect batch.map(entry => "/{entry.name}") == List.filled_by(20, i => queued(first + i))
+    for entry in batch { volume.remove_file(entry.name) }
+    expect volume.wasted_reads("/") < 100
+  }
+
+  expect Device.writes - before < files / 64
+}
+
+test "heavy listing can't make changes expensive" {
+  var volume = Volume.format(buffer_size)
+  for number in 0..2000 { volume.create_file(queued(number)) }
+  volume.sync()
+
+  before = Device.writes
+  for number in 0..2000 {
+    volume.remove_file(queued(number))
+    for _ in 0..5 { _ = volume.list("/", limit: 1) }
+  }
+
+  expect 0 < Device.writes - before <= 2000 / 64
+}
+
+test "frequent syncs spread their wear over the whole disk" {
+  var volume = Volume.format()
+  for number in 0..1000 {
+    volume.create_file(queued(number))
+    volume.sync()
+  }
+
+  // Each sync writes 2 of the 64 root slots and 2 of the 960 data blocks. The rotation skips a
+  // block that's still in use.
+  expect Device.writes <= 4 * 1001
+  expect Device.wear[..64].all(wear => 31 <= wear <= 32)
+  expect Device.wear[64..].all(wear => 1 <= wear <= 3)
+}
