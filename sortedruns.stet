@@ -32,6 +32,7 @@ pub table Refusal  | reason: Str {
   is_a_folder      | "that's a folder, and not a file"
   not_empty        | "the folder has entries"
   is_root          | "the root can't be created, moved or removed"
+  into_itself      | "a folder can't be moved into itself"
   bad_name         | "a name can have at most 255 bytes and no NUL, and can't be . or .."
   record_too_large | "a record can have at most 512 bytes"
   full             | "the volume is full"
@@ -93,7 +94,7 @@ pub fn Volume.create_file(edit self, path: Str, record: [u8] = [])
     fails Refusal | DeviceError | VolumeError uses device.Device {
   if record.size > max_record_size { fail Refusal.record_too_large }
   key = @unused_key(path)
-  @add(key, concat([[file_tag], record]))
+  @add(key, file_value(record))
 }
 
 pub fn Volume.create_folder(edit self, path: Str) fails Refusal | DeviceError | VolumeError
@@ -124,6 +125,30 @@ pub fn Volume.list(edit self, path: Str, after: Str = "", limit: Size? = none) -
   })
 
   entries
+}
+
+// Replaces the record of a file that exists.
+pub fn Volume.update_file(edit self, path: Str, record: [u8])
+    fails Refusal | DeviceError | VolumeError uses device.Device {
+  if record.size > max_record_size { fail Refusal.record_too_large }
+  key = @key_of(path)
+  value = @tree.get(key) else fail Refusal.not_found
+  if folder_in(value) is not none { fail Refusal.is_a_folder }
+  @replace(key, value.size, key, file_value(record))
+}
+
+// Moves a file or a whole folder to a path that's unused. No crash leaves it at both or neither.
+pub fn Volume.rename(edit self, from: Str, to: Str) fails Refusal | DeviceError | VolumeError
+    uses device.Device {
+  key = @key_of(from)
+  value = @tree.get(key) else fail Refusal.not_found
+  new_key = @unused_key(to)
+  if folder_in(value) is not none {
+    if names_in(to).starts_with(names_in(from)) { fail Refusal.into_itself }
+    @known_folders.clear()
+  }
+
+  @replace(key, value.size, new_key, value)
 }
 
 pub fn Volume.remove_file(edit self, path: Str) fails Refusal | DeviceError | VolumeError
@@ -166,6 +191,15 @@ fn Volume.add(edit self, take key: List<u8>, take value: List<u8>) {
   @tree.insert(key, value)
 }
 
+fn Volume.replace(edit self, key: [u8], value_size: Size, new_key: [u8], new_value: [u8]) {
+  @check_room(page.weight(new_key.size, new_value.size) - page.weight(key.size, value_size))
+  @tree.prepare_change()
+
+  // The delete goes first, since only it can fail.
+  @tree.delete(key, value_size)
+  @tree.insert(new_key, new_value)
+}
+
 fn Volume.check_room(self, growth: Int) {
   if @tree.live_weight() + growth > @tree.capacity() { fail Refusal.full }
 }
@@ -187,8 +221,7 @@ fn Volume.key_of(edit self, path: Str) -> List<u8> {
 fn Volume.folder_id(edit self, path: Str) -> FolderId {
   if @known_folders.get(path) is some(known) { return known }
   var folder: FolderId = root_folder
-  for name in path.split('/') {
-    if name.is_empty() { continue }
+  for name in names_in(path) {
     value = @tree.get(entry_key(folder, name)) else fail Refusal.not_found
     folder = folder_in(value) else fail Refusal.not_a_folder
   }
@@ -200,10 +233,14 @@ fn Volume.folder_id(edit self, path: Str) -> FolderId {
 
 fn names_root(path: Str) -> Bool { path.bytes.all(byte => byte == '/') }
 
+fn names_in(path: Str) -> List<Str> { path.split('/').filter(name => not name.is_empty()) }
+
 fn entry_key(folder: FolderId, name: Str) -> List<u8> {
   if name.size > max_name_size or name.has(0) or name is "." | ".." { fail Refusal.bad_name }
   keys.of(folder, name)
 }
+
+fn file_value(record: [u8]) -> List<u8> { concat([[file_tag], record]) }
 
 // Returns the id in a folder's value, and none for a file's.
 fn folder_in(value: [u8]) -> FolderId? {

@@ -40,6 +40,19 @@ test "a folder can be removed once its last entry is, and its path then leads no
   expect volume.names("/jobs") == []
 }
 
+test "a renamed folder takes its entries along, and can't go inside itself" {
+  var volume = Volume.format()
+  volume.create_folder("/a")
+  volume.create_folder("/a/b")
+  volume.create_file("/a/b/file", "old")
+  volume.sync()
+  expect volume.rename("/a", each("/a/c", "a//b/c/")) fails :into_itself
+  expect volume.rename("/a", "/a") fails :exists
+  volume.rename("/a", "/ab")
+  volume.update_file("/ab/b/file", "new")
+  expect volume.find("/a/b/file") is none and volume.find("/ab/b/file") == :file("new".bytes)
+}
+
 test "a mount finds what was synced, and gives new folders new ids" {
   expect Volume.mount() fails :not_formatted
   var volume = Volume.format()
@@ -69,6 +82,7 @@ test "a call that makes no sense is refused" {
   expect volume.remove_folder(each("", "/")) fails :is_root
   expect volume.create_file(each("/..", "/./a", "/a\0b", "n".repeat(256))) fails :bad_name
   expect volume.create_file("/a", "r".repeat(513)) fails :record_too_large
+  expect volume.update_file("/file", "r".repeat(513)) fails :record_too_large
   expect volume.names("/") == ["file", "folder"]
 }
 
@@ -120,4 +134,18 @@ test "looking up a deleted name wastes a read" {
   for _ in 0..3 { expect volume.find("/locks/0007") is none }
   expect volume.wasted_reads("/locks") == 3
   expect volume.tidy() and volume.find("/locks/0007") is none
+}
+
+test "a full volume refuses only the changes that would take more room" {
+  var volume = Volume.format()
+  capacity = volume.usage().capacity
+  for i in 0..capacity / 120 - 1 { volume.create_file(i.zero_pad(5), "r".repeat(100)) }
+  rest = capacity - volume.usage().live_bytes - 16
+  volume.create_file("a", "r".repeat(rest))
+  expect volume.update_file("a", "r".repeat(rest + 1)) fails :full
+  expect volume.rename("a", "ab") fails :full
+  volume.rename("a", "b")
+  volume.update_file("b", "s".repeat(rest))
+  volume.sync()
+  expect volume.usage().live_bytes == capacity
 }

@@ -7,12 +7,23 @@ import ../simulated { SimulatedDisk }
 
 with Device = SimulatedDisk.new(96)
 
-type Change = create(Text, Node) | remove_file(Text) | remove_folder(Text) | sync | tidy
+type Change =
+  | create(Text, Node)
+  | remove_file(Text)
+  | remove_folder(Text)
+  | update(Text, List<u8>)
+  | rename(Text, Text)
+  | sync
+  | tidy
 
 // Holds each live path, such as "/a/b", apart from the root's, which is "".
 type Model { nodes: Map<Text, Node> = Map() }
 
 fn parent(path: Str) -> Str { path.cut_last('/').0 }
+
+fn moved(path: Str, from: Str, to: Str) -> Text {
+  if "{path}/".starts_with("{from}/") { to + path[from.size..] } else { path }
+}
 
 fn Model.list(self, folder: Str) -> List<Entry> {
   paths = @nodes.keys().filter(path => parent(path) == folder).sorted()
@@ -44,6 +55,19 @@ fn Model.apply(edit self, change: Change) fails Refusal {
       if @nodes.any((other, _) => parent(other) == path) { fail :not_empty }
       @nodes.swap_remove(path)
     }
+    :update(path, record) => {
+      @check_folder(parent(path))
+      if @node(path) is :folder { fail :is_a_folder }
+      @nodes[path] = :file(record)
+    }
+    :rename(from, to) => {
+      @check_folder(parent(from))
+      _ = @node(from)
+      @check_folder(parent(to))
+      if @nodes.has(to) { fail :exists }
+      if to.starts_with("{from}/") { fail :into_itself }
+      @nodes = Map.of_pairs(@nodes.map((path, node) => (moved(path, from, to), copy node)))
+    }
     :sync | :tidy => {}
   }
 }
@@ -54,6 +78,8 @@ fn apply(edit volume: Volume, change: Change) {
     :create(path, :folder) => volume.create_folder(path)
     :remove_file(path) => volume.remove_file(path)
     :remove_folder(path) => volume.remove_folder(path)
+    :update(path, record) => volume.update_file(path, record)
+    :rename(from, to) => volume.rename(from, to)
     :sync => volume.sync()
     :tidy => _ = volume.tidy()
   }
@@ -87,12 +113,15 @@ fn random_path(edit rng: random.Rng) -> Text {
 fn random_change(edit rng: random.Rng) -> Change {
   folder = folders[rng.below(folders.size)]
   path = random_path(edit rng)
-  match rng.below(21) {
-    0..=7 => :create(path, :file(List.filled(rng.below(5) * 128, u8(rng.below(256)))))
+  record = List.filled(rng.below(5) * 128, u8(rng.below(256)))
+  match rng.below(24) {
+    0..=7 => :create(path, :file(record))
     8..=13 => :remove_file(path)
     14..=16 => :create(folder, :folder)
     17 | 18 => :remove_folder(folder)
-    19 => :sync
+    19 => :update(path, record)
+    20 | 21 => :rename(path, random_path(edit rng))
+    22 => :sync
     else => :tidy
   }
 }
