@@ -7,7 +7,7 @@ import ./device { Device, DeviceError, block_size }
 
 const sector_size = 512
 
-pub type SimulatedDisk {
+pub shared type SimulatedDisk {
   // A block that has never been written is empty here, and reads as zeros.
   blocks: List<List<u8>>,
   // What each block held at the last flush, for those that have been written since.
@@ -76,7 +76,7 @@ pub SimulatedDisk is Device {
   }
 }
 
-fn SimulatedDisk.begin_call(edit self) {
+fn SimulatedDisk.begin_call(edit self) fails DeviceError {
   calls = @calls_until_failure else return
   if calls == 0 { fail DeviceError { reason: "a simulated fault" } }
   @calls_until_failure = calls - 1
