@@ -12,27 +12,69 @@ const salts: [u32; 8] = [
   0x7054_95c7, 0x2df1_424b, 0x9efc_4947, 0x5c6b_fb31,
 ]
 
-pub type Filter { buckets: List<[u32; 8]> } where buckets.size > 0
+type Bucket = [u32; 8]
+
+pub type Filter { buckets: List<Bucket> } where buckets.size > 0
 
 pub fn hash(key: [u8]) -> u64 { xxh.xxh64(key) }
 
 pub fn Filter.of(hashes: [u64]) -> Filter {
   // A key that's there is never ruled out, or a merge could drop the marker that hides it.
-  tested claim hashes.all(hash => result.may_hold(hash))
+  claim every hash in hashes { result.may_hold(hash) }
 
-  var buckets = List.filled(hashes.size / keys_per_bucket + 1, [u32(0); 8])
-  for hash in hashes {
-    edit bucket = buckets[bucket_index(hash, buckets.size)]
-    for word in 0..8 { bucket[word] |= bit(hash, word) }
+  var filter = Filter { buckets: List.filled(hashes.size / keys_per_bucket + 1, [u32(0); 8]) }
+  for i, hash in hashes {
+    invariant every added in hashes[..i] { filter.may_hold(added) }
+
+    filter.add(hash)
   }
 
-  Filter { buckets }
+  filter
+}
+
+fn Filter.add(edit self, hash: u64) {
+  claim @may_hold(hash)
+  claim every other: u64 {
+    if (old self).may_hold(other) { @may_hold(other) }
+  }
+
+  at = bucket_index(hash, @buckets.size)
+  prove every word in 0..8 {
+    (bit(hash, word) & ~(@buckets[at][word] | bit(hash, word))) == 0
+  }
+
+  @buckets[at] = with_bits(@buckets[at], hash)
 }
 
 pub fn Filter.may_hold(self, hash: u64) -> Bool {
-  bucket = @buckets[bucket_index(hash, @buckets.size)]
+  has_bits(@buckets[bucket_index(hash, @buckets.size)], hash)
+}
+
+fn with_bits(bucket: Bucket, hash: u64) -> Bucket {
+  claim every word in 0..8 { result[word] == bucket[word] | bit(hash, word) }
+
+  var words = bucket
+  for word in 0..8 {
+    invariant every i in 0..8 {
+      words[i] == if i < word { bucket[i] | bit(hash, i) } else { bucket[i] }
+    }
+
+    words[word] |= bit(hash, word)
+  }
+
+  words
+}
+
+fn has_bits(bucket: Bucket, hash: u64) -> Bool {
+  claim result == every word in 0..8 { (bit(hash, word) & ~bucket[word]) == 0 }
+
   var missing: u32 = 0
-  for word in 0..8 { missing |= bit(hash, word) & ~bucket[word] }
+  for word in 0..8 {
+    invariant (missing == 0) == every i in 0..word { (bit(hash, i) & ~bucket[i]) == 0 }
+
+    missing |= bit(hash, word) & ~bucket[word]
+  }
+
   missing == 0
 }
 
