@@ -23,12 +23,7 @@ pub fn Filter.of(hashes: [u64]) -> Filter {
   claim every hash in hashes { result.may_hold(hash) }
 
   var filter = Filter { buckets: List.filled(hashes.size / keys_per_bucket + 1, [u32(0); 8]) }
-  for i, hash in hashes {
-    invariant every added in hashes[..i] { filter.may_hold(added) }
-
-    filter.add(hash)
-  }
-
+  for hash in hashes { filter.add(hash) }
   filter
 }
 
@@ -39,10 +34,6 @@ fn Filter.add(edit self, hash: u64) {
   }
 
   at = bucket_index(hash, @buckets.size)
-  prove every word in 0..8 {
-    (bit(hash, word) & ~(@buckets[at][word] | bit(hash, word))) == 0
-  }
-
   @buckets[at] = with_bits(@buckets[at], hash)
 }
 
@@ -54,14 +45,7 @@ fn with_bits(bucket: Bucket, hash: u64) -> Bucket {
   claim every word in 0..8 { result[word] == bucket[word] | bit(hash, word) }
 
   var words = bucket
-  for word in 0..8 {
-    invariant every i in 0..8 {
-      words[i] == if i < word { bucket[i] | bit(hash, i) } else { bucket[i] }
-    }
-
-    words[word] |= bit(hash, word)
-  }
-
+  for word in 0..8 { words[word] |= bit(hash, word) }
   words
 }
 
