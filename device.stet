@@ -16,9 +16,11 @@ pub port Device {
   block_count() readonly -> Size
 
   read(address: Size, edit into: [u8]) fails DeviceError
+    require into.size == block_size
 
   // Until the next flush, a power cut may lose or tear any write, in any order.
   write(address: Size, block: [u8]) keeps fails DeviceError
+    require block.size == block_size
 
   // Makes every earlier write durable.
   flush() keeps fails DeviceError

@@ -24,6 +24,7 @@ test "a listing has each live name once, in order, wherever its versions are" {
   expect volume.names("/jobs", limit: 0) == []
   expect volume.find("jobs//b") == :file("second".bytes) and volume.find("/jobs/") == :folder
   expect volume.find("/jobs/ab") is none and volume.find("/nowhere/a") is none
+  expect volume.find("/") == :folder
 }
 
 test "a folder can be removed once its last entry is, and its path then leads nowhere" {
