@@ -10,6 +10,7 @@
 
 import ../device { block_size }
 import ./keys
+import ./store { VolumeError }
 
 pub const max_value_size = 513
 
@@ -34,7 +35,7 @@ fn Header.bits(self) -> u32 {
 }
 
 fn header_at(block: [u8], at: Int) -> Header {
-  bits = Int(block.load_le32(at))
+  bits = Int(block.le32(at) else fail VolumeError.damaged)
   value_code = bits >> 18
   Header {
     shared: bits & 511,
@@ -53,7 +54,7 @@ fn restarts_start(block: [u8]) -> Int {
 }
 
 fn restart(block: [u8], index: Int) -> Int {
-  block.load_le16(restarts_start(block) + restart_size * index)
+  block.le16(restarts_start(block) + restart_size * index) else fail VolumeError.damaged
 }
 
 pub type Builder {
@@ -99,7 +100,7 @@ pub fn Builder.finish(take self) -> List<u8> {
   block
 }
 
-// A position in a page. It doesn't hold the page, so each call is given the same valid block.
+// A position in a page. It doesn't hold the page, so each call is given the same block.
 pub type Reader {
   pub readonly key: List<u8> = [],
   entry_start: Int = 0,
@@ -113,6 +114,7 @@ pub fn Reader.new() -> Reader { Reader {} }
 
 pub fn Reader.value(self, block: [u8]) -> [u8]? {
   from block
+  require block.size == block_size
 
   if @is_marker { none } else { block[@value_start..@next_entry] }
 }
@@ -121,12 +123,17 @@ pub fn Reader.stored_size(self) -> Int { @next_entry - @entry_start }
 
 // Moves to the next entry, or returns false if there's none.
 pub fn Reader.advance(edit self, block: [u8]) -> Bool {
+  require block.size == block_size
+
   if @next_entry == entries_end(block) { return false }
   header = header_at(block, @next_entry)
+  key_start = @next_entry + header_size
+  entry_end = key_start + header.rest + header.value_size
+  if entry_end > block_size or header.shared > @key.size { fail VolumeError.damaged }
+
   @entry_start = @next_entry
-  key_start = @entry_start + header_size
   @value_start = key_start + header.rest
-  @next_entry = @value_start + header.value_size
+  @next_entry = entry_end
   @is_marker = header.is_marker
   @key.truncate(header.shared)
   @key.extend(block[key_start..@value_start])
@@ -135,11 +142,14 @@ pub fn Reader.advance(edit self, block: [u8]) -> Bool {
 
 // Moves to the first entry that isn't below `key`, or returns false if there's none.
 pub fn Reader.seek(edit self, block: [u8], key: [u8]) -> Bool {
+  require block.size == block_size
+
   var low = 0, high = restart_count(block)
   while high - low > 1 {
     middle = (low + high) / 2
     at = restart(block, middle)
-    restart_key = block[at + header_size..][..header_at(block, at).rest]
+    key_end = at + header_size + header_at(block, at).rest
+    restart_key = block.slice(at + header_size, key_end) else fail VolumeError.damaged
     if key.less(restart_key) { high = middle } else { low = middle }
   }
 
@@ -151,29 +161,30 @@ pub fn Reader.seek(edit self, block: [u8], key: [u8]) -> Bool {
   false
 }
 
-// Says whether a block from the disk is a page that a Reader can rely on.
+// Says whether a block from the disk is a page as a Builder writes one, with its keys in order.
 pub fn is_valid(block: [u8]) -> Bool {
-  if block.size != block_size { return false }
-  end = entries_end(block)
-  if not (0 < end <= restarts_start(block)) { return false }
+  if block.size != block_size or not (0 < entries_end(block) <= restarts_start(block)) {
+    return false
+  }
 
-  var reader = Reader.new(), count = 0
-  while reader.next_entry < end {
-    at = reader.next_entry
-    header = header_at(block, at)
-    key_start = at + header_size
-    if key_start + header.rest + header.value_size > end { return false }
-    if header.shared > reader.key.size or header.value_size > max_value_size { return false }
-    if not (keys.id_size <= header.shared + header.rest <= keys.max_key_size) { return false }
-    if not reader.key[header.shared..].less(block[key_start..][..header.rest]) { return false }
+  has_valid_entries(block) catch _ { false }
+}
 
+fn has_valid_entries(block: [u8]) -> Bool {
+  var reader = Reader.new(), previous = List<u8>(), count = 0
+  while reader.advance(block) {
+    header = header_at(block, reader.entry_start)
+    if reader.next_entry > entries_end(block) or header.value_size > max_value_size { return false }
+    if not (keys.id_size <= reader.key.size <= keys.max_key_size) { return false }
+    if not previous.less(reader.key) { return false }
     if count % restart_interval == 0 {
-      index = count / restart_interval
-      if header.shared != 0 or index >= restart_count(block) { return false }
-      if restart(block, index) != at { return false }
+      if header.shared != 0 or restart(block, count / restart_interval) != reader.entry_start {
+        return false
+      }
     }
 
-    _ = reader.advance(block)
+    previous.clear()
+    previous.extend(reader.key)
     count += 1
   }
 

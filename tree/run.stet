@@ -153,6 +153,8 @@ pub type Writer {
 pub fn Writer.new() -> Writer { Writer {} }
 
 pub fn Writer.add(edit self, edit store: Store, key: [u8], value: [u8]?) {
+  require key.size <= keys.max_key_size, (value?.size else 0) <= page.max_value_size
+
   if not @builder.add(key, value) {
     @end_page(edit store)
     if not @builder.add(key, value) { panic("an empty page has room for any entry") }
