@@ -18,6 +18,9 @@ pub const max_blocks = 1 << 32
 const magic = "sortedruns 1"
 const cache_size = 256
 
+// This has room for about 500 runs, and the merge policy keeps fewer than 120 on the largest disk.
+const max_contents_size = block_size - 64
+
 // The disk doesn't hold what a volume would have written there.
 pub type VolumeError = not_formatted | wrong_size | damaged
 
@@ -51,6 +54,8 @@ pub type Store {
 
 // Starts a store with no blocks, in place of any that the disk holds.
 pub fn Store.format(contents: [u8]) -> Store {
+  require contents.size <= max_contents_size
+
   block_count = checked_block_count()
   sequence = newest_root(block_count)?.sequence else 0
   var store = Store {
@@ -116,6 +121,7 @@ pub fn Store.write(edit self, block: [u8]) -> BlockRef {
 pub fn Store.release(edit self, ref: BlockRef) { @space.release(ref.address - @data_start()) }
 
 pub fn Store.commit(edit self, contents: [u8]) {
+  require contents.size <= max_contents_size
   claim before Space.commit { Store.write_root returned _ }
 
   if @used_blocks() > @block_limit() { fail Crowded {} }
@@ -165,10 +171,11 @@ fn newest_root(block_count: Size) -> Root? {
 }
 
 fn Root.encode(self) -> List<u8> {
+  require @contents.size <= max_contents_size
+
   var block = concat([[0, 0, 0, 0], magic])
   for number in [@block_count, @sequence, @next_block] { leb128.put(edit block, u64(number)) }
   cursor.put_length_prefixed(edit block, @contents)
-  if block.size > block_size { panic("a root's contents fit in its block") }
   block.grow_to(block_size, 0)
   block.store_le32(0, crc.crc32c(0, block[4..]))
   block
