@@ -7,11 +7,18 @@ import ./device { Device, DeviceError, block_size }
 
 const sector_size = 512
 
+// Memory is taken in chunks that are large enough for the system to back them with huge pages.
+const max_chunk_frames = 4096
+
+// Room for one block's bytes. Frame 0 is all zeros, and stands for each block that's never written.
+type Frame = Size
+
 pub shared type SimulatedDisk {
-  // A block that has never been written is empty here, and reads as zeros.
-  blocks: List<List<u8>>,
-  // What each block held at the last flush, for those that have been written since.
-  flushed: Map<Int, List<u8>> = Map(),
+  frames: List<Frame>,
+  // Each block that has been written since the last flush, with the frame that it had then.
+  flushed: List<(Size, Frame)> = [],
+  is_dirty: List<Bool>,
+  memory: Memory,
   calls_until_failure: Size? = none,
   // How many times each block has been written.
   pub readonly wear: List<Int>,
@@ -19,8 +26,22 @@ pub shared type SimulatedDisk {
   pub readonly writes: Int = 0,
 }
 
+type Memory {
+  chunk_frames: Int where it > 0,
+  chunks: List<List<u8>> = [],
+  frame_count: Size = 1,
+  free: List<Frame> = [],
+}
+
 pub fn SimulatedDisk.new(block_count: Size) -> SimulatedDisk {
-  SimulatedDisk { blocks: List.filled(block_count, List<u8>()), wear: List.filled(block_count, 0) }
+  SimulatedDisk {
+    frames: List.filled(block_count, 0),
+    is_dirty: List.filled(block_count, false),
+    memory: Memory {
+      chunk_frames: if block_count < max_chunk_frames { 16 } else { max_chunk_frames },
+    },
+    wear: List.filled(block_count, 0),
+  }
 }
 
 // Lets this many more reads, writes and flushes succeed, and fails the rest until `recover`.
@@ -31,48 +52,59 @@ pub fn SimulatedDisk.recover(edit self) { @calls_until_failure = none }
 // Keeps, loses or tears each write that hasn't been flushed, as the seed decides.
 pub fn SimulatedDisk.cut_power(edit self, seed: Int) {
   var rng = random.new(seed)
-  for address, before in @flushed {
+  for (address, before) in @flushed {
     lost_from = match rng.below(3) {
       0 => 0
       1 => rng.below(block_size / sector_size) * sector_size
       else => block_size
     }
 
-    copy_or_zero(edit @blocks[address][lost_from..], before, lost_from)
+    var lost = [u8(0); block_size]
+    @memory.read(before, edit lost)
+    @memory.bytes(@frames[address])[lost_from..].copy_from(lost[lost_from..])
   }
 
-  @flushed.clear()
+  @forget_flushed()
   @recover()
 }
 
 // Flips the bits of one byte, as worn media would.
 pub fn SimulatedDisk.damage(edit self, address: Size, offset: Size) {
-  require address < @blocks.size, offset < block_size
+  require address < @frames.size, offset < block_size
 
-  @blocks[address].grow_to(block_size, 0)
-  @blocks[address][offset] ^= 0xff
+  if @frames[address] == 0 {
+    @frames[address] = @memory.take_frame()
+    @memory.bytes(@frames[address]).fill(0)
+  }
+
+  @memory.bytes(@frames[address])[offset] ^= 0xff
 }
 
 pub SimulatedDisk is Device {
-  fn block_count(self) -> Size { @blocks.size }
+  fn block_count(self) -> Size { @frames.size }
 
   fn read(edit self, address: Size, edit into: [u8]) fails DeviceError {
     @begin_call()
     @reads += 1
-    copy_or_zero(edit into, @blocks[address], 0)
+    @memory.read(@frames[address], edit into)
   }
 
   fn write(edit self, address: Size, block: [u8]) fails DeviceError {
     @begin_call()
     @writes += 1
     @wear[address] += 1
-    before = replace(edit @blocks[address], copy block)
-    if not @flushed.has(address) { @flushed.put(address, before) }
+    if not @is_dirty[address] {
+      @is_dirty[address] = true
+      @flushed.push((address, @frames[address]))
+      @frames[address] = @memory.take_frame()
+    }
+
+    @memory.bytes(@frames[address]).copy_from(block)
   }
 
   fn flush(edit self) fails DeviceError {
     @begin_call()
-    @flushed.clear()
+    @forget_flushed()
   }
 }
 
@@ -82,6 +114,30 @@ fn SimulatedDisk.begin_call(edit self) fails DeviceError {
   @calls_until_failure = calls - 1
 }
 
-fn copy_or_zero(edit into: [u8], block: [u8], offset: Int) {
-  if block.is_empty() { into.fill(0) } else { into.copy_from(block[offset..]) }
+fn SimulatedDisk.forget_flushed(edit self) {
+  for (address, before) in @flushed {
+    @is_dirty[address] = false
+    if before != 0 { @memory.free.push(before) }
+  }
+
+  @flushed.clear()
+}
+
+// The frame may hold anything.
+fn Memory.take_frame(edit self) -> Frame {
+  if @free.pop() is some(frame) { return frame }
+  if @frame_count / @chunk_frames == @chunks.size {
+    @chunks.push(List.filled(@chunk_frames * block_size, u8(0)))
+  }
+
+  @frame_count += 1
+  @frame_count - 1
+}
+
+fn Memory.bytes(self, frame: Frame) -> edit [u8] {
+  @chunks[frame / @chunk_frames].chunk(frame % @chunk_frames, block_size)
+}
+
+fn Memory.read(self, frame: Frame, edit into: [u8]) {
+  if frame == 0 { into.fill(0) } else { into.copy_from(@bytes(frame)) }
 }
