@@ -1,3 +1,10 @@
+import random
+import ../device { Device }
+import ../simulated { SimulatedDisk }
+import ./helpers { add_entry }
+import ./keys
+import ./run { Version }
+
 test depth {
   10_000, []                                       => 0
   10_000, [10_000, 10_000]                         => 0
@@ -5,4 +12,49 @@ test depth {
   10_000, [10_000, 10_000, 10_000, 13_000, 90_000] => 4
   10_000, [90_000, 20_000]                         => 2
   100, [2000, 9000]                                => 1
+}
+
+fn key(number: Int) -> List<u8> { keys.of(u64(number / 700), number.zero_pad(9)) }
+
+fn value_of(version: Version) -> [u8]? {
+  if version is :live(value) { value[..] } else { none }
+}
+
+// Layer 0 is the buffer, and the rest are runs. They're large enough to take several windows.
+test "a merge keeps each key's newest version, and each marker that an older run needs" (seed: u32)
+    with Device = SimulatedDisk.new(1024) {
+  set_time_limit(120s)
+  var rng = random.new(seed), layers = List.filled(4, Map<Int, Version>())
+  (count, value_size) = [(30, 500), (2000, 30)][Int(rng.below(8) == 0)]
+  for age, edit layer in layers {
+    density = 1 + rng.below(8)
+    for number in 0..count {
+      if number > 0 and rng.below(8) >= density { continue }
+      is_marker = age < 3 and rng.below(3) == 0
+      layer[number] = if is_marker { :deleted } else { :live(List.filled(value_size, u8(age))) }
+    }
+  }
+
+  var store = Store.format(""), buffer = Records {}, merger = Merger.new()
+  buffered = layers[0].map((number, version) => buffer.add(key(number), value_of(version)))
+  runs = layers[1..].filter_map(layer => {
+    var writer = Writer.new()
+    for number, version in layer {
+      add_entry(edit writer, edit store, key(number), value_of(version))
+    }
+
+    writer.finish(edit store)
+  })
+
+  (depth, low, high) = (rng.below(4), rng.below(count), rng.below(count))
+  purged = Range { low: key(low), high: key(high) }
+  written = merger.write(edit store, buffer.bytes, buffered, runs, depth, purged)
+  for number in 0..count {
+    taken = if low <= number < high { 4 } else { depth + 1 }
+    newest = layers[..taken].filter_map(layer => layer.get(number).map(v => copy v)).first()
+    found = if written is some(new) { new.get(edit store, key(number)) } else { none }
+    may_go = newest == :deleted and not layers[taken..].any(layer => layer.has(number))
+    if may_go and taken == 4 { expect found is none }
+    expect found == newest or (may_go and found is none)
+  }
 }

@@ -10,6 +10,7 @@
 
 import ../device { block_size }
 import ./keys
+import ./records { Records }
 import ./store { VolumeError }
 
 pub const max_value_size = 513
@@ -27,22 +28,20 @@ pub fn weight(key_size: Int, value_size: Int) -> Int {
 // The entries of a page that has refused one more weigh at least this much.
 pub const full_page_weight = block_size - footer_size - weight(keys.max_key_size, max_value_size)
 
-type Header { shared: Int, rest: Int, value_size: Int, is_marker: Bool }
+type Header { shared: Size, rest: Size, value_size: Size, is_marker: Bool }
 
-fn Header.bits(self) -> u32 {
-  value_code = if @is_marker { 0 } else { @value_size + 1 }
-  u32(@shared | (@rest << 9) | (value_code << 18))
-}
-
-fn header_at(block: [u8], at: Int) -> Header {
-  bits = Int(block.le32(at) else fail VolumeError.damaged)
-  value_code = bits >> 18
+inline fn Header.of(bits: u32) -> Header {
+  value_code = Int(bits >> 18)
   Header {
     shared: bits & 511,
     rest: (bits >> 9) & 511,
     value_size: max(value_code - 1, 0),
     is_marker: value_code == 0,
   }
+}
+
+fn header_at(block: [u8], at: Int) -> Header {
+  Header.of(block.le32(at) else fail VolumeError.damaged)
 }
 
 fn entries_end(block: [u8]) -> Int { block.load_le16(block_size - footer_size) }
@@ -58,46 +57,175 @@ fn restart(block: [u8], index: Int) -> Int {
 }
 
 pub type Builder {
-  entries: List<u8> = [],
-  restarts: List<u8> = [],
-  count: Int = 0,
-  pub readonly last_key: List<u8> = [],
+  // The page, and slack for copies that overshoot.
+  block: List<u8> = List.filled(block_size + records.slack, 0),
+  end: Size = 0,
+  restarts: List<u16> = [],
+  count: Size = 0,
+  // The sum of its entries' weights.
+  pub readonly weight: Int = 0,
+  last: Records = Records {},
 }
 
 pub fn Builder.new() -> Builder { Builder {} }
 
 pub fn Builder.is_empty(self) -> Bool { @count == 0 }
 
-// Adds an entry whose key is above the last, or returns false if there's no room for it.
-pub fn Builder.add(edit self, key: [u8], value: [u8]?) -> Bool {
-  require key.size <= keys.max_key_size, (value?.size else 0) <= max_value_size
-
-  bytes = value else []
-  is_restart = @count % restart_interval == 0
-  shared = if is_restart { 0 } else { key.common_prefix(@last_key).size }
-  rest = key[shared..]
-  room = block_size - footer_size - @entries.size - @restarts.size
-  if weight(rest.size, bytes.size) > room { return false }
-
-  if is_restart { @restarts.put_le16(u16(@entries.size)) }
-  header = Header { shared, rest: rest.size, value_size: bytes.size, is_marker: value is none }
-  @entries.put_le32(header.bits())
-  @entries.extend(rest)
-  @entries.extend(bytes)
-  @last_key.truncate(shared)
-  @last_key.extend(rest)
-  @count += 1
-  true
+pub fn Builder.first_key(self) -> [u8] {
+  @block[header_size..header_size + Header.of(@block.load_le32(0)).rest]
 }
 
-pub fn Builder.finish(take self) -> List<u8> {
-  end = @entries.size
-  var block = take @entries
-  block.grow_to(block_size - footer_size - @restarts.size, 0)
-  block.extend(@restarts)
-  block.put_le16(u16(end))
-  block.put_le16(u16(@restarts.size / restart_size))
-  block
+pub fn Builder.last_key(self) -> [u8] { records.key(@last.bytes, records.first_offset) }
+
+// Adds records in key order, above the last, until there's no room. Returns how many it added.
+pub simd fn Builder.add(edit self, bytes: [u8], items: [Size]) -> Size {
+  var end = @end, count = @count, total = @weight
+  var room = block_size - footer_size - restart_size * @restarts.size
+  var previous_bytes = @last.bytes[..], previous: Size = records.first_offset
+  edit block = @block[..block_size + records.slack]
+  for at in items {
+    key_size = records.key_size(bytes, at)
+    value_code = records.value_code(bytes, at)
+    value_size = max(value_code - 1, 0)
+    if key_size > keys.max_key_size or value_size > max_value_size {
+      panic("an entry is too large")
+    }
+
+    key_start = at + records.header_size
+    is_restart = count % restart_interval == 0
+    shared = if is_restart {
+      0
+    } else {
+      limit = min(key_size, records.key_size(previous_bytes, previous))
+      records.common_size(bytes, key_start, previous_bytes, previous + records.header_size, limit)
+    }
+
+    rest = key_size - shared
+    if end + weight(rest, value_size) > room { break }
+    if is_restart {
+      @restarts.push(u16(end))
+      room -= restart_size
+    }
+
+    block.store_le32(end, u32(shared | (rest << 9) | (value_code << 18)))
+    records.copy_roughly(
+      edit block,
+      end + header_size,
+      bytes,
+      key_start + shared,
+      rest + value_size,
+    )
+    end += header_size + rest + value_size
+    total += weight(key_size, value_size)
+    count += 1
+    (previous_bytes, previous) = (bytes, at)
+  }
+
+  added = count - @count
+  (@end, @count, @weight) = (end, count, total)
+  if added > 0 {
+    @last.clear()
+    _ = @last.add_copy(bytes, items[added - 1])
+  }
+
+  added
+}
+
+pub fn Builder.finish(edit self) -> edit [u8] {
+  start = block_size - footer_size - restart_size * @restarts.size
+  @block[@end..start].fill(0)
+  for i, offset in @restarts { @block.store_le16(start + restart_size * i, offset) }
+  @block.store_le16(block_size - footer_size, u16(@end))
+  @block.store_le16(block_size - 2, u16(@restarts.size))
+  @block[..block_size]
+}
+
+pub fn Builder.clear(edit self) {
+  (@end, @count, @weight) = (0, 0, 0)
+  @restarts.clear()
+}
+
+// Adds a valid page's entries to some records, and lists them in `items`. It may leave out some of
+// those that are below `low`, or not below `high`.
+pub simd fn unpack(
+  block: [u8],
+  page_weight: Size,
+  low: [u8]?,
+  high: [u8]?,
+  edit into: Records,
+  edit items: List<Size>,
+) {
+  require block.size == block_size
+
+  var at: Size = if low is some(key) { restart(block, group_of(block, key)) } else { 0 }
+  last_group = if high is some(key) { group_of(block, key) } else { restart_count(block) - 1 }
+  stop = if last_group + 1 < restart_count(block) {
+    restart(block, last_group + 1)
+  } else {
+    entries_end(block)
+  }
+
+  into.reserve(page_weight)
+  var end = into.end, previous = into.end
+  edit bytes = into.bytes[..]
+
+  // The start of the last key stays in a register, since a load of bytes that were just stored by
+  // several instructions has to wait for them.
+  var head = [u8(0); 32]
+  while at < stop {
+    bits = block.load_le32(at)
+    header = Header.of(bits)
+    key_size = header.shared + header.rest
+    size = key_size + header.value_size
+    key_start = end + records.header_size
+    bytes.store_le32(end, records.header(key_size, bits >> 18))
+
+    // The shared bytes were stored earlier in the page, so this is inside it.
+    from = at + header_size - header.shared
+    at = from + size
+    if header.shared <= 32
+        and size <= records.step_size
+        and from + records.step_size <= block_size {
+      stored = block[from..from + records.step_size]
+      shared = u8(header.shared)
+      for k in 0..32 {
+        head[k] = if lane_numbers[k] < shared { head[k] } else { stored[k] }
+      }
+
+      edit out = bytes[key_start..key_start + records.step_size]
+      for k in 0..32 { out[k] = head[k] }
+      out[32..].copy_from(stored[32..])
+    } else {
+      bytes[key_start..key_start + size].copy_from(block[from..at])
+      bytes.copy_items(previous + records.header_size, key_start, header.shared)
+      for k in 0..32 { head[k] = bytes[key_start + k] }
+    }
+
+    items.push(end)
+    previous = end
+    end = key_start + size
+  }
+
+  into.end = end
+}
+
+const lane_numbers: [u8; 32] = [
+  0, 1, 2, 3, 4, 5, 6, 7, 8, 9, 10, 11, 12, 13, 14, 15,
+  16, 17, 18, 19, 20, 21, 22, 23, 24, 25, 26, 27, 28, 29, 30, 31,
+]
+
+// The last restart whose key isn't above this one, or else the first.
+fn group_of(block: [u8], key: [u8]) -> Int {
+  var low = 0, high = restart_count(block)
+  while high - low > 1 {
+    middle = (low + high) / 2
+    at = restart(block, middle)
+    key_end = at + header_size + header_at(block, at).rest
+    restart_key = block.slice(at + header_size, key_end) else fail VolumeError.damaged
+    if key.less(restart_key) { high = middle } else { low = middle }
+  }
+
+  low
 }
 
 // A position in a page. It doesn't hold the page, so each call is given the same block.
@@ -144,16 +272,7 @@ pub fn Reader.advance(edit self, block: [u8]) -> Bool {
 pub fn Reader.seek(edit self, block: [u8], key: [u8]) -> Bool {
   require block.size == block_size
 
-  var low = 0, high = restart_count(block)
-  while high - low > 1 {
-    middle = (low + high) / 2
-    at = restart(block, middle)
-    key_end = at + header_size + header_at(block, at).rest
-    restart_key = block.slice(at + header_size, key_end) else fail VolumeError.damaged
-    if key.less(restart_key) { high = middle } else { low = middle }
-  }
-
-  @next_entry = restart(block, low)
+  @next_entry = restart(block, group_of(block, key))
   while @advance(block) {
     if not @key.less(key) { return true }
   }

@@ -1,11 +1,60 @@
+import random
+
 type Entry = (List<u8>, List<u8>?)
 
-// Returns a page, and the entries that fit in it.
-fn build(entries: [Entry]) -> (List<u8>, [Entry]) {
-  var builder = Builder.new(), count = 0
-  for (key, value) in entries {
-    if not builder.add(key, value.map(bytes => bytes[..])) { break }
-    count += 1
+// The format, written plainly.
+type PlainBuilder {
+  entries: List<u8> = [],
+  restarts: List<u8> = [],
+  count: Int = 0,
+  last_key: List<u8> = [],
+}
+
+// Adds an entry whose key is above the last, or returns false if there's no room for it.
+fn PlainBuilder.add(edit self, key: [u8], value: [u8]?) -> Bool {
+  require key.size <= keys.max_key_size, (value?.size else 0) <= max_value_size
+
+  bytes = value else []
+  is_restart = @count % restart_interval == 0
+  shared = if is_restart { 0 } else { key.common_prefix(@last_key).size }
+  rest = key[shared..]
+  room = block_size - footer_size - @entries.size - @restarts.size
+  if weight(rest.size, bytes.size) > room { return false }
+
+  if is_restart { @restarts.put_le16(u16(@entries.size)) }
+  header = Header { shared, rest: rest.size, value_size: bytes.size, is_marker: value is none }
+  @entries.put_le32(header.bits())
+  @entries.extend(rest)
+  @entries.extend(bytes)
+  @last_key.truncate(shared)
+  @last_key.extend(rest)
+  @count += 1
+  true
+}
+
+fn PlainBuilder.finish(take self) -> List<u8> {
+  end = @entries.size
+  var block = take @entries
+  block.grow_to(block_size - footer_size - @restarts.size, 0)
+  block.extend(@restarts)
+  block.put_le16(u16(end))
+  block.put_le16(u16(@restarts.size / restart_size))
+  block
+}
+
+fn Header.bits(self) -> u32 {
+  value_code = if @is_marker { 0 } else { @value_size + 1 }
+  u32(@shared | (@rest << 9) | (value_code << 18))
+}
+
+// Returns a page, and the entries that fit in it. They're added in batches of this size.
+fn build(entries: [Entry], batch_size: Size = 50) -> (List<u8>, [Entry]) {
+  var packed = Records {}, builder = Builder.new(), count = 0
+  items = entries.map(((key, value)) => packed.add(key, value.map(bytes => bytes[..])))
+  for batch in items.chunks(batch_size) {
+    added = builder.add(packed.bytes, batch)
+    count += added
+    if added < batch.size { break }
   }
 
   (builder.finish(), entries[..count])
@@ -59,3 +108,38 @@ test "a damaged page is refused, or is still safe to read" (at: u16, byte: u8) {
 expect not is_valid(List.filled(block_size, u8(0)))
 expect not is_valid(List.filled(block_size, u8(0xff)))
 expect not is_valid(build([(keys.of(1, "b"), none), (keys.of(1, "a"), none)]).0)
+
+fn random_entries(edit rng: random.Rng) -> List<Entry> {
+  stem = List.filled(rng.below([20, 40, 230][rng.below(3)]), u8('s'))
+  (letters, most_value) = ([2, 16, 256][rng.below(3)], [2, 70, 514][rng.below(3)])
+  var names = List
+    .filled_by(1 + rng.below(300), _ => {
+      ending = List.filled_by(rng.below(26), _ => u8(rng.below(letters)))
+      keys.of(u64(rng.below(2)), stem + ending)
+    })
+    .sorted()
+
+  names.dedup()
+  names.map(key => {
+    value: List<u8>? = List.filled_by(rng.below(most_value), i => u8.wrap(i))
+    (key, if rng.below(3) == 0 { none } else { value })
+  })
+}
+
+test "a page is built as the plain version would, and unpacks to its entries" (seed: u32) {
+  var rng = random.new(seed), plain = PlainBuilder {}
+  entries = random_entries(edit rng)
+  for (key, value) in entries {
+    if not plain.add(key, value.map(bytes => bytes[..])) { break }
+  }
+
+  (block, held) = build(entries, 1 + rng.below(40))
+  expect block == plain.finish()
+
+  total = held.sum(((key, value)) => weight(key.size, value?.size else 0))
+  var unpacked = Records {}, items = List<Size>()
+  unpack(block, total, none, none, edit unpacked, edit items)
+  expect held == items.map(at => {
+    (copy records.key(unpacked.bytes, at), records.value(unpacked.bytes, at).map(v => copy v))
+  })
+}

@@ -10,6 +10,7 @@ import ../device { block_size }
 import ./filter { Filter }
 import ./keys { Range }
 import ./page
+import ./records { Records }
 import ./store { BlockRef, Store, VolumeError }
 
 pub const ref_size = 8
@@ -84,6 +85,13 @@ pub fn Run.release(self, edit store: Store) {
 // Never false for a key that the run holds. It takes the key's `filter.hash`, and reads no block.
 pub fn Run.may_hold(self, hash: u64) -> Bool { @filter.may_hold(hash) }
 
+// This takes no branch on what it reads, so that the processor fetches from every filter at once.
+pub inline fn any_may_hold(runs: [Run], hash: u64) -> Bool {
+  var found = false
+  for each in runs { found |= each.may_hold(hash) }
+  found
+}
+
 // Reads at most one block.
 pub fn Run.get(self, edit store: Store, key: [u8]) -> Version? {
   candidate = try @pages.get(@pages.partition_point(each => each.last_key.less(key)))
@@ -98,6 +106,39 @@ pub fn Run.get(self, edit store: Store, key: [u8]) -> Version? {
 fn Run.span(self, range: Range) -> (Int, Int) {
   start = @pages.partition_point(each => each.last_key.less(range.low))
   (start, start + @pages[start..].partition_point(each => each.first_key.less(range.high)))
+}
+
+// Returns a key above `low`, such that the run has about this many pages between the two.
+pub fn Run.key_after_pages(self, low: [u8], count: Size) -> [u8]? {
+  from self
+  require count > 0
+
+  start = @pages.partition_point(each => each.last_key.less(low))
+  (try @pages.get(start + count)).first_key
+}
+
+// Adds the run's entries in a range to some records, and lists them in `items`.
+pub fn Run.unpack(
+  self,
+  edit store: Store,
+  range: Range,
+  edit into: Records,
+  edit items: List<Size>,
+) {
+  (start, end) = @span(range)
+  for each in @pages[start..end] {
+    low: [u8]? = if each.first_key.less(range.low) { range.low[..] } else { none }
+    high: [u8]? = if each.last_key.less(range.high) { none } else { range.high[..] }
+    first = items.size
+    page.unpack(store.read(each.ref), each.weight, low, high, edit into, edit items)
+    if high is some(key) {
+      items.truncate(first + records.count_below(into.bytes, items[first..], key))
+    }
+
+    if low is some(key) {
+      items.remove_range(first, first + records.count_below(into.bytes, items[first..], key))
+    }
+  }
 }
 
 // Reads the entries of a run that are in a range. It's always at one of them.
@@ -144,34 +185,34 @@ pub fn Cursor.advance(edit self, edit store: Store) -> Bool {
 pub type Writer {
   pages: List<Page> = [],
   hashes: List<u64> = [],
-  // These describe the page that's being filled.
   builder: page.Builder = page.Builder.new(),
-  first_key: List<u8> = [],
-  weight: Int = 0,
 }
 
 pub fn Writer.new() -> Writer { Writer {} }
 
-pub fn Writer.add(edit self, edit store: Store, key: [u8], value: [u8]?) {
-  require key.size <= keys.max_key_size, (value?.size else 0) <= page.max_value_size
+// Adds records that are in key order.
+pub fn Writer.add(edit self, edit store: Store, bytes: [u8], items: [Size]) {
+  for at in items { @hashes.push(filter.hash(records.key(bytes, at))) }
 
-  if not @builder.add(key, value) {
+  // An empty page has room for any entry.
+  var added = @builder.add(bytes, items)
+  while added < items.size {
     @end_page(edit store)
-    if not @builder.add(key, value) { panic("an empty page has room for any entry") }
+    added += @builder.add(bytes, items[added..])
   }
-
-  if @weight == 0 { @first_key = key }
-  @weight += page.weight(key.size, value?.size else 0)
-  @hashes.push(filter.hash(key))
 }
 
 fn Writer.end_page(edit self, edit store: Store) {
   if @builder.is_empty() { return }
-  builder = replace(edit @builder, page.Builder.new())
-  last_key = copy builder.last_key
-  ref = store.write(builder.finish())
-  @pages.push(Page { ref, first_key: @first_key.take(), last_key, weight: @weight })
-  @weight = 0
+  ref = store.write(@builder.finish())
+  @pages.push(Page {
+    ref,
+    first_key: @builder.first_key(),
+    last_key: @builder.last_key(),
+    weight: @builder.weight,
+  })
+
+  @builder.clear()
 }
 
 // Returns none if no entry was added.
@@ -199,15 +240,12 @@ pub fn Run.write_cut(self, edit store: Store, range: Range) -> Cut? {
   (start, end) = @span(range)
   below = Range { low: @pages[start].first_key, high: range.low }
   above = Range { low: range.high, high: keys.after(@pages[end - 1].last_key) }
-  var writer = Writer.new()
+  var edges = Records {}, items = List<Size>(), writer = Writer.new()
   for edge in [below, above] {
-    var entries = @cursor(edit store, edge) else continue
-    loop {
-      writer.add(edit store, entries.key(), entries.value())
-      if not entries.advance(edit store) { break }
-    }
+    if edge.low.less(edge.high) { @unpack(edit store, edge, edit edges, edit items) }
   }
 
+  writer.add(edit store, edges.bytes, items)
   writer.end_page(edit store)
   for each in @pages[start..end] { store.release(each.ref) }
   for ref in @index { store.release(ref) }

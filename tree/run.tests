@@ -1,5 +1,6 @@
 import ../device { Device }
 import ../simulated { SimulatedDisk }
+import ./helpers { add_entry }
 
 with Device = SimulatedDisk.new(1200)
 
@@ -15,8 +16,8 @@ fn write_numbers(edit store: Store, end: Int, value_size: Size) -> Run {
   var writer = Writer.new()
   for number in 0..end by 2 {
     match expected(number, end, value_size) {
-      some(:live(value)) => writer.add(edit store, key(number), value)
-      else => writer.add(edit store, key(number), none)
+      some(:live(value)) => add_entry(edit writer, edit store, key(number), value)
+      else => add_entry(edit writer, edit store, key(number), none)
     }
   }
 
@@ -46,7 +47,7 @@ test "the heaviest entries fit in the blocks that capacity allows them" {
   value = List.filled(each(0, 415, 513), u8(1))
   var store = Store.format(""), writer = Writer.new()
   for number in 0..capacity(blocks) / page.weight(keys.max_key_size, value.size) {
-    writer.add(edit store, keys.of(u64(number) << 48, "n".repeat(255)), value)
+    add_entry(edit writer, edit store, keys.of(u64(number) << 48, "n".repeat(255)), value)
   }
 
   expect writer.finish(edit store) is not none and store.used_blocks() <= blocks

@@ -1,5 +1,5 @@
 // Reads the buffer and some runs side by side, and gives each key once, in order, with its newest
-// version. Listings and merges both go through here.
+// version.
 
 import sorted { SortedMap }
 import ./keys { Range }

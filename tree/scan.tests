@@ -1,5 +1,6 @@
 import ../device { Device }
 import ../simulated { SimulatedDisk }
+import ./helpers { add_entry }
 
 with Device = SimulatedDisk.new(256)
 
@@ -12,8 +13,8 @@ fn write_run(edit store: Store, entries: Buffer) -> Run? {
   var writer = run.Writer.new()
   for entry in entries.iter() {
     match entry.value {
-      :live(value) => writer.add(edit store, entry.key, value)
-      :deleted => writer.add(edit store, entry.key, none)
+      :live(value) => add_entry(edit writer, edit store, entry.key, value)
+      :deleted => add_entry(edit writer, edit store, entry.key, none)
     }
   }
 

@@ -8,9 +8,10 @@ import leb128
 import ../device { block_size }
 import ./filter
 import ./keys { FolderId, Range }
-import ./merge
+import ./merge { Merger }
 import ./pacing { Candidate, Pacer }
 import ./page
+import ./records { Records }
 import ./run { Cut, Run, Version }
 import ./scan { Buffer, Scan }
 import ./store { BlockRef, Crowded, Store, VolumeError }
@@ -32,6 +33,7 @@ pub type Tree {
   buffer_limit: Size,
   waste: Ledger = Ledger.new(),
   pacer: Pacer = Pacer.new(),
+  merger: Merger = Merger.new(),
 }
 
 pub fn Tree.format(buffer_limit: Size) -> Tree {
@@ -188,7 +190,13 @@ fn Tree.flush(edit self, purged: Range) {
 
 fn Tree.merge_newest(edit self, depth: Size, purged: Range) {
   @store.begin()
-  newest = merge.write(edit @store, @buffer, @runs[..depth], @runs[depth..], purged)
+  var packed = Records {}, buffered = List<Size>()
+  for entry in @buffer.iter() {
+    value: [u8]? = if entry.value is :live(bytes) { bytes[..] } else { none }
+    buffered.push(packed.add(entry.key, value))
+  }
+
+  newest = @merger.write(edit @store, packed.bytes, buffered, @runs, depth, purged)
   for each in @runs[..depth] { each.release(edit @store) }
 
   var heads = List<BlockRef>(), cuts = List<Cut?>()

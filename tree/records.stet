@@ -1,0 +1,97 @@
+// Entries with their whole keys, packed one after another in memory. A record is named by its
+// offset.
+//
+//     record:  the key's size (2 bytes), 0 for a marker or else the value's size plus 1 (2 bytes),
+//              the key, the value
+//
+// Loops over records move a fixed number of bytes where they can, since a copy of the exact size
+// takes a branch that's hard to predict. So there's always some slack after the last record.
+
+import masks
+
+pub const header_size = 4
+
+// A record whose key and value take no more than this is copied in one step.
+pub const step_size = 96
+pub const slack = header_size + step_size
+
+// No record is at offset 0, so that can stand for none.
+pub const first_offset = 4
+
+pub data Records { bytes: List<u8> = [], end: Size = first_offset }
+
+pub fn Records.clear(edit self) { @end = first_offset }
+
+// Makes room for this many more bytes of records.
+pub inline fn Records.reserve(edit self, size: Size) {
+  if @end + size + slack > @bytes.size { @bytes.grow_to(2 * (@end + size + slack), 0) }
+}
+
+pub fn Records.add(edit self, key: [u8], value: [u8]?) -> Size {
+  value_bytes = value else []
+  at = @end
+  @reserve(header_size + key.size + value_bytes.size)
+  @bytes.store_le32(at, header(key.size, if value is none { 0 } else { value_bytes.size + 1 }))
+  value_start = at + header_size + key.size
+  @end = value_start + value_bytes.size
+  @bytes[at + header_size..value_start].copy_from(key)
+  @bytes[value_start..@end].copy_from(value_bytes)
+  at
+}
+
+// Adds a record from other Records' bytes.
+pub inline fn Records.add_copy(edit self, bytes: [u8], from: Size) -> Size {
+  at = @end
+  size = size_of(bytes, from)
+  @reserve(size)
+  copy_roughly(edit @bytes, at, bytes, from, size)
+  @end = at + size
+  at
+}
+
+// Copies at least `size` bytes, and at least `step_size`.
+pub inline fn copy_roughly(edit into: [u8], at: Size, bytes: [u8], from: Size, size: Size) {
+  into[at..at + step_size].copy_from(bytes[from..from + step_size])
+  if size > step_size { into[at..at + size].copy_from(bytes[from..from + size]) }
+}
+
+pub inline fn header(key_size: Size, value_code: Size) -> u32 { u32(key_size | (value_code << 16)) }
+
+pub inline fn key_size(bytes: [u8], at: Size) -> Size { bytes.load_le16(at) }
+
+pub inline fn value_code(bytes: [u8], at: Size) -> Size { bytes.load_le16(at + 2) }
+
+pub inline fn is_marker(bytes: [u8], at: Size) -> Bool { value_code(bytes, at) == 0 }
+
+pub inline fn value_size(bytes: [u8], at: Size) -> Size { max(value_code(bytes, at) - 1, 0) }
+
+pub inline fn size_of(bytes: [u8], at: Size) -> Size {
+  header_size + key_size(bytes, at) + value_size(bytes, at)
+}
+
+pub inline fn key(bytes: [u8], at: Size) -> [u8] {
+  bytes[at + header_size..at + header_size + key_size(bytes, at)]
+}
+
+pub inline fn folder(bytes: [u8], at: Size) -> u64 { bytes.load_be64(at + header_size) }
+
+pub inline fn value(bytes: [u8], at: Size) -> [u8]? {
+  start = at + header_size + key_size(bytes, at)
+  if is_marker(bytes, at) { none } else { bytes[start..start + value_size(bytes, at)] }
+}
+
+// How many of these records, which are in key order, are below a key.
+pub fn count_below(bytes: [u8], sorted: [Size], bound: [u8]) -> Size {
+  sorted.partition_point(at => key(bytes, at).less(bound))
+}
+
+// How many bytes are the same at two places, up to `limit`. It reads up to 32 bytes further.
+pub inline fn common_size(a: [u8], a_start: Size, b: [u8], b_start: Size, limit: Size) -> Size {
+  var same: Size = 0
+  loop {
+    (x, y) = (a[a_start + same..a_start + same + 32], b[b_start + same..b_start + same + 32])
+    different = masks.bitmask_x32(k => x[k] != y[k])
+    same += different.trailing_zeros()
+    if different != 0 or same >= limit { return min(same, limit) }
+  }
+}
