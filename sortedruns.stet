@@ -7,7 +7,7 @@
 pub module
 
 import ./device { DeviceError }
-import ./tree/keys { FolderId, Range }
+import ./tree/keys { FolderId, Key, Range }
 import ./tree/page
 import ./tree/store
 import ./tree/tree { Tree }
@@ -90,21 +90,21 @@ pub fn Volume.usage(self) -> Usage {
   }
 }
 
-pub fn Volume.create_file(edit self, path: Str, record: [u8] = [])
+pub simd fn Volume.create_file(edit self, path: Str, record: [u8] = [])
     fails Refusal | DeviceError | VolumeError uses device.Device {
   if record.size > max_record_size { fail Refusal.record_too_large }
   key = @unused_key(path)
-  @add(key, file_value(record))
+  @add(key, file_tag, record)
 }
 
 pub fn Volume.create_folder(edit self, path: Str) fails Refusal | DeviceError | VolumeError
     uses device.Device {
   key = @unused_key(path)
-  @add(key, concat([[folder_tag], @tree.new_folder_id().be_bytes()]))
+  @add(key, folder_tag, @tree.new_folder_id().be_bytes())
 }
 
 // Returns none if the path, or a folder on the way to it, doesn't exist.
-pub fn Volume.find(edit self, path: Str) -> Node? fails Refusal | DeviceError | VolumeError
+pub simd fn Volume.find(edit self, path: Str) -> Node? fails Refusal | DeviceError | VolumeError
     uses device.Device {
   if names_root(path) { return :folder }
   key = @key_of(path) catch Refusal.not_found { return none }
@@ -132,9 +132,8 @@ pub fn Volume.update_file(edit self, path: Str, record: [u8])
     fails Refusal | DeviceError | VolumeError uses device.Device {
   if record.size > max_record_size { fail Refusal.record_too_large }
   key = @key_of(path)
-  value = @tree.get(key) else fail Refusal.not_found
-  if folder_in(value) is not none { fail Refusal.is_a_folder }
-  @replace(key, value.size, key, file_value(record))
+  size = @file_value_size(key)
+  @replace(key, size, key, file_tag, record)
 }
 
 // Moves a file or a whole folder to a path that's unused. No crash leaves it at both or neither.
@@ -148,16 +147,15 @@ pub fn Volume.rename(edit self, from: Str, to: Str) fails Refusal | DeviceError 
     @known_folders.clear()
   }
 
-  @replace(key, value.size, new_key, value)
+  @replace(key, value.size, new_key, value[0], value[1..])
 }
 
-pub fn Volume.remove_file(edit self, path: Str) fails Refusal | DeviceError | VolumeError
+pub simd fn Volume.remove_file(edit self, path: Str) fails Refusal | DeviceError | VolumeError
     uses device.Device {
   key = @key_of(path)
-  value = @tree.get(key) else fail Refusal.not_found
-  if folder_in(value) is not none { fail Refusal.is_a_folder }
+  size = @file_value_size(key)
   @tree.prepare_change()
-  @tree.delete(key, value.size)
+  @tree.delete(key, size)
 }
 
 // Removes a folder that has no live entries, however many dead ones are still on the disk.
@@ -185,33 +183,48 @@ pub fn Volume.tidy(edit self) -> Bool fails DeviceError | VolumeError uses devic
   @tree.tidy()
 }
 
-fn Volume.add(edit self, take key: List<u8>, take value: List<u8>) {
-  @check_room(page.weight(key.size, value.size))
+inline fn Volume.add(edit self, key: Key, tag: u8, payload: [u8]) {
+  @check_room(page.weight(key.size(), 1 + payload.size))
   @tree.prepare_change()
-  @tree.insert(key, value)
+  @tree.insert(key, tag, payload)
 }
 
-fn Volume.replace(edit self, key: [u8], value_size: Size, new_key: [u8], new_value: [u8]) {
-  @check_room(page.weight(new_key.size, new_value.size) - page.weight(key.size, value_size))
+fn Volume.replace(edit self, key: Key, value_size: Size, new_key: Key, tag: u8, payload: [u8]) {
+  @check_room(page.weight(new_key.size(), 1 + payload.size) - page.weight(key.size(), value_size))
   @tree.prepare_change()
 
   // The delete goes first, since only it can fail.
   @tree.delete(key, value_size)
-  @tree.insert(new_key, new_value)
+  @tree.insert(new_key, tag, payload)
 }
 
-fn Volume.check_room(self, growth: Int) {
+inline fn Volume.check_room(self, growth: Int) {
   if @tree.live_weight() + growth > @tree.capacity() { fail Refusal.full }
 }
 
-fn Volume.unused_key(edit self, path: Str) -> List<u8> {
+inline fn Volume.file_value_size(edit self, key: Key) -> Size {
+  summary = @tree.summary(key) else fail Refusal.not_found
+  if summary.tag != file_tag {
+    // This tells a folder from damage.
+    _ = folder_in(@tree.get(key) else fail Refusal.not_found)
+    fail Refusal.is_a_folder
+  }
+
+  summary.size
+}
+
+inline fn Volume.unused_key(edit self, path: Str) -> Key {
+  from path
+
   key = @key_of(path)
-  if @tree.get(key) is not none { fail Refusal.exists }
+  if @tree.summary(key) is not none { fail Refusal.exists }
   key
 }
 
 // The key that a path's entry has, or would have.
-fn Volume.key_of(edit self, path: Str) -> List<u8> {
+inline fn Volume.key_of(edit self, path: Str) -> Key {
+  from path
+
   if names_root(path) { fail Refusal.is_root }
   (before, after) = path.trim_chars("/").cut_last('/')
   name = after else return entry_key(root_folder, before)
@@ -235,12 +248,10 @@ fn names_root(path: Str) -> Bool { path.bytes.all(byte => byte == '/') }
 
 fn names_in(path: Str) -> List<Str> { path.split('/').filter(name => not name.is_empty()) }
 
-fn entry_key(folder: FolderId, name: Str) -> List<u8> {
+inline fn entry_key(folder: FolderId, name: Str) -> Key {
   if name.size > max_name_size or name.has(0) or name is "." | ".." { fail Refusal.bad_name }
-  keys.of(folder, name)
+  Key.new(folder, name.bytes)
 }
-
-fn file_value(record: [u8]) -> List<u8> { concat([[file_tag], record]) }
 
 // Returns the id in a folder's value, and none for a file's.
 fn folder_in(value: [u8]) -> FolderId? {

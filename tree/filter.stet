@@ -1,7 +1,7 @@
 // A Bloom filter that keeps each key's bits in one cache line. It's built in memory and never
 // saved.
 
-import xxh
+import ./keys { Key }
 
 // With 16 bits for each key, it's wrong about 1 absent key in 750.
 const keys_per_bucket = 16
@@ -16,9 +16,9 @@ type Bucket = [u32; 8]
 
 pub type Filter { buckets: List<Bucket> } where buckets.size > 0
 
-pub fn hash(key: [u8]) -> u64 { xxh.xxh64(key) }
+pub inline fn hash(key: [u8]) -> u64 { Key.of(key).hash }
 
-pub fn Filter.of(hashes: [u64]) -> Filter {
+pub simd fn Filter.of(hashes: [u64]) -> Filter {
   // A key that's there is never ruled out, or a merge could drop the marker that hides it.
   claim every hash in hashes { result.may_hold(hash) }
 

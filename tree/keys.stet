@@ -13,6 +13,48 @@ pub fn folder(key: [u8]) -> u64 { key.load_be64(0) }
 
 pub fn name(key: [u8]) -> [u8] { key[id_size..] }
 
+// A key in its parts, which a caller can make without copying the name.
+pub type Key { pub readonly folder: u64, pub readonly name: [u8], pub readonly hash: u64 }
+
+pub inline fn Key.new(folder_id: u64, entry_name: [u8]) -> Key {
+  Key { folder: folder_id, name: entry_name, hash: hash(folder_id, entry_name) }
+}
+
+pub inline fn Key.of(key: [u8]) -> Key { Key.new(folder(key), name(key)) }
+
+pub inline fn Key.size(self) -> Size { id_size + @name.size }
+
+pub fn Key.bytes(self) -> List<u8> { concat([@folder.be_bytes(), @name]) }
+
+// Each has a byte that UTF-8 never does, so that no name can cancel one and zero a product.
+const secrets: [u64; 4] = [
+  0xa076_1d64_78ff_642f, 0xe703_ffd1_a0b4_28db, 0x8ebc_6aff_9c88_c6e3, 0x58ff_65cc_7537_4cc3,
+]
+
+// Hashes are never saved, so this can change. A name of 8 to 32 bytes takes no branch on its size.
+pub inline fn hash(folder_id: u64, bytes: [u8]) -> u64 {
+  size = bytes.size
+  var state = (folder_id *% secrets[3]) ^ (u64(size) *% secrets[2])
+  if size < 8 {
+    return fold(fold(bytes.load_le64_padded() ^ secrets[0], secrets[1]) ^ state, secrets[2])
+  }
+
+  var at: Size = 0
+  while size - at > 32 {
+    state = fold(state ^ mix(bytes, at, at + 8, 0), secrets[3])
+    at += 16
+  }
+
+  state ^= mix(bytes, at, min(at + 8, size - 8), 0) ^ mix(bytes, max(size - 16, 0), size - 8, 2)
+  fold(state, secrets[2])
+}
+
+inline fn mix(bytes: [u8], a: Size, b: Size, secret: Size) -> u64 {
+  fold(bytes.load_le64(a) ^ secrets[secret], bytes.load_le64(b) ^ secrets[secret + 1])
+}
+
+inline fn fold(a: u64, b: u64) -> u64 { (a *% b) ^ a.mul_high(b) }
+
 // Returns the lowest key that's above this one.
 pub fn after(key: [u8]) -> List<u8> { concat([key, [0]]) }
 

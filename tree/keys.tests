@@ -8,3 +8,16 @@ test "a folder's range has only its later names" (a: FolderId, x: List<u8>, y: L
   expect Range.in_folder(a, x).has(of(other, y)) == (a == other and x.less(y))
   expect Range.everything().has(of(a, x))
 }
+
+test "a hash depends on the folder, the name's size and each of its bytes" {
+  var hashes = Set<u64>(), count = 0
+  for size in 1..100 {
+    for changed in 0..=size {
+      bytes = List.filled_by(size, i => if i == changed { u8('b') } else { 'a' })
+      for folder_id in 0..3 { _ = hashes.add(hash(u64(folder_id), bytes)) }
+      count += 3
+    }
+  }
+
+  expect hashes.size == count
+}

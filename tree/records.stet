@@ -8,6 +8,7 @@
 // takes a branch that's hard to predict. So there's always some slack after the last record.
 
 import masks
+import ./keys { Key }
 
 pub const header_size = 4
 
@@ -17,6 +18,8 @@ pub const slack = header_size + step_size
 
 // No record is at offset 0, so that can stand for none.
 pub const first_offset = 4
+
+const gone_code = 0xffff
 
 pub data Records { bytes: List<u8> = [], end: Size = first_offset }
 
@@ -38,6 +41,31 @@ pub fn Records.add(edit self, key: [u8], value: [u8]?) -> Size {
   @bytes[value_start..@end].copy_from(value_bytes)
   at
 }
+
+// The value is the tag and then the payload.
+pub inline fn Records.add_live(edit self, key: Key, tag: u8, payload: [u8]) -> Size {
+  at = @add_key(key, payload.size + 2)
+  @bytes[@end] = tag
+  @bytes[@end + 1..@end + 1 + payload.size].copy_from(payload)
+  @end += 1 + payload.size
+  at
+}
+
+pub inline fn Records.add_marker(edit self, key: Key) -> Size { @add_key(key, 0) }
+
+inline fn Records.add_key(edit self, key: Key, code: Size) -> Size {
+  at = @end
+  @reserve(header_size + key.size() + code)
+  @end = at + header_size + key.size()
+  edit record = @bytes[at..@end]
+  record.store_le32(0, header(key.size(), code))
+  record.store_be64(header_size, key.folder)
+  record[header_size + keys.id_size..].copy_from(key.name)
+  at
+}
+
+// Only the key of a record that's gone can still be read.
+pub fn Records.mark_gone(edit self, at: Size) { @bytes.store_le16(at + 2, gone_code) }
 
 // Adds a record from other Records' bytes.
 pub inline fn Records.add_copy(edit self, bytes: [u8], from: Size) -> Size {
@@ -63,6 +91,8 @@ pub inline fn value_code(bytes: [u8], at: Size) -> Size { bytes.load_le16(at + 2
 
 pub inline fn is_marker(bytes: [u8], at: Size) -> Bool { value_code(bytes, at) == 0 }
 
+pub inline fn is_gone(bytes: [u8], at: Size) -> Bool { value_code(bytes, at) == gone_code }
+
 pub inline fn value_size(bytes: [u8], at: Size) -> Size { max(value_code(bytes, at) - 1, 0) }
 
 pub inline fn size_of(bytes: [u8], at: Size) -> Size {
@@ -74,6 +104,13 @@ pub inline fn key(bytes: [u8], at: Size) -> [u8] {
 }
 
 pub inline fn folder(bytes: [u8], at: Size) -> u64 { bytes.load_be64(at + header_size) }
+
+pub inline fn has_key(bytes: [u8], at: Size, wanted: Key) -> Bool {
+  name_start = at + header_size + keys.id_size
+  key_size(bytes, at) == wanted.size()
+    and folder(bytes, at) == wanted.folder
+    and bytes[name_start..name_start + wanted.name.size] == wanted.name
+}
 
 pub inline fn value(bytes: [u8], at: Size) -> [u8]? {
   start = at + header_size + key_size(bytes, at)

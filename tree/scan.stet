@@ -1,18 +1,17 @@
 // Reads the buffer and some runs side by side, and gives each key once, in order, with its newest
 // version.
 
-import sorted { SortedMap }
+import ./buffer { Buffer, Entries }
 import ./keys { Range }
-import ./run { Cursor, Run, Version }
+import ./records
+import ./run { Cursor, Run }
 import ./store { Store }
-
-pub type Buffer = SortedMap<List<u8>, Version>
 
 type Source { age: Int, cursor: Cursor }
 
 pub type Scan {
-  buffered: read sorted.Entry<List<u8>, Version>?,
-  later_buffered: sorted.Iter<List<u8>, Version>,
+  buffered: Size?,
+  later_buffered: Entries,
   // Ordered by their keys, and by age where those are equal.
   sources: List<Source> = [],
   runs_added: Int = 0,
@@ -24,8 +23,11 @@ pub type Scan {
   pub readonly dead_bytes: Int = 0,
 }
 
-pub fn Scan.new(buffer: Buffer, range: Range) -> Scan {
-  var entries = buffer.iter().at_least(range.low).less_than(range.high)
+// The range is in one folder, which the buffer has sorted.
+pub fn Scan.new(changes: Buffer, range: Range) -> Scan {
+  from changes
+
+  var entries = changes.entries(range)
   buffered = entries.next()
   Scan { buffered, later_buffered: entries }
 }
@@ -48,10 +50,11 @@ pub fn Scan.value(self) -> [u8]? {
 // Moves to the next key, or returns false if there's none.
 pub fn Scan.next(edit self, edit store: Store) -> Bool {
   @dead_bytes = 0
-  if @buffered is some(entry) and not @has_source_below(entry.key) {
-    set(edit @key, entry.key)
-    @is_marker = entry.value is :deleted
-    if entry.value is :live(value) { set(edit @value, value) }
+  bytes = @later_buffered.bytes
+  if @buffered is some(at) and not @has_source_below(records.key(bytes, at)) {
+    set(edit @key, records.key(bytes, at))
+    @is_marker = records.is_marker(bytes, at)
+    if records.value(bytes, at) is some(value) { set(edit @value, value) }
     @buffered = @later_buffered.next()
   } else {
     newest = @sources.first() else return false

@@ -6,14 +6,14 @@
 import cursor
 import leb128
 import ../device { block_size }
-import ./filter
-import ./keys { FolderId, Range }
+import ./buffer { Buffer }
+import ./keys { FolderId, Key, Range }
 import ./merge { Merger }
 import ./pacing { Candidate, Pacer }
 import ./page
-import ./records { Records }
+import ./records
 import ./run { Cut, Run, Version }
-import ./scan { Buffer, Scan }
+import ./scan { Scan }
 import ./store { BlockRef, Crowded, Store, VolumeError }
 import ./waste { Ledger, Waste }
 
@@ -29,7 +29,6 @@ pub type Tree {
   // From newest to oldest.
   runs: List<Run> = [],
   buffer: Buffer = Buffer.new(),
-  buffered_weight: Size = 0,
   buffer_limit: Size,
   waste: Ledger = Ledger.new(),
   pacer: Pacer = Pacer.new(),
@@ -62,18 +61,35 @@ pub fn Tree.new_folder_id(edit self) -> FolderId {
   u64(@totals.last_folder)
 }
 
-pub fn Tree.get(edit self, key: [u8]) -> List<u8>? {
-  version = if @buffer.get(key) is some(buffered) { copy buffered } else { try @stored(key) }
-  if take version is :live(value) { value } else { none }
+// What a change needs to know about a live value. Its tag is its first byte, if it has one.
+pub data Summary { size: Size, tag: u8? }
+
+inline fn Summary.of(value: [u8]) -> Summary { Summary { size: value.size, tag: value.first() } }
+
+pub inline fn Tree.get(edit self, key: Key) -> List<u8>? {
+  if @buffer.find(key) is some(at) { return copy try records.value(@buffer.packed.bytes, at) }
+  if take @stored(key) is some(:live(value)) { value } else { none }
+}
+
+pub inline fn Tree.summary(edit self, key: Key) -> Summary? {
+  if @buffer.find(key) is some(at) {
+    return Summary.of(try records.value(@buffer.packed.bytes, at))
+  }
+
+  if @stored(key) is some(:live(value)) { Summary.of(value) } else { none }
 }
 
 // The newest version of a key that any run holds.
-fn Tree.stored(edit self, key: [u8]) -> Version? {
-  hash = filter.hash(key)
+inline fn Tree.stored(edit self, key: Key) -> Version? {
+  if run.any_may_hold(@runs, key.hash) { @search_runs(key) } else { none }
+}
+
+simd fn Tree.search_runs(edit self, key: Key) -> Version? {
+  bytes = key.bytes()
   for each in @runs {
-    if not each.may_hold(hash) { continue }
-    version = each.get(edit @store, key) else continue
-    if version is :deleted { @waste.record(Waste.at(key, block_size)) }
+    if not each.may_hold(key.hash) { continue }
+    version = each.get(edit @store, bytes) else continue
+    if version is :deleted { @waste.record(Waste.at(bytes, block_size)) }
     return version
   }
 
@@ -82,6 +98,7 @@ fn Tree.stored(edit self, key: [u8]) -> Version? {
 
 // Visits the live entries of a range of one folder in order, until `visit` returns false.
 pub fn Tree.each_live<E>(edit self, range: Range, visit: fn([u8], [u8]) -> Bool fails E) {
+  @buffer.sort_folder(keys.folder(range.low))
   var entries = Scan.new(@buffer, range), wasted: Waste? = none
   for each in @runs { entries.add(edit @store, each, range) }
   while entries.next(edit @store) {
@@ -134,7 +151,7 @@ pub fn Tree.prepare_change(edit self) {
     if @pacer.approve(worst.map(each => @candidate(each))) is some(i) { @purge(worst[i]) }
   }
 
-  if @buffered_weight > @buffer_limit { @sync() }
+  if @buffer.weight > @buffer_limit { @sync() }
 }
 
 fn Tree.candidate(self, waste: Waste) -> Candidate {
@@ -142,34 +159,20 @@ fn Tree.candidate(self, waste: Waste) -> Candidate {
   Candidate { wasted_reads: waste.reads(), blocks }
 }
 
-// Adds a key that isn't live. The caller keeps the live weight within the capacity.
-pub fn Tree.insert(edit self, take key: List<u8>, take value: List<u8>) {
-  @totals.live_weight += page.weight(key.size, value.size)
-  @put(key, :live(value))
+// Adds a key that isn't live, whose value is the tag and then the payload. The caller keeps the
+// live weight within the capacity.
+pub inline fn Tree.insert(edit self, key: Key, tag: u8, payload: [u8]) {
+  @totals.live_weight += page.weight(key.size(), 1 + payload.size)
+  @buffer.put_live(key, tag, payload)
 }
 
 // Deletes a live key, given the size of its value.
-pub fn Tree.delete(edit self, take key: List<u8>, value_size: Size) {
+pub inline fn Tree.delete(edit self, key: Key, value_size: Size) {
   // An entry that never left the buffer needs no marker, and so never costs a write.
-  needs_marker = not @buffer.has(key) or @stored(key) is not none
+  unwritten = if @buffer.find(key) is some(at) and @stored(key) is none { some(at) } else { none }
   @totals.live_weight =
-    Size.of(@totals.live_weight - page.weight(key.size, value_size)) else fail VolumeError.damaged
-  if needs_marker {
-    @put(key, :deleted)
-  } else {
-    _ = @buffer.remove(key)
-    @buffered_weight -= page.weight(key.size, value_size)
-  }
-}
-
-fn Tree.put(edit self, take key: List<u8>, take version: Version) {
-  key_size = key.size
-  @buffered_weight += weight_of(key_size, version)
-  if @buffer.put(key, version) is some(earlier) { @buffered_weight -= weight_of(key_size, earlier) }
-}
-
-fn weight_of(key_size: Size, version: Version) -> Int {
-  page.weight(key_size, if version is :live(value) { value.size } else { 0 })
+    Size.of(@totals.live_weight - page.weight(key.size(), value_size)) else fail VolumeError.damaged
+  if unwritten is some(at) { @buffer.remove(at) } else { @buffer.put_marker(key) }
 }
 
 // Makes every change durable.
@@ -180,23 +183,18 @@ pub fn Tree.sync(edit self) {
 // Moves the buffer into a new run, along with the live entries that any run has in `purged`. So no
 // dead entry is left in that range.
 fn Tree.flush(edit self, purged: Range) {
-  depth = merge.depth(@buffered_weight, @runs.map(each => Size(each.weight)))
-  @merge_newest(depth, purged) catch Crowded(_) {
+  depth = merge.depth(@buffer.weight, @runs.map(each => Size(each.weight)))
+  buffered = @buffer.sort_all()
+  @merge_newest(buffered, depth, purged) catch Crowded(_) {
     // Merging every run drops all that's dead, and the capacity leaves room for what's live. So
     // it's only crowded again if the root understated the live weight.
-    @merge_newest(@runs.size, purged) catch Crowded(_) { fail VolumeError.damaged }
+    @merge_newest(buffered, @runs.size, purged) catch Crowded(_) { fail VolumeError.damaged }
   }
 }
 
-fn Tree.merge_newest(edit self, depth: Size, purged: Range) {
+fn Tree.merge_newest(edit self, buffered: [Size], depth: Size, purged: Range) {
   @store.begin()
-  var packed = Records {}, buffered = List<Size>()
-  for entry in @buffer.iter() {
-    value: [u8]? = if entry.value is :live(bytes) { bytes[..] } else { none }
-    buffered.push(packed.add(entry.key, value))
-  }
-
-  newest = @merger.write(edit @store, packed.bytes, buffered, @runs, depth, purged)
+  newest = @merger.write(edit @store, @buffer.packed.bytes, buffered, @runs, depth, purged)
   for each in @runs[..depth] { each.release(edit @store) }
 
   var heads = List<BlockRef>(), cuts = List<Cut?>()
@@ -220,7 +218,6 @@ fn Tree.merge_newest(edit self, depth: Size, purged: Range) {
   @runs.retain(each => not each.is_empty())
   if take newest is some(written) { @runs.insert(0, written) }
   @buffer.clear()
-  @buffered_weight = 0
 }
 
 // The totals as varints, and then each run's head.

@@ -7,19 +7,26 @@ with Device = SimulatedDisk.new(256)
 fn key(number: Int) -> List<u8> { keys.of(u64(number / 100), number.zero_pad(4)) }
 
 fn Tree.add(edit self, numbers: [Int]) {
-  for number in numbers { @insert(key(number), List.filled(200, u8.wrap(number))) }
+  for number in numbers {
+    @insert(Key.of(key(number)), 0, List.filled(199, u8.wrap(number)))
+  }
 }
 
 fn Tree.drop(edit self, numbers: [Int]) {
-  for number in numbers { @delete(key(number), 200) }
+  for number in numbers { @delete(Key.of(key(number)), 200) }
 }
 
+fn Tree.has(edit self, number: Int) -> Bool { @get(Key.of(key(number))) is not none }
+
+// No test here has a key in a higher folder.
 fn Tree.live_keys(edit self) -> List<List<u8>> {
   var found = List<List<u8>>()
-  @each_live(Range.everything(), (key, _) => {
-    found.push(key)
-    true
-  })
+  for folder in 0..20 {
+    @each_live(Range.in_folder(u64(folder), ""), (key, _) => {
+      found.push(key)
+      true
+    })
+  }
 
   found
 }
@@ -60,7 +67,7 @@ test "a marker stays while an older run holds its key, and goes with the last of
   if each(true, false) { tree.sync() }
   tree.drop([7])
   tree.sync()
-  expect tree.versions(7) is [some(:deleted), some(:live(_))] and tree.get(key(7)) is none
+  expect tree.versions(7) is [some(:deleted), some(:live(_))] and not tree.has(7)
 
   tree.add(numbers(1000, 1400))
   tree.sync()
@@ -97,7 +104,7 @@ test "a tree agrees with a set through flushes, purges and mounts" (seed: u16) {
   for step in 1..=400 {
     number = rng.below(200)
     tree.prepare_change()
-    expect (tree.get(key(number)) is not none) == live.has(number)
+    expect tree.has(number) == live.has(number)
     if live.swap_remove(number) {
       tree.drop([number])
     } else {
