@@ -217,7 +217,7 @@ inline fn Volume.unused_key(edit self, path: Str) -> Key {
   from path
 
   key = @key_of(path)
-  if @tree.summary(key) is not none { fail Refusal.exists }
+  if @tree.has(key) { fail Refusal.exists }
   key
 }
 

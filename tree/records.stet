@@ -117,6 +117,23 @@ pub inline fn value(bytes: [u8], at: Size) -> [u8]? {
   if is_marker(bytes, at) { none } else { bytes[start..start + value_size(bytes, at)] }
 }
 
+// What a change needs to know about a live value. Its tag is its first byte, if it has one.
+pub data Summary { size: Size, tag: u8? }
+
+pub inline fn Summary.of(bytes: [u8]) -> Summary {
+  Summary { size: bytes.size, tag: bytes.first() }
+}
+
+// This reads no further than the value's first byte. Returns none for a marker.
+pub inline fn summary(bytes: [u8], at: Size) -> Summary? {
+  if is_marker(bytes, at) { return none }
+  size = value_size(bytes, at)
+  Summary {
+    size,
+    tag: if size == 0 { none } else { bytes[at + header_size + key_size(bytes, at)] },
+  }
+}
+
 // How many of these records, which are in key order, are below a key.
 pub fn count_below(bytes: [u8], sorted: [Size], bound: [u8]) -> Size {
   sorted.partition_point(at => key(bytes, at).less(bound))

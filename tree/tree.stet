@@ -9,9 +9,10 @@ import ../device { block_size }
 import ./buffer { Buffer }
 import ./keys { FolderId, Key, Range }
 import ./merge { Merger }
+import ./names { NameCache }
 import ./pacing { Candidate, Pacer }
 import ./page
-import ./records
+import ./records { Summary }
 import ./run { Cut, Run, Version }
 import ./scan { Scan }
 import ./store { BlockRef, Crowded, Store, VolumeError }
@@ -19,6 +20,9 @@ import ./waste { Ledger, Waste }
 
 // The least that a flush writes is a page, an index block and the root's two copies.
 const min_flush_blocks = 4
+
+// The name cache can grow to this many times the buffer's limit.
+const name_cache_ratio = 64
 
 // What the root holds, apart from the runs.
 data Totals { live_weight: Size = 0, last_folder: Size = 0 }
@@ -30,20 +34,27 @@ pub type Tree {
   runs: List<Run> = [],
   buffer: Buffer = Buffer.new(),
   buffer_limit: Size,
+  // It never has a key that the buffer has.
+  names: NameCache,
   waste: Ledger = Ledger.new(),
   pacer: Pacer = Pacer.new(),
   merger: Merger = Merger.new(),
 }
 
 pub fn Tree.format(buffer_limit: Size) -> Tree {
-  Tree { store: Store.format(encode_root(Totals {}, [])), totals: Totals {}, buffer_limit }
+  Tree.new(Store.format(encode_root(Totals {}, [])), Totals {}, [], buffer_limit)
 }
 
 pub fn Tree.mount(buffer_limit: Size) -> Tree {
   var store = Store.open()
   (totals, heads) = decode_root(store.contents()) catch _ { fail VolumeError.damaged }
   runs = heads.map(head => Run.load(edit store, head))
-  Tree { store, totals, runs, buffer_limit }
+  Tree.new(store, totals, runs, buffer_limit)
+}
+
+fn Tree.new(take store: Store, totals: Totals, take runs: List<Run>, buffer_limit: Size) -> Tree {
+  names = NameCache.new(name_cache_ratio * buffer_limit)
+  Tree { store, totals, runs, buffer_limit, names }
 }
 
 pub fn Tree.run_count(self) -> Size { @runs.size }
@@ -61,22 +72,32 @@ pub fn Tree.new_folder_id(edit self) -> FolderId {
   u64(@totals.last_folder)
 }
 
-// What a change needs to know about a live value. Its tag is its first byte, if it has one.
-pub data Summary { size: Size, tag: u8? }
-
-inline fn Summary.of(value: [u8]) -> Summary { Summary { size: value.size, tag: value.first() } }
-
 pub inline fn Tree.get(edit self, key: Key) -> List<u8>? {
   if @buffer.find(key) is some(at) { return copy try records.value(@buffer.packed.bytes, at) }
+  if @names.find(key) is some(at) and @names.has_whole_value(at) {
+    @names.count_demand()
+    return copy try records.value(@names.slots, at)
+  }
+
   if take @stored(key) is some(:live(value)) { value } else { none }
 }
 
+// Looks up a key that's expected to be live.
 pub inline fn Tree.summary(edit self, key: Key) -> Summary? {
-  if @buffer.find(key) is some(at) {
-    return Summary.of(try records.value(@buffer.packed.bytes, at))
-  }
+  cached = @names.find(key) else return @uncached_summary(key)
+  @names.count_demand()
+  records.summary(@names.slots, cached)
+}
 
+simd fn Tree.uncached_summary(edit self, key: Key) -> Summary? {
+  if @buffer.find(key) is some(at) { return records.summary(@buffer.packed.bytes, at) }
   if @stored(key) is some(:live(value)) { Summary.of(value) } else { none }
+}
+
+// Looks up a key that's expected not to be live.
+pub inline fn Tree.has(edit self, key: Key) -> Bool {
+  if @buffer.find(key) is some(at) { return not records.is_marker(@buffer.packed.bytes, at) }
+  @stored(key) is some(:live(_))
 }
 
 // The newest version of a key that any run holds.
@@ -89,7 +110,12 @@ simd fn Tree.search_runs(edit self, key: Key) -> Version? {
   for each in @runs {
     if not each.may_hold(key.hash) { continue }
     version = each.get(edit @store, bytes) else continue
-    if version is :deleted { @waste.record(Waste.at(bytes, block_size)) }
+    if version is :deleted {
+      @waste.record(Waste.at(bytes, block_size))
+    } else {
+      @names.count_demand()
+    }
+
     return version
   }
 
@@ -172,6 +198,7 @@ pub inline fn Tree.delete(edit self, key: Key, value_size: Size) {
   unwritten = if @buffer.find(key) is some(at) and @stored(key) is none { some(at) } else { none }
   @totals.live_weight =
     Size.of(@totals.live_weight - page.weight(key.size(), value_size)) else fail VolumeError.damaged
+  @names.forget(key.hash)
   if unwritten is some(at) { @buffer.remove(at) } else { @buffer.put_marker(key) }
 }
 
@@ -217,6 +244,7 @@ fn Tree.merge_newest(edit self, buffered: [Size], depth: Size, purged: Range) {
 
   @runs.retain(each => not each.is_empty())
   if take newest is some(written) { @runs.insert(0, written) }
+  @names.add_all(@buffer.packed.bytes, buffered)
   @buffer.clear()
 }
 

@@ -16,7 +16,7 @@ fn Tree.drop(edit self, numbers: [Int]) {
   for number in numbers { @delete(Key.of(key(number)), 200) }
 }
 
-fn Tree.has(edit self, number: Int) -> Bool { @get(Key.of(key(number))) is not none }
+fn Tree.is_live(edit self, number: Int) -> Bool { @get(Key.of(key(number))) is not none }
 
 // No test here has a key in a higher folder.
 fn Tree.live_keys(edit self) -> List<List<u8>> {
@@ -67,7 +67,7 @@ test "a marker stays while an older run holds its key, and goes with the last of
   if each(true, false) { tree.sync() }
   tree.drop([7])
   tree.sync()
-  expect tree.versions(7) is [some(:deleted), some(:live(_))] and not tree.has(7)
+  expect tree.versions(7) is [some(:deleted), some(:live(_))] and not tree.is_live(7)
 
   tree.add(numbers(1000, 1400))
   tree.sync()
@@ -104,7 +104,7 @@ test "a tree agrees with a set through flushes, purges and mounts" (seed: u16) {
   for step in 1..=400 {
     number = rng.below(200)
     tree.prepare_change()
-    expect tree.has(number) == live.has(number)
+    expect tree.is_live(number) == live.has(number)
     if live.swap_remove(number) {
       tree.drop([number])
     } else {
