@@ -7,7 +7,7 @@
 pub module
 
 import ./device { DeviceError }
-import ./tree/keys { FolderId, Key, Range }
+import ./tree/keys { FolderId, Key }
 import ./tree/page
 import ./tree/store
 import ./tree/tree { Tree }
@@ -115,10 +115,10 @@ pub simd fn Volume.find(edit self, path: Str) -> Node? fails Refusal | DeviceErr
 // To go through a large folder in pieces, pass the last name of each piece as the next `after`.
 pub fn Volume.list(edit self, path: Str, after: Str = "", limit: Size? = none) -> List<Entry>
     fails Refusal | DeviceError | VolumeError uses device.Device {
-  range = Range.in_folder(@folder_id(path), after)
+  folder = @folder_id(path)
   var entries = List<Entry>()
   if limit == 0 { return entries }
-  @tree.each_live(range, (key, value) => {
+  @tree.each_live(folder, after, (key, value) => {
     name = keys.name(key).utf8() else fail VolumeError.damaged
     entries.push(Entry { name, node: node_of(value) })
     limit != entries.size
@@ -164,7 +164,7 @@ pub fn Volume.remove_folder(edit self, path: Str) fails Refusal | DeviceError | 
   key = @key_of(path)
   value = @tree.get(key) else fail Refusal.not_found
   folder = folder_in(value) else fail Refusal.not_a_folder
-  if @tree.has_live(Range.in_folder(folder, "")) { fail Refusal.not_empty }
+  if @tree.has_live(folder) { fail Refusal.not_empty }
   @tree.forget_waste(folder)
   @tree.prepare_change()
   @tree.delete(key, value.size)

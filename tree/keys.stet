@@ -55,6 +55,16 @@ inline fn mix(bytes: [u8], a: Size, b: Size, secret: Size) -> u64 {
 
 inline fn fold(a: u64, b: u64) -> u64 { (a *% b) ^ a.mul_high(b) }
 
+// The same as `a.less(b)`, but inline. It goes 8 bytes at a time.
+pub inline fn is_below(a: [u8], b: [u8]) -> Bool {
+  shortest = min(a.size, b.size)
+  if shortest < 8 { return a.less(b) }
+  var at: Size = 0
+  while at < shortest - 8 and a.load_be64(at) == b.load_be64(at) { at = min(at + 8, shortest - 8) }
+  (x, y) = (a.load_be64(at), b.load_be64(at))
+  if x == y { a.size < b.size } else { x < y }
+}
+
 // Returns the lowest key that's above this one.
 pub fn after(key: [u8]) -> List<u8> { concat([key, [0]]) }
 

@@ -21,3 +21,8 @@ test "a hash depends on the folder, the name's size and each of its bytes" {
 
   expect hashes.size == count
 }
+
+test "the quick comparison agrees with the plain one" (stem: List<u8>, x: List<u8>, y: List<u8>) {
+  (a, b) = (stem + x, stem + y)
+  expect is_below(a, b) == a.less(b) and is_below(stem, a) == stem.less(a) and not is_below(a, stem)
+}

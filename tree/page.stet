@@ -44,7 +44,8 @@ fn header_at(block: [u8], at: Int) -> Header {
   Header.of(block.le32(at) else fail VolumeError.damaged)
 }
 
-fn entries_end(block: [u8]) -> Int { block.load_le16(block_size - footer_size) }
+// How many bytes of a page its entries take.
+pub fn entries_end(block: [u8]) -> Int { block.load_le16(block_size - footer_size) }
 
 fn restart_count(block: [u8]) -> Int { block.load_le16(block_size - 2) }
 
@@ -246,6 +247,9 @@ pub fn Reader.value(self, block: [u8]) -> [u8]? {
 
   if @is_marker { none } else { block[@value_start..@next_entry] }
 }
+
+// How many bytes of the page come before the entry.
+pub fn Reader.position(self) -> Int { @entry_start }
 
 pub fn Reader.stored_size(self) -> Int { @next_entry - @entry_start }
 

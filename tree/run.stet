@@ -17,7 +17,7 @@ pub const ref_size = 8
 const index_header_size = ref_size + 4
 const refs_per_index_block = (block_size - index_header_size) / ref_size
 
-type Page { ref: BlockRef, first_key: List<u8>, last_key: List<u8>, weight: Int }
+type Page { ref: BlockRef, first_key: List<u8>, last_key: List<u8>, weight: Int, stored_size: Int }
 
 pub type Run {
   pages: List<Page>,
@@ -71,7 +71,7 @@ fn survey_page(ref: BlockRef, block: [u8], edit hashes: List<u64>) -> Page {
     hashes.push(filter.hash(reader.key))
   }
 
-  Page { ref, first_key, last_key: reader.key, weight }
+  Page { ref, first_key, last_key: reader.key, weight, stored_size: page.entries_end(block) }
 }
 
 // The ref that `load` takes.
@@ -181,6 +181,21 @@ pub fn Cursor.advance(edit self, edit store: Store) -> Bool {
   @pages.size > 1 or @reader.key.less(@high)
 }
 
+// Moves past the entries that are below a key in its range, without reading the pages between.
+// Returns how many bytes they take, and false if that has finished the cursor.
+pub fn Cursor.skip_to(edit self, edit store: Store, key: [u8]) -> (Int, Bool) {
+  passed = @pages.partition_point(each => each.last_key.less(key))
+  skipped = @pages[..passed].sum(each => each.stored_size) - @reader.position()
+  if passed == @pages.size { return (skipped, false) }
+  if passed > 0 {
+    @pages = @pages[passed..]
+    @block.copy_from(store.read(@pages[0].ref))
+  }
+
+  if not @reader.seek(@block, key) { panic("the page's last key isn't below this one") }
+  (skipped + @reader.position(), @reader.key.less(@high))
+}
+
 // Writes a new run from entries that come in key order.
 pub type Writer {
   pages: List<Page> = [],
@@ -204,12 +219,14 @@ pub fn Writer.add(edit self, edit store: Store, bytes: [u8], items: [Size]) {
 
 fn Writer.end_page(edit self, edit store: Store) {
   if @builder.is_empty() { return }
-  ref = store.write(@builder.finish())
+  block = @builder.finish()
+  (ref, stored_size) = (store.write(block), page.entries_end(block))
   @pages.push(Page {
     ref,
     first_key: @builder.first_key(),
     last_key: @builder.last_key(),
     weight: @builder.weight,
+    stored_size,
   })
 
   @builder.clear()

@@ -6,6 +6,7 @@ import ./keys { Range }
 import ./records
 import ./run { Cursor, Run }
 import ./store { Store }
+import ./waste { Waste }
 
 type Source { age: Int, cursor: Cursor }
 
@@ -15,6 +16,8 @@ pub type Scan {
   // Ordered by their keys, and by age where those are equal.
   sources: List<Source> = [],
   runs_added: Int = 0,
+  // The runs' entries that `add` jumped over.
+  pub readonly skipped: Waste? = none,
   // The rest describe the entry that `next` moved to.
   pub readonly key: List<u8> = [],
   value: List<u8> = [],
@@ -33,10 +36,20 @@ pub fn Scan.new(changes: Buffer, range: Range) -> Scan {
 }
 
 // Includes a range of a run that's older than the buffer, and than each run that was added before.
-pub fn Scan.add(edit self, edit store: Store, run: read Run, range: Range) {
+// It jumps over any entries below `start`, which have to be dead.
+pub fn Scan.add(edit self, edit store: Store, run: read Run, range: Range, start: [u8]) {
   from run
 
-  cursor = run.cursor(edit store, range) else return
+  var cursor = run.cursor(edit store, range) else return
+  if cursor.key().less(start) {
+    var skipped = @skipped.take() else Waste { bytes: 0, range: Range { low: start, high: start } }
+    if cursor.key().less(skipped.range.low) { skipped.range.low = cursor.key() }
+    (bytes, has_more) = cursor.skip_to(edit store, start)
+    skipped.bytes += bytes
+    @skipped = skipped
+    if not has_more { return }
+  }
+
   @sources.insert(0, Source { age: @runs_added, cursor })
   @runs_added += 1
   @sift_first()

@@ -7,6 +7,7 @@ import cursor
 import leb128
 import ../device { block_size }
 import ./buffer { Buffer }
+import ./heads { Heads }
 import ./keys { FolderId, Key, Range }
 import ./merge { Merger }
 import ./names { NameCache }
@@ -24,6 +25,9 @@ const min_flush_blocks = 4
 // The name cache can grow to this many times the buffer's limit.
 const name_cache_ratio = 64
 
+// A folder's head is noted once a listing has passed this many dead names to reach it.
+const min_jump = 16
+
 // What the root holds, apart from the runs.
 data Totals { live_weight: Size = 0, last_folder: Size = 0 }
 
@@ -36,6 +40,7 @@ pub type Tree {
   buffer_limit: Size,
   // It never has a key that the buffer has.
   names: NameCache,
+  heads: Heads = Heads.new(),
   waste: Ledger = Ledger.new(),
   pacer: Pacer = Pacer.new(),
   merger: Merger = Merger.new(),
@@ -122,12 +127,29 @@ simd fn Tree.search_runs(edit self, key: Key) -> Version? {
   none
 }
 
-// Visits the live entries of a range of one folder in order, until `visit` returns false.
-pub fn Tree.each_live<E>(edit self, range: Range, visit: fn([u8], [u8]) -> Bool fails E) {
-  @buffer.sort_folder(keys.folder(range.low))
-  var entries = Scan.new(@buffer, range), wasted: Waste? = none
-  for each in @runs { entries.add(edit @store, each, range) }
+// Visits the live entries of a folder whose names are above `after`, in order, until `visit`
+// returns false.
+pub fn Tree.each_live<E>(
+  edit self,
+  folder: FolderId,
+  after: [u8],
+  visit: fn([u8], [u8]) -> Bool fails E,
+) {
+  range = Range.in_folder(folder, after)
+  var unknown = copy range
+  if take @heads.get(folder) is some(head) and range.low.less(head) { unknown.low = head }
+
+  // Dead entries that are jumped over count as waste too, so the folder's head still gets merged.
+  @buffer.sort_folder(folder)
+  var entries = Scan.new(@buffer, unknown)
+  for each in @runs { entries.add(edit @store, each, range, unknown.low) }
+  var wasted = copy entries.skipped, is_at_head = after.is_empty(), dead_at_head = 0
   while entries.next(edit @store) {
+    if is_at_head {
+      if entries.value() is none { dead_at_head += 1 } else { is_at_head = false }
+      if dead_at_head >= min_jump and not is_at_head { @heads.set(entries.key) }
+    }
+
     if entries.dead_bytes > 0 {
       if edit wasted is some(so_far) {
         so_far.add(entries.key, entries.dead_bytes)
@@ -139,12 +161,13 @@ pub fn Tree.each_live<E>(edit self, range: Range, visit: fn([u8], [u8]) -> Bool 
     if entries.value() is some(value) and not visit(entries.key, value) { break }
   }
 
+  if dead_at_head >= min_jump and is_at_head { @heads.set(entries.key) }
   if take wasted is some(total) { @waste.record(total) }
 }
 
-pub fn Tree.has_live(edit self, range: Range) -> Bool {
+pub fn Tree.has_live(edit self, folder: FolderId) -> Bool {
   var found = false
-  @each_live(range, (_, _) => {
+  @each_live(folder, "", (_, _) => {
     found = true
     false
   })
@@ -189,6 +212,7 @@ fn Tree.candidate(self, waste: Waste) -> Candidate {
 // live weight within the capacity.
 pub inline fn Tree.insert(edit self, key: Key, tag: u8, payload: [u8]) {
   @totals.live_weight += page.weight(key.size(), 1 + payload.size)
+  @heads.note_live(key)
   @buffer.put_live(key, tag, payload)
 }
 

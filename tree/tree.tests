@@ -22,7 +22,7 @@ fn Tree.is_live(edit self, number: Int) -> Bool { @get(Key.of(key(number))) is n
 fn Tree.live_keys(edit self) -> List<List<u8>> {
   var found = List<List<u8>>()
   for folder in 0..20 {
-    @each_live(Range.in_folder(u64(folder), ""), (key, _) => {
+    @each_live(u64(folder), "", (key, _) => {
       found.push(key)
       true
     })
@@ -140,4 +140,43 @@ test "a disk that's kept at its capacity never runs out of blocks"
   }
 
   expect tree.live_keys() == numbers(3 * count, 4 * count).map(key)
+}
+
+// The first few live keys of folder 0, and how many bytes that adds to its waste.
+fn Tree.list_head(edit self, after: [u8]) -> (List<List<u8>>, Int) {
+  var found = List<List<u8>>()
+  before = @waste.get(0)?.bytes else 0
+  @each_live(0, after, (key, _) => {
+    found.push(key)
+    found.size < 3
+  })
+
+  (found, (@waste.get(0)?.bytes else 0) - before)
+}
+
+test "jumping over a folder's dead head changes neither a listing nor its waste" (seed: u16) {
+  var tree = Tree.format(each(3000, 100_000))
+  var rng = random.new(seed)
+  var live = Set.of(numbers(0, 100))
+  tree.add(numbers(0, 100))
+  tree.sync()
+  for _ in 0..12 {
+    // Mostly the lowest names go, and now and then any name comes back.
+    for number in live.keys().sorted().first_items(rng.below(30)) {
+      tree.prepare_change()
+      tree.drop([number])
+      _ = live.swap_remove(number)
+    }
+
+    returning = rng.below(300)
+    if returning < 100 and live.add(returning) { tree.add([returning]) }
+
+    after = if rng.below(4) == 0 { rng.below(100).zero_pad(4) } else { "" }
+    jumped = tree.list_head(after)
+    heads = replace(edit tree.heads, Heads.new())
+    expect tree.list_head(after) == jumped
+    tree.heads = heads
+    expected = live.keys().sorted().filter(number => number.zero_pad(4) > after).first_items(3)
+    expect jumped.0 == expected.map(key)
+  }
 }
