@@ -253,6 +253,9 @@ pub fn Reader.position(self) -> Int { @entry_start }
 
 pub fn Reader.stored_size(self) -> Int { @next_entry - @entry_start }
 
+// Goes back to before the first entry.
+pub fn Reader.rewind(edit self) { @next_entry = 0 }
+
 // Moves to the next entry, or returns false if there's none.
 pub fn Reader.advance(edit self, block: [u8]) -> Bool {
   require block.size == block_size

@@ -19,8 +19,28 @@ const refs_per_index_block = (block_size - index_header_size) / ref_size
 
 type Page { ref: BlockRef, first_key: List<u8>, last_key: List<u8>, weight: Int, stored_size: Int }
 
+// A key's folder and the first 8 bytes of its name. A lower prefix means a lower key.
+data Prefix { folder: u64, name: u64 }
+
+inline fn Prefix.of(key: [u8]) -> Prefix {
+  name = key[min(keys.id_size, key.size)..]
+  Prefix { folder: key.load_le64_padded().swap_bytes(), name: name.load_le64_padded().swap_bytes() }
+}
+
+inline fn Prefix.is_below(self, other: Prefix) -> Bool {
+  (@folder < other.folder) | ((@folder == other.folder) & (@name < other.name))
+}
+
+// What a search needs of a page, kept small so that it stays in the processor's cache.
+data Fence { last: Prefix, ref: BlockRef }
+
+fn fences_of(pages: [Page]) -> List<Fence> {
+  pages.map(each => Fence { last: Prefix.of(each.last_key), ref: each.ref })
+}
+
 pub type Run {
   pages: List<Page>,
+  fences: List<Fence>,
   index: List<BlockRef>,
   filter: Filter,
   // The sum of its entries' `page.weight`.
@@ -59,7 +79,13 @@ pub fn Run.load(edit store: Store, head: BlockRef) -> Run {
   }
 
   if pages.is_empty() { fail VolumeError.damaged }
-  Run { weight: weight_of(pages), pages, index, filter: Filter.of(hashes) }
+  Run {
+    weight: weight_of(pages),
+    fences: fences_of(pages),
+    pages,
+    index,
+    filter: Filter.of(hashes),
+  }
 }
 
 fn survey_page(ref: BlockRef, block: [u8], edit hashes: List<u64>) -> Page {
@@ -94,18 +120,38 @@ pub inline fn any_may_hold(runs: [Run], hash: u64) -> Bool {
 
 // Reads at most one block.
 pub fn Run.get(self, edit store: Store, key: [u8]) -> Version? {
-  candidate = try @pages.get(@pages.partition_point(each => each.last_key.less(key)))
-  if key.less(candidate.first_key) { return none }
-  block = store.read(candidate.ref)
+  block = store.read((try @fences.get(@page_for(key))).ref)
   var reader = page.Reader.new()
   if not reader.seek(block, key) or reader.key != key { return none }
   if reader.value(block) is some(value) { :live(value) } else { :deleted }
 }
 
+// The position of the first page whose last key isn't below this one.
+fn Run.page_for(self, key: [u8]) -> Size {
+  prefix = Prefix.of(key)
+  var start: Size = 0, count = @fences.size
+  while count > 1 {
+    half = count / 2
+    start += half * Int(@fences[start + half - 1].last.is_below(prefix))
+    count -= half
+  }
+
+  if count == 1 and @fences[start].last.is_below(prefix) { return start + 1 }
+  if @fences.get(start)?.last != prefix { return start }
+  tied = if @fences.get(start + 1)?.last == prefix {
+    @fences[start..].partition_point(each => each.last == prefix)
+  } else {
+    1
+  }
+
+  start + @pages[start..start + tied].partition_point(each => keys.is_below(each.last_key, key))
+}
+
 // The positions of the pages that may hold keys in a range, as a start and an end.
 fn Run.span(self, range: Range) -> (Int, Int) {
-  start = @pages.partition_point(each => each.last_key.less(range.low))
-  (start, start + @pages[start..].partition_point(each => each.first_key.less(range.high)))
+  (start, last) = (@page_for(range.low), @page_for(range.high))
+  reaches_last = @pages.get(last) is some(each) and keys.is_below(each.first_key, range.high)
+  (start, max(start, last + Int(reaches_last)))
 }
 
 // Returns a key above `low`, such that the run has about this many pages between the two.
@@ -113,8 +159,7 @@ pub fn Run.key_after_pages(self, low: [u8], count: Size) -> [u8]? {
   from self
   require count > 0
 
-  start = @pages.partition_point(each => each.last_key.less(low))
-  (try @pages.get(start + count)).first_key
+  (try @pages.get(@page_for(low) + count)).first_key
 }
 
 // Adds the run's entries in a range to some records, and lists them in `items`.
@@ -143,24 +188,40 @@ pub fn Run.unpack(
 
 // Reads the entries of a run that are in a range. It's always at one of them.
 pub type Cursor {
-  // The page that's in `block`, and those after it.
-  pages: [Page],
-  high: List<u8>,
-  block: List<u8>,
-  reader: page.Reader,
+  run: read Run,
+  high: [u8],
+  // The page that's in `block`, and whether all of its keys are below `high`.
+  page: Size,
+  is_page_inside: Bool = false,
+  block: List<u8> = [],
+  reader: page.Reader = page.Reader.new(),
 }
 
 // Returns none if the run has no entry in the range.
 pub fn Run.cursor(self, edit store: Store, range: Range) -> Cursor? {
-  from self
+  from self, range
 
-  (start, end) = @span(range)
-  if start == end { return none }
-  block = copy store.read(@pages[start].ref)
-  var reader = page.Reader.new()
-  if not reader.seek(block, range.low) or not reader.key.less(range.high) { return none }
-  Cursor { pages: @pages[start..end], high: range.high, block, reader }
+  var cursor = Cursor { run: self, high: range.high, page: 0 }
+  if cursor.turn_to(edit store, @page_for(range.low)) and cursor.seek(range.low) {
+    cursor
+  } else {
+    none
+  }
 }
+
+// Returns false if there's no such page.
+fn Cursor.turn_to(edit self, edit store: Store, position: Size) -> Bool {
+  fence = @run.fences.get(position) else return false
+  @page = position
+  @is_page_inside = fence.last.is_below(Prefix.of(@high))
+  @block.clear()
+  @block.extend(store.read(fence.ref))
+  true
+}
+
+fn Cursor.seek(edit self, key: [u8]) -> Bool { @reader.seek(@block, key) and @is_in_range() }
+
+inline fn Cursor.is_in_range(self) -> Bool { @is_page_inside or keys.is_below(@reader.key, @high) }
 
 pub fn Cursor.key(self) -> [u8] { @reader.key }
 
@@ -171,29 +232,19 @@ pub fn Cursor.stored_size(self) -> Int { @reader.stored_size() }
 
 // Moves to the next entry. Once this has returned false, the cursor is finished.
 pub fn Cursor.advance(edit self, edit store: Store) -> Bool {
-  while not @reader.advance(@block) {
-    if @pages.size == 1 { return false }
-    @pages = @pages[1..]
-    @block.copy_from(store.read(@pages[0].ref))
-    @reader = page.Reader.new()
-  }
-
-  @pages.size > 1 or @reader.key.less(@high)
+  if @reader.advance(@block) { return @is_in_range() }
+  @reader.rewind()
+  @turn_to(edit store, @page + 1) and @reader.advance(@block) and @is_in_range()
 }
 
 // Moves past the entries that are below a key in its range, without reading the pages between.
 // Returns how many bytes they take, and false if that has finished the cursor.
 pub fn Cursor.skip_to(edit self, edit store: Store, key: [u8]) -> (Int, Bool) {
-  passed = @pages.partition_point(each => each.last_key.less(key))
-  skipped = @pages[..passed].sum(each => each.stored_size) - @reader.position()
-  if passed == @pages.size { return (skipped, false) }
-  if passed > 0 {
-    @pages = @pages[passed..]
-    @block.copy_from(store.read(@pages[0].ref))
-  }
-
-  if not @reader.seek(@block, key) { panic("the page's last key isn't below this one") }
-  (skipped + @reader.position(), @reader.key.less(@high))
+  target = @run.page_for(key)
+  skipped = @run.pages[@page..target].sum(each => each.stored_size) - @reader.position()
+  if target > @page and not @turn_to(edit store, target) { return (skipped, false) }
+  has_more = @seek(key)
+  (skipped + @reader.position(), has_more)
 }
 
 // Writes a new run from entries that come in key order.
@@ -238,7 +289,13 @@ pub fn Writer.finish(edit self, edit store: Store) -> Run? {
   if @pages.is_empty() { return none }
   index = write_index(edit store, refs_of(@pages))
   weight = weight_of(@pages)
-  Run { pages: @pages.take(), index, filter: Filter.of(@hashes.take()), weight }
+  Run {
+    fences: fences_of(@pages),
+    pages: @pages.take(),
+    index,
+    filter: Filter.of(@hashes.take()),
+    weight,
+  }
 }
 
 // A change that takes a range out of a run. Only the pages at the range's two ends are rewritten.
@@ -253,8 +310,8 @@ pub fn Run.blocks_to_move(self, range: Range) -> Int {
 // Writes the blocks for a cut, and releases those that it replaces. The run stays as it is until
 // `apply`. Returns none if the run has no entry in the range.
 pub fn Run.write_cut(self, edit store: Store, range: Range) -> Cut? {
-  if @cursor(edit store, range) is none { return none }
   (start, end) = @span(range)
+  if start == end or @cursor(edit store, range) is none { return none }
   below = Range { low: @pages[start].first_key, high: range.low }
   above = Range { low: range.high, high: keys.after(@pages[end - 1].last_key) }
   var edges = Records {}, items = List<Size>(), writer = Writer.new()
@@ -277,6 +334,7 @@ pub fn Cut.head(self) -> BlockRef? { @index.first() }
 pub fn Run.apply(edit self, take cut: Cut) {
   @weight -= weight_of(@pages[cut.start..cut.end])
   @weight += weight_of(cut.edge_pages)
+  @fences.replace_range(cut.start, cut.end, fences_of(cut.edge_pages))
   @pages.replace_range(cut.start, cut.end, take cut.edge_pages)
   @index = take cut.index
 }

@@ -61,3 +61,19 @@ test "a block that isn't a page or an index is refused, even with the right chec
   store = Store.open()
   expect Run.load(edit store, head) fails :damaged
 }
+
+// The names agree in none, some or all of the bytes that a fence keeps.
+test "the fences lead to the page that a plain search finds" {
+  stem = "s".repeat(each(0, 5, 20))
+  var store = Store.format(""), writer = Writer.new(), sought: List<List<u8>> = [[]]
+  for number in 0..600 {
+    bytes = keys.of(u64(number / 250), stem + number.zero_pad(4))
+    if number % 2 == 0 { add_entry(edit writer, edit store, bytes, "v".repeat(300)) }
+    sought += [bytes, keys.after(bytes), bytes[..keys.id_size].list()]
+  }
+
+  written = try writer.finish(edit store)
+  for bytes in sought {
+    expect written.page_for(bytes) == written.pages.count(each => each.last_key.less(bytes))
+  }
+}

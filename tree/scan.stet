@@ -38,7 +38,7 @@ pub fn Scan.new(changes: Buffer, range: Range) -> Scan {
 // Includes a range of a run that's older than the buffer, and than each run that was added before.
 // It jumps over any entries below `start`, which have to be dead.
 pub fn Scan.add(edit self, edit store: Store, run: read Run, range: Range, start: [u8]) {
-  from run
+  from run, range
 
   var cursor = run.cursor(edit store, range) else return
   if cursor.key().less(start) {

@@ -28,8 +28,12 @@ const name_cache_ratio = 64
 // A folder's head is noted once a listing has passed this many dead names to reach it.
 const min_jump = 16
 
+const max_estimates = 256
+
 // What the root holds, apart from the runs.
 data Totals { live_weight: Size = 0, last_folder: Size = 0 }
+
+type Estimate { range: Range, blocks: Size }
 
 pub type Tree {
   store: Store,
@@ -42,6 +46,8 @@ pub type Tree {
   names: NameCache,
   heads: Heads = Heads.new(),
   waste: Ledger = Ledger.new(),
+  // What it would take to merge some folders' wasteful ranges. A flush makes these stale.
+  estimates: Map<u64, Estimate> = Map(),
   pacer: Pacer = Pacer.new(),
   merger: Merger = Merger.new(),
 }
@@ -182,7 +188,7 @@ pub fn Tree.forget_waste(edit self, folder: FolderId) { @waste.forget(folder) }
 
 // Merges the range that has wasted the most reads, or returns false if none has wasted any.
 pub fn Tree.tidy(edit self) -> Bool {
-  [worst] = @waste.worst(1) else return false
+  worst = copy @waste.worst(1).first() else return false
   @purge(worst)
   true
 }
@@ -194,18 +200,29 @@ fn Tree.purge(edit self, waste: Waste) {
 
 // Merges a wasteful range if one is due, and flushes the buffer if it's full. Call this before a
 // group of inserts and deletes that have to reach the disk together, since they never flush.
-pub fn Tree.prepare_change(edit self) {
-  if @pacer.count_change() {
-    worst = @waste.worst(pacing.max_candidates)
-    if @pacer.approve(worst.map(each => @candidate(each))) is some(i) { @purge(worst[i]) }
-  }
-
+pub inline fn Tree.prepare_change(edit self) {
+  if @pacer.count_change() { @purge_if_due() }
   if @buffer.weight > @buffer_limit { @sync() }
 }
 
-fn Tree.candidate(self, waste: Waste) -> Candidate {
-  blocks = min_flush_blocks + @runs.sum(each => each.blocks_to_move(waste.range))
-  Candidate { wasted_reads: waste.reads(), blocks }
+fn Tree.purge_if_due(edit self) {
+  if @estimates.size > max_estimates { @estimates.clear() }
+  worst = @waste.worst(pacing.max_candidates)
+  var candidates = List<Candidate>()
+  for each in worst {
+    if @estimates.get(each.folder()) is not some(known) or known.range != each.range {
+      blocks = min_flush_blocks + @runs.sum(older => older.blocks_to_move(each.range))
+      @estimates[each.folder()] = Estimate { range: each.range, blocks }
+    }
+
+    candidates.push(Candidate {
+      wasted_reads: each.reads(),
+      blocks: @estimates[each.folder()].blocks,
+    })
+  }
+
+  chosen = copy worst[@pacer.approve(candidates) else return]
+  @purge(chosen)
 }
 
 // Adds a key that isn't live, whose value is the tag and then the payload. The caller keeps the
@@ -261,6 +278,7 @@ fn Tree.merge_newest(edit self, buffered: [Size], depth: Size, purged: Range) {
 
   // Nothing in memory changes until the disk has it, so a flush that fails can be tried again.
   if depth == @runs.size { @waste = Ledger.new() }
+  @estimates.clear()
   @runs.remove_range(0, depth)
   for i, cut in take cuts {
     if take cut is some(made) { @runs[i].apply(made) }

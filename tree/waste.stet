@@ -57,8 +57,8 @@ pub fn Ledger.forget(edit self, folder: u64) -> ignorable Waste? {
 }
 
 // Returns up to `count` folders' waste, the greatest first.
-pub fn Ledger.worst(self, count: Size) -> List<Waste> {
-  var found = List<Waste>()
+pub fn Ledger.worst(self, count: Size) -> List<read Waste> {
+  var found = List<read Waste>()
   for (_, folder) in @ranking.iter().descending() {
     if found.size == count { break }
     found.push(@folders[folder])
