@@ -9,6 +9,7 @@ pub module
 import ./device { DeviceError }
 import ./tree/keys { FolderId, Key }
 import ./tree/page
+import ./tree/paths { KnownFolders }
 import ./tree/store
 import ./tree/tree { Tree }
 
@@ -17,7 +18,6 @@ pub const max_record_size = page.max_value_size - 1
 pub const default_buffer_size = 1 << 20
 
 const root_folder = 0
-const max_known_folders = 4096
 
 // An entry's value is one of these, followed by the file's record or the folder's id.
 const file_tag = 0
@@ -61,8 +61,8 @@ pub data Usage {
 // `sync` first.
 pub unique type Volume {
   tree: Tree,
-  // The ids of recently used folders, by their paths.
-  known_folders: Map<Text, FolderId> = Map(),
+  // The ids of recently used folders, by their paths as `plain_spelling` gives them.
+  known_folders: KnownFolders = KnownFolders.new(),
 }
 
 // Makes an empty volume, in place of whatever the disk held. Changes wait in memory until they
@@ -168,7 +168,9 @@ pub fn Volume.remove_folder(edit self, path: Str) fails Refusal | DeviceError | 
   @tree.forget_waste(folder)
   @tree.prepare_change()
   @tree.delete(key, value.size)
-  @known_folders.clear()
+
+  // It's empty, so no known path leads through it.
+  @known_folders.forget(plain_spelling(path))
 }
 
 // How many blocks' worth of dead entries have been read in a folder since it was last tidied.
@@ -225,6 +227,26 @@ inline fn Volume.unused_key(edit self, path: Str) -> Key {
 inline fn Volume.key_of(edit self, path: Str) -> Key {
   from path
 
+  // Most paths end in a good name, in a folder that's known.
+  bytes = path.bytes
+  if paths.last_name_start(bytes) is some(start) and is_surely_good(bytes[start..]) {
+    if start <= 1 { return Key.new(root_folder, bytes[start..]) }
+    if @known_folders.get(bytes[Int(bytes[0] == '/')..start - 1]) is some(folder) {
+      return Key.new(folder, bytes[start..])
+    }
+  }
+
+  @key_of_any(path)
+}
+
+// The name has no slash or NUL.
+inline fn is_surely_good(name: [u8]) -> Bool {
+  1 <= name.size <= max_name_size and (name.size > 2 or name[0] != '.')
+}
+
+fn Volume.key_of_any(edit self, path: Str) -> Key {
+  from path
+
   if names_root(path) { fail Refusal.is_root }
   (before, after) = path.trim_chars("/").cut_last('/')
   name = after else return entry_key(root_folder, before)
@@ -232,23 +254,29 @@ inline fn Volume.key_of(edit self, path: Str) -> Key {
 }
 
 fn Volume.folder_id(edit self, path: Str) -> FolderId {
-  if @known_folders.get(path) is some(known) { return known }
+  if @known_folders.get(path.trim_chars("/")) is some(known) { return known }
+  spelling = plain_spelling(path)
+  if @known_folders.get(spelling) is some(known) { return known }
   var folder: FolderId = root_folder
   for name in names_in(path) {
     value = @tree.get(entry_key(folder, name)) else fail Refusal.not_found
     folder = folder_in(value) else fail Refusal.not_a_folder
   }
 
-  if @known_folders.size == max_known_folders { @known_folders.clear() }
-  @known_folders[path] = folder
+  @known_folders.add(spelling, folder)
   folder
+}
+
+// The path's names, with one slash between each and the next.
+fn plain_spelling(path: Str) -> Text {
+  if path.contains("//") { names_in(path).join("/") } else { path.trim_chars("/") }
 }
 
 fn names_root(path: Str) -> Bool { path.bytes.all(byte => byte == '/') }
 
 fn names_in(path: Str) -> List<Str> { path.split('/').filter(name => not name.is_empty()) }
 
-inline fn entry_key(folder: FolderId, name: Str) -> Key {
+fn entry_key(folder: FolderId, name: Str) -> Key {
   if name.size > max_name_size or name.has(0) or name is "." | ".." { fail Refusal.bad_name }
   Key.new(folder, name.bytes)
 }

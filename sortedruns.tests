@@ -41,6 +41,19 @@ test "a folder can be removed once its last entry is, and its path then leads no
   expect volume.names("/jobs") == []
 }
 
+test "a removed folder is gone under every spelling of its path" {
+  spellings: List<Text> = ["/a/b", "a/b", "//a//b/", "a/b//"]
+  var volume = Volume.format()
+  volume.create_folder("/a")
+  volume.create_folder("/a/b")
+  for spelling in spellings { expect volume.find("{spelling}/file") is none }
+  volume.remove_folder(spellings[each(0..4)])
+  for spelling in spellings {
+    expect volume.create_file("{spelling}/file") fails :not_found
+    expect volume.list(spelling) fails :not_found
+  }
+}
+
 test "a renamed folder takes its entries along, and can't go inside itself" {
   var volume = Volume.format()
   volume.create_folder("/a")

@@ -1,0 +1,76 @@
+// Splits paths, and remembers the ids of recently used folders.
+
+import masks
+import ./keys { FolderId }
+import ./tags { Group, group_size }
+
+const max_groups = 256
+
+// Returns where a path's last name starts. Returns none if that name has a NUL.
+pub inline fn last_name_start(path: [u8]) -> Size? {
+  if path.size < 16 {
+    at = path.find_last_where(byte => byte == '/' or byte == 0) else return 0
+    return if path[at] == 0 { none } else { at + 1 }
+  }
+
+  var start = path.size - 16
+  loop {
+    row = path[start..start + 16]
+    stops = masks.bitmask_x16(k => (row[k] == '/') | (row[k] == 0))
+    if stops != 0 {
+      end = start + stops.bit_width()
+      return if path[end - 1] == 0 { none } else { end }
+    }
+
+    if start == 0 { return 0 }
+    start = max(start - 16, 0)
+  }
+}
+
+type Known { path: List<u8> = [], id: FolderId = 0 }
+
+// It takes each path in one spelling only, so that `forget` can find it.
+pub type KnownFolders {
+  groups: List<Group> = [tags.empty_group],
+  slots: List<Known> = List.filled(group_size, Known {}),
+}
+
+pub fn KnownFolders.new() -> KnownFolders { KnownFolders {} }
+
+inline fn KnownFolders.group_for(self, hash: u64) -> Size { Int(hash.mul_high(u64(@groups.size))) }
+
+inline fn KnownFolders.slot_of(self, path: [u8]) -> Size? {
+  hash = keys.hash(0, path)
+  index = @group_for(hash)
+  var matches = tags.matches(@groups[index], tags.of(hash))
+  while matches != 0 {
+    slot = index * group_size + matches.trailing_zeros()
+    if @slots[slot].path == path { return slot }
+    matches &= matches - 1
+  }
+
+  none
+}
+
+pub inline fn KnownFolders.get(self, path: [u8]) -> FolderId? { @slots[try @slot_of(path)].id }
+
+// Adds a path that it doesn't have. It may forget others.
+pub fn KnownFolders.add(edit self, path: [u8], id: FolderId) {
+  hash = keys.hash(0, path)
+  if @groups.size < max_groups and not @groups[@group_for(hash)].has(tags.empty) {
+    @groups = List.filled(2 * @groups.size, tags.empty_group)
+    @slots = List.filled(@groups.size * group_size, Known {})
+  }
+
+  index = @group_for(hash)
+  lane = @groups[index].find(tags.empty) else Int((hash >> 16) % group_size)
+  @groups[index][lane] = tags.of(hash)
+  @slots[index * group_size + lane] = Known { path, id }
+}
+
+pub fn KnownFolders.forget(edit self, path: [u8]) {
+  slot = @slot_of(path) else return
+  @groups[slot / group_size][slot % group_size] = tags.empty
+}
+
+pub fn KnownFolders.clear(edit self) { @groups.fill(tags.empty_group) }
