@@ -55,7 +55,7 @@ inline fn Buffer.slot_for(self, key: Key) -> (Size, Bool) {
 
     free = tags.matches(@groups[index], tags.empty)
     if free != 0 { return (index * group_size + free.trailing_zeros(), false) }
-    index = (index + 1) % @groups.size
+    index = if index + 1 == @groups.size { 0 } else { index + 1 }
   }
 }
 
@@ -124,8 +124,8 @@ fn Buffer.rebuild(edit self) {
 fn groups_for(key_count: Size) -> Size { 1 + 8 * key_count / (5 * group_size) }
 
 pub fn Buffer.clear(edit self) {
-  // The next batch of changes is probably like this one.
-  needed = groups_for(@used_slots)
+  // A table that's far too large would make each of many small flushes slow.
+  needed = max(groups_for(@used_slots), 1024)
   @reset(if 8 * needed < @groups.size { needed } else { @groups.size })
   @packed.clear()
   @weight = 0

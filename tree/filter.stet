@@ -56,7 +56,7 @@ fn has_bits(bucket: Bucket, hash: u64) -> Bool {
   for word in 0..8 {
     invariant (missing == 0) == every i in 0..word { (bit(hash, i) & ~bucket[i]) == 0 }
 
-    missing |= bit(hash, word) & ~bucket[word]
+    missing |= if (bit(hash, word) & ~bucket[word]) == 0 { 0 } else { u32(1) << word }
   }
 
   missing == 0

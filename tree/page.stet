@@ -57,15 +57,17 @@ fn restart(block: [u8], index: Int) -> Int {
   block.le16(restarts_start(block) + restart_size * index) else fail VolumeError.damaged
 }
 
+type Offset = Int where 0 <= it <= block_size
+
 pub type Builder {
   // The page, and slack for copies that overshoot.
   block: List<u8> = List.filled(block_size + records.slack, 0),
-  end: Size = 0,
+  end: Offset = 0,
   restarts: List<u16> = [],
-  count: Size = 0,
+  count: Offset = 0,
   // The sum of its entries' weights.
-  pub readonly weight: Int = 0,
-  last: Records = Records {},
+  pub readonly weight: Size = 0,
+  last: Records = Records { bytes: List.filled(records.first_offset + records.slack, 0) },
 }
 
 pub fn Builder.new() -> Builder { Builder {} }
@@ -82,44 +84,39 @@ pub fn Builder.last_key(self) -> [u8] { records.key(@last.bytes, records.first_o
 pub simd fn Builder.add(edit self, bytes: [u8], items: [Size]) -> Size {
   var end = @end, count = @count, total = @weight
   var room = block_size - footer_size - restart_size * @restarts.size
-  var previous_bytes = @last.bytes[..], previous: Size = records.first_offset
   edit block = @block[..block_size + records.slack]
+
+  // Slices of a fixed size need only one check each.
+  var previous = @last.bytes[records.first_offset..][..records.slack]
   for at in items {
-    key_size = records.key_size(bytes, at)
-    value_code = records.value_code(bytes, at)
-    value_size = max(value_code - 1, 0)
-    if key_size > keys.max_key_size or value_size > max_value_size {
+    record = bytes[at..at + records.slack]
+    (key_size, value_code) = (records.key_size(record, 0), records.value_code(record, 0))
+    if key_size > keys.max_key_size or value_code > max_value_size + 1 {
       panic("an entry is too large")
     }
 
-    key_start = at + records.header_size
     is_restart = count % restart_interval == 0
-    shared = if is_restart {
-      0
-    } else {
-      limit = min(key_size, records.key_size(previous_bytes, previous))
-      records.common_size(bytes, key_start, previous_bytes, previous + records.header_size, limit)
-    }
-
-    rest = key_size - shared
-    if end + weight(rest, value_size) > room { break }
+    shared = if is_restart { 0 } else { records.shared_size(record, previous) }
+    value_size = max(value_code - 1, 0)
+    size = key_size - shared + value_size
+    if end + weight(0, size) > room { break }
     if is_restart {
       @restarts.push(u16(end))
       room -= restart_size
     }
 
-    block.store_le32(end, u32(shared | (rest << 9) | (value_code << 18)))
-    records.copy_roughly(
-      edit block,
-      end + header_size,
-      bytes,
-      key_start + shared,
-      rest + value_size,
-    )
-    end += header_size + rest + value_size
+    edit entry = block[end..end + header_size + records.step_size]
+    entry.store_le32(0, u32(shared | ((key_size - shared) << 9) | (value_code << 18)))
+    from = records.header_size + shared
+    entry[header_size..].copy_from(record[from..from + records.step_size])
+    if size > records.step_size {
+      block[end + header_size..][..size].copy_from(bytes[at + from..][..size])
+    }
+
+    end += header_size + size
     total += weight(key_size, value_size)
     count += 1
-    (previous_bytes, previous) = (bytes, at)
+    previous = record
   }
 
   added = count - @count

@@ -14,7 +14,9 @@ pub const header_size = 4
 
 // A record whose key and value take no more than this is copied in one step.
 pub const step_size = 96
-pub const slack = header_size + step_size
+
+// Enough for a step that starts anywhere in a key.
+pub const slack = header_size + keys.max_key_size + step_size
 
 // No record is at offset 0, so that can stand for none.
 pub const first_offset = 4
@@ -139,13 +141,30 @@ pub fn count_below(bytes: [u8], sorted: [Size], bound: [u8]) -> Size {
   sorted.partition_point(at => key(bytes, at).less(bound))
 }
 
-// How many bytes are the same at two places, up to `limit`. It reads up to 32 bytes further.
-pub inline fn common_size(a: [u8], a_start: Size, b: [u8], b_start: Size, limit: Size) -> Size {
-  var same: Size = 0
-  loop {
-    (x, y) = (a[a_start + same..a_start + same + 32], b[b_start + same..b_start + same + 32])
-    different = masks.bitmask_x32(k => x[k] != y[k])
-    same += different.trailing_zeros()
-    if different != 0 or same >= limit { return min(same, limit) }
+// How many bytes two records' keys start with in common. Each slice starts at its record.
+pub inline fn shared_size(a: [u8], b: [u8]) -> Size {
+  require a.size == slack, b.size == slack
+  claim result <= key_size(a, 0) and result <= key_size(b, 0)
+
+  limit = min(key_size(a, 0), key_size(b, 0))
+  for start in 0..keys.max_key_size by 32 {
+    different = masks.bitmask_x32(k => a[header_size + start + k] != b[header_size + start + k])
+    if different != 0 or start + 32 >= limit {
+      return min(start + different.trailing_zeros(), limit)
+    }
+  }
+
+  panic("a key is too long")
+}
+
+pub simd fn hash_keys(bytes: [u8], offsets: [Size], edit hashes: [u64]) {
+  require hashes.size == offsets.size
+
+  for i, at in offsets {
+    record = bytes[at..at + slack]
+    hashes[i] = keys.hash(
+      folder(record, 0),
+      record[header_size + keys.id_size..header_size + key_size(record, 0)],
+    )
   }
 }

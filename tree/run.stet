@@ -129,14 +129,21 @@ pub fn Run.get(self, edit store: Store, key: [u8]) -> Version? {
 // The position of the first page whose last key isn't below this one.
 fn Run.page_for(self, key: [u8]) -> Size {
   prefix = Prefix.of(key)
+
+  // Each step reads several fences at once, since they've usually left the processor's cache.
   var start: Size = 0, count = @fences.size
-  while count > 1 {
-    half = count / 2
-    start += half * Int(@fences[start + half - 1].last.is_below(prefix))
-    count -= half
+  while count > 8 {
+    step = count.ceil_div(8)
+    var passed = 0
+    for i in 1..8 {
+      passed += Int(@fences[start + min(i * step, count) - 1].last.is_below(prefix))
+    }
+
+    skipped = min(passed * step, count)
+    (start, count) = (start + skipped, min(step, count - skipped))
   }
 
-  if count == 1 and @fences[start].last.is_below(prefix) { return start + 1 }
+  for each in @fences[start..start + count] { start += Int(each.last.is_below(prefix)) }
   if @fences.get(start)?.last != prefix { return start }
   tied = if @fences.get(start + 1)?.last == prefix {
     @fences[start..].partition_point(each => each.last == prefix)
@@ -258,7 +265,8 @@ pub fn Writer.new() -> Writer { Writer {} }
 
 // Adds records that are in key order.
 pub fn Writer.add(edit self, edit store: Store, bytes: [u8], items: [Size]) {
-  for at in items { @hashes.push(filter.hash(records.key(bytes, at))) }
+  @hashes.grow_by(items.size, 0)
+  records.hash_keys(bytes, items, edit @hashes.last_items(items.size))
 
   // An empty page has room for any entry.
   var added = @builder.add(bytes, items)

@@ -66,8 +66,8 @@ test "a block that isn't a page or an index is refused, even with the right chec
 test "the fences lead to the page that a plain search finds" {
   stem = "s".repeat(each(0, 5, 20))
   var store = Store.format(""), writer = Writer.new(), sought: List<List<u8>> = [[]]
-  for number in 0..600 {
-    bytes = keys.of(u64(number / 250), stem + number.zero_pad(4))
+  for number in 0..each(10, 230, 1800) {
+    bytes = keys.of(u64(number / 650), stem + number.zero_pad(4))
     if number % 2 == 0 { add_entry(edit writer, edit store, bytes, "v".repeat(300)) }
     sought += [bytes, keys.after(bytes), bytes[..keys.id_size].list()]
   }

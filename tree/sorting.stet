@@ -150,13 +150,9 @@ fn Sorter.sort_plainly(edit self, bytes: [u8], edit items: [Size], first: Size) 
 
 // Negative if the first record's key is lower, and positive if it's higher.
 inline fn compare(bytes: [u8], a: Size, b: Size) -> Int {
-  (a_size, b_size) = (records.key_size(bytes, a), records.key_size(bytes, b))
-  (a_key, b_key) = (a + records.header_size, b + records.header_size)
-  shortest = min(a_size, b_size)
-  same = records.common_size(bytes, a_key, bytes, b_key, shortest)
-  if same == shortest {
-    a_size - b_size
-  } else {
-    Int(bytes[a_key + same]) - Int(bytes[b_key + same])
-  }
+  (x, y) = (bytes[a..a + records.slack], bytes[b..b + records.slack])
+  same = records.shared_size(x, y)
+  (x_size, y_size) = (records.key_size(x, 0), records.key_size(y, 0))
+  if same == min(x_size, y_size) { return x_size - y_size }
+  Int(x[records.header_size + same]) - Int(y[records.header_size + same])
 }
