@@ -161,6 +161,14 @@ pub fn Buffer.sort_all(edit self) -> List<Size> {
   all
 }
 
+// Returns a key that none of a folder's entries is above, or none if the folder has had none.
+pub fn Buffer.last_key(edit self, id: u64) -> List<u8>? {
+  @sort_folder(id)
+  folder = @folders[try @positions.get(id)]
+  ends = [folder.sorted.last_items(1), folder.recent.last_items(1)].flat_map(end => end.list())
+  ends.map(at => records.key(@packed.bytes, at).list()).max()
+}
+
 // Prepares a folder for `entries`.
 pub fn Buffer.sort_folder(edit self, id: u64) {
   edit folder = @folders[@positions.get(id) else return]

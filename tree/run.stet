@@ -161,6 +161,16 @@ fn Run.span(self, range: Range) -> (Int, Int) {
   (start, max(start, last + Int(reaches_last)))
 }
 
+pub fn Run.last_key_in(self, edit store: Store, range: Range) -> List<u8>? {
+  (start, end) = @span(range)
+  if start == end { return none }
+  var entries = Records {}, items = List<Size>()
+  last = @pages[end - 1]
+  low = if last.first_key.less(range.low) { range.low[..] } else { last.first_key[..] }
+  @unpack(edit store, Range { low, high: range.high }, edit entries, edit items)
+  records.key(entries.bytes, try items.last()).list()
+}
+
 // Returns a key above `low`, such that the run has about this many pages between the two.
 pub fn Run.key_after_pages(self, low: [u8], count: Size) -> [u8]? {
   from self

@@ -6,8 +6,8 @@
 import cursor
 import leb128
 import ../device { block_size }
+import ./bounds { Bounds }
 import ./buffer { Buffer }
-import ./heads { Heads }
 import ./keys { FolderId, Key, Range }
 import ./merge { Merger }
 import ./names { NameCache }
@@ -44,7 +44,7 @@ pub type Tree {
   buffer_limit: Size,
   // It never has a key that the buffer has.
   names: NameCache,
-  heads: Heads = Heads.new(),
+  bounds: Bounds = Bounds.new(),
   waste: Ledger = Ledger.new(),
   // What it would take to merge some folders' wasteful ranges. A flush makes these stale.
   estimates: Map<u64, Estimate> = Map(),
@@ -85,12 +85,15 @@ pub fn Tree.new_folder_id(edit self) -> FolderId {
 
 pub inline fn Tree.get(edit self, key: Key) -> List<u8>? {
   if @buffer.find(key) is some(at) { return copy try records.value(@buffer.packed.bytes, at) }
+
+  // Asking the filters first lets the processor wait for them and for the cache at the same time.
+  may_be_stored = run.any_may_hold(@runs, key.hash)
   if @names.find(key) is some(at) and @names.has_whole_value(at) {
     @names.count_demand()
     return copy try records.value(@names.slots, at)
   }
 
-  if take @stored(key) is some(:live(value)) { value } else { none }
+  if may_be_stored and take @search_runs(key) is some(:live(value)) { value } else { none }
 }
 
 // Looks up a key that's expected to be live.
@@ -107,8 +110,20 @@ simd fn Tree.uncached_summary(edit self, key: Key) -> Summary? {
 
 // Looks up a key that's expected not to be live.
 pub inline fn Tree.has(edit self, key: Key) -> Bool {
+  if @bounds.is_above_top(key) { return false }
+  if @bounds.wants_top(key.folder) { @find_top(key.folder) }
   if @buffer.find(key) is some(at) { return not records.is_marker(@buffer.packed.bytes, at) }
   @stored(key) is some(:live(_))
+}
+
+fn Tree.find_top(edit self, folder: u64) {
+  range = Range.in_folder(folder, "")
+  var top = @buffer.last_key(folder) else keys.of(folder, "")
+  for each in @runs {
+    if take each.last_key_in(edit @store, range) is some(key) and top.less(key) { top = key }
+  }
+
+  @bounds.set_top(folder, keys.name(top))
 }
 
 // The newest version of a key that any run holds.
@@ -143,7 +158,7 @@ pub fn Tree.each_live<E>(
 ) {
   range = Range.in_folder(folder, after)
   var unknown = copy range
-  if take @heads.get(folder) is some(head) and range.low.less(head) { unknown.low = head }
+  if take @bounds.head(folder) is some(head) and range.low.less(head) { unknown.low = head }
 
   // Dead entries that are jumped over count as waste too, so the folder's head still gets merged.
   @buffer.sort_folder(folder)
@@ -153,7 +168,7 @@ pub fn Tree.each_live<E>(
   while entries.next(edit @store) {
     if is_at_head {
       if entries.value() is none { dead_at_head += 1 } else { is_at_head = false }
-      if dead_at_head >= min_jump and not is_at_head { @heads.set(entries.key) }
+      if dead_at_head >= min_jump and not is_at_head { @bounds.set_head(entries.key) }
     }
 
     if entries.dead_bytes > 0 {
@@ -167,7 +182,7 @@ pub fn Tree.each_live<E>(
     if entries.value() is some(value) and not visit(entries.key, value) { break }
   }
 
-  if dead_at_head >= min_jump and is_at_head { @heads.set(entries.key) }
+  if dead_at_head >= min_jump and is_at_head { @bounds.set_head(entries.key) }
   if take wasted is some(total) { @waste.record(total) }
 }
 
@@ -229,7 +244,7 @@ fn Tree.purge_if_due(edit self) {
 // live weight within the capacity.
 pub inline fn Tree.insert(edit self, key: Key, tag: u8, payload: [u8]) {
   @totals.live_weight += page.weight(key.size(), 1 + payload.size)
-  @heads.note_live(key)
+  @bounds.note_live(key)
   @buffer.put_live(key, tag, payload)
 }
 

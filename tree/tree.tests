@@ -173,10 +173,36 @@ test "jumping over a folder's dead head changes neither a listing nor its waste"
 
     after = if rng.below(4) == 0 { rng.below(100).zero_pad(4) } else { "" }
     jumped = tree.list_head(after)
-    heads = replace(edit tree.heads, Heads.new())
+    known = replace(edit tree.bounds, Bounds.new())
     expect tree.list_head(after) == jumped
-    tree.heads = heads
+    tree.bounds = known
     expected = live.keys().sorted().filter(number => number.zero_pad(4) > after).first_items(3)
     expect jumped.0 == expected.map(key)
   }
+}
+
+// Folders 1 and 257 share a slot of the bounds, and take turns at being the busier one.
+test "a name is taken exactly when it's live, whatever is known of its folder's top" (seed: u16) {
+  var tree = Tree.format(each(500, 100_000)), rng = random.new(seed), live = Set<List<u8>>()
+  for step in 0..600 {
+    is_first = (step / 200 == 1) == (rng.below(8) == 0)
+    number = max(step + 2 - rng.below([3, 20, 600][rng.below(3)]), 0)
+    bytes = keys.of(if is_first { 1 } else { 257 }, "{number}".pad_start(rng.below(2) * 9, '0'))
+    expect tree.has(Key.of(bytes)) == live.has(bytes)
+    tree.prepare_change()
+    if live.swap_remove(bytes) {
+      tree.delete(Key.of(bytes), 1)
+    } else {
+      tree.insert(Key.of(bytes), 0, "")
+      _ = live.add(bytes)
+    }
+
+    if step == 400 {
+      tree.sync()
+      tree = Tree.mount(500)
+    }
+  }
+
+  expect tree.bounds.is_above_top(Key.new(1, "a"))
+  for bytes in live { expect tree.has(Key.of(bytes)) }
 }
