@@ -65,6 +65,20 @@ pub inline fn is_below(a: [u8], b: [u8]) -> Bool {
   if x == y { a.size < b.size } else { x < y }
 }
 
+// How many bytes the two start with in common.
+pub inline fn common_size(a: [u8], b: [u8]) -> Size {
+  shortest = min(a.size, b.size)
+  var same: Size = 0
+  while same + 8 <= shortest {
+    different = a.load_le64(same) ^ b.load_le64(same)
+    if different != 0 { return same + different.trailing_zeros() / 8 }
+    same += 8
+  }
+
+  while same < shortest and a[same] == b[same] { same += 1 }
+  same
+}
+
 // Returns the lowest key that's above this one.
 pub fn after(key: [u8]) -> List<u8> { concat([key, [0]]) }
 

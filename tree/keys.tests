@@ -24,5 +24,6 @@ test "a hash depends on the folder, the name's size and each of its bytes" {
 
 test "the quick comparison agrees with the plain one" (stem: List<u8>, x: List<u8>, y: List<u8>) {
   (a, b) = (stem + x, stem + y)
+  expect common_size(a, b) == a.common_prefix(b).size
   expect is_below(a, b) == a.less(b) and is_below(stem, a) == stem.less(a) and not is_below(a, stem)
 }

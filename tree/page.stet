@@ -220,7 +220,7 @@ fn group_of(block: [u8], key: [u8]) -> Int {
     at = restart(block, middle)
     key_end = at + header_size + header_at(block, at).rest
     restart_key = block.slice(at + header_size, key_end) else fail VolumeError.damaged
-    if key.less(restart_key) { high = middle } else { low = middle }
+    if keys.is_below(key, restart_key) { high = middle } else { low = middle }
   }
 
   low
@@ -254,7 +254,7 @@ pub fn Reader.stored_size(self) -> Int { @next_entry - @entry_start }
 pub fn Reader.rewind(edit self) { @next_entry = 0 }
 
 // Moves to the next entry, or returns false if there's none.
-pub fn Reader.advance(edit self, block: [u8]) -> Bool {
+pub inline fn Reader.advance(edit self, block: [u8]) -> Bool {
   require block.size == block_size
 
   if @next_entry == entries_end(block) { return false }
@@ -276,11 +276,31 @@ pub fn Reader.advance(edit self, block: [u8]) -> Bool {
 pub fn Reader.seek(edit self, block: [u8], key: [u8]) -> Bool {
   require block.size == block_size
 
-  @next_entry = restart(block, group_of(block, key))
-  while @advance(block) {
-    if not @key.less(key) { return true }
+  // The entries on the way are all below the key, and the last of them has `matched` bytes of it.
+  // One that shares more than that with its predecessor is below the key too.
+  var at = restart(block, group_of(block, key)), matched: Size = 0
+  while at < entries_end(block) {
+    header = header_at(block, at)
+    if header.shared <= matched {
+      rest =
+        block.slice(at + header_size, at + header_size + header.rest) else fail VolumeError.damaged
+
+      wanted = key[header.shared..]
+      same = keys.common_size(rest, wanted)
+      if same == wanted.size or (same < rest.size and rest[same] > wanted[same]) {
+        @key.clear()
+        @key.extend(key[..header.shared])
+        @next_entry = at
+        return @advance(block)
+      }
+
+      matched = header.shared + same
+    }
+
+    at += header_size + header.rest + header.value_size
   }
 
+  @next_entry = entries_end(block)
   false
 }
 

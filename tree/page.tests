@@ -126,7 +126,7 @@ fn random_entries(edit rng: random.Rng) -> List<Entry> {
   })
 }
 
-test "a page is built as the plain version would, and unpacks to its entries" (seed: u32) {
+test "a page is built as the plain version would, and gives its entries back" (seed: u32) {
   var rng = random.new(seed), plain = PlainBuilder {}
   entries = random_entries(edit rng)
   for (key, value) in entries {
@@ -135,6 +135,14 @@ test "a page is built as the plain version would, and unpacks to its entries" (s
 
   (block, held) = build(entries, 1 + rng.below(40))
   expect block == plain.finish()
+
+  var reader = Reader.new()
+  for _ in 0..40 {
+    near = entries[rng.below(min(held.size + 1, entries.size))].0
+    sought = concat([near[..near.size - rng.below(3)], List.filled(rng.below(2), u8(rng.below(3)))])
+    found: List<u8>? = if reader.seek(block, sought) { reader.key } else { none }
+    expect found == held.first_where(((key, _)) => not key.less(sought)).map(entry => copy entry.0)
+  }
 
   total = held.sum(((key, value)) => weight(key.size, value?.size else 0))
   var unpacked = Records {}, items = List<Size>()

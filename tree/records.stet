@@ -138,7 +138,7 @@ pub inline fn summary(bytes: [u8], at: Size) -> Summary? {
 
 // How many of these records, which are in key order, are below a key.
 pub fn count_below(bytes: [u8], sorted: [Size], bound: [u8]) -> Size {
-  sorted.partition_point(at => key(bytes, at).less(bound))
+  sorted.partition_point(at => keys.is_below(key(bytes, at), bound))
 }
 
 // How many bytes two records' keys start with in common. Each slice starts at its record.

@@ -88,7 +88,7 @@ pub fn Scan.next(edit self, edit store: Store) -> Bool {
 }
 
 fn Scan.has_source_below(self, key: [u8]) -> Bool {
-  @sources.first() is some(source) and source.cursor.key().less(key)
+  @sources.first() is some(source) and keys.is_below(source.cursor.key(), key)
 }
 
 fn Scan.advance_first(edit self, edit store: Store) {
@@ -105,9 +105,9 @@ fn Scan.sift_first(edit self) {
 
 fn Source.comes_before(self, other: Source) -> Bool {
   if @age < other.age {
-    not other.cursor.key().less(@cursor.key())
+    not keys.is_below(other.cursor.key(), @cursor.key())
   } else {
-    @cursor.key().less(other.cursor.key())
+    keys.is_below(@cursor.key(), other.cursor.key())
   }
 }
 

@@ -13,8 +13,8 @@ pub fn Waste.at(key: [u8], bytes: Int) -> Waste {
 
 pub fn Waste.add(edit self, key: [u8], bytes: Int) {
   @bytes += bytes
-  if key.less(@range.low) { @range.low = key }
-  if not key.less(@range.high) {
+  if keys.is_below(key, @range.low) { @range.low = key }
+  if not keys.is_below(key, @range.high) {
     // A scan comes here for each dead entry, so this reuses the list.
     @range.high.clear()
     @range.high.extend(key)
