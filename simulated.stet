@@ -72,11 +72,7 @@ pub fn SimulatedDisk.cut_power(edit self, seed: Int) {
 pub fn SimulatedDisk.damage(edit self, address: Size, offset: Size) {
   require address < @frames.size, offset < block_size
 
-  if @frames[address] == 0 {
-    @frames[address] = @memory.take_frame()
-    @memory.bytes(@frames[address]).fill(0)
-  }
-
+  if @frames[address] == 0 { @frames[address] = @memory.store([0; block_size]) }
   @memory.bytes(@frames[address])[offset] ^= 0xff
 }
 
@@ -93,13 +89,10 @@ pub SimulatedDisk is Device {
     @begin_call()
     @writes += 1
     @wear[address] += 1
-    if not @is_dirty[address] {
-      @is_dirty[address] = true
-      @flushed.push((address, @frames[address]))
-      @frames[address] = @memory.take_frame()
-    }
-
-    @memory.bytes(@frames[address]).copy_from(block)
+    if @is_dirty[address] { return @memory.bytes(@frames[address]).copy_from(block) }
+    @is_dirty[address] = true
+    @flushed.push((address, @frames[address]))
+    @frames[address] = @memory.store(block)
   }
 
   fn flush(edit self) fails DeviceError {
@@ -123,19 +116,28 @@ fn SimulatedDisk.forget_flushed(edit self) {
   @flushed.clear()
 }
 
-// The frame may hold anything.
-fn Memory.take_frame(edit self) -> Frame {
-  if @free.pop() is some(frame) { return frame }
-  if @frame_count / @chunk_frames == @chunks.size {
-    @chunks.push(List.filled(@chunk_frames * block_size, u8(0)))
+// Copies a block to a frame that isn't in use.
+fn Memory.store(edit self, block: [u8]) -> Frame {
+  require block.size == block_size
+
+  if @free.pop() is some(frame) {
+    @bytes(frame).copy_from(block)
+    return frame
   }
 
+  // A chunk is reserved and not filled, so its memory isn't touched until it's needed.
+  if (@frame_count - 1) % @chunk_frames == 0 {
+    @chunks.push([])
+    @chunks[@chunks.size - 1].reserve_exact(@chunk_frames * block_size)
+  }
+
+  @chunks[@chunks.size - 1].extend(block)
   @frame_count += 1
   @frame_count - 1
 }
 
 fn Memory.bytes(self, frame: Frame) -> edit [u8] {
-  @chunks[frame / @chunk_frames].chunk(frame % @chunk_frames, block_size)
+  @chunks[(frame - 1) / @chunk_frames].chunk((frame - 1) % @chunk_frames, block_size)
 }
 
 fn Memory.read(self, frame: Frame, edit into: [u8]) {

@@ -44,3 +44,20 @@ test "a disk fails when it's told to, until it recovers" {
   disk.damage(0, 1)
   expect read_block(edit disk, 0)[..3] == [1, 0xfe, 1]
 }
+
+test "a power cut goes back to the flush, however often a block was written since" {
+  var disk = SimulatedDisk.new(40)
+  for round in 1..=3 {
+    for address in 0..40 { fill_block(edit disk, address, u8(50 * round + address)) }
+    with Device = edit disk { Device.flush() }
+  }
+
+  for byte in 1..=2 {
+    for address in 0..40 { fill_block(edit disk, address, u8(byte)) }
+  }
+
+  disk.cut_power(1)
+  for address in 0..40 {
+    expect read_block(edit disk, address).all(byte => byte == 2 or byte == 150 + address)
+  }
+}

@@ -91,26 +91,27 @@ fn NameCache.make_room(edit self, more: Size) {
   if needed <= @groups.size or @groups.size >= @max_groups { return }
   if @groups.size * group_size > 4 * more and @demand < @groups.size { return }
 
-  group_count = min(max(needed, @groups.size * 4 / 3), @max_groups)
+  group_count = min(max(needed, @groups.size * 9 / 8), @max_groups)
   groups = replace(edit @groups, List.filled(group_count, tags.empty_group))
   slots = replace(edit @slots, List.filled(group_count * group_size * slot_size, 0))
   (@count, @demand) = (0, 0)
+
+  // Taking one slot of each group in turn keeps the new groups level while they fill.
   var held = List<Size>()
-  for index, group in groups {
-    for lane, tag in group {
-      if tag != tags.empty { held.push((index * group_size + lane) * slot_size) }
+  for lane in 0..group_size {
+    held.clear()
+    for index, group in groups {
+      if group[lane] != tags.empty { held.push((index * group_size + lane) * slot_size) }
     }
 
-    if held.size >= 1024 or index == groups.size - 1 {
-      @place_all(slots, held)
-      held.clear()
-    }
+    @place_all(slots, held)
   }
 }
 
 simd fn NameCache.place_all(edit self, bytes: [u8], offsets: [Size]) {
   var hashes = [u64(0); batch_size], places = [Size(0); batch_size]
   for batch in offsets.chunks(batch_size) {
+    for at in batch { bytes.prefetch(at) }
     for i, at in batch {
       hashes[i] = Key.of(records.key(bytes, at)).hash
       (first, second) = @groups_for(hashes[i])
