@@ -7,8 +7,8 @@ import ./device { Device, DeviceError, block_size }
 
 const sector_size = 512
 
-// Memory is taken in chunks that are large enough for the system to back them with huge pages.
-const max_chunk_frames = 4096
+// Memory is taken in chunks that are large enough to get huge pages, and mappings of their own.
+const max_chunk_frames = 1 << 14
 
 // Room for one block's bytes. Frame 0 is all zeros, and stands for each block that's never written.
 type Frame = Size
@@ -37,9 +37,7 @@ pub fn SimulatedDisk.new(block_count: Size) -> SimulatedDisk {
   SimulatedDisk {
     frames: List.filled(block_count, 0),
     is_dirty: List.filled(block_count, false),
-    memory: Memory {
-      chunk_frames: if block_count < max_chunk_frames { 16 } else { max_chunk_frames },
-    },
+    memory: Memory { chunk_frames: block_count.clamp(1, max_chunk_frames) },
     wear: List.filled(block_count, 0),
   }
 }
