@@ -30,7 +30,14 @@ pub type Buffer {
 
 // The offsets of a folder's records. `sorted` and `recent` are each in key order. Keeping `recent`
 // apart saves a listing from moving all of `sorted` to make room for a few new records.
-type Folder { id: u64, sorted: List<Size> = [], recent: List<Size> = [], added: List<Size> = [] }
+type Folder {
+  id: u64,
+  sorted: List<Size> = [],
+  recent: List<Size> = [],
+  added: List<Size> = [],
+  // How often listings have passed records that are gone, since those were last dropped.
+  gone_passed: Size = 0,
+}
 
 pub fn Buffer.new() -> Buffer { Buffer {} }
 
@@ -182,6 +189,16 @@ pub fn Buffer.sort_folder(edit self, id: u64) {
   }
 }
 
+// Drops a folder's records that are gone, once passing them has cost as much as that does.
+pub fn Buffer.count_gone_passed(edit self, id: u64, count: Size) {
+  edit folder = @folders[@positions.get(id) else return]
+  folder.gone_passed += count
+  if folder.gone_passed <= folder.sorted.size { return }
+  drop_gone(@packed.bytes, edit folder.sorted)
+  drop_gone(@packed.bytes, edit folder.recent)
+  folder.gone_passed = 0
+}
+
 fn Folder.sort_afresh(edit self, bytes: [u8], edit sorter: Sorter) {
   @sorted.extend(@recent)
   @sorted.extend(@added)
@@ -217,7 +234,12 @@ fn merge_into(bytes: [u8], edit many: List<Size>, edit few: List<Size>) {
 }
 
 // Goes through some of a folder's entries in key order.
-pub type Entries { pub readonly bytes: [u8], sorted: [Size], recent: [Size] }
+pub type Entries {
+  pub readonly bytes: [u8],
+  sorted: [Size],
+  recent: [Size],
+  pub readonly gone_passed: Size = 0,
+}
 
 // The range is in one folder, which has been through `sort_folder` since it last changed.
 pub fn Buffer.entries(self, range: Range) -> Entries {
@@ -237,17 +259,29 @@ pub fn Buffer.entries(self, range: Range) -> Entries {
 fn within(bytes: [u8], sorted: [Size], range: Range) -> [Size] {
   from sorted
 
-  below_high = sorted[..records.count_below(bytes, sorted, range.high)]
+  is_all_below = sorted.last() is some(last) and records.key(bytes, last).less(range.high)
+  below_high = if is_all_below {
+    sorted
+  } else {
+    sorted[..records.count_below(bytes, sorted, range.high)]
+  }
+
   below_high[records.count_below(bytes, below_high, range.low)..]
 }
 
 // Returns the offset of the next entry's record.
 pub fn Entries.next(edit self) -> Size? {
-  loop {
-    is_recent = @recent.first() is some(recent)
-      and (@sorted.is_empty() or records.key(@bytes, recent).less(records.key(@bytes, @sorted[0])))
-    at = if is_recent { @recent[0] } else { try @sorted.first() }
-    if is_recent { @recent = @recent[1..] } else { @sorted = @sorted[1..] }
-    if not records.is_gone(@bytes, at) { return at }
-  }
+  (in_sorted, in_recent) = (gone_at_start(@bytes, @sorted), gone_at_start(@bytes, @recent))
+  (@sorted, @recent) = (@sorted[in_sorted..], @recent[in_recent..])
+  @gone_passed += in_sorted + in_recent
+
+  is_recent = @recent.first() is some(recent)
+    and (@sorted.is_empty() or records.key(@bytes, recent).less(records.key(@bytes, @sorted[0])))
+  at = if is_recent { @recent[0] } else { try @sorted.first() }
+  if is_recent { @recent = @recent[1..] } else { @sorted = @sorted[1..] }
+  at
+}
+
+inline fn gone_at_start(bytes: [u8], offsets: [Size]) -> Size {
+  offsets.find_where(at => not records.is_gone(bytes, at)) else offsets.size
 }

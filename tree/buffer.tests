@@ -36,6 +36,8 @@ test "a buffer agrees with a map, however its changes and listings are mixed" (s
     var entries = buffer.entries(range), listed = List<List<u8>>()
     while entries.next() is some(at) { listed.push(records.key(entries.bytes, at)) }
     expect listed == model.keys().filter(each => range.has(each)).sorted()
+    passed = entries.gone_passed
+    buffer.count_gone_passed(keys.folder(bytes), passed)
   }
 
   all = buffer.sort_all().map(at => buffer.entry_at(at))

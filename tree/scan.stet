@@ -55,6 +55,8 @@ pub fn Scan.add(edit self, edit store: Store, run: read Run, range: Range, start
   @sift_first()
 }
 
+pub fn Scan.gone_passed(self) -> Size { @later_buffered.gone_passed }
+
 // Returns none for a deletion marker.
 pub fn Scan.value(self) -> [u8]? {
   if @is_marker { none } else { @value }

@@ -168,7 +168,8 @@ pub fn Tree.each_live<E>(
   while entries.next(edit @store) {
     if is_at_head {
       if entries.value() is none { dead_at_head += 1 } else { is_at_head = false }
-      if dead_at_head >= min_jump and not is_at_head { @bounds.set_head(entries.key) }
+      is_far = dead_at_head + entries.gone_passed() >= min_jump
+      if is_far and not is_at_head { @bounds.set_head(entries.key) }
     }
 
     if entries.dead_bytes > 0 {
@@ -183,6 +184,8 @@ pub fn Tree.each_live<E>(
   }
 
   if dead_at_head >= min_jump and is_at_head { @bounds.set_head(entries.key) }
+  gone_passed = entries.gone_passed()
+  if gone_passed > 0 { @buffer.count_gone_passed(folder, gone_passed) }
   if take wasted is some(total) { @waste.record(total) }
 }
 

@@ -206,3 +206,21 @@ test "a name is taken exactly when it's live, whatever is known of its folder's 
   expect tree.bounds.is_above_top(Key.new(1, "a"))
   for bytes in live { expect tree.has(Key.of(bytes)) }
 }
+
+test "listings don't keep passing entries that died in the buffer" {
+  // With the first name kept, the dead ones aren't at the folder's head.
+  first_dropped = each(0, 1)
+  var tree = Tree.format(1 << 20), passed = 0
+  tree.add(numbers(0, 100))
+  _ = tree.list_head("")
+  tree.drop(numbers(first_dropped, 90))
+  for _ in 0..50 {
+    _ = tree.list_head("")
+    var entries =
+      tree.buffer.entries(Range { low: tree.bounds.head(0) else key(0), high: key(100) })
+    while entries.next() is not none {}
+    passed += entries.gone_passed
+  }
+
+  expect passed < 100
+}
