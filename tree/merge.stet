@@ -80,7 +80,7 @@ pub fn Merger.write(
       taken = records.count_below(buffer, rest.first_items(window_entries), window.high)
       @gather(edit store, buffer, rest[..taken], runs[..count], window)
       @merge(runs[count..])
-      writer.add(edit store, @window.bytes, @merged)
+      writer.add(edit store, @window, @merged)
       rest = rest[taken..]
       swap(edit window.low, edit window.high)
     }

@@ -81,7 +81,8 @@ pub fn Builder.first_key(self) -> [u8] {
 pub fn Builder.last_key(self) -> [u8] { records.key(@last.bytes, records.first_offset) }
 
 // Adds records in key order, above the last, until there's no room. Returns how many it added.
-pub simd fn Builder.add(edit self, bytes: [u8], items: [Size]) -> Size {
+pub simd fn Builder.add(edit self, packed: Records, items: [Size]) -> Size {
+  bytes = packed.bytes[..]
   var end = @end, count = @count, total = @weight
   var room = block_size - footer_size - restart_size * @restarts.size
   edit block = @block[..block_size + records.slack]

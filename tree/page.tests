@@ -52,7 +52,7 @@ fn build(entries: [Entry], batch_size: Size = 50) -> (List<u8>, [Entry]) {
   var packed = Records {}, builder = Builder.new(), count = 0
   items = entries.map(((key, value)) => packed.add(key, value.map(bytes => bytes[..])))
   for batch in items.chunks(batch_size) {
-    added = builder.add(packed.bytes, batch)
+    added = builder.add(packed, batch)
     count += added
     if added < batch.size { break }
   }

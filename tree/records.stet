@@ -33,6 +33,8 @@ pub inline fn Records.reserve(edit self, size: Size) {
 }
 
 pub fn Records.add(edit self, key: [u8], value: [u8]?) -> Size {
+  require keys.id_size <= key.size <= keys.max_key_size
+
   value_bytes = value else []
   at = @end
   @reserve(header_size + key.size + value_bytes.size)
@@ -157,11 +159,11 @@ pub inline fn shared_size(a: [u8], b: [u8]) -> Size {
   panic("a key is too long")
 }
 
-pub simd fn hash_keys(bytes: [u8], offsets: [Size], edit hashes: [u64]) {
+pub simd fn Records.hash_keys(self, offsets: [Size], edit hashes: [u64]) {
   require hashes.size == offsets.size
 
   for i, at in offsets {
-    record = bytes[at..at + slack]
+    record = @bytes[at..at + slack]
     hashes[i] = keys.hash(
       folder(record, 0),
       record[header_size + keys.id_size..header_size + key_size(record, 0)],

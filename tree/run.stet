@@ -274,15 +274,15 @@ pub type Writer {
 pub fn Writer.new() -> Writer { Writer {} }
 
 // Adds records that are in key order.
-pub fn Writer.add(edit self, edit store: Store, bytes: [u8], items: [Size]) {
+pub fn Writer.add(edit self, edit store: Store, packed: Records, items: [Size]) {
   @hashes.grow_by(items.size, 0)
-  records.hash_keys(bytes, items, edit @hashes.last_items(items.size))
+  packed.hash_keys(items, edit @hashes.last_items(items.size))
 
   // An empty page has room for any entry.
-  var added = @builder.add(bytes, items)
+  var added = @builder.add(packed, items)
   while added < items.size {
     @end_page(edit store)
-    added += @builder.add(bytes, items[added..])
+    added += @builder.add(packed, items[added..])
   }
 }
 
@@ -337,7 +337,7 @@ pub fn Run.write_cut(self, edit store: Store, range: Range) -> Cut? {
     if edge.low.less(edge.high) { @unpack(edit store, edge, edit edges, edit items) }
   }
 
-  writer.add(edit store, edges.bytes, items)
+  writer.add(edit store, edges, items)
   writer.end_page(edit store)
   for each in @pages[start..end] { store.release(each.ref) }
   for ref in @index { store.release(ref) }
