@@ -20,7 +20,7 @@
 - A change is refused as `:full` exactly when it would take `usage().live_bytes` over the capacity. Dead entries don't count.
 - After a device failure, any call can be tried again. A `sync` that failed may or may not have saved its changes.
 - `find`, `list` and `mount` never write to the disk.
-- Reads are wasted by a listing or an emptiness check that passes dead entries in the runs, counted by their bytes, and by a lookup that ends at a marker in a run, counted as one block. The block cache doesn't reduce the count. Counts start again at a mount.
+- Reads are wasted by a listing or an emptiness check that passes dead entries in the runs, counted by their bytes, and by a lookup that ends at a marker in a run, counted as one block. Neither the block cache nor jumping over the dead names at a folder's head reduces the count. Counts start again at a mount.
 - Every 256th change looks at the 8 most wasteful folders, and picks the worst whose waste is at least four times the writes that its merge would take. It's merged once the allowance of one block per 64 changes covers it. `tidy` takes the worst of all, whatever it costs.
 - A marker that's no longer needed may stay until a later merge.
 - One damaged block that's in use makes the whole mount fail, and there's no repair. If both copies of the newest root are damaged, that looks like a power cut, and a mount goes back to an earlier commit.
