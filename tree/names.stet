@@ -4,7 +4,7 @@
 // value as fits. A key can be in either of two groups of slots, which lets them fill evenly.
 
 import ./keys { Key }
-import ./records
+import ./records { Records }
 import ./tags { Group, group_size }
 
 const slot_size = 64
@@ -73,7 +73,8 @@ pub inline fn NameCache.forget(edit self, hash: u64) {
 }
 
 // Adds those of these records that are live and have room in a slot. It holds none of their keys.
-pub simd fn NameCache.add_all(edit self, bytes: [u8], offsets: [Size]) {
+pub simd fn NameCache.add_all(edit self, packed: Records, offsets: [Size]) {
+  bytes = packed.bytes[..]
   var fitting = List.filled(offsets.size, Size(0)), count: Size = 0
   for at in offsets {
     fitting[count] = at

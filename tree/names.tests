@@ -1,10 +1,9 @@
 import random
-import ./records { Records }
 
 fn NameCache.add(edit self, entries: [(List<u8>, List<u8>?)]) {
   var packed = Records {}
   offsets = entries.map(((key, value)) => packed.add(key, value.map(bytes => bytes[..])))
-  @add_all(packed.bytes, offsets)
+  @add_all(packed, offsets)
 }
 
 test "what the cache gives is what it was last told, whatever it has had to drop" (seed: u32) {

@@ -304,7 +304,7 @@ fn Tree.merge_newest(edit self, buffered: [Size], depth: Size, purged: Range) {
 
   @runs.retain(each => not each.is_empty())
   if take newest is some(written) { @runs.insert(0, written) }
-  @names.add_all(@buffer.packed.bytes, buffered)
+  @names.add_all(@buffer.packed, buffered)
   @buffer.clear()
 }
 
