@@ -163,3 +163,59 @@ test "a full volume refuses only the changes that would take more room" {
   volume.sync()
   expect volume.usage().live_bytes == capacity
 }
+
+// Ids 1 and 257 share a slot of the bounds.
+test "one folder's dead head hides nothing in another" {
+  var volume = Volume.format()
+  for i in 0..=256 { volume.create_folder("/f{i}") }
+  for i in 0..40 { volume.create_file("/f0/n{i.zero_pad(2)}") }
+  volume.create_file("/f256/a")
+  volume.sync()
+  for i in 0..30 { volume.remove_file("/f0/n{i.zero_pad(2)}") }
+
+  expect volume.names("/f0") == List.filled_by(10, i => "n{30 + i}")
+  expect volume.names("/f256") == ["a"]
+  expect volume.remove_folder("/f256") fails :not_empty
+}
+
+// The refusals make the folder busy enough for its top to be found, wherever "z" is by then.
+test "a folder's highest name is still taken once its top is known" {
+  var volume = Volume.format()
+  volume.create_folder("/j")
+  for i in 0..40 { volume.create_file("/j/n{i.zero_pad(2)}") }
+  if each(true, false) { _ = volume.list("/j") }
+  volume.create_file("/j/z")
+  if each(true, false) { _ = volume.list("/j") }
+  if each(true, false) { volume.sync() }
+
+  for _ in 0..40 { expect volume.create_file("/j/n00") fails :exists }
+  expect volume.create_file("/j/z") fails :exists
+}
+
+// Makes changes that cost no write, until they set off a merge.
+fn Volume.churn_until_merge(edit self) {
+  before = Device.writes
+  for _ in 0..1000 {
+    @create_file("/scratch")
+    @remove_file("/scratch")
+    if Device.writes > before { return }
+  }
+
+  panic("nothing was merged")
+}
+
+test "the merges that changes set off go from the most wasteful folder to the least"
+    with Device = SimulatedDisk.new(512) {
+  worst_first: List<Text> = each(["/a", "/b", "/c"], ["/c", "/b", "/a"], ["/b", "/c", "/a"])
+  var volume = Volume.format()
+  volume.litter("/unread", 2000)
+  for folder in ["/a", "/b", "/c"] { volume.litter(folder, 100) }
+  for rank, folder in worst_first {
+    for _ in 0..60 - 15 * rank { _ = volume.list(folder) }
+  }
+
+  for merged in 1..=3 {
+    volume.churn_until_merge()
+    expect worst_first.filter(folder => volume.wasted_reads(folder) > 0) == worst_first[merged..]
+  }
+}

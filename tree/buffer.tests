@@ -38,6 +38,9 @@ test "a buffer agrees with a map, however its changes and listings are mixed" (s
     expect listed == model.keys().filter(each => range.has(each)).sorted()
     passed = entries.gone_passed
     buffer.count_gone_passed(keys.folder(bytes), passed)
+
+    top = buffer.last_key(keys.folder(bytes)) else []
+    expect model.all((each, _) => keys.folder(each) != keys.folder(bytes) or not top.less(each))
   }
 
   all = buffer.sort_all().map(at => buffer.entry_at(at))
