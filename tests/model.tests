@@ -17,12 +17,34 @@ type Change =
   | tidy
 
 // Holds each live path, such as "/a/b", apart from the root's, which is "".
-type Model { nodes: Map<Text, Node> = Map() }
+type Model {
+  nodes: Map<Text, Node> = Map(),
+  // How many bytes of the capacity are left.
+  room: Int,
+}
+
+fn Model.new(volume: Volume) -> Model { Model { room: volume.usage().capacity } }
 
 fn parent(path: Str) -> Str { path.cut_last('/').0 }
 
 fn moved(path: Str, from: Str, to: Str) -> Text {
   if "{path}/".starts_with("{from}/") { to + path[from.size..] } else { path }
+}
+
+// As `Usage.live_bytes` counts an entry.
+fn live_bytes(path: Str, node: Node) -> Int {
+  name_size = path.size - parent(path).size - 1
+  15 + name_size + if node is :file(record) { record.size } else { 8 }
+}
+
+fn Model.take_room(edit self, bytes: Int) fails Refusal {
+  if bytes > @room { fail :full }
+  @room -= bytes
+}
+
+fn Model.remove(edit self, path: Str) {
+  @room += live_bytes(path, @nodes[path])
+  @nodes.swap_remove(path)
 }
 
 fn Model.list(self, folder: Str) -> List<Entry> {
@@ -43,30 +65,33 @@ fn Model.apply(edit self, change: Change) fails Refusal {
     :create(path, node) => {
       @check_folder(parent(path))
       if @nodes.has(path) { fail :exists }
+      @take_room(live_bytes(path, node))
       @nodes[path] = node
     }
     :remove_file(path) => {
       @check_folder(parent(path))
       if @node(path) is :folder { fail :is_a_folder }
-      @nodes.swap_remove(path)
+      @remove(path)
     }
     :remove_folder(path) => {
       @check_folder(path)
       if @nodes.any((other, _) => parent(other) == path) { fail :not_empty }
-      @nodes.swap_remove(path)
+      @remove(path)
     }
     :update(path, record) => {
       @check_folder(parent(path))
       if @node(path) is :folder { fail :is_a_folder }
+      @take_room(live_bytes(path, :file(record)) - live_bytes(path, @nodes[path]))
       @nodes[path] = :file(record)
     }
     :rename(from, to) => {
       @check_folder(parent(from))
-      _ = @node(from)
+      node = @node(from)
       @check_folder(parent(to))
       if @nodes.has(to) { fail :exists }
       if to.starts_with("{from}/") { fail :into_itself }
-      @nodes = Map.of_pairs(@nodes.map((path, node) => (moved(path, from, to), copy node)))
+      @take_room(live_bytes(to, node) - live_bytes(from, node))
+      @nodes = Map.of_pairs(@nodes.map((path, each) => (moved(path, from, to), copy each)))
     }
     :sync | :tidy => {}
   }
@@ -130,20 +155,22 @@ fn read_tree(edit volume: Volume, folder: Str, edit model: Model) {
   for entry in volume.list(folder) {
     path = "{folder}/{entry.name}"
     expect model.nodes.put(path, entry.node) is none and volume.find(path) == entry.node
+    model.room -= live_bytes(path, entry.node)
     if entry.node is :folder { read_tree(edit volume, path, edit model) }
   }
 }
 
 fn contents(edit volume: Volume) -> Model {
-  var model = Model {}
+  var model = Model.new(volume)
   read_tree(edit volume, "", edit model)
+  expect volume.usage().capacity - volume.usage().live_bytes == model.room
   model
 }
 
 test "a volume agrees with a map of paths" (seed: u32) {
   set_time_limit(120s)
-  var rng = random.new(seed), model = Model {}
-  var volume = Volume.format([0, 2000, 20_000][rng.below(3)])
+  var rng = random.new(seed)
+  var volume = Volume.format([0, 2000, 20_000][rng.below(3)]), model = Model.new(volume)
   for _ in 0..60 {
     for _ in 0..10 { apply_both(edit volume, edit model, random_change(edit rng)) }
 
@@ -164,9 +191,10 @@ test "a failed call changes nothing, and a crash goes back no further than the l
   seed: u32,
 ) {
   set_time_limit(120s)
-  var rng = random.new(seed), model = Model {}
+  var rng = random.new(seed)
   buffer_size = [0, 2000, 20_000][rng.below(3)]
-  var volume = Volume.format(buffer_size), since_sync: List<Model> = [model]
+  var volume = Volume.format(buffer_size), model = Model.new(volume)
+  var since_sync: List<Model> = [model]
   for _ in 0..30 {
     Device.fail_after(rng.below(40))
     for _ in 0..20 {
@@ -191,4 +219,198 @@ test "a failed call changes nothing, and a crash goes back no further than the l
     expect since_sync.has(model)
     if ending == 2 { since_sync = [model] }
   }
+}
+
+// The steps above are few, and spread over few names. The caches only come into play when one
+// folder gets many calls of a kind in a row, so the rest of this file makes them in bursts.
+type Burst =
+  | append
+  | scatter
+  | repeat_name
+  | drain_head
+  | drain_middle
+  | thin_out
+  | update
+  | rename
+  | look_up
+  | page_through
+  | remove_folder
+  | sync
+  | tidy
+  | cut_power
+
+// With 4 digits, these make names on each side of the sizes at which the code changes its method:
+// 8 and 32 bytes, a slot of the name cache, one step of a copy, and the longest name.
+const stem_sizes = [0, 3, 20, 27, 45, 47, 82, 251]
+
+type Folder { path: Text, stem: Text, record_size: Size, appended: Int = 0 }
+
+fn Folder.file(self, number: Int) -> Text {
+  extra = if @stem.size < 251 { ["", "-", "é"][number % 3] } else { "" }
+  "{@path}/{@stem}{number.zero_pad(4)}{extra}"
+}
+
+type Workload {
+  volume: Volume,
+  buffer_size: Size,
+  model: Model,
+  rng: random.Rng,
+  folders: List<Folder> = [],
+  longest_burst: Size,
+  // The state at the last sync, and the changes since.
+  synced: Model,
+  unsynced: List<Change> = [],
+}
+
+fn Workload.new(seed: Int, buffer_size: Size, longest_burst: Size) -> Workload {
+  volume = Volume.format(buffer_size)
+  (model, rng) = (Model.new(volume), random.new(seed))
+  var workload = Workload { volume, buffer_size, model, rng, longest_burst, synced: model }
+  for _ in 0..3 { workload.add_folder() }
+  workload
+}
+
+fn Workload.apply(edit self, change: Change) {
+  apply_both(edit @volume, edit @model, change)
+  @unsynced.push(change)
+}
+
+// Folders whose ids are 256 apart compete for a slot in each table that's indexed by id.
+fn Workload.add_folder(edit self) {
+  for _ in 0..255 * Int(@rng.below(3) > 0) {
+    @apply(:create("/spare", :folder))
+    @apply(:remove_folder("/spare"))
+  }
+
+  path = "/folder-{@folders.size}"
+  @apply(:create(path, :folder))
+  stem = "s".repeat(stem_sizes[@rng.below(stem_sizes.size)])
+  @folders.push(Folder { path, stem, record_size: [3, 50, 100, 512][@rng.below(4)] })
+}
+
+fn Workload.record_for(edit self, folder: Folder) -> List<u8> {
+  first = @rng.below(256)
+  List.filled_by(@rng.below(folder.record_size + 1), i => u8.wrap(first + i))
+}
+
+// A name that the folder has, has had, or will have soon.
+fn Workload.file_in(edit self, folder: Folder) -> Text {
+  folder.file(@rng.below(folder.appended + 20))
+}
+
+fn Workload.burst(edit self) {
+  position = @rng.below(@folders.size)
+  folder = copy @folders[position]
+  count = 1 + @rng.below([3, @longest_burst][@rng.below(2)])
+  @apply(:create(folder.path, :folder))
+  if not @model.nodes.has(folder.path) { return }
+  listed = @model.list(folder.path)
+  paths = listed.map(entry => "{folder.path}/{entry.name}")
+
+  // Appending gets the extra choices, so that folders grow.
+  match Burst.all.get(@rng.below(Burst.all.size + 3)) else :append {
+    :append => {
+      @folders[position].appended += count
+      for number in folder.appended..folder.appended + count {
+        @apply(:create(folder.file(number), :file(@record_for(folder))))
+      }
+    }
+    :scatter => for _ in 0..count {
+      @apply(:create(@file_in(folder), :file(@record_for(folder))))
+    }
+    :repeat_name => {
+      for path in paths.first_items(count) + paths.last_items(count) {
+        @apply(:create(path, :folder))
+      }
+    }
+    :drain_head => for path in paths.first_items(count) { @apply(:remove_file(path)) }
+    :drain_middle => if listed.get(@rng.below(listed.size + 1)) is some(before) {
+      later = listed.filter(entry => entry.name > before.name)
+      for entry in later.first_items(count) { @apply(:remove_file("{folder.path}/{entry.name}")) }
+      expect @volume.list(folder.path, before.name, 2)
+        == later[min(count, later.size)..].first_items(2)
+    }
+    :thin_out => for _ in 0..count { @apply(:remove_file(@file_in(folder))) }
+    :update => for _ in 0..count { @apply(:update(@file_in(folder), @record_for(folder))) }
+    :rename => for _ in 0..min(count, 4) {
+      other = copy @folders[@rng.below(@folders.size)]
+      @apply(:rename(@file_in(folder), @file_in(other)))
+    }
+    :look_up => for _ in 0..count {
+      path = @file_in(folder)
+      expect @volume.find(path) == @model.nodes.get(path)
+    }
+    :page_through => {
+      var after = ""
+      for piece in listed.chunks(count) {
+        expect @volume.list(folder.path, after, count) == piece
+        after = piece[piece.size - 1].name
+      }
+
+      expect @volume.list(folder.path, after) == []
+    }
+    :remove_folder => {
+      if @rng.below(3) == 0 {
+        for path in paths { @apply(:remove_file(path)) }
+      }
+
+      @apply(:remove_folder(folder.path))
+    }
+    :sync => {
+      @apply(:sync)
+      (@synced, @unsynced) = (@model, [])
+    }
+    :tidy => @apply(:tidy)
+    :cut_power => if @rng.below(3) == 0 { @cut_power() }
+  }
+
+  // A listing changes what's cached, so it doesn't follow every burst.
+  checked = copy @folders[@rng.below(@folders.size)].path
+  if @rng.below(2) == 0 and @model.nodes.has(checked) {
+    expect @volume.list(checked) == @model.list(checked)
+  }
+}
+
+// The volume has to come back as it was at the last sync, or after one of the changes since.
+fn Workload.cut_power(edit self) {
+  Device.cut_power(@rng.below(1000))
+  @volume = Volume.mount(@buffer_size)
+  @model = contents(edit @volume)
+  for change in @unsynced {
+    if @synced.room == @model.room and @synced == @model { break }
+    @synced.apply(change) catch _ {}
+  }
+
+  expect @synced == @model
+  @unsynced.clear()
+}
+
+fn Workload.run(edit self, bursts: Size) {
+  for _ in 0..bursts { @burst() }
+  expect contents(edit @volume) == @model
+  @volume.sync()
+  @volume = Volume.mount()
+  expect contents(edit @volume) == @model
+}
+
+test "a volume agrees with the map through bursts of calls in busy folders" (seed: u32)
+    with Device = SimulatedDisk.new(1024) {
+  set_time_limit(120s)
+  var workload = Workload.new(seed, [1000, 8000, 60_000, 1 << 20][seed % 4], 90)
+  workload.run(100)
+}
+
+test "a volume that keeps filling up refuses just what the map does" (seed: u32)
+    with Device = SimulatedDisk.new(16 + seed % 5 * 4) {
+  set_time_limit(120s)
+  var workload = Workload.new(seed, [0, 3000, 1 << 20][seed % 3], 60)
+  workload.run(50)
+}
+
+// These runs have hundreds of pages, so a merge takes many windows, and the name cache overflows.
+test "a volume with large runs agrees with the map" with Device = SimulatedDisk.new(4096) {
+  set_time_limit(300s)
+  (seed, buffer_size) = each((1, 4000), (2, 100_000), (3, 1 << 20))
+  var workload = Workload.new(seed, buffer_size, 2000)
+  workload.run(120)
 }
