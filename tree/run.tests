@@ -77,3 +77,23 @@ test "the fences lead to the page that a plain search finds" {
     expect written.page_for(bytes) == written.pages.count(each => each.last_key.less(bytes))
   }
 }
+
+// With the long stem, the fences can't tell any of these keys apart.
+test "a cursor gives exactly the keys in its range" (a: u8, b: u8) {
+  stem = "s".repeat(each(0, 20))
+  all = List.filled_by(256, number => keys.of(1, stem + number.zero_pad(4)))
+  held = all.chunks(4).map(chunk => copy chunk[0])
+  var store = Store.format(""), writer = Writer.new(), found = List<List<u8>>()
+  for bytes in held { add_entry(edit writer, edit store, bytes, "v".repeat(500)) }
+  written = try writer.finish(edit store)
+
+  range = Range { low: all[min(a, b)], high: all[max(a, b)] }
+  if take written.cursor(edit store, range) is some(first) {
+    var cursor = first
+    found.push(cursor.key())
+    while cursor.advance(edit store) { found.push(cursor.key()) }
+  }
+
+  expect found == held.filter(bytes => range.has(bytes))
+  expect written.last_key_in(edit store, range) == found.last().map(bytes => copy bytes)
+}

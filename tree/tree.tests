@@ -224,3 +224,22 @@ test "listings don't keep passing entries that died in the buffer" {
 
   expect passed < 100
 }
+
+// The waste is too small to be worth merging, so each check only estimates.
+test "a merge's estimated writes follow its range and the runs" {
+  var tree = Tree.format(1 << 20)
+  tree.add(numbers(0, 20))
+  tree.sync()
+  tree.waste.record(Waste.at(key(0), 1))
+  tree.purge_if_due()
+  expect tree.estimates[0].blocks == min_flush_blocks + 2
+
+  tree.waste.record(Waste.at(key(99), 1))
+  tree.purge_if_due()
+  expect tree.estimates[0].blocks == min_flush_blocks + 3
+
+  tree.add([50])
+  tree.sync()
+  tree.purge_if_due()
+  expect tree.estimates[0].blocks == min_flush_blocks + 3 + 2
+}
