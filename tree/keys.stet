@@ -1,13 +1,19 @@
 // An entry's key is its folder's id, high byte first, and then its name. So keys sort by their
 // bytes, and a folder's entries lie side by side in name order.
 
+part proofs/keys
+
 pub type FolderId = u64 where it < u64.max_value()
 
 pub const id_size = 8
 pub const max_name_size = 255
 pub const max_key_size = id_size + max_name_size
 
-pub fn of(folder: FolderId, name: [u8]) -> List<u8> { concat([folder.be_bytes(), name]) }
+pub fn of(folder_id: FolderId, entry_name: [u8]) -> List<u8> {
+  claim result.size >= id_size and folder(result) == folder_id and name(result) == entry_name
+
+  concat([folder_id.be_bytes(), entry_name])
+}
 
 pub fn folder(key: [u8]) -> u64 { key.load_be64(0) }
 
@@ -15,6 +21,8 @@ pub fn name(key: [u8]) -> [u8] { key[id_size..] }
 
 // A key in its parts, which a caller can make without copying the name.
 pub type Key { pub readonly folder: u64, pub readonly name: [u8], pub readonly hash: u64 }
+  // However a key was made, it has the same hash.
+  claim @hash == hash(@folder, @name)
 
 pub inline fn Key.new(folder_id: u64, entry_name: [u8]) -> Key {
   Key { folder: folder_id, name: entry_name, hash: hash(folder_id, entry_name) }
@@ -24,7 +32,11 @@ pub inline fn Key.of(key: [u8]) -> Key { Key.new(folder(key), name(key)) }
 
 pub inline fn Key.size(self) -> Size { id_size + @name.size }
 
-pub fn Key.bytes(self) -> List<u8> { concat([@folder.be_bytes(), @name]) }
+pub fn Key.bytes(self) -> List<u8> {
+  claim result.size >= id_size and folder(result) == @folder and name(result) == @name
+
+  concat([@folder.be_bytes(), @name])
+}
 
 // Each has a byte that UTF-8 never does, so that no name can cancel one and zero a product.
 const secrets: [u64; 4] = [
@@ -57,30 +69,58 @@ inline fn fold(a: u64, b: u64) -> u64 { (a *% b) ^ a.mul_high(b) }
 
 // The same as `a.less(b)`, but inline. It goes 8 bytes at a time.
 pub inline fn is_below(a: [u8], b: [u8]) -> Bool {
+  claim result == a.less(b)
+
   shortest = min(a.size, b.size)
   if shortest < 8 { return a.less(b) }
   var at: Size = 0
-  while at < shortest - 8 and a.load_be64(at) == b.load_be64(at) { at = min(at + 8, shortest - 8) }
+  while at < shortest - 8 and a.load_be64(at) == b.load_be64(at) {
+    invariant at <= shortest - 8 and a[..at] == b[..at]
+
+    proof word_decides(a, b, at)
+    at = min(at + 8, shortest - 8)
+  }
+
+  proof word_decides(a, b, at)
   (x, y) = (a.load_be64(at), b.load_be64(at))
+  prove if x == y { a.less(b) == (a.size < b.size) } by { less_past(a, b, shortest) }
   if x == y { a.size < b.size } else { x < y }
 }
 
 // How many bytes the two start with in common.
 pub inline fn common_size(a: [u8], b: [u8]) -> Size {
+  claim result <= min(a.size, b.size) and a[..result] == b[..result]
+  claim result == min(a.size, b.size) or a[result] != b[result]
+
   shortest = min(a.size, b.size)
   var same: Size = 0
   while same + 8 <= shortest {
+    invariant same <= shortest and a[..same] == b[..same]
+
     different = a.load_le64(same) ^ b.load_le64(same)
+    proof first_difference(a, b, same)
     if different != 0 { return same + different.trailing_zeros() / 8 }
     same += 8
   }
 
-  while same < shortest and a[same] == b[same] { same += 1 }
+  while same < shortest and a[same] == b[same] {
+    invariant same <= shortest and a[..same] == b[..same]
+
+    same += 1
+  }
+
   same
 }
 
 // Returns the lowest key that's above this one.
-pub fn after(key: [u8]) -> List<u8> { concat([key, [0]]) }
+pub fn after(key: [u8]) -> List<u8> {
+  claim result == key + [0]
+  claim every other: List<u8> { other.less(result) == not key.less(other) } by {
+    nothing_between(key, other)
+  }
+
+  concat([key, [0]])
+}
 
 // The keys from `low` up to, but not including, `high`.
 pub data Range { low: List<u8>, high: List<u8> }
@@ -89,9 +129,16 @@ pub fn Range.everything() -> Range { Range { low: [], high: copy u64.max_value()
 
 pub fn Range.nothing() -> Range { Range { low: [], high: [] } }
 
-// The keys of a folder whose names are above `name`. No name is empty, so "" gives them all.
-pub fn Range.in_folder(folder: FolderId, name: [u8]) -> Range {
-  Range { low: after(of(folder, name)), high: copy (folder + 1).be_bytes() }
+// The keys of a folder whose names come after `above`. No name is empty, so "" gives them all.
+pub fn Range.in_folder(folder_id: FolderId, above: [u8]) -> Range {
+  claim every key: List<u8> {
+    if key.size >= id_size {
+      result.has(key) == (folder(key) == folder_id and above.less(name(key)))
+    }
+  }
+
+  range = Range { low: after(of(folder_id, above)), high: copy (folder_id + 1).be_bytes() }
+  range
 }
 
 pub fn Range.has(self, key: [u8]) -> Bool { not key.less(@low) and key.less(@high) }
