@@ -28,7 +28,11 @@ pub inline fn Key.new(folder_id: u64, entry_name: [u8]) -> Key {
   Key { folder: folder_id, name: entry_name, hash: hash(folder_id, entry_name) }
 }
 
-pub inline fn Key.of(key: [u8]) -> Key { Key.new(folder(key), name(key)) }
+pub inline fn Key.of(key: [u8]) -> Key {
+  claim result.is_spelled(key) and result.hash == hash_of(key)
+
+  Key.new(folder(key), name(key))
+}
 
 pub inline fn Key.size(self) -> Size { id_size + @name.size }
 
@@ -38,6 +42,16 @@ pub fn Key.bytes(self) -> List<u8> {
   concat([@folder.be_bytes(), @name])
 }
 
+// Whether these bytes are this key.
+pub spec fn Key.is_spelled(self, key: [u8]) -> Bool {
+  id_size <= key.size <= 1 << 48 and folder(key) == @folder and name(key) == @name
+}
+
+// The hash of a key that's in one piece.
+pub spec fn hash_of(key: [u8]) -> u64 {
+  if id_size <= key.size <= 1 << 48 { hash(folder(key), name(key)) } else { 0 }
+}
+
 // Each has a byte that UTF-8 never does, so that no name can cancel one and zero a product.
 const secrets: [u64; 4] = [
   0xa076_1d64_78ff_642f, 0xe703_ffd1_a0b4_28db, 0x8ebc_6aff_9c88_c6e3, 0x58ff_65cc_7537_4cc3,
@@ -45,6 +59,9 @@ const secrets: [u64; 4] = [
 
 // Hashes are never saved, so this can change. A name of 8 to 32 bytes takes no branch on its size.
 pub inline fn hash(folder_id: u64, bytes: [u8]) -> u64 {
+  claim never panics
+  claim terminates
+
   size = bytes.size
   var state = (folder_id *% secrets[3]) ^ (u64(size) *% secrets[2])
   if size < 8 {

@@ -13,6 +13,8 @@ import ./keys
 import ./records { Records }
 import ./store { VolumeError }
 
+part proofs/page
+
 pub const max_value_size = 513
 
 const header_size = 4
@@ -57,6 +59,40 @@ fn restart(block: [u8], index: Int) -> Int {
   block.le16(restarts_start(block) + restart_size * index) else fail VolumeError.damaged
 }
 
+// The entries of a page. This is the format's definition, which the builder and the reader follow.
+pub spec fn entries_in(block: [u8]) -> [records.Entry] {
+  decode(records.piece(block, 0, records.number_at(block, block_size - footer_size)), [])
+}
+
+// The entries that are stored in these bytes, after one with the key `previous`.
+pub spec fn decode(stored: [u8], previous: [u8]) -> [records.Entry] {
+  decreases stored.size
+
+  if first_size(stored) > stored.size { return [] }
+  entry = first_entry(stored, previous)
+  [entry] + decode(stored[first_size(stored)..], entry.key)
+}
+
+spec fn first_header(stored: [u8]) -> Header {
+  Header.of(if stored.size < header_size { 0 } else { stored[..header_size].load_le32(0) })
+}
+
+spec fn first_size(stored: [u8]) -> Int {
+  claim result >= header_size
+
+  header_size + first_header(stored).rest + first_header(stored).value_size
+}
+
+spec fn first_entry(stored: [u8], previous: [u8]) -> records.Entry {
+  header = first_header(stored)
+  value = records.piece(stored, header_size + header.rest, header.value_size)
+  records.Entry {
+    key: records.piece(previous, 0, header.shared)
+      + records.piece(stored, header_size, header.rest),
+    value: if header.is_marker { none } else { some(value) },
+  }
+}
+
 type Offset = Int where 0 <= it <= block_size
 
 pub type Builder {
@@ -69,10 +105,25 @@ pub type Builder {
   pub readonly weight: Size = 0,
   last: Records = Records { bytes: List.filled(records.first_offset + records.slack, 0) },
 }
+  claim @block.size == block_size + records.slack and (@count == 0) == (@end == 0)
+  claim is_whole(@block[..@end])
+  claim @count == 0 or records.number_at(@last.bytes, records.first_offset) <= keys.max_key_size
+  claim @count == 0
+    or records.key_at(@last.bytes, records.first_offset) == last_key_of(@entries(), [])
 
-pub fn Builder.new() -> Builder { Builder {} }
+pub spec fn Builder.entries(self) -> [records.Entry] { decode(records.piece(@block, 0, @end), []) }
 
-pub fn Builder.is_empty(self) -> Bool { @count == 0 }
+pub fn Builder.new() -> Builder {
+  claim result.entries().is_empty()
+
+  Builder {}
+}
+
+pub fn Builder.is_empty(self) -> Bool {
+  claim result == @entries().is_empty()
+
+  @count == 0
+}
 
 pub fn Builder.first_key(self) -> [u8] {
   @block[header_size..header_size + Header.of(@block.load_le32(0)).rest]
@@ -82,6 +133,11 @@ pub fn Builder.last_key(self) -> [u8] { records.key(@last.bytes, records.first_o
 
 // Adds records in key order, above the last, until there's no room. Returns how many it added.
 pub simd fn Builder.add(edit self, packed: Records, items: [Size]) -> Size {
+  claim result <= items.size
+  claim @entries() == (old self).entries() + records.entries_at(packed.bytes, items[..result])
+
+  spec before = @entries()
+  spec first = @count
   bytes = packed.bytes[..]
   var end = @end, count = @count, total = @weight
   var room = block_size - footer_size - restart_size * @restarts.size
@@ -89,7 +145,15 @@ pub simd fn Builder.add(edit self, packed: Records, items: [Size]) -> Size {
 
   // Slices of a fixed size need only one check each.
   var previous = @last.bytes[records.first_offset..][..records.slack]
-  for at in items {
+  for i, at in items {
+    invariant count == first + i and (count == 0) == (end == 0) and is_whole(block[..end])
+    invariant decode(block[..end], []) == before + records.entries_at(bytes, items[..i])
+    invariant count == 0 or records.key_at(previous, 0) == last_key_of(decode(block[..end], []), [])
+    invariant previous.size == records.slack
+    invariant count == 0 or records.number_at(previous, 0) <= keys.max_key_size
+    invariant i == 0 or records.number_at(bytes, items[i - 1]) <= keys.max_key_size
+
+    spec stored = block[..end]
     record = bytes[at..at + records.slack]
     (key_size, value_code) = (records.key_size(record, 0), records.value_code(record, 0))
     if key_size > keys.max_key_size or value_code > max_value_size + 1 {
@@ -114,6 +178,19 @@ pub simd fn Builder.add(edit self, packed: Records, items: [Size]) -> Size {
       block[end + header_size..][..size].copy_from(bytes[at + from..][..size])
     }
 
+    spec written = block[end..end + header_size + size]
+    prove block[..end + header_size + size] == stored + written
+    prove written[header_size..] == bytes[at + from..at + from + size]
+    prove written.load_le32(0) == shared | ((key_size - shared) << 9) | (value_code << 18)
+    prove records.key_at(bytes, at) == records.key_at(record, 0)
+    prove record[4..4 + shared] == bytes[at + 4..at + 4 + shared]
+    prove previous[4..4 + shared] == record[4..4 + shared]
+    prove records.piece(records.key_at(previous, 0), 0, shared) == previous[4..4 + shared]
+    prove records.piece(last_key_of(decode(stored, []), []), 0, shared)
+      == bytes[at + 4..at + 4 + shared]
+    proof stands_for(written, last_key_of(decode(stored, []), []), bytes, at, shared)
+    proof one_more(stored, [], written)
+
     end += header_size + size
     total += weight(key_size, value_size)
     count += 1
@@ -130,16 +207,22 @@ pub simd fn Builder.add(edit self, packed: Records, items: [Size]) -> Size {
   added
 }
 
-pub fn Builder.finish(edit self) -> edit [u8] {
+// Writes the restarts and the footer, which makes `bytes` a page.
+pub fn Builder.finish(edit self) {
+  claim entries_in(@bytes()) == @entries() and @entries() == (old self).entries()
+
   start = block_size - footer_size - restart_size * @restarts.size
   @block[@end..start].fill(0)
   for i, offset in @restarts { @block.store_le16(start + restart_size * i, offset) }
   @block.store_le16(block_size - footer_size, u16(@end))
   @block.store_le16(block_size - 2, u16(@restarts.size))
-  @block[..block_size]
 }
 
+pub fn Builder.bytes(self) -> [u8] { @block[..block_size] }
+
 pub fn Builder.clear(edit self) {
+  claim @entries().is_empty()
+
   (@end, @count, @weight) = (0, 0, 0)
   @restarts.clear()
 }
@@ -236,8 +319,18 @@ pub type Reader {
   is_marker: Bool = false,
 }
 
+// The entries that it has yet to move to.
+pub spec fn Reader.remaining(self, block: [u8]) -> [records.Entry] {
+  end = records.number_at(block, block_size - footer_size)
+  decode(records.piece(block, @next_entry, end - @next_entry), @key)
+}
+
 // Returns a reader that's before the first entry.
-pub fn Reader.new() -> Reader { Reader {} }
+pub fn Reader.new() -> Reader {
+  claim every block: List<u8> { result.remaining(block) == entries_in(block) }
+
+  Reader {}
+}
 
 pub fn Reader.value(self, block: [u8]) -> [u8]? {
   from block
@@ -257,6 +350,12 @@ pub fn Reader.rewind(edit self) { @next_entry = 0 }
 // Moves to the next entry, or returns false if there's none.
 pub inline fn Reader.advance(edit self, block: [u8]) -> Bool {
   require block.size == block_size
+  spec ahead = (old self).remaining(block)
+  claim if succeeds and not ahead.is_empty() {
+    result and @key == ahead[0].key and @remaining(block) == ahead[1..]
+  }
+
+  claim if succeeds and ahead.is_empty() { @remaining(block).is_empty() }
 
   if @next_entry == entries_end(block) { return false }
   header = header_at(block, @next_entry)

@@ -57,7 +57,8 @@ fn build(entries: [Entry], batch_size: Size = 50) -> (List<u8>, [Entry]) {
     if added < batch.size { break }
   }
 
-  (builder.finish(), entries[..count])
+  builder.finish()
+  (builder.bytes(), entries[..count])
 }
 
 fn read_all(block: [u8]) -> List<Entry> {

@@ -25,6 +25,36 @@ const gone_code = 0xffff
 
 pub data Records { bytes: List<u8> = [], end: Size = first_offset }
 
+// What a record or a page's entry stands for. A marker has no value.
+pub spec data Entry { key: List<u8>, value: List<u8>? }
+
+// Like a slice, but empty where that would be out of range.
+pub spec fn piece(bytes: [u8], from: Int, size: Int) -> [u8] {
+  if 0 <= from <= from + size <= bytes.size { bytes[from..from + size] } else { [] }
+}
+
+pub spec fn number_at(bytes: [u8], at: Int) -> Int {
+  claim 0 <= result < 65_536
+
+  if 0 <= at <= bytes.size - 2 { bytes[at] + 256 * bytes[at + 1] } else { 0 }
+}
+
+pub spec fn key_at(bytes: [u8], at: Int) -> [u8] {
+  piece(bytes, at + header_size, number_at(bytes, at))
+}
+
+pub spec fn entry_at(bytes: [u8], at: Int) -> Entry {
+  (value_start, code) = (at + header_size + number_at(bytes, at), number_at(bytes, at + 2))
+  Entry {
+    key: key_at(bytes, at),
+    value: if code == 0 { none } else { some(piece(bytes, value_start, code - 1)) },
+  }
+}
+
+pub spec fn entries_at(bytes: [u8], offsets: [Size]) -> [Entry] {
+  offsets.map(at => entry_at(bytes, at))
+}
+
 pub fn Records.clear(edit self) { @end = first_offset }
 
 // Makes room for this many more bytes of records.
@@ -73,6 +103,10 @@ pub fn Records.mark_gone(edit self, at: Size) { @bytes.store_le16(at + 2, gone_c
 
 // Adds a record from other Records' bytes.
 pub inline fn Records.add_copy(edit self, bytes: [u8], from: Size) -> Size {
+  claim result == old @end and @end == result + size_of(bytes, from) and @end + slack <= @bytes.size
+  claim @bytes[result..@end] == bytes[from..from + size_of(bytes, from)]
+  claim entry_at(@bytes, result) == entry_at(bytes, from)
+
   at = @end
   size = size_of(bytes, from)
   @reserve(size)
@@ -104,6 +138,8 @@ pub inline fn size_of(bytes: [u8], at: Size) -> Size {
 }
 
 pub inline fn key(bytes: [u8], at: Size) -> [u8] {
+  claim result == key_at(bytes, at)
+
   bytes[at + header_size..at + header_size + key_size(bytes, at)]
 }
 
@@ -147,9 +183,14 @@ pub fn count_below(bytes: [u8], sorted: [Size], bound: [u8]) -> Size {
 pub inline fn shared_size(a: [u8], b: [u8]) -> Size {
   require a.size == slack, b.size == slack
   claim result <= key_size(a, 0) and result <= key_size(b, 0)
+  claim a[header_size..header_size + result] == b[header_size..header_size + result]
+  claim result == min(key_size(a, 0), key_size(b, 0))
+    or a[header_size + result] != b[header_size + result]
 
   limit = min(key_size(a, 0), key_size(b, 0))
   for start in 0..keys.max_key_size by 32 {
+    invariant every i in header_size..header_size + start { a[i] == b[i] }
+
     different = masks.bitmask_x32(k => a[header_size + start + k] != b[header_size + start + k])
     if different != 0 or start + 32 >= limit {
       return min(start + different.trailing_zeros(), limit)
@@ -161,8 +202,11 @@ pub inline fn shared_size(a: [u8], b: [u8]) -> Size {
 
 pub simd fn Records.hash_keys(self, offsets: [Size], edit hashes: [u64]) {
   require hashes.size == offsets.size
+  claim every i, at in offsets { hashes[i] == keys.hash_of(key_at(@bytes, at)) }
 
   for i, at in offsets {
+    invariant every j in 0..i { hashes[j] == keys.hash_of(key_at(@bytes, offsets[j])) }
+
     record = @bytes[at..at + slack]
     hashes[i] = keys.hash(
       folder(record, 0),

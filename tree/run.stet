@@ -288,7 +288,8 @@ pub fn Writer.add(edit self, edit store: Store, packed: Records, items: [Size]) 
 
 fn Writer.end_page(edit self, edit store: Store) {
   if @builder.is_empty() { return }
-  block = @builder.finish()
+  @builder.finish()
+  block = @builder.bytes()
   (ref, stored_size) = (store.write(block), page.entries_end(block))
   @pages.push(Page {
     ref,
