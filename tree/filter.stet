@@ -1,8 +1,6 @@
 // A Bloom filter that keeps each key's bits in one cache line. It's built in memory and never
 // saved.
 
-import ./keys { Key }
-
 // With 16 bits for each key, it's wrong about 1 absent key in 750.
 const keys_per_bucket = 16
 
@@ -16,8 +14,6 @@ type Bucket = [u32; 8]
 
 pub type Filter { buckets: List<Bucket> } where buckets.size > 0
 
-pub inline fn hash(key: [u8]) -> u64 { Key.of(key).hash }
-
 pub simd fn Filter.of(hashes: [u64]) -> Filter {
   // A key that's there is never ruled out, or a merge could drop the marker that hides it.
   claim every hash in hashes { result.may_hold(hash) }
@@ -27,7 +23,7 @@ pub simd fn Filter.of(hashes: [u64]) -> Filter {
   filter
 }
 
-fn Filter.add(edit self, hash: u64) {
+pub fn Filter.add(edit self, hash: u64) {
   claim @may_hold(hash)
   claim every other: u64 {
     if (old self).may_hold(other) { @may_hold(other) }
@@ -64,4 +60,9 @@ fn has_bits(bucket: Bucket, hash: u64) -> Bool {
 
 fn bucket_index(hash: u64, count: Size) -> Int { Int(hash.mul_high(u64(count))) }
 
-fn bit(hash: u64, word: Int) -> u32 { u32(1) << ((u32.wrap(hash) *% salts[word]) >> 27) }
+fn bit(hash: u64, word: Int) -> u32 {
+  require 0 <= word < 8
+  claim never panics
+
+  u32(1) << ((u32.wrap(hash) *% salts[word]) >> 27)
+}

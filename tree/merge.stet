@@ -1,8 +1,7 @@
 // Decides which runs to merge with the buffer, and writes the result as one new run.
 
 import ../device { block_size }
-import ./filter
-import ./keys { Range }
+import ./keys { Key, Range }
 import ./records { Records }
 import ./run { Run, Writer }
 import ./sorting { Sorter }
@@ -185,5 +184,5 @@ inline fn count_in_folder(bytes: [u8], items: [Size], folder: u64) -> Size {
 // A filter sometimes keeps a marker that isn't needed, until a later merge. That's cheaper than
 // reading the older runs to be sure.
 inline fn needs_marker(key: [u8], older: [Run]) -> Bool {
-  not older.is_empty() and run.any_may_hold(older, filter.hash(key))
+  not older.is_empty() and run.any_may_hold(older, Key.of(key))
 }

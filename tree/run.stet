@@ -8,16 +8,30 @@
 
 import ../device { block_size }
 import ./filter { Filter }
-import ./keys { Range }
+import ./keys { Key, Range }
 import ./page
-import ./records { Records }
+import ./records { Entry, Records }
 import ./store { BlockRef, Store, VolumeError }
 
 pub const ref_size = 8
 const index_header_size = ref_size + 4
 const refs_per_index_block = (block_size - index_header_size) / ref_size
 
-type Page { ref: BlockRef, first_key: List<u8>, last_key: List<u8>, weight: Int, stored_size: Int }
+type Page {
+  ref: BlockRef,
+  first_key: List<u8>,
+  last_key: List<u8>,
+  weight: Int,
+  stored_size: Int,
+  // What was in its block, when that was written or loaded.
+  entries: ProofOnly<List<Entry>>,
+}
+
+spec fn entries_of(pages: [Page]) -> [Entry] { pages.flat_map(each => each.entries) }
+
+spec fn are_hashed(entries: [Entry], hashes: [u64]) -> Bool {
+  every entry in entries { hashes.has(keys.hash_of(entry.key)) }
+}
 
 // A key's folder and the first 8 bytes of its name. A lower prefix means a lower key.
 data Prefix { folder: u64, name: u64 }
@@ -46,6 +60,19 @@ pub type Run {
   // The sum of its entries' `page.weight`.
   pub readonly weight: Int,
 }
+  // Its filter passes every key of every page, whether the run was written, loaded or cut.
+  claim every each in @pages {
+    every entry in each.entries { @filter.may_hold(keys.hash_of(entry.key)) }
+  }
+
+pub spec fn Run.entries(self) -> [Entry] { entries_of(@pages) }
+
+// Whether it has a value or a marker for this key.
+pub spec fn Run.holds(self, key: Key) -> Bool {
+  any each in @pages {
+    any entry in each.entries { key.is_spelled(entry.key) }
+  }
+}
 
 // What a run says about a key.
 pub type Version = live(List<u8>) | deleted
@@ -70,6 +97,8 @@ pub fn Run.load(edit store: Store, head: BlockRef) -> Run {
 
   var pages = List<Page>(), hashes = List<u64>()
   for ref in refs {
+    invariant every each in pages { are_hashed(each.entries, hashes) }
+
     loaded = survey_page(ref, store.adopt(ref), edit hashes)
     if pages.last() is some(previous) and not previous.last_key.less(loaded.first_key) {
       fail VolumeError.damaged
@@ -89,15 +118,33 @@ pub fn Run.load(edit store: Store, head: BlockRef) -> Run {
 }
 
 fn survey_page(ref: BlockRef, block: [u8], edit hashes: List<u64>) -> Page {
-  if not page.is_valid(block) { fail VolumeError.damaged }
-  var reader = page.Reader.new(), first_key = List<u8>(), weight = 0
-  while reader.advance(block) {
-    if weight == 0 { first_key = reader.key }
-    weight += page.weight(reader.key.size, reader.value(block)?.size else 0)
-    hashes.push(filter.hash(reader.key))
+  claim (old hashes).is_prefix_of(hashes)
+  claim if succeeds {
+    result.entries == page.entries_in(block) and are_hashed(result.entries, hashes)
   }
 
-  Page { ref, first_key, last_key: reader.key, weight, stored_size: page.entries_end(block) }
+  if not page.is_valid(block) { fail VolumeError.damaged }
+  var reader = page.Reader.new(), first_key = List<u8>(), weight = 0
+  spec all = page.entries_in(block)
+  spec var count = 0
+  while reader.advance(block) {
+    invariant 0 <= count <= all.size and reader.remaining(block) == all[count..]
+    invariant (old hashes).is_prefix_of(hashes) and are_hashed(all[..count], hashes)
+
+    spec count = min(count + 1, all.size)
+    if weight == 0 { first_key = reader.key }
+    weight += page.weight(reader.key.size, reader.value(block)?.size else 0)
+    hashes.push(Key.of(reader.key).hash)
+  }
+
+  Page {
+    ref,
+    first_key,
+    last_key: reader.key,
+    weight,
+    stored_size: page.entries_end(block),
+    entries: proof_only(page.entries_in(block)),
+  }
 }
 
 // The ref that `load` takes.
@@ -108,13 +155,25 @@ pub fn Run.release(self, edit store: Store) {
   for ref in @index { store.release(ref) }
 }
 
-// Never false for a key that the run holds. It takes the key's `filter.hash`, and reads no block.
-pub fn Run.may_hold(self, hash: u64) -> Bool { @filter.may_hold(hash) }
+// Reads no block.
+pub inline fn Run.may_hold(self, key: Key) -> Bool {
+  // A key that's there is never ruled out, or a lookup would miss it and a merge drop its marker.
+  claim if @holds(key) { result }
+
+  @filter.may_hold(key.hash)
+}
 
 // This takes no branch on what it reads, so that the processor fetches from every filter at once.
-pub inline fn any_may_hold(runs: [Run], hash: u64) -> Bool {
+pub inline fn any_may_hold(runs: [Run], key: Key) -> Bool {
+  claim if any each in runs { each.holds(key) } { result }
+
   var found = false
-  for each in runs { found |= each.may_hold(hash) }
+  for i, each in runs {
+    invariant if any earlier in runs[..i] { earlier.holds(key) } { found }
+
+    found |= each.may_hold(key)
+  }
+
   found
 }
 
@@ -270,23 +329,43 @@ pub type Writer {
   hashes: List<u64> = [],
   builder: page.Builder = page.Builder.new(),
 }
+  claim every each in @pages { are_hashed(each.entries, @hashes) }
+  claim are_hashed(@builder.entries(), @hashes)
 
-pub fn Writer.new() -> Writer { Writer {} }
+pub spec fn Writer.entries(self) -> [Entry] { entries_of(@pages) + @builder.entries() }
+
+pub fn Writer.new() -> Writer {
+  claim result.entries().is_empty()
+
+  Writer {}
+}
 
 // Adds records that are in key order.
 pub fn Writer.add(edit self, edit store: Store, packed: Records, items: [Size]) {
+  spec new = records.entries_at(packed.bytes, items)
+  claim if succeeds { @entries() == (old self).entries() + new }
+
   @hashes.grow_by(items.size, 0)
   packed.hash_keys(items, edit @hashes.last_items(items.size))
+  prove (old @hashes).is_prefix_of(@hashes)
+  prove every i in 0..items.size { @hashes[(old @hashes).size + i] == keys.hash_of(new[i].key) }
+  prove are_hashed(new, @hashes)
 
   // An empty page has room for any entry.
   var added = @builder.add(packed, items)
   while added < items.size {
+    invariant added <= items.size and @entries() == (old self).entries() + new[..added]
+    invariant are_hashed(new, @hashes)
+
     @end_page(edit store)
     added += @builder.add(packed, items[added..])
   }
 }
 
 fn Writer.end_page(edit self, edit store: Store) {
+  claim @entries() == (old self).entries() and @hashes == old @hashes
+  claim if succeeds { @builder.entries().is_empty() }
+
   if @builder.is_empty() { return }
   @builder.finish()
   block = @builder.bytes()
@@ -297,6 +376,7 @@ fn Writer.end_page(edit self, edit store: Store) {
     last_key: @builder.last_key(),
     weight: @builder.weight,
     stored_size,
+    entries: proof_only(page.entries_in(block)),
   })
 
   @builder.clear()
@@ -304,6 +384,10 @@ fn Writer.end_page(edit self, edit store: Store) {
 
 // Returns none if no entry was added.
 pub fn Writer.finish(edit self, edit store: Store) -> Run? {
+  claim if succeeds {
+    (old self).entries() == if result is some(written) { written.entries() } else { [] }
+  }
+
   @end_page(edit store)
   if @pages.is_empty() { return none }
   index = write_index(edit store, refs_of(@pages))
@@ -318,7 +402,14 @@ pub fn Writer.finish(edit self, edit store: Store) -> Run? {
 }
 
 // A change that takes a range out of a run. Only the pages at the range's two ends are rewritten.
-pub type Cut { start: Int, end: Int, edge_pages: List<Page>, index: List<BlockRef> }
+pub type Cut {
+  start: Int,
+  end: Int,
+  edge_pages: List<Page>,
+  hashes: List<u64>,
+  index: List<BlockRef>,
+}
+  claim every each in @edge_pages { are_hashed(each.entries, @hashes) }
 
 // Estimates the writes that it takes to move a range to another run, as if it were all live.
 pub fn Run.blocks_to_move(self, range: Range) -> Int {
@@ -343,7 +434,8 @@ pub fn Run.write_cut(self, edit store: Store, range: Range) -> Cut? {
   for each in @pages[start..end] { store.release(each.ref) }
   for ref in @index { store.release(ref) }
   refs = refs_of(@pages[..start]) + refs_of(writer.pages) + refs_of(@pages[end..])
-  Cut { start, end, edge_pages: take writer.pages, index: write_index(edit store, refs) }
+  index = write_index(edit store, refs)
+  Cut { start, end, edge_pages: take writer.pages, hashes: take writer.hashes, index }
 }
 
 // The run's head after the cut, or none if nothing is left of it.
@@ -351,6 +443,8 @@ pub fn Cut.head(self) -> BlockRef? { @index.first() }
 
 // The filter keeps the bits of the keys that were cut, which only makes it say "maybe" more often.
 pub fn Run.apply(edit self, take cut: Cut) {
+  // It has these already, unless the disk gave the cut other pages than the run was made with.
+  for hash in cut.hashes { @filter.add(hash) }
   @weight -= weight_of(@pages[cut.start..cut.end])
   @weight += weight_of(cut.edge_pages)
   @fences.replace_range(cut.start, cut.end, fences_of(cut.edge_pages))

@@ -24,6 +24,15 @@ fn write_numbers(edit store: Store, end: Int, value_size: Size) -> Run {
   writer.finish(edit store) else panic("the run has entries")
 }
 
+// Everything in a run but its proof-only values, which leave it without an `==`.
+type Parts =
+  (List<(BlockRef, List<u8>, List<u8>, Int, Int)>, List<Fence>, List<BlockRef>, Filter, Int)
+
+fn Run.parts(self) -> Parts {
+  pages = @pages.map(p => (p.ref, copy p.first_key, copy p.last_key, p.weight, p.stored_size))
+  (pages, @fences, @index, @filter, @weight)
+}
+
 test "a run finds what was written, before and after it's loaded" {
   (end, value_size, index_blocks) = each((1, 0, 1), (2000, 3, 1), (8600, 513, 2))
   var store = Store.format("")
@@ -33,7 +42,8 @@ test "a run finds what was written, before and after it's loaded" {
 
   store = Store.open()
   loaded = Run.load(edit store, written.head())
-  expect loaded == written and loaded.index.size == index_blocks and store.used_blocks() == used
+  expect loaded.parts() == written.parts()
+  expect loaded.index.size == index_blocks and store.used_blocks() == used
   for number in 0..end + 2 {
     expect loaded.get(edit store, key(number)) == expected(number, end, value_size)
   }

@@ -87,7 +87,7 @@ pub inline fn Tree.get(edit self, key: Key) -> List<u8>? {
   if @buffer.find(key) is some(at) { return copy try records.value(@buffer.packed.bytes, at) }
 
   // Asking the filters first lets the processor wait for them and for the cache at the same time.
-  may_be_stored = run.any_may_hold(@runs, key.hash)
+  may_be_stored = run.any_may_hold(@runs, key)
   if @names.find(key) is some(at) and @names.has_whole_value(at) {
     @names.count_demand()
     return copy try records.value(@names.slots, at)
@@ -128,13 +128,13 @@ fn Tree.find_top(edit self, folder: u64) {
 
 // The newest version of a key that any run holds.
 inline fn Tree.stored(edit self, key: Key) -> Version? {
-  if run.any_may_hold(@runs, key.hash) { @search_runs(key) } else { none }
+  if run.any_may_hold(@runs, key) { @search_runs(key) } else { none }
 }
 
 simd fn Tree.search_runs(edit self, key: Key) -> Version? {
   bytes = key.bytes()
   for each in @runs {
-    if not each.may_hold(key.hash) { continue }
+    if not each.may_hold(key) { continue }
     version = each.get(edit @store, bytes) else continue
     if version is :deleted {
       @waste.record(Waste.at(bytes, block_size))
