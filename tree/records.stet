@@ -39,6 +39,15 @@ pub spec fn number_at(bytes: [u8], at: Int) -> Int {
   if 0 <= at <= bytes.size - 2 { bytes[at] + 256 * bytes[at + 1] } else { 0 }
 }
 
+// Whether there's a key of a lawful size here.
+pub spec fn is_record(bytes: [u8], at: Int) -> Bool {
+  keys.id_size <= number_at(bytes, at) <= min(keys.max_key_size, bytes.size - at - header_size)
+}
+
+pub spec fn are_records(bytes: [u8], offsets: [Size]) -> Bool {
+  every at in offsets { is_record(bytes, at) }
+}
+
 pub spec fn key_at(bytes: [u8], at: Int) -> [u8] {
   piece(bytes, at + header_size, number_at(bytes, at))
 }
@@ -174,8 +183,22 @@ pub inline fn summary(bytes: [u8], at: Size) -> Summary? {
   }
 }
 
+// No record's key is below the one before it.
+pub spec fn in_order(bytes: [u8], offsets: [Size]) -> Bool {
+  every j in 0..offsets.size {
+    every i in 0..j {
+      not key_at(bytes, offsets[j]).less(key_at(bytes, offsets[i]))
+    }
+  }
+}
+
 // How many of these records, which are in key order, are below a key.
 pub fn count_below(bytes: [u8], sorted: [Size], bound: [u8]) -> Size {
+  claim result <= sorted.size
+  claim if in_order(bytes, sorted) {
+    every i, at in sorted { (i < result) == key_at(bytes, at).less(bound) }
+  }
+
   sorted.partition_point(at => keys.is_below(key(bytes, at), bound))
 }
 

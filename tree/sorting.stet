@@ -5,7 +5,9 @@
 
 import sorted/numbers
 import ./keys
-import ./records
+import ./records { are_records, in_order, is_record, key_at }
+
+part proofs/sorting
 
 // This many records are sorted by insertion.
 const few = 4
@@ -21,9 +23,49 @@ pub type Sorter {
 
 pub fn Sorter.new() -> Sorter { Sorter {} }
 
+// Whether these records all have whole keys, in one folder.
+pub spec fn in_one_folder(bytes: [u8], items: [Size]) -> Bool {
+  every a in items {
+    is_record(bytes, a)
+      and key_at(bytes, a)[..keys.id_size]
+        == records.piece(key_at(bytes, items[0]), 0, keys.id_size)
+  }
+}
+
+// Records with the same key are in the order of their offsets.
+pub spec fn equal_keys_rise(bytes: [u8], items: [Size]) -> Bool {
+  every j in 0..items.size {
+    every i in 0..j {
+      if key_at(bytes, items[i]) == key_at(bytes, items[j]) { items[i] <= items[j] }
+    }
+  }
+}
+
+// `found` is each position, counting from `first`, whose key is the same as the one before.
+pub spec fn are_repeats(found: [Size], bytes: [u8], items: [Size], first: Int) -> Bool {
+  (every j in 0..found.size {
+    every i in 0..j { found[i] < found[j] }
+  })
+    and (every position in found { first < position < first + items.size })
+    and every i in 1..items.size {
+      (any position in found { position == first + i })
+        == (key_at(bytes, items[i - 1]) == key_at(bytes, items[i]))
+    }
+}
+
 // Sorts records of one folder. Those with equal keys stay in their order.
 pub fn Sorter.sort(edit self, bytes: [u8], edit items: [Size]) {
+  claim is_permutation(items, old items)
+  claim if in_one_folder(bytes, old items) {
+    in_order(bytes, items) and are_repeats(@repeats, bytes, items, 0)
+  }
+
+  claim if in_one_folder(bytes, old items) and equal_keys_rise(bytes, old items) {
+    equal_keys_rise(bytes, items)
+  }
+
   @repeats.clear()
+  prove if in_one_folder(bytes, items) { all_agree(bytes, items, keys.id_size) }
   @sort_part(bytes, edit items, 0, keys.id_size, 0)
 }
 
@@ -37,6 +79,16 @@ simd fn Sorter.sort_part(
   agreed: Size,
   top: Size,
 ) {
+  spec is_fit = all_agree(bytes, old items, agreed)
+  spec is_stable = is_fit and equal_keys_rise(bytes, old items)
+  spec earlier = (old @repeats).size
+  claim is_permutation(items, old items)
+  claim (old @repeats).is_prefix_of(@repeats)
+  claim (old @ties).size <= @ties.size
+    and every i in 0..min(top, (old @ties).size) { @ties[i] == (old @ties)[i] }
+  claim if is_fit { is_done(bytes, items, @repeats[earlier..], first) }
+  claim if is_stable { equal_keys_rise(bytes, items) }
+
   count = items.size
   if count <= few { return @sort_plainly(bytes, edit items, first) }
   @words.grow_to(count, 0)
@@ -45,29 +97,66 @@ simd fn Sorter.sort_part(
 
   var from = agreed
   loop {
+    invariant if is_fit { all_agree(bytes, items, from) }
+
     (differences, longest) = load_words(bytes, items, from, edit @words[..count])
     if differences >> 56 != 0 { break }
+    proof if is_fit {
+      all_agree_further(bytes, items, @words[..count], from, differences)
+    }
+
     from += differences.leading_zeros() / 8
     if from >= longest { return @sort_plainly(bytes, edit items, first) }
   }
 
   position_bits = u64(count - 1).bit_width()
   position_mask = (u64(1) << position_bits) - 1
+  spec loaded = @words[..count]
   for i, edit word in @words[..count] { word = (word & ~position_mask) | u64(i) }
+  spec tagged = @words[..count]
+  prove every i in 0..count { tagged[i] == (loaded[i] & ~position_mask) | u64(i) }
   numbers.sort_u64s(edit @words[..count])
   @unsorted[..count].copy_from(items)
   tie_count =
     arrange(@words[..count], position_mask, @unsorted[..count], edit items, edit @ties[top..])
 
+  spec words = @words[..count]
+  spec ties = @ties[top..top + tie_count]
+  proof arranged(bytes, old items, loaded, tagged, words, items, position_mask, from)
+  spec var done = 0
   var tie = 0
   while tie < tie_count {
+    invariant 0 <= tie <= tie_count and 0 <= done <= count and top + tie_count <= @ties.size
+    invariant @ties[top..top + tie_count] == ties
+    invariant (old @ties).size <= @ties.size
+      and every i in 0..min(top, (old @ties).size) { @ties[i] == (old @ties)[i] }
+    invariant every i in 0..tie_count {
+      if i < tie { ties[i] < done } else { ties[i] > done }
+    }
+
+    invariant is_permutation(items, old items) and (old @repeats).is_prefix_of(@repeats)
+    invariant if is_fit {
+      all_agree(bytes, items, from) and are_ranked(bytes, items, words, position_mask, from)
+    }
+
+    invariant if is_fit { is_done(bytes, items[..done], @repeats[earlier..], first) }
+    invariant if is_stable { equal_keys_rise(bytes, items) }
+
+    spec first_tie = tie
     start = @ties[top + tie] - 1
     var end = start + 2
     tie += 1
     while tie < tie_count and @ties[top + tie] == end {
+      invariant first_tie < tie <= tie_count and end == start + 1 + tie - first_tie
+      invariant every i in first_tie..tie { ties[i] == start + 1 + i - first_tie }
+
       end += 1
       tie += 1
     }
+
+    spec before = items
+    spec found = @repeats
+    proof one_tie(ties, words, position_mask, first_tie, tie, done)
 
     if end - start == 2 {
       order = compare(bytes, items[start], items[start + 1])
@@ -76,9 +165,37 @@ simd fn Sorter.sort_part(
     } else {
       deeper = from + (64 - position_bits) / 8
 
+      proof if is_fit {
+        tie_agrees(bytes, items, words, position_bits, position_mask, from, start, end)
+      }
+
       // allow(may-not-terminate): each call starts further into the keys, which are short.
       @sort_part(bytes, edit items[start..end], first + start, deeper, top + tie_count)
     }
+
+    prove items == before[..start] + items[start..end] + before[end..]
+    prove is_permutation(items[start..end], before[start..end])
+    prove found.is_prefix_of(@repeats)
+    prove if is_fit {
+      is_done(bytes, items[start..end], @repeats[found.size..], first + start)
+    }
+
+    prove if is_stable { equal_keys_rise(bytes, items[start..end]) }
+    proof spliced(bytes, before, items, start, end)
+    proof if is_fit {
+      still_ranked(bytes, before, items, words, position_mask, from, start, end)
+      prove items[..done] == before[..done]
+      untied(bytes, items, words, position_mask, from, found[earlier..], first, done, start)
+      if start > 0 { ranks_order(bytes, items, words, position_mask, from, start) }
+      joined(bytes, items, start, end, found[earlier..], @repeats[found.size..], first)
+      prove @repeats[earlier..] == found[earlier..] + @repeats[found.size..]
+    }
+
+    spec done = end
+  }
+
+  proof if is_fit {
+    untied(bytes, items, words, position_mask, from, @repeats[earlier..], first, done, count)
   }
 }
 
@@ -86,12 +203,26 @@ simd fn Sorter.sort_part(
 // and the size of the longest key.
 inline fn load_words(bytes: [u8], items: [Size], from: Size, edit words: [u64]) -> (u64, Size) {
   require words.size == items.size
+  claim every i, at in items {
+    if is_record(bytes, at) { words[i] == word_of(key_at(bytes, at), from) }
+  }
+
+  claim every a in words {
+    every b in words { (a ^ b) & ~result.0 == 0 }
+  }
 
   var any: u64 = 0, all = u64.max_value(), longest: Size = 0
   for i, at in items {
+    invariant every j in 0..i {
+      if is_record(bytes, items[j]) { words[j] == word_of(key_at(bytes, items[j]), from) }
+    }
+
+    invariant every j in 0..i { words[j] & ~any == 0 and all & ~words[j] == 0 }
+
     size = records.key_size(bytes, at)
     start = min(from, size)
     word = bytes.load_be64(at + records.header_size + start) & high_bytes[min(size - start, 8)]
+    proof loads_word(bytes, at, from)
     words[i] = word
     any |= word
     all &= word
@@ -123,9 +254,27 @@ inline fn arrange(
   edit ties: [Size],
 ) -> Size {
   require words.size == items.size, words.size > 0
+  claim every i, word in words {
+    Int(word & position_mask) < unsorted.size and items[i] == unsorted[Int(word & position_mask)]
+  }
+
+  claim result <= ties.size
+  claim if position_mask < u64.max_value() {
+    are_ties(ties[..result], words, position_mask, words.size)
+  }
 
   var count: Size = 0, previous = ~words[0]
   for i, word in words {
+    invariant every j in 0..i {
+      Int(words[j] & position_mask) < unsorted.size
+        and items[j] == unsorted[Int(words[j] & position_mask)]
+    }
+
+    invariant count <= ties.size and previous == if i == 0 { ~words[0] } else { words[i - 1] }
+    invariant if position_mask < u64.max_value() {
+      are_ties(ties[..count], words, position_mask, i)
+    }
+
     items[i] = unsorted[Int(word & position_mask)]
     ties[count] = i
     count += Int((word ^ previous) <= position_mask)
@@ -136,23 +285,67 @@ inline fn arrange(
 }
 
 fn Sorter.sort_plainly(edit self, bytes: [u8], edit items: [Size], first: Size) {
+  claim is_permutation(items, old items) and @ties == old @ties
+  claim (old @repeats).is_prefix_of(@repeats)
+  spec is_fit = are_records(bytes, old items)
+  spec is_stable = is_fit and equal_keys_rise(bytes, old items)
+  claim if is_fit {
+    is_done(bytes, items, @repeats[(old @repeats).size..], first)
+  }
+
+  claim if is_stable { equal_keys_rise(bytes, items) }
+
   for i in 1..items.size {
+    invariant is_permutation(items, old items)
+    invariant if is_fit {
+      are_records(bytes, items) and in_order(bytes, items[..min(i, items.size)])
+    }
+
+    invariant if is_stable { equal_keys_rise(bytes, items) }
+
     for j in reverse 0..i {
+      invariant is_permutation(items, old items)
+      invariant if is_fit {
+        are_records(bytes, items) and every b in 0..i + 1 {
+          every a in 0..b {
+            b == j or not key_at(bytes, items[b]).less(key_at(bytes, items[a]))
+          }
+        }
+      }
+
+      invariant if is_stable { equal_keys_rise(bytes, items) }
+
       if compare(bytes, items[j], items[j + 1]) <= 0 { break }
       items.swap(j, j + 1)
     }
   }
 
   for i in 1..items.size {
+    invariant (old @repeats).is_prefix_of(@repeats)
+    invariant if is_fit {
+      are_repeats(@repeats[(old @repeats).size..], bytes, items[..min(i, items.size)], first)
+    }
+
     if compare(bytes, items[i - 1], items[i]) == 0 { @repeats.push(first + i) }
   }
 }
 
 // Negative if the first record's key is lower, and positive if it's higher.
 inline fn compare(bytes: [u8], a: Size, b: Size) -> Int {
+  claim if is_record(bytes, a) and is_record(bytes, b) {
+    (result < 0) == key_at(bytes, a).less(key_at(bytes, b))
+      and (result > 0) == key_at(bytes, b).less(key_at(bytes, a))
+  }
+
   (x, y) = (bytes[a..a + records.slack], bytes[b..b + records.slack])
   same = records.shared_size(x, y)
   (x_size, y_size) = (records.key_size(x, 0), records.key_size(y, 0))
+  proof if is_record(bytes, a) and is_record(bytes, b) {
+    prove key_at(bytes, a)[..same] == key_at(bytes, b)[..same]
+    less_past(key_at(bytes, a), key_at(bytes, b), same)
+    less_past(key_at(bytes, b), key_at(bytes, a), same)
+  }
+
   if same == min(x_size, y_size) { return x_size - y_size }
   Int(x[records.header_size + same]) - Int(y[records.header_size + same])
 }
