@@ -2,10 +2,12 @@
 
 import ../device { block_size }
 import ./keys { Key, Range }
-import ./records { Records }
+import ./records { Records, are_records, folder_at, key_at }
 import ./run { Run, Writer }
 import ./sorting { Sorter }
 import ./store { Store }
+
+part proofs/merge
 
 // Runs of one size are merged four at a time, so an entry is rewritten once each time that the
 // tree grows fourfold. A smaller number would mean fewer runs to search, but more wear.
@@ -128,55 +130,234 @@ simd fn copy_records(bytes: [u8], offsets: [Size], edit into: Records, edit item
   }
 }
 
+// The window has records from one source after another, and each source's are in key order.
+spec fn Merger.is_gathered(self) -> Bool {
+  are_sources(@window.bytes, @items, @sources) and every i in 0..@items.size {
+    any source in @sources { source.next <= i < source.end }
+  }
+}
+
+// The newest sources are gathered first, so a key's newest version has its lowest offset.
+spec fn is_newest(bytes: [u8], items: [Size], at: Size) -> Bool {
+  items.has(at) and every other in items {
+    if key_at(bytes, other) == key_at(bytes, at) { at <= other }
+  }
+}
+
+spec fn is_needless_marker(bytes: [u8], at: Size, older: [Run]) -> Bool {
+  records.entry_at(bytes, at).value is none and not older.any(each => each.holds(key_at(bytes, at)))
+}
+
 // Merges the window's sources a folder at a time, and keeps only the markers that `older` needs.
 simd fn Merger.merge(edit self, older: [Run]) {
-  bytes = @window.bytes[..]
-  @merged.clear()
-  loop {
-    @sources.retain(source => source.next < source.end)
-    if @sources.size <= 1 { break }
-    var folder = u64.max_value(), count = 0
-    for source in @sources {
-      folder = min(folder, records.folder(bytes, @items[source.next]))
-    }
+  spec is_fit = (old self).is_gathered()
+  claim @window.bytes == old @window.bytes and @items == old @items
 
-    start = @merged.size
-    for edit source in @sources {
-      left = @items[source.next..source.end]
-      taken = count_in_folder(bytes, left, folder)
-      @merged.extend(left[..taken])
-      source.next += taken
-      count += Int(taken > 0)
-    }
+  // Each key comes once, in order, and never in a version that a newer one hides.
+  claim if is_fit { records.keys_rise(@window.bytes, @merged) }
+  claim if is_fit {
+    every at in @merged { is_newest(@window.bytes, @items, at) }
+  }
 
-    if count == 1 { continue }
-    edit versions = @merged[start..]
-    @sorter.sort(bytes, edit versions)
-
-    // A marker that hides nothing here is still there for what it hides in an older run.
-    for i in reverse @sorter.repeats {
-      versions[i] = 0
-      newer = versions[i - 1]
-      if records.is_marker(bytes, newer) and not needs_marker(records.key(bytes, newer), older) {
-        versions[i - 1] = 0
+  // No live entry is lost, and a marker stays while any older run holds its key.
+  claim if is_fit {
+    every at in @items {
+      if is_newest(@window.bytes, @items, at) {
+        @merged.has(at) or is_needless_marker(@window.bytes, at, older)
       }
     }
   }
 
-  for source in @sources { @merged.extend(@items[source.next..source.end]) }
+  bytes = @window.bytes[..]
+  @merged.clear()
+  spec var from = 0
+  loop {
+    invariant if is_fit {
+      are_left(bytes, @items, @sources, from) and covers(bytes, @items, older, @merged, 0, from)
+    }
+
+    spec before = @sources
+    @sources.retain(source => source.next < source.end)
+    proof if is_fit { without_empty(bytes, @items, before, @sources, from) }
+    if @sources.size <= 1 { break }
+    folder = lowest_folder(bytes, @items, @sources)
+    start = @merged.size
+    spec earlier = @merged
+    proof if is_fit { none_skipped(bytes, @items, @sources, from, folder) }
+    count = take_folder(bytes, @items, folder, edit @sources, edit @merged)
+    spec taken = @merged[start..]
+    if count > 1 {
+      edit versions = @merged[start..]
+      proof if is_fit { sortable(bytes, @items, taken, folder) }
+      @sorter.sort(bytes, edit versions)
+      spec ordered = versions
+      clear_hidden(bytes, @sorter.repeats, older, edit versions)
+      proof if is_fit {
+        cleared(bytes, @items, older, taken, ordered, @sorter.repeats, versions, folder)
+      }
+    } else {
+      proof if is_fit { alone(bytes, @items, older, taken, folder, folder + 1) }
+    }
+
+    prove @merged == earlier + @merged[start..]
+    proof if is_fit {
+      joined(bytes, @items, older, earlier, @merged[start..], from, folder, folder + 1)
+    }
+
+    spec from = folder + 1
+  }
+
+  spec earlier = @merged
+  if @sources.first() is some(source) { @merged.extend(@items[source.next..source.end]) }
+  prove @merged == earlier + @merged[earlier.size..]
+  proof if is_fit {
+    last_source(bytes, @items, @sources, from, @merged[earlier.size..])
+    alone(bytes, @items, older, @merged[earlier.size..], from, 1 << 64)
+    joined(bytes, @items, older, earlier, @merged[earlier.size..], from, from, 1 << 64)
+  }
+
+  spec all = @merged
+  drop_cleared(bytes, not older.is_empty(), edit @merged)
+  proof if is_fit { finished(bytes, @items, older, all, @merged) }
+}
+
+inline fn lowest_folder(bytes: [u8], items: [Size], sources: [Source]) -> u64 {
+  claim if are_records(bytes, items) {
+    (every source in sources {
+      source.next < items.size and result <= folder_at(bytes, items[source.next])
+    })
+      and (sources.is_empty()
+        or any source in sources { result == folder_at(bytes, items[source.next]) })
+  }
+
+  var folder = u64.max_value()
+  for i, source in sources {
+    invariant if are_records(bytes, items) {
+      (every j in 0..i {
+        sources[j].next < items.size and folder <= folder_at(bytes, items[sources[j].next])
+      })
+        and if i == 0 {
+          folder == u64.max_value()
+        } else {
+          any j in 0..i { folder == folder_at(bytes, items[sources[j].next]) }
+        }
+    }
+
+    folder = min(folder, records.folder(bytes, items[source.next]))
+  }
+
+  folder
+}
+
+// Moves each source past a folder, and adds those records to `taken`. Returns how many had any.
+inline fn take_folder(
+  bytes: [u8],
+  items: [Size],
+  folder: u64,
+  edit sources: [Source],
+  edit taken: List<Size>,
+) -> Size {
+  spec is_fit = are_left(bytes, items, old sources, folder)
+  spec start = (old taken).size
+  claim (old taken).is_prefix_of(taken)
+  claim if is_fit { are_left(bytes, items, sources, folder + 1) }
+  claim if is_fit {
+    are_all_in(bytes, items, taken[start..], folder, folder + 1) and offsets_rise(taken[start..])
+  }
+
+  claim if is_fit and result <= 1 { records.keys_rise(bytes, taken[start..]) }
+
+  var count: Size = 0
+  for i, edit source in sources {
+    invariant (old taken).is_prefix_of(taken) and count <= i
+    invariant every j in i..sources.size { sources[j] == (old sources)[j] }
+    invariant if is_fit {
+      every j in 0..i {
+        has_passed(bytes, items, (old sources)[j], sources[j], folder)
+      }
+    }
+
+    invariant if is_fit {
+      has_taken(bytes, items, old sources, i, taken[start..], folder)
+    }
+
+    invariant if is_fit and count <= 1 { records.keys_rise(bytes, taken[start..]) }
+    invariant count > 0 or taken.size == start
+
+    left = items[source.next..source.end]
+    size = count_in_folder(bytes, left, folder)
+    spec earlier = taken[start..]
+    proof if is_fit {
+      one_more_source(bytes, items, old sources, i, earlier, folder, size)
+    }
+
+    taken.extend(left[..size])
+    prove taken[start..] == earlier + left[..size]
+    source.next += size
+    count += Int(size > 0)
+  }
+
+  proof if is_fit {
+    all_passed(bytes, items, old sources, sources, taken[start..], folder)
+  }
+
+  count
+}
+
+// Puts 0 in place of each version that a newer one hides, and of each marker that's done its job.
+// A marker that hides nothing here is still there for what it hides in an older run.
+inline fn clear_hidden(bytes: [u8], repeats: [Size], older: [Run], edit versions: [Size]) {
+  spec is_fit = offsets_rise(repeats)
+  claim if is_fit { are_cleared(bytes, repeats, older, old versions, versions) }
+
+  for r, i in reverse repeats {
+    invariant if is_fit {
+      are_cleared(bytes, repeats[r..], older, old versions, versions)
+    }
+
+    invariant if is_fit {
+      every k in 0..versions.size {
+        if r == repeats.size or k + 1 < repeats[r] { versions[k] == (old versions)[k] }
+      }
+    }
+
+    versions[i] = 0
+    newer = versions[i - 1]
+    if records.is_marker(bytes, newer) and not needs_marker(records.key(bytes, newer), older) {
+      versions[i - 1] = 0
+    }
+  }
+}
+
+inline fn drop_cleared(bytes: [u8], keeps_markers: Bool, edit merged: List<Size>) {
+  claim merged == (old merged).filter(at => is_kept(bytes, keeps_markers, at))
+
   var kept: Size = 0
-  keeps_markers = not older.is_empty()
-  for i in 0..@merged.size {
-    at = @merged[i]
-    @merged[kept] = at
+  for i in 0..merged.size {
+    invariant kept <= i and merged.size == (old merged).size and merged[i..] == (old merged)[i..]
+    invariant merged[..kept] == (old merged)[..i].filter(at => is_kept(bytes, keeps_markers, at))
+
+    at = merged[i]
+    merged[kept] = at
     kept += Int((at != 0) & (keeps_markers | (not records.is_marker(bytes, at))))
   }
 
-  @merged.truncate(kept)
+  merged.truncate(kept)
 }
 
 // How many records at the start of these are in a folder. None is in an earlier one.
 inline fn count_in_folder(bytes: [u8], items: [Size], folder: u64) -> Size {
+  claim result <= items.size
+  claim if are_records(bytes, items)
+      and records.keys_rise(bytes, items)
+      and items.all(at => folder_at(bytes, at) >= folder) {
+    every i, at in items { (i < result) == (folder_at(bytes, at) == folder) }
+  }
+
+  proof if are_records(bytes, items) and records.keys_rise(bytes, items) {
+    folders_rise(bytes, items)
+  }
+
   if records.folder(bytes, items[items.size - 1]) == folder { return items.size }
   items.find_where(at => records.folder(bytes, at) != folder) else items.size
 }
@@ -184,5 +365,7 @@ inline fn count_in_folder(bytes: [u8], items: [Size], folder: u64) -> Size {
 // A filter sometimes keeps a marker that isn't needed, until a later merge. That's cheaper than
 // reading the older runs to be sure.
 inline fn needs_marker(key: [u8], older: [Run]) -> Bool {
+  claim if older.any(each => each.holds(key)) { result }
+
   not older.is_empty() and run.any_may_hold(older, Key.of(key))
 }

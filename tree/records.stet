@@ -52,6 +52,11 @@ pub spec fn key_at(bytes: [u8], at: Int) -> [u8] {
   piece(bytes, at + header_size, number_at(bytes, at))
 }
 
+pub spec fn folder_at(bytes: [u8], at: Int) -> u64 {
+  id = piece(key_at(bytes, at), 0, keys.id_size)
+  if id.is_empty() { 0 } else { keys.folder(id) }
+}
+
 pub spec fn entry_at(bytes: [u8], at: Int) -> Entry {
   (value_start, code) = (at + header_size + number_at(bytes, at), number_at(bytes, at + 2))
   Entry {
@@ -152,7 +157,11 @@ pub inline fn key(bytes: [u8], at: Size) -> [u8] {
   bytes[at + header_size..at + header_size + key_size(bytes, at)]
 }
 
-pub inline fn folder(bytes: [u8], at: Size) -> u64 { bytes.load_be64(at + header_size) }
+pub inline fn folder(bytes: [u8], at: Size) -> u64 {
+  claim if is_record(bytes, at) { result == folder_at(bytes, at) }
+
+  bytes.load_be64(at + header_size)
+}
 
 pub inline fn has_key(bytes: [u8], at: Size, wanted: Key) -> Bool {
   name_start = at + header_size + keys.id_size
@@ -180,6 +189,13 @@ pub inline fn summary(bytes: [u8], at: Size) -> Summary? {
   Summary {
     size,
     tag: if size == 0 { none } else { bytes[at + header_size + key_size(bytes, at)] },
+  }
+}
+
+// Each record's key is above the one before it.
+pub spec fn keys_rise(bytes: [u8], offsets: [Size]) -> Bool {
+  every j in 0..offsets.size {
+    every i in 0..j { key_at(bytes, offsets[i]).less(key_at(bytes, offsets[j])) }
   }
 }
 
@@ -236,4 +252,14 @@ pub simd fn Records.hash_keys(self, offsets: [Size], edit hashes: [u64]) {
       record[header_size + keys.id_size..header_size + key_size(record, 0)],
     )
   }
+}
+
+// Records' keys sort by their folders first.
+pub proof fn folder_order(bytes: [u8], a: Size, b: Size) {
+  require is_record(bytes, a), is_record(bytes, b)
+  claim if folder_at(bytes, a) < folder_at(bytes, b) { key_at(bytes, a).less(key_at(bytes, b)) }
+  claim (folder_at(bytes, a) == folder_at(bytes, b))
+    == (key_at(bytes, a)[..keys.id_size] == key_at(bytes, b)[..keys.id_size])
+
+  keys.word_decides(key_at(bytes, a), key_at(bytes, b), 0)
 }

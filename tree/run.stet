@@ -68,9 +68,9 @@ pub type Run {
 pub spec fn Run.entries(self) -> [Entry] { entries_of(@pages) }
 
 // Whether it has a value or a marker for this key.
-pub spec fn Run.holds(self, key: Key) -> Bool {
+pub spec fn Run.holds(self, key: [u8]) -> Bool {
   any each in @pages {
-    any entry in each.entries { key.is_spelled(entry.key) }
+    any entry in each.entries { entry.key == key }
   }
 }
 
@@ -158,18 +158,22 @@ pub fn Run.release(self, edit store: Store) {
 // Reads no block.
 pub inline fn Run.may_hold(self, key: Key) -> Bool {
   // A key that's there is never ruled out, or a lookup would miss it and a merge drop its marker.
-  claim if @holds(key) { result }
+  claim every held: List<u8> {
+    if key.is_spelled(held) and @holds(held) { result }
+  }
 
   @filter.may_hold(key.hash)
 }
 
 // This takes no branch on what it reads, so that the processor fetches from every filter at once.
 pub inline fn any_may_hold(runs: [Run], key: Key) -> Bool {
-  claim if any each in runs { each.holds(key) } { result }
+  claim every held: List<u8> {
+    if key.is_spelled(held) and runs.any(each => each.holds(held)) { result }
+  }
 
   var found = false
   for i, each in runs {
-    invariant if any earlier in runs[..i] { earlier.holds(key) } { found }
+    invariant found == runs[..i].any(earlier => earlier.may_hold(key))
 
     found |= each.may_hold(key)
   }
