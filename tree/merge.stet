@@ -62,6 +62,34 @@ pub fn Merger.write(
   depth: Size,
   purged: Range,
 ) -> Run? {
+  // The windows go through all the keys, with no gap or overlap.
+  claim before Merger.gather(range: next) {
+    (Merger.gather never called and next.low.is_empty())
+      or (last Merger.gather(range: previous) returned _ and previous.high == next.low)
+  }
+
+  claim if succeeds {
+    last Merger.gather(range: previous) returned _
+      and not previous.high.less(Range.everything().high)
+  }
+
+  // Each takes just its own buffered records, and reads every run if it's being purged.
+  claim before Merger.gather(buffered: taken, runs: read, range: next) {
+    (if records.keys_rise(buffer, buffered) {
+      every at in buffered { taken.has(at) == next.has(key_at(buffer, at)) }
+    })
+      and every key: List<u8> {
+        if next.has(key) {
+          identical(read, runs[..if purged.has(key) { runs.size } else { depth }])
+        }
+      }
+  }
+
+  // Its markers are checked against every run that it didn't read.
+  claim before Merger.merge(_, older) {
+    last Merger.gather(runs: read) returned _ and identical(read + older, runs)
+  }
+
   everything = Range.everything()
   parts: List<(Range, Size)> = if purged.low.less(purged.high) {
     [
@@ -74,29 +102,52 @@ pub fn Merger.write(
   }
 
   var writer = Writer.new(), rest = buffered
-  for (part, count) in parts {
+  spec var reached = Range.everything().low
+  for i, (part, count) in parts {
+    invariant has_reached(reached)
+    invariant if i < parts.size {
+      reached == parts[i].0.low
+    } else {
+      not reached.less(Range.everything().high)
+    }
+
+    invariant is_rest(buffer, buffered, rest, reached)
+
     var window = copy part
     while window.low.less(part.high) {
+      invariant has_reached(window.low) and not window.low.less(part.low)
+      invariant window.low == part.low or not part.high.less(window.low)
+      invariant is_rest(buffer, buffered, rest, window.low)
+
       window.high = window_end(buffer, rest, runs[..count], window.low, part.high)
       taken = records.count_below(buffer, rest.first_items(window_entries), window.high)
+      proof one_window(buffer, buffered, rest, window, taken)
       @gather(edit store, buffer, rest[..taken], runs[..count], window)
       @merge(runs[count..])
       writer.add(edit store, @window, @merged)
       rest = rest[taken..]
       swap(edit window.low, edit window.high)
     }
+
+    spec reached = window.low
   }
 
   writer.finish(edit store)
 }
 
 fn window_end(buffer: [u8], buffered: [Size], runs: [Run], low: [u8], limit: [u8]) -> List<u8> {
+  claim not limit.less(result)
+  claim if buffered.get(window_entries) is some(at) { not key_at(buffer, at).less(result) }
+
   var end = limit
   if buffered.get(window_entries) is some(at) and records.key(buffer, at).less(end) {
     end = records.key(buffer, at)
   }
 
   for each in runs {
+    invariant not limit.less(end)
+    invariant if buffered.get(window_entries) is some(at) { not key_at(buffer, at).less(end) }
+
     if each.key_after_pages(low, window_pages) is some(key) and key.less(end) { end = key }
   }
 
@@ -111,6 +162,8 @@ fn Merger.gather(
   runs: [Run],
   range: Range,
 ) {
+  require range.low.less(range.high)
+
   @window.clear()
   @items.clear()
   @sources.clear()

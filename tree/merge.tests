@@ -58,3 +58,24 @@ test "a merge keeps each key's newest version, and each marker that an older run
     expect found == newest or (may_go and found is none)
   }
 }
+
+// The claims on `Merger.merge` start from this, which rests on reading the runs' pages.
+test "a gathered window has each source's records in order, the newest source first" (a: u8, b: u8)
+    with Device = SimulatedDisk.new(64) {
+  var store = Store.format(""), buffer = Records {}, merger = Merger.new()
+  layers = List.filled_by(3, age => List.filled_by(100, i => key(600 + (age + 1) * i)))
+  runs = layers[1..].filter_map(layer => {
+    var writer = Writer.new()
+    for each in layer { add_entry(edit writer, edit store, each, "v".repeat(200)) }
+    writer.finish(edit store)
+  })
+
+  range = Range { low: key(600 + a), high: key(601 + a + b) }
+  expected = layers.map(layer => layer.filter(each => range.has(each)))
+  buffered = expected[0].map(each => buffer.add(each, none))
+  merger.gather(edit store, buffer.bytes, buffered, runs, range)
+
+  offsets = merger.sources.map(source => copy merger.items[source.next..source.end])
+  expect offsets.map(list => list.map(at => copy records.key(merger.window.bytes, at))) == expected
+  expect offsets.join([]) == merger.items and merger.items.is_sorted() and not merger.items.has(0)
+}

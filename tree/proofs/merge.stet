@@ -328,3 +328,54 @@ proof fn finished(bytes: [u8], items: [Size], older: [Run], all: [Size], kept: [
     if is_newest(bytes, items, at) { kept.has(at) or is_needless_marker(bytes, at, older) }
   }
 }
+
+// The windows so far end at this key.
+spec fn has_reached(key: [u8]) -> Bool {
+  (Merger.gather never called and key.is_empty())
+    or (last Merger.gather(range: previous) returned _ and previous.high == key)
+}
+
+// `rest` is the buffered records from a key on.
+spec fn is_rest(bytes: [u8], all: [Size], rest: [Size], low: [u8]) -> Bool {
+  rest.size <= all.size
+    and rest == all[all.size - rest.size..]
+    and if records.keys_rise(bytes, all) {
+      every i, at in all { (i < all.size - rest.size) == key_at(bytes, at).less(low) }
+    }
+}
+
+proof fn one_window(bytes: [u8], all: [Size], rest: [Size], window: Range, taken: Size) {
+  spec first = rest[..min(window_entries, rest.size)]
+
+  require is_rest(bytes, all, rest, window.low), taken <= first.size
+  require if records.in_order(bytes, first) {
+    every i, at in first { (i < taken) == key_at(bytes, at).less(window.high) }
+  }
+
+  require if rest.get(window_entries) is some(at) { not key_at(bytes, at).less(window.high) }
+
+  claim if window.low.less(window.high) { is_rest(bytes, all, rest[taken..], window.high) }
+  claim if records.keys_rise(bytes, all) {
+    every at in all {
+      rest[..taken].has(at)
+        == (not key_at(bytes, at).less(window.low) and key_at(bytes, at).less(window.high))
+    }
+  }
+
+  if records.keys_rise(bytes, all) {
+    spec done = all.size - rest.size
+    prove records.in_order(bytes, first)
+    prove every i in done..all.size {
+      (i < done + taken) == key_at(bytes, all[i]).less(window.high)
+    } by {
+      prove all[i] == rest[i - done]
+      if i - done < first.size {
+        prove all[i] == first[i - done]
+      } else {
+        prove all[done + window_entries] == rest[window_entries]
+      }
+    }
+
+    prove every i in done..done + taken { rest[..taken][i - done] == all[i] }
+  }
+}
