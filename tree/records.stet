@@ -164,6 +164,8 @@ pub inline fn folder(bytes: [u8], at: Size) -> u64 {
 }
 
 pub inline fn has_key(bytes: [u8], at: Size, wanted: Key) -> Bool {
+  claim result == wanted.is_spelled(key_at(bytes, at))
+
   name_start = at + header_size + keys.id_size
   key_size(bytes, at) == wanted.size()
     and folder(bytes, at) == wanted.folder

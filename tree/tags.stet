@@ -13,4 +13,18 @@ pub const empty_group: Group = [empty; group_size]
 pub inline fn of(hash: u64) -> u16 { max(u16.wrap(hash), 1) }
 
 // Returns a bit for each slot that has this tag.
-pub inline fn matches(group: Group, tag: u16) -> u16 { masks.bitmask_x16(k => group[k] == tag) }
+pub inline fn matches(group: Group, tag: u16) -> u16 {
+  claim every k in 0..group_size { has_lane(result, k) == (group[k] == tag) }
+
+  masks.bitmask_x16(k => group[k] == tag)
+}
+
+pub spec fn has_lane(mask: u32, lane: Int) -> Bool { 0 <= lane < 32 and (mask >> lane) & 1 == 1 }
+
+// A loop over matches takes the lowest lane, and then clears just that one.
+pub proof fn lowest_lane(mask: u32) {
+  claim mask == 0 or has_lane(mask, mask.trailing_zeros()) by bits
+  claim every k in 0..32 {
+    has_lane(mask & (mask -% 1), k) == (has_lane(mask, k) and k != mask.trailing_zeros())
+  } by bits
+}
