@@ -5,9 +5,11 @@
 
 import ./keys { Key, Range }
 import ./page
-import ./records { Records }
+import ./records { Entry, Records, folder_at, in_order, is_gone_at, key_at }
 import ./sorting { Sorter }
-import ./tags { Group, group_size }
+import ./tags { Group, group_size, has_lane }
+
+part proofs/buffer
 
 // Records that were replaced or removed are cleared away once they take this much more than the
 // rest.
@@ -26,6 +28,29 @@ pub type Buffer {
   // A guess at each folder's position, by the low bits of its id.
   guesses: List<Size> = List.filled(256, 0),
   sorter: Sorter = Sorter.new(),
+  // The offset of each record that has been put in the table.
+  starts: ProofOnly<List<Size>> = proof_only([]),
+}
+  claim are_apart(@packed, @starts)
+  claim is_table(@packed.bytes, @starts, @groups, @offsets)
+  claim are_filed(@packed.bytes, @starts, @folders, @positions)
+
+// Whether a record is one of the buffer's entries, and hasn't been replaced or removed.
+pub spec fn Buffer.is_current(self, at: Size) -> Bool {
+  @starts.has(at) and not is_gone_at(@packed.bytes, at)
+}
+
+pub spec fn Buffer.has(self, entry: Entry) -> Bool {
+  any at in @starts {
+    not is_gone_at(@packed.bytes, at) and records.entry_at(@packed.bytes, at) == entry
+  }
+}
+
+// Whether it has the entries that it had, but for this key's, which has this value.
+pub spec fn Buffer.is_after_put(self, earlier: Buffer, key: Key, value: [u8]?) -> Bool {
+  (any entry: Entry { key.is_spelled(entry.key) and @has(entry) }) and every entry: Entry {
+    @has(entry) == if key.is_spelled(entry.key) { entry.value == value } else { earlier.has(entry) }
+  }
 }
 
 // The offsets of a folder's records. `sorted` and `recent` are each in key order. Keeping `recent`
@@ -39,28 +64,76 @@ type Folder {
   gone_passed: Size = 0,
 }
 
-pub fn Buffer.new() -> Buffer { Buffer {} }
+pub fn Buffer.new() -> Buffer {
+  claim every entry: Entry { not result.has(entry) }
+
+  Buffer {}
+}
 
 pub fn Buffer.is_empty(self) -> Bool { @weight == 0 }
 
 // Returns the offset of a key's record.
 pub inline fn Buffer.find(self, key: Key) -> Size? {
+  claim if result is some(at) { @is_current(at) }
+  claim every at: Size {
+    if @is_current(at) { (result == at) == key.is_spelled(key_at(@packed.bytes, at)) }
+  }
+
   (slot, is_used) = @slot_for(key)
   if is_used and not records.is_gone(@packed.bytes, @offsets[slot]) { @offsets[slot] } else { none }
 }
 
 // Returns the key's slot and true, or else a free slot for it and false.
 inline fn Buffer.slot_for(self, key: Key) -> (Size, Bool) {
+  claim result.0 < @offsets.size and result.1 == tags.is_used(@groups, result.0)
+  claim every slot in 0..@offsets.size {
+    if tags.is_used(@groups, slot) {
+      (slot == result.0) == key.is_spelled(key_at(@packed.bytes, @offsets[slot]))
+    }
+  }
+
+  claim result.1 or is_reachable(@groups, key.hash, result.0 / group_size)
+
   var index = Int(key.hash.mul_high(u64(@groups.size)))
   loop {
+    invariant 0 <= index < @groups.size and is_reachable(@groups, key.hash, index)
+    invariant every slot in 0..@offsets.size {
+      if is_passed(home(@groups.size, key.hash), slot / group_size, index) {
+        not key.is_spelled(key_at(@packed.bytes, @offsets[slot]))
+      }
+    }
+
     var matches = tags.matches(@groups[index], tags.of(key.hash))
     while matches != 0 {
+      invariant every lane in 0..group_size {
+        slot = index * group_size + lane
+        if has_lane(matches, lane) {
+          tags.is_used(@groups, slot)
+        } else {
+          not (tags.is_used(@groups, slot)
+            and key.is_spelled(key_at(@packed.bytes, @offsets[slot])))
+        }
+      }
+
+      proof tags.lowest_lane(matches)
       slot = index * group_size + matches.trailing_zeros()
-      if records.has_key(@packed.bytes, @offsets[slot], key) { return (slot, true) }
+      if records.has_key(@packed.bytes, @offsets[slot], key) {
+        proof keys.one_spelling(key, key_at(@packed.bytes, @offsets[slot]))
+        return (slot, true)
+      }
+
       matches &= matches - 1
     }
 
+    prove every slot in index * group_size..(index + 1) * group_size {
+      not (tags.is_used(@groups, slot) and key.is_spelled(key_at(@packed.bytes, @offsets[slot])))
+    } by {
+      prove not has_lane(matches, slot - index * group_size)
+    }
+
     free = tags.matches(@groups[index], tags.empty)
+    proof tags.lowest_lane(free)
+    prove (free == 0) == is_full(@groups[index])
     if free != 0 { return (index * group_size + free.trailing_zeros(), false) }
     index = if index + 1 == @groups.size { 0 } else { index + 1 }
   }
@@ -68,43 +141,92 @@ inline fn Buffer.slot_for(self, key: Key) -> (Size, Bool) {
 
 // The value is the tag and then the payload.
 pub inline fn Buffer.put_live(edit self, key: Key, tag: u8, payload: [u8]) {
+  require key.name.size <= keys.max_name_size, payload.size < page.max_value_size
+  claim @is_after_put(old self, key, some([tag] + payload))
+
   @make_room()
   @weight += page.weight(key.size(), 1 + payload.size)
-  @list(key, @packed.add_live(key, tag, payload))
+  spec before = self
+  at = @packed.add_live(key, tag, payload)
+  proof extended(before, @packed)
+  @list(key, at)
 }
 
 pub inline fn Buffer.put_marker(edit self, key: Key) {
+  require key.name.size <= keys.max_name_size
+  claim @is_after_put(old self, key, none)
+
   @make_room()
   @weight += page.weight(key.size(), 0)
-  @list(key, @packed.add_marker(key))
+  spec before = self
+  at = @packed.add_marker(key)
+  proof extended(before, @packed)
+  @list(key, at)
 }
 
 pub fn Buffer.remove(edit self, at: Size) {
+  proved require @is_current(at)
+  claim every entry: Entry {
+    @has(entry) == ((old self).has(entry) and entry.key != key_at(old @packed.bytes, at))
+  }
+
+  claim identical(self, Buffer { ..old self, packed: @packed, weight: @weight })
+  claim is_gone_at(@packed.bytes, at)
+    and @packed.end == old @packed.end
+    and @packed.bytes.size == (old @packed.bytes).size
+  claim every i, byte in @packed.bytes { at + 2 <= i < at + 4 or byte == (old @packed.bytes)[i] }
+
   bytes = @packed.bytes[..]
   @weight -= page.weight(records.key_size(bytes, at), records.value_size(bytes, at))
   @packed.mark_gone(at)
+  proof marked_gone(old self, @packed, at)
 }
 
 // Makes a record the key's latest.
 inline fn Buffer.list(edit self, key: Key, at: Size) {
-  (slot, is_used) = @slot_for(key)
-  if not is_used {
-    @groups[slot / group_size][slot % group_size] = tags.of(key.hash)
-    @used_slots += 1
-  } else if not records.is_gone(@packed.bytes, @offsets[slot]) {
-    @remove(@offsets[slot])
-  }
+  proved require @packed.ends_with(at, key)
+    and every start in @starts { records.end_of(@packed.bytes, start) <= at }
+  claim @is_after_put(old self, key, records.entry_at(old @packed.bytes, at).value)
 
-  @offsets[slot] = at
   var position = @guesses[Int(key.folder & 255)]
   if position >= @folders.size or @folders[position].id != key.folder {
     position = @position_for(key.folder)
   }
 
+  (slot, is_used) = @slot_for(key)
+  spec whole_key = key_at(@packed.bytes, at)
+  proof keys.one_spelling(key, whole_key)
+  spec found = self
+  if is_used and not records.is_gone(@packed.bytes, @offsets[slot]) {
+    @remove(@offsets[slot])
+    proof marked_gone(found, @packed, @offsets[slot])
+    proof same_record(found.packed.bytes, @packed.bytes, at)
+  }
+
+  spec before = self
+  prove @packed.ends_with(at, key)
+    and records.entry_at(@packed.bytes, at) == records.entry_at(old @packed.bytes, at)
+  prove every entry: Entry {
+    @has(entry) == ((old self).has(entry) and entry.key != whole_key)
+  }
+
+  if not is_used {
+    @groups[slot / group_size][slot % group_size] = tags.of(key.hash)
+    @used_slots += 1
+  }
+
+  @offsets[slot] = at
   @folders[position].added.push(at)
+  @starts = proof_only(@starts + [at])
+  proof slot_taken(before, @groups, @offsets, slot, at)
+  proof filed(before, @folders, position, at)
+  prove @has(records.entry_at(@packed.bytes, at))
 }
 
 fn Buffer.position_for(edit self, folder: u64) -> Size {
+  claim result < @folders.size and @folders[result].id == folder
+  claim @packed == old @packed and @starts == old @starts
+
   position = @positions.get_or_insert(folder, @folders.size)
   if position == @folders.size { @folders.push(Folder { id: folder }) }
   @guesses[Int(folder & 255)] = position
@@ -112,6 +234,8 @@ fn Buffer.position_for(edit self, folder: u64) -> Size {
 }
 
 inline fn Buffer.make_room(edit self) {
+  claim every entry: Entry { @has(entry) == (old self).has(entry) }
+
   if 8 * @used_slots >= 5 * @offsets.size or @packed.end > 2 * @weight + spare_garbage {
     @rebuild()
   }
@@ -119,18 +243,37 @@ inline fn Buffer.make_room(edit self) {
 
 // Drops the records that are gone, and leaves the table room for as many keys again.
 fn Buffer.rebuild(edit self) {
-  earlier = replace(edit @packed, Records {})
+  claim every entry: Entry { @has(entry) == (old self).has(entry) }
+
   var kept = @folders.flat_map(folder => folder.sorted + folder.recent + folder.added)
-  kept.retain(at => not records.is_gone(earlier.bytes, at))
+  proof all_filed(self, kept)
+  drop_gone(@packed.bytes, edit kept)
+  prove every at: Size { kept.has(at) == @is_current(at) }
+  proof keys_differ(self)
   @reset(max(@groups.size, groups_for(2 * kept.size)))
-  for at in kept {
-    @list(Key.of(records.key(earlier.bytes, at)), @packed.add_copy(earlier.bytes, at))
+  earlier = replace(edit @packed, Records {})
+  for i, at in kept {
+    invariant every entry: Entry {
+      @has(entry) == any j in 0..i { records.entry_at(earlier.bytes, kept[j]) == entry }
+    }
+
+    spec before = self
+    key = Key.of(records.key(earlier.bytes, at))
+    copied = @packed.add_copy(earlier.bytes, at)
+    proof extended(before, @packed)
+    proof keys.one_spelling(key, key_at(earlier.bytes, at))
+    prove (old self).is_current(at)
+    prove records.number_at(@packed.bytes, copied) == records.number_at(earlier.bytes, at)
+    prove records.number_at(@packed.bytes, copied + 2) == records.number_at(earlier.bytes, at + 2)
+    @list(key, copied)
   }
 }
 
 fn groups_for(key_count: Size) -> Size { 1 + 8 * key_count / (5 * group_size) }
 
 pub fn Buffer.clear(edit self) {
+  claim every entry: Entry { not @has(entry) }
+
   // A table that's far too large would make each of many small flushes slow.
   needed = max(groups_for(@used_slots), 1024)
   @reset(if 8 * needed < @groups.size { needed } else { @groups.size })
@@ -139,6 +282,9 @@ pub fn Buffer.clear(edit self) {
 }
 
 fn Buffer.reset(edit self, group_count: Size) {
+  require group_count > 0
+  claim @starts.is_empty() and @folders.is_empty() and @packed == old @packed
+
   if group_count == @groups.size {
     @groups.fill(tags.empty_group)
   } else {
@@ -149,6 +295,7 @@ fn Buffer.reset(edit self, group_count: Size) {
   @used_slots = 0
   @folders.clear()
   @positions.clear()
+  @starts = proof_only([])
 }
 
 // Returns the offset of every entry, in key order.
@@ -156,8 +303,11 @@ pub fn Buffer.sort_all(edit self) -> List<Size> {
   var all = List<Size>()
   all.reserve(@used_slots)
   for position in @positions.values().sorted_by(position => @folders[position].id) {
+    invariant are_reordered(old self, self)
+
     edit folder = @folders[position]
     if not (folder.recent.is_empty() and folder.added.is_empty()) {
+      proof sortable(@packed, @starts, folder)
       folder.sort_afresh(@packed.bytes, edit @sorter)
     }
 
@@ -179,14 +329,20 @@ pub fn Buffer.last_key(edit self, id: u64) -> List<u8>? {
 // Prepares a folder for `entries`.
 pub fn Buffer.sort_folder(edit self, id: u64) {
   edit folder = @folders[@positions.get(id) else return]
-  bytes = @packed.bytes[..]
-  if folder.added.is_empty() { return }
-  if 16 * folder.added.size >= folder.sorted.size { return folder.sort_afresh(bytes, edit @sorter) }
-  @sorter.sort(bytes, edit folder.added)
-  merge_into(bytes, edit folder.recent, edit folder.added)
-  if folder.recent.size > 4 * folder.sorted.size.isqrt() {
-    merge_into(bytes, edit folder.sorted, edit folder.recent)
-  }
+  proof sortable(@packed, @starts, folder)
+  folder.sort(@packed.bytes, edit @sorter)
+}
+
+fn Folder.sort(edit self, bytes: [u8], edit sorter: Sorter) {
+  proved require @is_sortable(bytes)
+  claim @is_reordering_of(old self, bytes) and @added.is_empty()
+
+  if @added.is_empty() { return }
+  if 16 * @added.size >= @sorted.size { return @sort_afresh(bytes, edit sorter) }
+  proof one_folder(bytes, @added, @id)
+  sorter.sort(bytes, edit @added)
+  merge_into(bytes, edit @recent, edit @added)
+  if @recent.size > 4 * @sorted.size.isqrt() { merge_into(bytes, edit @sorted, edit @recent) }
 }
 
 // Drops a folder's records that are gone, once passing them has cost as much as that does.
@@ -200,17 +356,33 @@ pub fn Buffer.count_gone_passed(edit self, id: u64, count: Size) {
 }
 
 fn Folder.sort_afresh(edit self, bytes: [u8], edit sorter: Sorter) {
+  proved require @is_sortable(bytes)
+  claim @is_reordering_of(old self, bytes) and @added.is_empty() and @recent.is_empty()
+
   @sorted.extend(@recent)
   @sorted.extend(@added)
   @recent.clear()
   @added.clear()
   drop_gone(bytes, edit @sorted)
+  proof one_folder(bytes, @sorted, @id)
   sorter.sort(bytes, edit @sorted)
 }
 
 fn drop_gone(bytes: [u8], edit offsets: List<Size>) {
+  claim offsets == (old offsets).filter(at => not is_gone_at(bytes, at))
+  claim every at: Size {
+    offsets.count_of(at) == if is_gone_at(bytes, at) { 0 } else { (old offsets).count_of(at) }
+  }
+
+  claim if in_order(bytes, old offsets) { in_order(bytes, offsets) }
+
   var kept: Size = 0
   for i in 0..offsets.size {
+    invariant kept <= i
+      and offsets.size == (old offsets).size
+      and offsets[i..] == (old offsets)[i..]
+    invariant offsets[..kept] == (old offsets)[..i].filter(at => not is_gone_at(bytes, at))
+
     at = offsets[i]
     offsets[kept] = at
     kept += Int(not records.is_gone(bytes, at))
@@ -221,15 +393,31 @@ fn drop_gone(bytes: [u8], edit offsets: List<Size>) {
 
 // Moves a few records into a longer list. Both are in key order.
 fn merge_into(bytes: [u8], edit many: List<Size>, edit few: List<Size>) {
+  proved require in_order(bytes, many) and in_order(bytes, few)
+  claim few.is_empty() and in_order(bytes, many)
+  claim every at: Size {
+    many.count_of(at) == (old many).count_of(at) + (old few).count_of(at)
+  }
+
   var end = many.size
   many.grow_by(few.size, 0)
   for i, at in reverse few {
+    invariant end <= (old many).size
+      and many.size == (old many).size + few.size
+      and many[..end] == (old many)[..end]
+    invariant is_merged(bytes, old many, few, end, i, many[end + i..])
+
+    spec done = many[end + i + 1..]
+    prove in_order(bytes, many[..end])
     start = records.count_below(bytes, many[..end], records.key(bytes, at))
+    proof one_more_merged(bytes, old many, few, start, end, i, done)
     many.copy_items(start, start + i + 1, end - start)
     many[start + i] = at
+    prove many[start + i..] == [at] + (old many)[start..end] + done
     end = start
   }
 
+  proof all_merged(bytes, old many, few, end, many)
   few.clear()
 }
 

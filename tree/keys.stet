@@ -47,6 +47,14 @@ pub spec fn Key.is_spelled(self, key: [u8]) -> Bool {
   id_size <= key.size <= 1 << 48 and folder(key) == @folder and name(key) == @name
 }
 
+// A key has only one spelling.
+pub proof fn one_spelling(key: Key, bytes: [u8]) {
+  require key.is_spelled(bytes)
+  claim every other: List<u8> { key.is_spelled(other) == (other == bytes) } by {
+    if key.is_spelled(other) { order(other, bytes) }
+  }
+}
+
 // The hash of a key that's in one piece.
 pub spec fn hash_of(key: [u8]) -> u64 {
   if id_size <= key.size <= 1 << 48 { hash(folder(key), name(key)) } else { 0 }

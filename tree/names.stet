@@ -5,7 +5,7 @@
 
 import ./keys { Key }
 import ./records { Records }
-import ./tags { Group, group_size, has_lane }
+import ./tags { Group, group_size, has_lane, is_used, tag_of }
 
 part proofs/names
 

@@ -65,6 +65,21 @@ pub spec fn entry_at(bytes: [u8], at: Int) -> Entry {
   }
 }
 
+pub spec fn is_gone_at(bytes: [u8], at: Int) -> Bool { number_at(bytes, at + 2) == gone_code }
+
+// Where the part of a record that can still be read ends.
+pub spec fn end_of(bytes: [u8], at: Int) -> Int {
+  value_bytes = if is_gone_at(bytes, at) { 0 } else { max(number_at(bytes, at + 2) - 1, 0) }
+  at + header_size + number_at(bytes, at) + value_bytes
+}
+
+// Whether they have the same bytes as before, and perhaps a record more.
+pub spec fn Records.extends(self, earlier: Records) -> Bool {
+  earlier.end <= @end <= @bytes.size
+    and earlier.bytes.size <= @bytes.size
+    and every i in 0..min(earlier.end, earlier.bytes.size) { @bytes[i] == earlier.bytes[i] }
+}
+
 pub spec fn entries_at(bytes: [u8], offsets: [Size]) -> [Entry] {
   offsets.map(at => entry_at(bytes, at))
 }
@@ -92,16 +107,48 @@ pub fn Records.add(edit self, key: [u8], value: [u8]?) -> Size {
 
 // The value is the tag and then the payload.
 pub inline fn Records.add_live(edit self, key: Key, tag: u8, payload: [u8]) -> Size {
+  claim result == old @end and @extends(old self)
+  claim if key.name.size <= keys.max_name_size and payload.size + 2 < gone_code {
+    @ends_with(result, key) and entry_at(@bytes, result).value == some([tag] + payload)
+  }
+
   at = @add_key(key, payload.size + 2)
+  spec start = @bytes[at..@end]
   @bytes[@end] = tag
   @bytes[@end + 1..@end + 1 + payload.size].copy_from(payload)
   @end += 1 + payload.size
+  prove @bytes[at..@end - 1 - payload.size] == start
+  prove @bytes[@end - 1 - payload.size..@end] == [tag] + payload
+  prove if key.name.size <= keys.max_name_size { key_at(@bytes, at) == start[header_size..] }
   at
 }
 
-pub inline fn Records.add_marker(edit self, key: Key) -> Size { @add_key(key, 0) }
+pub inline fn Records.add_marker(edit self, key: Key) -> Size {
+  claim result == old @end and @extends(old self)
+  claim if key.name.size <= keys.max_name_size {
+    @ends_with(result, key) and entry_at(@bytes, result).value is none
+  }
+
+  @add_key(key, 0)
+}
+
+// Whether the last record is at this offset, and has this key.
+pub spec fn Records.ends_with(self, at: Size, wanted: Key) -> Bool {
+  is_record(@bytes, at)
+    and not is_gone_at(@bytes, at)
+    and end_of(@bytes, at) == @end
+    and @end <= @bytes.size
+    and wanted.is_spelled(key_at(@bytes, at))
+}
 
 inline fn Records.add_key(edit self, key: Key, code: Size) -> Size {
+  claim result == old @end and @extends(old self) and @end == result + header_size + key.size()
+  claim if key.name.size <= keys.max_name_size {
+    number_at(@bytes, result) == key.size()
+      and number_at(@bytes, result + 2) == code
+      and key.is_spelled(key_at(@bytes, result))
+  }
+
   at = @end
   @reserve(header_size + key.size() + code)
   @end = at + header_size + key.size()
@@ -113,13 +160,18 @@ inline fn Records.add_key(edit self, key: Key, code: Size) -> Size {
 }
 
 // Only the key of a record that's gone can still be read.
-pub fn Records.mark_gone(edit self, at: Size) { @bytes.store_le16(at + 2, gone_code) }
+pub fn Records.mark_gone(edit self, at: Size) {
+  claim is_gone_at(@bytes, at) and @end == old @end and @bytes.size == (old @bytes).size
+  claim every i, byte in @bytes { at + 2 <= i < at + 4 or byte == (old @bytes)[i] }
+
+  @bytes.store_le16(at + 2, gone_code)
+}
 
 // Adds a record from other Records' bytes.
 pub inline fn Records.add_copy(edit self, bytes: [u8], from: Size) -> Size {
   claim result == old @end and @end == result + size_of(bytes, from) and @end + slack <= @bytes.size
   claim @bytes[result..@end] == bytes[from..from + size_of(bytes, from)]
-  claim entry_at(@bytes, result) == entry_at(bytes, from)
+  claim entry_at(@bytes, result) == entry_at(bytes, from) and @extends(old self)
 
   at = @end
   size = size_of(bytes, from)
@@ -135,7 +187,11 @@ pub inline fn copy_roughly(edit into: [u8], at: Size, bytes: [u8], from: Size, s
   if size > step_size { into[at..at + size].copy_from(bytes[from..from + size]) }
 }
 
-pub inline fn header(key_size: Size, value_code: Size) -> u32 { u32(key_size | (value_code << 16)) }
+pub inline fn header(key_size: Size, value_code: Size) -> u32 {
+  claim if key_size < 1 << 16 { result == key_size + 65_536 * value_code }
+
+  u32(key_size | (value_code << 16))
+}
 
 pub inline fn key_size(bytes: [u8], at: Size) -> Size { bytes.load_le16(at) }
 

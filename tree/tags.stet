@@ -10,6 +10,16 @@ pub type Group = [u16; group_size]
 pub const empty: u16 = 0
 pub const empty_group: Group = [empty; group_size]
 
+pub spec fn tag_of(groups: [Group], slot: Int) -> u16 {
+  if 0 <= slot < groups.size * group_size {
+    groups[slot / group_size][slot % group_size]
+  } else {
+    empty
+  }
+}
+
+pub spec fn is_used(groups: [Group], slot: Int) -> Bool { tag_of(groups, slot) != empty }
+
 pub inline fn of(hash: u64) -> u16 { max(u16.wrap(hash), 1) }
 
 // Returns a bit for each slot that has this tag.

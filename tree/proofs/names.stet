@@ -1,15 +1,5 @@
 part of names
 
-spec fn tag_of(groups: [Group], slot: Int) -> u16 {
-  if 0 <= slot < groups.size * group_size {
-    groups[slot / group_size][slot % group_size]
-  } else {
-    tags.empty
-  }
-}
-
-spec fn is_used(groups: [Group], slot: Int) -> Bool { tag_of(groups, slot) != tags.empty }
-
 spec fn line_of(slots: [u8], slot: Int) -> [u8] {
   records.piece(slots, slot * slot_size, slot_size)
 }
