@@ -46,6 +46,15 @@ pub spec fn Buffer.has(self, entry: Entry) -> Bool {
   }
 }
 
+pub spec fn Buffer.has_same_records(self, earlier: Buffer) -> Bool {
+  @packed == earlier.packed and @starts == earlier.starts
+}
+
+// Whether a folder has been through `sort_folder` since it last changed.
+pub spec fn Buffer.has_sorted(self, id: u64) -> Bool {
+  every folder in @folders { folder.id != id or folder.added.is_empty() }
+}
+
 // Whether it has the entries that it had, but for this key's, which has this value.
 pub spec fn Buffer.is_after_put(self, earlier: Buffer, key: Key, value: [u8]?) -> Bool {
   (any entry: Entry { key.is_spelled(entry.key) and @has(entry) }) and every entry: Entry {
@@ -300,10 +309,16 @@ fn Buffer.reset(edit self, group_count: Size) {
 
 // Returns the offset of every entry, in key order.
 pub fn Buffer.sort_all(edit self) -> List<Size> {
+  claim @has_same_records(old self)
+  claim records.keys_rise(@packed.bytes, result)
+  claim every at: Size { result.has(at) == @is_current(at) }
+
   var all = List<Size>()
   all.reserve(@used_slots)
-  for position in @positions.values().sorted_by(position => @folders[position].id) {
-    invariant are_reordered(old self, self)
+  order = @positions.values().sorted_by(position => @folders[position].id)
+  proof by_id(self, order)
+  for i, position in order {
+    invariant are_reordered(old self, self) and are_collected(old self, order[..i], all)
 
     edit folder = @folders[position]
     if not (folder.recent.is_empty() and folder.added.is_empty()) {
@@ -311,23 +326,50 @@ pub fn Buffer.sort_all(edit self) -> List<Size> {
       folder.sort_afresh(@packed.bytes, edit @sorter)
     }
 
+    proof one_more_folder(old self, order, i, all, folder)
     all.extend(folder.sorted)
   }
 
+  spec collected = all
   drop_gone(@packed.bytes, edit all)
+  proof all_collected(old self, order, collected, all)
   all
 }
 
 // Returns a key that none of a folder's entries is above, or none if the folder has had none.
 pub fn Buffer.last_key(edit self, id: u64) -> List<u8>? {
+  claim @has_same_records(old self)
+  claim every at: Size {
+    if @is_current(at) and folder_at(@packed.bytes, at) == id {
+      result is some(top) and not top.less(key_at(@packed.bytes, at))
+    }
+  }
+
   @sort_folder(id)
   folder = @folders[try @positions.get(id)]
   ends = [folder.sorted.last_items(1), folder.recent.last_items(1)].flat_map(end => end.list())
+  prove every at: Size {
+    if @is_current(at) and folder_at(@packed.bytes, at) == id {
+      any end in ends {
+        not key_at(@packed.bytes, end).less(key_at(@packed.bytes, at))
+      }
+    }
+  } by {
+    prove folder.count(at) > 0
+    if folder.sorted.has(at) {
+      prove ends.has(folder.sorted[folder.sorted.size - 1])
+    } else {
+      prove ends.has(folder.recent[folder.recent.size - 1])
+    }
+  }
+
   ends.map(at => records.key(@packed.bytes, at).list()).max()
 }
 
 // Prepares a folder for `entries`.
 pub fn Buffer.sort_folder(edit self, id: u64) {
+  claim @has_same_records(old self) and @has_sorted(id)
+
   edit folder = @folders[@positions.get(id) else return]
   proof sortable(@packed, @starts, folder)
   folder.sort(@packed.bytes, edit @sorter)
@@ -347,6 +389,8 @@ fn Folder.sort(edit self, bytes: [u8], edit sorter: Sorter) {
 
 // Drops a folder's records that are gone, once passing them has cost as much as that does.
 pub fn Buffer.count_gone_passed(edit self, id: u64, count: Size) {
+  claim @has_same_records(old self)
+
   edit folder = @folders[@positions.get(id) else return]
   folder.gone_passed += count
   if folder.gone_passed <= folder.sorted.size { return }
@@ -428,24 +472,43 @@ pub type Entries {
   recent: [Size],
   pub readonly gone_passed: Size = 0,
 }
+  claim in_order(@bytes, @sorted) and in_order(@bytes, @recent)
+  claim are_distinct(@bytes, @sorted + @recent)
 
-// The range is in one folder, which has been through `sort_folder` since it last changed.
+// Whether it has yet to give this record.
+pub spec fn Entries.has(self, at: Size) -> Bool {
+  (@sorted.has(at) or @recent.has(at)) and not is_gone_at(@bytes, at)
+}
+
+// The range is in one folder.
 pub fn Buffer.entries(self, range: Range) -> Entries {
   from self
+  proved require range.low.size >= keys.id_size and @has_sorted(keys.folder(range.low))
+  claim result.bytes == @packed.bytes
+  claim every at: Size {
+    result.has(at)
+      == (@is_current(at)
+        and folder_at(@packed.bytes, at) == keys.folder(range.low)
+        and range.has(key_at(@packed.bytes, at)))
+  }
 
   bytes = @packed.bytes[..]
   position = @positions.get(keys.folder(range.low))
     else return Entries { bytes, sorted: [], recent: [] }
 
-  Entries {
-    bytes,
-    sorted: within(bytes, @folders[position].sorted, range),
-    recent: within(bytes, @folders[position].recent, range),
-  }
+  folder = @folders[position]
+  (sorted, recent) = (within(bytes, folder.sorted, range), within(bytes, folder.recent, range))
+  proof distinct(self, folder, sorted, recent)
+  Entries { bytes, sorted, recent }
 }
 
 fn within(bytes: [u8], sorted: [Size], range: Range) -> [Size] {
   from sorted
+  proved require in_order(bytes, sorted)
+  claim in_order(bytes, result)
+  claim every at: Size {
+    result.count_of(at) == if range.has(key_at(bytes, at)) { sorted.count_of(at) } else { 0 }
+  }
 
   is_all_below = sorted.last() is some(last) and records.key(bytes, last).less(range.high)
   below_high = if is_all_below {
@@ -454,22 +517,40 @@ fn within(bytes: [u8], sorted: [Size], range: Range) -> [Size] {
     sorted[..records.count_below(bytes, sorted, range.high)]
   }
 
-  below_high[records.count_below(bytes, below_high, range.low)..]
+  prove in_order(bytes, below_high)
+  start = records.count_below(bytes, below_high, range.low)
+  proof stretch(bytes, sorted, start, below_high.size, range)
+  below_high[start..]
 }
 
 // Returns the offset of the next entry's record.
 pub fn Entries.next(edit self) -> Size? {
+  // It gives each entry once, from the lowest key up.
+  claim @bytes == old @bytes
+  claim every at: Size { (old self).has(at) == (@has(at) or result == at) }
+  claim every other: Size {
+    if @has(other) {
+      result is some(at) and key_at(@bytes, at).less(key_at(@bytes, other))
+    }
+  }
+
   (in_sorted, in_recent) = (gone_at_start(@bytes, @sorted), gone_at_start(@bytes, @recent))
+  proof shorter(@bytes, @sorted, @recent, in_sorted, in_recent)
   (@sorted, @recent) = (@sorted[in_sorted..], @recent[in_recent..])
   @gone_passed += in_sorted + in_recent
 
   is_recent = @recent.first() is some(recent)
     and (@sorted.is_empty() or records.key(@bytes, recent).less(records.key(@bytes, @sorted[0])))
   at = if is_recent { @recent[0] } else { try @sorted.first() }
+  proof shorter(@bytes, @sorted, @recent, Int(not is_recent), Int(is_recent))
+  proof lowest(@bytes, @sorted, @recent, is_recent)
   if is_recent { @recent = @recent[1..] } else { @sorted = @sorted[1..] }
   at
 }
 
 inline fn gone_at_start(bytes: [u8], offsets: [Size]) -> Size {
+  claim result <= offsets.size and every i in 0..result { is_gone_at(bytes, offsets[i]) }
+  claim result == offsets.size or not is_gone_at(bytes, offsets[result])
+
   offsets.find_where(at => not records.is_gone(bytes, at)) else offsets.size
 }

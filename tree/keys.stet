@@ -156,14 +156,14 @@ pub fn Range.nothing() -> Range { Range { low: [], high: [] } }
 
 // The keys of a folder whose names come after `above`. No name is empty, so "" gives them all.
 pub fn Range.in_folder(folder_id: FolderId, above: [u8]) -> Range {
+  claim result.low.size >= id_size and folder(result.low) == folder_id
   claim every key: List<u8> {
     if key.size >= id_size {
       result.has(key) == (folder(key) == folder_id and above.less(name(key)))
     }
   }
 
-  range = Range { low: after(of(folder_id, above)), high: copy (folder_id + 1).be_bytes() }
-  range
+  Range { low: after(of(folder_id, above)), high: copy (folder_id + 1).be_bytes() }
 }
 
 pub fn Range.has(self, key: [u8]) -> Bool { not key.less(@low) and key.less(@high) }

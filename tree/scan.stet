@@ -26,9 +26,10 @@ pub type Scan {
   pub readonly dead_bytes: Int = 0,
 }
 
-// The range is in one folder, which the buffer has sorted.
+// The range is in one folder.
 pub fn Scan.new(changes: Buffer, range: Range) -> Scan {
   from changes
+  proved require range.low.size >= keys.id_size and changes.has_sorted(keys.folder(range.low))
 
   var entries = changes.entries(range)
   buffered = entries.next()

@@ -330,3 +330,167 @@ proof fn all_merged(bytes: [u8], many: [Size], few: [Size], end: Size, all: [Siz
 
   prove all == many[..end] + all[end..] and many == many[..end] + many[end..]
 }
+
+// Apart from the records that are gone, no key comes twice.
+spec fn are_distinct(bytes: [u8], offsets: [Size]) -> Bool {
+  every a in offsets {
+    is_gone_at(bytes, a)
+      or (offsets.count_of(a) == 1 and every b in offsets {
+        a == b or is_gone_at(bytes, b) or key_at(bytes, a) != key_at(bytes, b)
+      })
+  }
+}
+
+proof fn distinct(buffer: Buffer, folder: Folder, sorted: [Size], recent: [Size]) {
+  require folder.is_filed(buffer.packed.bytes, buffer.starts)
+  require every at: Size {
+    sorted.count_of(at) <= folder.sorted.count_of(at)
+      and recent.count_of(at) <= folder.recent.count_of(at)
+  }
+
+  claim are_distinct(buffer.packed.bytes, sorted + recent)
+
+  keys_differ(buffer)
+  prove every at in sorted + recent {
+    folder.count(at) > 0 and buffer.starts.has(at) and (sorted + recent).count_of(at) == 1
+  }
+}
+
+proof fn stretch(bytes: [u8], sorted: [Size], start: Size, end: Size, range: Range) {
+  require start <= end <= sorted.size
+  require every i, at in sorted { (start <= i < end) == range.has(key_at(bytes, at)) }
+  claim every at: Size {
+    sorted[start..end].count_of(at)
+      == if range.has(key_at(bytes, at)) { sorted.count_of(at) } else { 0 }
+  }
+
+  prove sorted == sorted[..start] + sorted[start..end] + sorted[end..]
+}
+
+proof fn shorter(bytes: [u8], sorted: [Size], recent: [Size], a: Size, b: Size) {
+  require are_distinct(bytes, sorted + recent), a <= sorted.size, b <= recent.size
+  claim are_distinct(bytes, sorted[a..] + recent[b..])
+  claim every at in sorted[..a] + recent[..b] {
+    is_gone_at(bytes, at) or not (sorted[a..] + recent[b..]).has(at)
+  }
+
+  prove sorted == sorted[..a] + sorted[a..] and recent == recent[..b] + recent[b..]
+  prove every at: Size {
+    (sorted + recent).count_of(at)
+      == (sorted[..a] + recent[..b]).count_of(at) + (sorted[a..] + recent[b..]).count_of(at)
+  }
+}
+
+proof fn lowest(bytes: [u8], sorted: [Size], recent: [Size], is_recent: Bool) {
+  require in_order(bytes, sorted), in_order(bytes, recent), are_distinct(bytes, sorted + recent)
+  require not (if is_recent { recent } else { sorted }).is_empty()
+
+  spec first = if is_recent { recent[0] } else { sorted[0] }
+
+  require not is_gone_at(bytes, first)
+  require sorted.is_empty()
+    or recent.is_empty()
+    or is_recent == key_at(bytes, recent[0]).less(key_at(bytes, sorted[0]))
+
+  claim every at in sorted + recent {
+    at == first or is_gone_at(bytes, at) or key_at(bytes, first).less(key_at(bytes, at))
+  }
+
+  prove (sorted + recent).has(first)
+}
+
+// `order` has each folder's position once, by rising id.
+spec fn is_by_id(folders: [Folder], order: [Size]) -> Bool {
+  (every position in order { position < folders.size })
+    and (every i in 0..folders.size {
+      any position in order { position == i }
+    })
+    and every j in 0..order.size {
+      every i in 0..j { folders[order[i]].id < folders[order[j]].id }
+    }
+}
+
+proof fn by_id(buffer: Buffer, order: [Size]) {
+  spec values = buffer.positions.entry_list().map(entry => entry.value)
+
+  require is_permutation(order, values), every position in order { position < buffer.folders.size }
+  require every j in 0..order.size {
+    every i in 0..j { buffer.folders[order[i]].id <= buffer.folders[order[j]].id }
+  }
+
+  claim is_by_id(buffer.folders, order)
+
+  prove every j in 0..values.size {
+    every i in 0..j { values[i] != values[j] }
+  }
+
+  prove every j in 0..order.size {
+    every i in 0..j { order[i] != order[j] }
+  }
+
+  prove every i, folder in buffer.folders { values.has(i) } by {
+    prove buffer.positions.get(folder.id) == i
+  }
+}
+
+// `all` has the records of these folders, in order.
+spec fn are_collected(buffer: Buffer, done: [Size], all: [Size]) -> Bool {
+  bytes = buffer.packed.bytes
+  in_order(bytes, all) and every at: Size {
+    is_done = buffer.starts.has(at)
+      and any position in done { buffer.folders.get(position)?.id == folder_at(bytes, at) }
+    all.count_of(at) == Int(is_done) or (all.count_of(at) == 0 and is_gone_at(bytes, at))
+  }
+}
+
+proof fn one_more_folder(buffer: Buffer, order: [Size], i: Size, all: [Size], folder: Folder) {
+  spec bytes = buffer.packed.bytes
+
+  require is_by_id(buffer.folders, order), i < order.size, are_collected(buffer, order[..i], all)
+  require folder.id == buffer.folders[order[i]].id, folder.is_filed(bytes, buffer.starts)
+  require folder.recent.is_empty(), folder.added.is_empty()
+
+  claim are_collected(buffer, order[..i + 1], all + folder.sorted)
+
+  prove every at in all {
+    all.count_of(at) > 0 and buffer.starts.has(at) and folder_at(bytes, at) < folder.id
+  }
+
+  prove every at in folder.sorted {
+    folder.count(at) > 0 and buffer.starts.has(at) and folder_at(bytes, at) == folder.id
+  }
+
+  prove every a in all {
+    every b in folder.sorted { key_at(bytes, a).less(key_at(bytes, b)) }
+  } by {
+    records.folder_order(bytes, a, b)
+  }
+
+  prove in_order(bytes, all + folder.sorted)
+}
+
+proof fn all_collected(buffer: Buffer, order: [Size], all: [Size], kept: [Size]) {
+  spec bytes = buffer.packed.bytes
+
+  require is_by_id(buffer.folders, order), are_collected(buffer, order, all), in_order(bytes, kept)
+  require every at: Size {
+    kept.count_of(at) == if is_gone_at(bytes, at) { 0 } else { all.count_of(at) }
+  }
+
+  claim records.keys_rise(bytes, kept)
+  claim every at: Size { kept.has(at) == buffer.is_current(at) }
+
+  prove every at in buffer.starts {
+    any position in order { buffer.folders.get(position)?.id == folder_at(bytes, at) }
+  } by {
+    prove order.has(buffer.positions[folder_at(bytes, at)])
+  }
+
+  prove every at: Size { kept.count_of(at) == Int(buffer.is_current(at)) }
+  prove every j in 0..kept.size {
+    every i in 0..j { kept[i] != kept[j] }
+  }
+
+  prove every at in kept { buffer.is_current(at) }
+  keys_differ(buffer)
+}
