@@ -332,9 +332,16 @@ pub fn Reader.new() -> Reader {
   Reader {}
 }
 
+// The entry that it's at.
+pub spec fn Reader.entry(self, block: [u8]) -> records.Entry {
+  stored = records.piece(block, @value_start, @next_entry - @value_start)
+  records.Entry { key: @key, value: if @is_marker { none } else { some(stored) } }
+}
+
 pub fn Reader.value(self, block: [u8]) -> [u8]? {
   from block
   require block.size == block_size
+  claim result == @entry(block).value
 
   if @is_marker { none } else { block[@value_start..@next_entry] }
 }
@@ -352,7 +359,7 @@ pub inline fn Reader.advance(edit self, block: [u8]) -> Bool {
   require block.size == block_size
   spec ahead = (old self).remaining(block)
   claim if succeeds and not ahead.is_empty() {
-    result and @key == ahead[0].key and @remaining(block) == ahead[1..]
+    result and @entry(block) == ahead[0] and @remaining(block) == ahead[1..]
   }
 
   claim if succeeds and ahead.is_empty() { @remaining(block).is_empty() }

@@ -303,6 +303,8 @@ fn Cursor.seek(edit self, key: [u8]) -> Bool { @reader.seek(@block, key) and @is
 
 inline fn Cursor.is_in_range(self) -> Bool { @is_page_inside or keys.is_below(@reader.key, @high) }
 
+pub spec fn Cursor.entry(self) -> Entry { @reader.entry(@block) }
+
 pub fn Cursor.key(self) -> [u8] { @reader.key }
 
 pub fn Cursor.value(self) -> [u8]? { @reader.value(@block) }

@@ -3,19 +3,19 @@
 
 import ./buffer { Buffer, Entries }
 import ./keys { Range }
-import ./records
+import ./records { Entry }
 import ./run { Cursor, Run }
 import ./store { Store }
 import ./waste { Waste }
 
-type Source { age: Int, cursor: Cursor }
+type Source { age: Size, cursor: Cursor }
 
 pub type Scan {
   buffered: Size?,
   later_buffered: Entries,
   // Ordered by their keys, and by age where those are equal.
   sources: List<Source> = [],
-  runs_added: Int = 0,
+  runs_added: Size = 0,
   // The runs' entries that `add` jumped over.
   pub readonly skipped: Waste? = none,
   // The rest describe the entry that `next` moved to.
@@ -26,10 +26,47 @@ pub type Scan {
   pub readonly dead_bytes: Int = 0,
 }
 
+spec fn are_ordered(sources: [Source]) -> Bool { are_ordered_but(sources, -1) }
+
+// The source at `sinking` may belong further on.
+spec fn are_ordered_but(sources: [Source], sinking: Int) -> Bool {
+  every j in 0..sources.size {
+    every i in 0..j {
+      (a, b) = (sources[i].cursor.entry().key, sources[j].cursor.entry().key)
+      i == sinking or a.less(b) or (a == b and sources[i].age <= sources[j].age)
+    }
+  }
+}
+
+pub spec fn Scan.is_ordered(self) -> Bool { are_ordered(@sources) }
+
+// Whether the buffer or a run is at this entry. The buffer's age is -1, since it's the newest.
+pub spec fn Scan.is_at(self, age: Int, entry: Entry) -> Bool {
+  (age == -1 and @buffered is some(at) and records.entry_at(@later_buffered.bytes, at) == entry)
+    or any source in @sources { source.age == age and source.cursor.entry() == entry }
+}
+
+// The entry that `next` moved to.
+pub spec fn Scan.entry(self) -> Entry {
+  Entry { key: @key, value: if @is_marker { none } else { some(@value) } }
+}
+
+// Whether an entry has the lowest key that any source is at, and is from the newest that's there.
+pub spec fn Scan.comes_first(self, age: Int, entry: Entry) -> Bool {
+  @is_at(age, entry) and every other_age: Int {
+    every other: Entry {
+      if @is_at(other_age, other) {
+        entry.key.less(other.key) or (entry.key == other.key and age <= other_age)
+      }
+    }
+  }
+}
+
 // The range is in one folder.
 pub fn Scan.new(changes: Buffer, range: Range) -> Scan {
   from changes
   proved require range.low.size >= keys.id_size and changes.has_sorted(keys.folder(range.low))
+  claim result.is_ordered()
 
   var entries = changes.entries(range)
   buffered = entries.next()
@@ -40,6 +77,7 @@ pub fn Scan.new(changes: Buffer, range: Range) -> Scan {
 // It jumps over any entries below `start`, which have to be dead.
 pub fn Scan.add(edit self, edit store: Store, run: read Run, range: Range, start: [u8]) {
   from run, range
+  claim if succeeds and (old self).is_ordered() { @is_ordered() }
 
   var cursor = run.cursor(edit store, range) else return
   if cursor.key().less(start) {
@@ -53,7 +91,7 @@ pub fn Scan.add(edit self, edit store: Store, run: read Run, range: Range, start
 
   @sources.insert(0, Source { age: @runs_added, cursor })
   @runs_added += 1
-  @sift_first()
+  sift_first(edit @sources)
 }
 
 pub fn Scan.gone_passed(self) -> Size { @later_buffered.gone_passed }
@@ -65,6 +103,21 @@ pub fn Scan.value(self) -> [u8]? {
 
 // Moves to the next key, or returns false if there's none.
 pub fn Scan.next(edit self, edit store: Store) -> Bool {
+  proved require @is_ordered()
+
+  // It gives the lowest key's newest version, and ends only once every source has.
+  claim if succeeds {
+    @is_ordered() and result == (old @buffered is not none or not (old @sources).is_empty())
+  }
+
+  claim if succeeds and result {
+    any age: Int { (old self).comes_first(age, @entry()) }
+  }
+
+  // It has passed the older versions of that key, so none of them can be given next.
+  claim if succeeds and @sources.first() is some(source) { source.cursor.entry().key != @key }
+
+  spec var age: Int = @sources.first()?.age else 0
   @dead_bytes = 0
   bytes = @later_buffered.bytes
   if @buffered is some(at) and not @has_source_below(records.key(bytes, at)) {
@@ -72,6 +125,7 @@ pub fn Scan.next(edit self, edit store: Store) -> Bool {
     @is_marker = records.is_marker(bytes, at)
     if records.value(bytes, at) is some(value) { set(edit @value, value) }
     @buffered = @later_buffered.next()
+    spec age = -1
   } else {
     newest = @sources.first() else return false
     set(edit @key, newest.cursor.key())
@@ -82,7 +136,10 @@ pub fn Scan.next(edit self, edit store: Store) -> Bool {
     }
   }
 
+  prove (old self).comes_first(age, @entry())
   while @sources.first() is some(source) and source.cursor.key() == @key {
+    invariant @is_ordered()
+
     @dead_bytes += source.cursor.stored_size()
     @advance_first(edit store)
   }
@@ -95,14 +152,25 @@ fn Scan.has_source_below(self, key: [u8]) -> Bool {
 }
 
 fn Scan.advance_first(edit self, edit store: Store) {
-  if @sources[0].cursor.advance(edit store) { @sift_first() } else { @sources.remove(0) }
+  claim if succeeds and (old self).is_ordered() { @is_ordered() }
+
+  if @sources[0].cursor.advance(edit store) {
+    sift_first(edit @sources)
+  } else {
+    @sources.remove(0)
+  }
 }
 
 // One run often has many keys in a row, and then this takes one comparison, where a heap takes two.
-fn Scan.sift_first(edit self) {
-  for i in 1..@sources.size {
-    if @sources[i - 1].comes_before(@sources[i]) { return }
-    @sources.swap(i - 1, i)
+fn sift_first(edit sources: [Source]) {
+  spec is_fit = not (old sources).is_empty() and are_ordered((old sources)[1..])
+  claim if is_fit { are_ordered(sources) }
+
+  for i in 1..sources.size {
+    invariant if is_fit { are_ordered_but(sources, i - 1) }
+
+    if sources[i - 1].comes_before(sources[i]) { return }
+    sources.swap(i - 1, i)
   }
 }
 
