@@ -206,6 +206,18 @@ pub fn Tree.forget_waste(edit self, folder: FolderId) { @waste.forget(folder) }
 
 // Merges the range that has wasted the most reads, or returns false if none has wasted any.
 pub fn Tree.tidy(edit self) -> Bool {
+  claim before Tree.purge(waste: chosen) {
+    (old @waste).bytes_of(chosen.folder()) == chosen.bytes and every folder: u64 {
+      ((old @waste).bytes_of(folder) else chosen.bytes) <= chosen.bytes
+    }
+  }
+
+  claim if succeeds {
+    result == any folder: u64 { (old @waste).bytes_of(folder) is not none }
+  }
+
+  claim if succeeds { result == Tree.purge returned _ }
+
   worst = copy @waste.worst(1).first() else return false
   @purge(worst)
   true
@@ -224,10 +236,26 @@ pub inline fn Tree.prepare_change(edit self) {
 }
 
 fn Tree.purge_if_due(edit self) {
+  // A folder that has wasted more than the one that's merged was found not to be worth its writes.
+  claim before Tree.purge(self: tree, waste: chosen) {
+    (old @waste).bytes_of(chosen.folder()) == chosen.bytes and every folder: u64 {
+      if (old @waste).bytes_of(folder) is some(bytes) and bytes > chosen.bytes {
+        tree.estimates.get(folder) is some(estimate)
+          and bytes.ceil_div(block_size) < 4 * estimate.blocks
+      }
+    }
+  }
+
   if @estimates.size > max_estimates { @estimates.clear() }
   worst = @waste.worst(pacing.max_candidates)
   var candidates = List<Candidate>()
-  for each in worst {
+  for i, each in worst {
+    invariant candidates.size == i
+    invariant every j in 0..i {
+      candidates[j].wasted_reads == worst[j].bytes.ceil_div(block_size)
+        and @estimates.get(worst[j].folder())?.blocks == candidates[j].blocks
+    }
+
     if @estimates.get(each.folder()) is not some(known) or known.range != each.range {
       blocks = min_flush_blocks + @runs.sum(older => older.blocks_to_move(each.range))
       @estimates[each.folder()] = Estimate { range: each.range, blocks }
