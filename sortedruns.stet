@@ -92,6 +92,8 @@ pub fn Volume.usage(self) -> Usage {
 
 pub simd fn Volume.create_file(edit self, path: Str, record: [u8] = [])
     fails Refusal | DeviceError | VolumeError uses device.Device {
+  claim before Tree.insert(key: new) { is_found_unused(new) }
+
   if record.size > max_record_size { fail Refusal.record_too_large }
   key = @unused_key(path)
   @add(key, file_tag, record)
@@ -99,6 +101,8 @@ pub simd fn Volume.create_file(edit self, path: Str, record: [u8] = [])
 
 pub fn Volume.create_folder(edit self, path: Str) fails Refusal | DeviceError | VolumeError
     uses device.Device {
+  claim before Tree.insert(key: new) { is_found_unused(new) }
+
   key = @unused_key(path)
   @add(key, folder_tag, @tree.new_folder_id().be_bytes())
 }
@@ -139,6 +143,8 @@ pub fn Volume.update_file(edit self, path: Str, record: [u8])
 // Moves a file or a whole folder to a path that's unused. No crash leaves it at both or neither.
 pub fn Volume.rename(edit self, from: Str, to: Str) fails Refusal | DeviceError | VolumeError
     uses device.Device {
+  claim before Tree.insert(key: new) { is_found_unused(new) }
+
   key = @key_of(from)
   value = @tree.get(key) else fail Refusal.not_found
   new_key = @unused_key(to)
@@ -152,6 +158,11 @@ pub fn Volume.rename(edit self, from: Str, to: Str) fails Refusal | DeviceError 
 
 pub simd fn Volume.remove_file(edit self, path: Str) fails Refusal | DeviceError | VolumeError
     uses device.Device {
+  // It's no way round the check that a folder is empty.
+  claim before Tree.delete(key: gone) {
+    last Tree.summary(key: gone) returned some(summary) and summary.tag == file_tag
+  }
+
   key = @key_of(path)
   size = @file_value_size(key)
   @tree.prepare_change()
@@ -161,6 +172,18 @@ pub simd fn Volume.remove_file(edit self, path: Str) fails Refusal | DeviceError
 // Removes a folder that has no live entries, however many dead ones are still on the disk.
 pub fn Volume.remove_folder(edit self, path: Str) fails Refusal | DeviceError | VolumeError
     uses device.Device {
+  // The folder that's removed has just been found empty, and one that's found empty isn't refused.
+  claim before Tree.delete(key: gone) {
+    last Tree.get(key: gone) returned some(value)
+      and last Tree.has_live(folder: checked) returned false
+      and folder_in(value) returns some(id)
+      and id == checked
+  }
+
+  claim (fails Refusal.not_empty) == Tree.has_live returned true
+  claim if fails Refusal(_) { Tree.has_live never returned false }
+  claim if succeeds { Tree.delete returned _ }
+
   key = @key_of(path)
   value = @tree.get(key) else fail Refusal.not_found
   folder = folder_in(value) else fail Refusal.not_a_folder
@@ -184,6 +207,8 @@ pub fn Volume.wasted_reads(edit self, path: Str) -> Int fails Refusal | DeviceEr
 pub fn Volume.tidy(edit self) -> Bool fails DeviceError | VolumeError uses device.Device {
   @tree.tidy()
 }
+
+spec fn is_found_unused(key: Key) -> Bool { last Tree.has(key: key) returned false }
 
 inline fn Volume.add(edit self, key: Key, tag: u8, payload: [u8]) {
   @check_room(page.weight(key.size(), 1 + payload.size))

@@ -13,7 +13,7 @@ import ./merge { Merger }
 import ./names { NameCache }
 import ./pacing { Candidate, Pacer }
 import ./page
-import ./records { Summary }
+import ./records { Entry, Summary }
 import ./run { Cut, Run, Version }
 import ./scan { Scan }
 import ./store { BlockRef, Crowded, Store, VolumeError }
@@ -51,6 +51,7 @@ pub type Tree {
   pacer: Pacer = Pacer.new(),
   merger: Merger = Merger.new(),
 }
+  claim @names.is_valid()
 
 pub fn Tree.format(buffer_limit: Size) -> Tree {
   Tree.new(Store.format(encode_root(Totals {}, [])), Totals {}, [], buffer_limit)
@@ -117,13 +118,41 @@ pub inline fn Tree.has(edit self, key: Key) -> Bool {
 }
 
 fn Tree.find_top(edit self, folder: u64) {
+  top = @highest_key(folder)
+  @bounds.set_top(folder, keys.name(top))
+}
+
+fn Tree.highest_key(edit self, folder: u64) -> List<u8> {
+  // None of the folder's keys in the buffer is higher, and nor is its last key in any run.
+  claim if succeeds {
+    every at: Size {
+      bytes = @buffer.packed.bytes
+      if @buffer.is_current(at) and records.folder_at(bytes, at) == folder {
+        not result.less(records.key_at(bytes, at))
+      }
+    }
+  }
+
+  claim if succeeds {
+    Run.last_key_in.calls.size == @runs.size
+      and every Run.last_key_in returned found {
+        if found is some(key) { not result.less(key) }
+      }
+  }
+
   range = Range.in_folder(folder, "")
   var top = @buffer.last_key(folder) else keys.of(folder, "")
-  for each in @runs {
+  spec buffered = top
+  for i, each in @runs {
+    invariant not top.less(buffered) and Run.last_key_in.calls.size == i
+    invariant every Run.last_key_in returned found {
+      if found is some(key) { not top.less(key) }
+    }
+
     if take each.last_key_in(edit @store, range) is some(key) and top.less(key) { top = key }
   }
 
-  @bounds.set_top(folder, keys.name(top))
+  top
 }
 
 // The newest version of a key that any run holds.
@@ -131,9 +160,34 @@ inline fn Tree.stored(edit self, key: Key) -> Version? {
   if run.any_may_hold(@runs, key) { @search_runs(key) } else { none }
 }
 
+// Each of these runs either doesn't hold the key, or has been read and didn't give it.
+spec fn were_searched(runs: [Run], key: Key) -> Bool {
+  every each in runs {
+    (every held: List<u8> { not (key.is_spelled(held) and each.holds(held)) })
+      or any Run.get(self: asked) returned none { identical(asked, each) }
+  }
+}
+
 simd fn Tree.search_runs(edit self, key: Key) -> Version? {
+  // A run is only read once every newer one has been searched, and its answer is final.
+  claim before Run.get(self: asked, key: sought) {
+    key.is_spelled(sought) and any age, each in old @runs {
+      identical(asked, each) and were_searched((old @runs)[..age], key)
+    }
+  }
+
+  claim if succeeds {
+    if result is some(version) {
+      last Run.get returned some(found) and found == version
+    } else {
+      were_searched(@runs, key)
+    }
+  }
+
   bytes = key.bytes()
-  for each in @runs {
+  for age, each in @runs {
+    invariant were_searched(@runs[..age], key)
+
     if not each.may_hold(key) { continue }
     version = each.get(edit @store, bytes) else continue
     if version is :deleted {
@@ -274,6 +328,10 @@ fn Tree.purge_if_due(edit self) {
 // Adds a key that isn't live, whose value is the tag and then the payload. The caller keeps the
 // live weight within the capacity.
 pub inline fn Tree.insert(edit self, key: Key, tag: u8, payload: [u8]) {
+  // The buffer has it, and neither a folder's head nor its top hides it.
+  claim @buffer.is_after_put(old @buffer, key, some([tag] + payload))
+  claim not @bounds.hides(key.folder, key.name)
+
   @totals.live_weight += page.weight(key.size(), 1 + payload.size)
   @bounds.note_live(key)
   @buffer.put_live(key, tag, payload)
@@ -281,12 +339,40 @@ pub inline fn Tree.insert(edit self, key: Key, tag: u8, payload: [u8]) {
 
 // Deletes a live key, given the size of its value.
 pub inline fn Tree.delete(edit self, key: Key, value_size: Size) {
+  // Neither the buffer nor the name cache has a value for it afterward.
+  claim if succeeds {
+    (every entry: Entry {
+      if key.is_spelled(entry.key) {
+        entry.value is none or not @buffer.has(entry)
+      } else {
+        @buffer.has(entry) == (old @buffer).has(entry)
+      }
+    })
+      and every line: List<u8> {
+        if @names.has_line(line) { not key.is_spelled(records.key_at(line, 0)) }
+      }
+  }
+
+  // It gets a marker, unless no run holds it or a search of the runs has just found nothing.
+  claim if succeeds {
+    @buffer.is_after_put(old @buffer, key, none)
+      or last Tree.search_runs(key: key) returned none
+      or every held: List<u8> {
+        if key.is_spelled(held) { not @runs.any(each => each.holds(held)) }
+      }
+  }
+
   // An entry that never left the buffer needs no marker, and so never costs a write.
   unwritten = if @buffer.find(key) is some(at) and @stored(key) is none { some(at) } else { none }
   @totals.live_weight =
     Size.of(@totals.live_weight - page.weight(key.size(), value_size)) else fail VolumeError.damaged
   @names.forget(key.hash)
-  if unwritten is some(at) { @buffer.remove(at) } else { @buffer.put_marker(key) }
+  if unwritten is some(at) {
+    proof keys.one_spelling(key, records.key_at(@buffer.packed.bytes, at))
+    @buffer.remove(at)
+  } else {
+    @buffer.put_marker(key)
+  }
 }
 
 // Makes every change durable.
@@ -307,6 +393,15 @@ fn Tree.flush(edit self, purged: Range) {
 }
 
 fn Tree.merge_newest(edit self, buffered: [Size], depth: Size, purged: Range) {
+  proved require records.keys_rise(@buffer.packed.bytes, buffered)
+  proved require every at: Size { buffered.has(at) == @buffer.is_current(at) }
+
+  // The buffer and the runs are only given up once the disk has their replacement.
+  claim before Buffer.clear { Store.commit returned _ }
+  claim if fails {
+    @buffer.has_same_records(old @buffer) and identical(@runs, old @runs)
+  }
+
   @store.begin()
   newest = @merger.write(edit @store, @buffer.packed.bytes, buffered, @runs, depth, purged)
   for each in @runs[..depth] { each.release(edit @store) }
