@@ -210,6 +210,11 @@ pub fn Tree.each_live<E>(
   after: [u8],
   visit: fn([u8], [u8]) -> Bool fails E,
 ) {
+  // Only a listing from the folder's start moves its head, and only up to its first live name.
+  claim before Bounds.set_head(key: head) {
+    after.is_empty() and every Scan.next(self: scan) returned moved { not moved or scan.entry().value is none or scan.entry().key == head }
+  }
+
   range = Range.in_folder(folder, after)
   var unknown = copy range
   if take @bounds.head(folder) is some(head) and range.low.less(head) { unknown.low = head }
@@ -220,6 +225,8 @@ pub fn Tree.each_live<E>(
   for each in @runs { entries.add(edit @store, each, range, unknown.low) }
   var wasted = copy entries.skipped, is_at_head = after.is_empty(), dead_at_head = 0
   while entries.next(edit @store) {
+    invariant if is_at_head { after.is_empty() and every Scan.next(self: scan) returned moved { not moved or scan.entry().value is none } }
+
     if is_at_head {
       if entries.value() is none { dead_at_head += 1 } else { is_at_head = false }
       is_far = dead_at_head + entries.gone_passed() >= min_jump
