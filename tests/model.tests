@@ -327,8 +327,8 @@ fn Workload.burst(edit self) {
     :drain_middle => if listed.get(@rng.below(listed.size + 1)) is some(before) {
       later = listed.filter(entry => entry.name > before.name)
       for entry in later.first_items(count) { @apply(:remove_file("{folder.path}/{entry.name}")) }
-      expect @volume.list(folder.path, before.name, 2)
-        == later[min(count, later.size)..].first_items(2)
+      found = @volume.list(folder.path, before.name, 2)
+      expect found == later[min(count, later.size)..].first_items(2)
     }
     :thin_out => for _ in 0..count { @apply(:remove_file(@file_in(folder))) }
     :update => for _ in 0..count { @apply(:update(@file_in(folder), @record_for(folder))) }
@@ -338,16 +338,19 @@ fn Workload.burst(edit self) {
     }
     :look_up => for _ in 0..count {
       path = @file_in(folder)
-      expect @volume.find(path) == @model.nodes.get(path)
+      found = @volume.find(path)
+      expect found == @model.nodes.get(path)
     }
     :page_through => {
       var after = ""
       for piece in listed.chunks(count) {
-        expect @volume.list(folder.path, after, count) == piece
+        found = @volume.list(folder.path, after, count)
+        expect found == piece
         after = piece[piece.size - 1].name
       }
 
-      expect @volume.list(folder.path, after) == []
+      rest = @volume.list(folder.path, after)
+      expect rest == []
     }
     :remove_folder => {
       if @rng.below(3) == 0 {
@@ -367,7 +370,8 @@ fn Workload.burst(edit self) {
   // A listing changes what's cached, so it doesn't follow every burst.
   checked = copy @folders[@rng.below(@folders.size)].path
   if @rng.below(2) == 0 and @model.nodes.has(checked) {
-    expect @volume.list(checked) == @model.list(checked)
+    found = @volume.list(checked)
+    expect found == @model.list(checked)
   }
 }
 
@@ -385,8 +389,14 @@ fn Workload.cut_power(edit self) {
   @unsynced.clear()
 }
 
+// The device fails partway through some of the bursts, which mustn't leave a cache wrong.
 fn Workload.run(edit self, bursts: Size) {
-  for _ in 0..bursts { @burst() }
+  for _ in 0..bursts {
+    if @rng.below(6) == 0 { Device.fail_after(@rng.below(12)) }
+    @burst() catch DeviceError(_) {}
+    Device.recover()
+  }
+
   expect contents(edit @volume) == @model
   @volume.sync()
   @volume = Volume.mount()
@@ -407,7 +417,7 @@ test "a volume that keeps filling up refuses just what the map does" (seed: u32)
   workload.run(50)
 }
 
-// These runs have hundreds of pages, so a merge takes many windows, and the name cache overflows.
+// The runs grow to hundreds of pages, so a merge takes many windows, and the name cache overflows.
 test "a volume with large runs agrees with the map" with Device = SimulatedDisk.new(4096) {
   set_time_limit(300s)
   (seed, buffer_size) = each((1, 4000), (2, 100_000), (3, 1 << 20))

@@ -212,7 +212,10 @@ pub fn Tree.each_live<E>(
 ) {
   // Only a listing from the folder's start moves its head, and only up to its first live name.
   claim before Bounds.set_head(key: head) {
-    after.is_empty() and every Scan.next(self: scan) returned moved { not moved or scan.entry().value is none or scan.entry().key == head }
+    after.is_empty()
+      and every Scan.next(self: scan) returned moved {
+        not moved or scan.entry().value is none or scan.entry().key == head
+      }
   }
 
   range = Range.in_folder(folder, after)
@@ -225,7 +228,10 @@ pub fn Tree.each_live<E>(
   for each in @runs { entries.add(edit @store, each, range, unknown.low) }
   var wasted = copy entries.skipped, is_at_head = after.is_empty(), dead_at_head = 0
   while entries.next(edit @store) {
-    invariant if is_at_head { after.is_empty() and every Scan.next(self: scan) returned moved { not moved or scan.entry().value is none } }
+    invariant if is_at_head {
+      after.is_empty()
+        and every Scan.next(self: scan) returned moved { not moved or scan.entry().value is none }
+    }
 
     if is_at_head {
       if entries.value() is none { dead_at_head += 1 } else { is_at_head = false }
