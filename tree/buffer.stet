@@ -136,12 +136,9 @@ inline fn Buffer.slot_for(self, key: Key) -> (Size, Bool) {
 
     prove every slot in index * group_size..(index + 1) * group_size {
       not (tags.is_used(@groups, slot) and key.is_spelled(key_at(@packed.bytes, @offsets[slot])))
-    } by {
-      prove not has_lane(matches, slot - index * group_size)
     }
 
     free = tags.matches(@groups[index], tags.empty)
-    proof tags.lowest_lane(free)
     prove (free == 0) == is_full(@groups[index])
     if free != 0 { return (index * group_size + free.trailing_zeros(), false) }
     index = if index + 1 == @groups.size { 0 } else { index + 1 }
@@ -318,7 +315,8 @@ pub fn Buffer.sort_all(edit self) -> List<Size> {
   order = @positions.values().sorted_by(position => @folders[position].id)
   proof by_id(self, order)
   for i, position in order {
-    invariant are_reordered(old self, self) and are_collected(old self, order[..i], all)
+    // `all` has the entries of the folders so far, in order.
+    invariant are_collected(old self, order[..i], all)
 
     edit folder = @folders[position]
     if not (folder.recent.is_empty() and folder.added.is_empty()) {
@@ -371,7 +369,6 @@ pub fn Buffer.sort_folder(edit self, id: u64) {
   claim @has_same_records(old self) and @has_sorted(id)
 
   edit folder = @folders[@positions.get(id) else return]
-  proof sortable(@packed, @starts, folder)
   folder.sort(@packed.bytes, edit @sorter)
 }
 
@@ -449,19 +446,18 @@ fn merge_into(bytes: [u8], edit many: List<Size>, edit few: List<Size>) {
     invariant end <= (old many).size
       and many.size == (old many).size + few.size
       and many[..end] == (old many)[..end]
+
+    // The list is filled from its end, so the part after the gap is finished.
     invariant is_merged(bytes, old many, few, end, i, many[end + i..])
 
     spec done = many[end + i + 1..]
-    prove in_order(bytes, many[..end])
     start = records.count_below(bytes, many[..end], records.key(bytes, at))
     proof one_more_merged(bytes, old many, few, start, end, i, done)
     many.copy_items(start, start + i + 1, end - start)
     many[start + i] = at
-    prove many[start + i..] == [at] + (old many)[start..end] + done
     end = start
   }
 
-  proof all_merged(bytes, old many, few, end, many)
   few.clear()
 }
 
@@ -519,7 +515,6 @@ fn within(bytes: [u8], sorted: [Size], range: Range) -> [Size] {
 
   prove in_order(bytes, below_high)
   start = records.count_below(bytes, below_high, range.low)
-  proof stretch(bytes, sorted, start, below_high.size, range)
   below_high[start..]
 }
 

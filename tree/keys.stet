@@ -50,9 +50,7 @@ pub spec fn Key.is_spelled(self, key: [u8]) -> Bool {
 // A key has only one spelling.
 pub proof fn one_spelling(key: Key, bytes: [u8]) {
   require key.is_spelled(bytes)
-  claim every other: List<u8> { key.is_spelled(other) == (other == bytes) } by {
-    if key.is_spelled(other) { order(other, bytes) }
-  }
+  claim every other: List<u8> { key.is_spelled(other) == (other == bytes) }
 }
 
 // The hash of a key that's in one piece.
@@ -102,11 +100,9 @@ pub inline fn is_below(a: [u8], b: [u8]) -> Bool {
   while at < shortest - 8 and a.load_be64(at) == b.load_be64(at) {
     invariant at <= shortest - 8 and a[..at] == b[..at]
 
-    proof word_decides(a, b, at)
     at = min(at + 8, shortest - 8)
   }
 
-  proof word_decides(a, b, at)
   (x, y) = (a.load_be64(at), b.load_be64(at))
   prove if x == y { a.less(b) == (a.size < b.size) } by { less_past(a, b, shortest) }
   if x == y { a.size < b.size } else { x < y }
@@ -120,19 +116,13 @@ pub inline fn common_size(a: [u8], b: [u8]) -> Size {
   shortest = min(a.size, b.size)
   var same: Size = 0
   while same + 8 <= shortest {
-    invariant same <= shortest and a[..same] == b[..same]
-
     different = a.load_le64(same) ^ b.load_le64(same)
     proof first_difference(a, b, same)
     if different != 0 { return same + different.trailing_zeros() / 8 }
     same += 8
   }
 
-  while same < shortest and a[same] == b[same] {
-    invariant same <= shortest and a[..same] == b[..same]
-
-    same += 1
-  }
+  while same < shortest and a[same] == b[same] { same += 1 }
 
   same
 }

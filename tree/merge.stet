@@ -117,6 +117,8 @@ pub fn Merger.write(
     while window.low.less(part.high) {
       invariant has_reached(window.low) and not window.low.less(part.low)
       invariant window.low == part.low or not part.high.less(window.low)
+
+      // The buffered records below this window have all been taken.
       invariant is_rest(buffer, buffered, rest, window.low)
 
       window.high = window_end(buffer, rest, runs[..count], window.low, part.high)
@@ -145,9 +147,6 @@ fn window_end(buffer: [u8], buffered: [Size], runs: [Run], low: [u8], limit: [u8
   }
 
   for each in runs {
-    invariant not limit.less(end)
-    invariant if buffered.get(window_entries) is some(at) { not key_at(buffer, at).less(end) }
-
     if each.key_after_pages(low, window_pages) is some(key) and key.less(end) { end = key }
   }
 
@@ -229,9 +228,7 @@ simd fn Merger.merge(edit self, older: [Run]) {
       are_left(bytes, @items, @sources, from) and covers(bytes, @items, older, @merged, 0, from)
     }
 
-    spec before = @sources
     @sources.retain(source => source.next < source.end)
-    proof if is_fit { without_empty(bytes, @items, before, @sources, from) }
     if @sources.size <= 1 { break }
     folder = lowest_folder(bytes, @items, @sources)
     start = @merged.size
@@ -262,10 +259,8 @@ simd fn Merger.merge(edit self, older: [Run]) {
 
   spec earlier = @merged
   if @sources.first() is some(source) { @merged.extend(@items[source.next..source.end]) }
-  prove @merged == earlier + @merged[earlier.size..]
   proof if is_fit {
     last_source(bytes, @items, @sources, from, @merged[earlier.size..])
-    alone(bytes, @items, older, @merged[earlier.size..], from, 1 << 64)
     joined(bytes, @items, older, earlier, @merged[earlier.size..], from, from, 1 << 64)
   }
 
@@ -322,8 +317,6 @@ inline fn take_folder(
 
   var count: Size = 0
   for i, edit source in sources {
-    invariant (old taken).is_prefix_of(taken) and count <= i
-    invariant every j in i..sources.size { sources[j] == (old sources)[j] }
     invariant if is_fit {
       every j in 0..i {
         has_passed(bytes, items, (old sources)[j], sources[j], folder)
@@ -334,7 +327,6 @@ inline fn take_folder(
       has_taken(bytes, items, old sources, i, taken[start..], folder)
     }
 
-    invariant if is_fit and count <= 1 { records.keys_rise(bytes, taken[start..]) }
     invariant count > 0 or taken.size == start
 
     left = items[source.next..source.end]
@@ -345,7 +337,6 @@ inline fn take_folder(
     }
 
     taken.extend(left[..size])
-    prove taken[start..] == earlier + left[..size]
     source.next += size
     count += Int(size > 0)
   }
@@ -363,17 +354,7 @@ inline fn clear_hidden(bytes: [u8], repeats: [Size], older: [Run], edit versions
   spec is_fit = offsets_rise(repeats)
   claim if is_fit { are_cleared(bytes, repeats, older, old versions, versions) }
 
-  for r, i in reverse repeats {
-    invariant if is_fit {
-      are_cleared(bytes, repeats[r..], older, old versions, versions)
-    }
-
-    invariant if is_fit {
-      every k in 0..versions.size {
-        if r == repeats.size or k + 1 < repeats[r] { versions[k] == (old versions)[k] }
-      }
-    }
-
+  for i in reverse repeats {
     versions[i] = 0
     newer = versions[i - 1]
     if records.is_marker(bytes, newer) and not needs_marker(records.key(bytes, newer), older) {

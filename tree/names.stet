@@ -61,8 +61,6 @@ inline fn NameCache.groups_for(self, hash: u64) -> (Size, Size) {
 inline fn NameCache.matches(self, pair: (Size, Size), tag: u16) -> u32 {
   claim every lane in 0..32 {
     has_lane(result, lane) == (tag_of(@groups, slot_in(pair, lane)) == tag)
-  } by {
-    cases lane
   }
 
   u32(tags.matches(@groups[pair.0], tag)) | (u32(tags.matches(@groups[pair.1], tag)) << group_size)
@@ -85,11 +83,6 @@ pub inline fn NameCache.find(self, key: Key) -> Size? {
   pair = @groups_for(key.hash)
   var matches = @matches(pair, tags.of(key.hash))
   while matches != 0 {
-    invariant every lane in 0..32 {
-      if has_lane(matches, lane) { is_used(@groups, slot_in(pair, lane)) }
-    }
-
-    proof tags.lowest_lane(matches)
     prove is_used(@groups, slot_in(pair, matches.trailing_zeros()))
     at = first_slot(pair, matches) * slot_size
     if records.has_key(@slots, at, key) { return at }
@@ -120,7 +113,6 @@ pub inline fn NameCache.forget(edit self, hash: u64) {
   pair = @groups_for(hash)
   var matches = @matches(pair, tags.of(hash))
   while matches != 0 {
-    invariant @groups.size == (old @groups).size
     invariant every slot in 0..@groups.size * group_size {
       not is_used(@groups, slot) or tag_of(@groups, slot) == tag_of(old @groups, slot)
     }
@@ -158,7 +150,6 @@ pub simd fn NameCache.add_all(edit self, packed: Records, offsets: [Size]) {
   bytes = packed.bytes[..]
   var fitting = List.filled(offsets.size, Size(0)), count: Size = 0
   for at in offsets {
-    invariant count <= fitting.size
     invariant every i in 0..count {
       offsets.has(fitting[i])
         and is_short_key(bytes, fitting[i])
@@ -194,12 +185,6 @@ fn NameCache.make_room(edit self, more: Size) {
   // Taking one slot of each group in turn keeps the new groups level while they fill.
   var held = List<Size>()
   for lane in 0..group_size {
-    invariant if (old self).is_valid() {
-      @is_valid() and every line: List<u8> {
-        if @has_line(line) { (old self).has_line(line) }
-      }
-    }
-
     held.clear()
     for index, group in groups {
       invariant if (old self).is_valid() {
@@ -223,15 +208,10 @@ simd fn NameCache.place_all(edit self, bytes: [u8], offsets: [Size]) {
 
   var hashes = [u64(0); batch_size], places = [Size(0); batch_size]
   for batch in offsets.chunks(batch_size) {
-    invariant if is_fit { @is_valid() and @comes_from(old self, bytes, offsets) }
-
     spec before = self
     prove every at in batch { offsets.has(at) }
     for at in batch { bytes.prefetch(at) }
     for i, at in batch {
-      invariant i <= batch_size
-        and every j in 0..i { hashes[j] == keys.hash_of(records.key_at(bytes, batch[j])) }
-
       hashes[i] = Key.of(records.key(bytes, at)).hash
       (first, second) = @groups_for(hashes[i])
       @groups.prefetch(first)
@@ -239,7 +219,6 @@ simd fn NameCache.place_all(edit self, bytes: [u8], offsets: [Size]) {
     }
 
     for i in 0..batch.size {
-      invariant @groups.size == before.groups.size and @slots == before.slots
       invariant are_taken(before.groups, @groups, places[..i], hashes[..i])
 
       places[i] = @take_slot(hashes[i]) * slot_size

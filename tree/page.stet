@@ -149,7 +149,6 @@ pub simd fn Builder.add(edit self, packed: Records, items: [Size]) -> Size {
     invariant count == first + i and (count == 0) == (end == 0) and is_whole(block[..end])
     invariant decode(block[..end], []) == before + records.entries_at(bytes, items[..i])
     invariant count == 0 or records.key_at(previous, 0) == last_key_of(decode(block[..end], []), [])
-    invariant previous.size == records.slack
     invariant count == 0 or records.number_at(previous, 0) <= keys.max_key_size
     invariant i == 0 or records.number_at(bytes, items[i - 1]) <= keys.max_key_size
 
@@ -180,14 +179,8 @@ pub simd fn Builder.add(edit self, packed: Records, items: [Size]) -> Size {
 
     spec written = block[end..end + header_size + size]
     prove block[..end + header_size + size] == stored + written
-    prove written[header_size..] == bytes[at + from..at + from + size]
     prove written.load_le32(0) == shared | ((key_size - shared) << 9) | (value_code << 18)
     prove records.key_at(bytes, at) == records.key_at(record, 0)
-    prove record[4..4 + shared] == bytes[at + 4..at + 4 + shared]
-    prove previous[4..4 + shared] == record[4..4 + shared]
-    prove records.piece(records.key_at(previous, 0), 0, shared) == previous[4..4 + shared]
-    prove records.piece(last_key_of(decode(stored, []), []), 0, shared)
-      == bytes[at + 4..at + 4 + shared]
     proof stands_for(written, last_key_of(decode(stored, []), []), bytes, at, shared)
     proof one_more(stored, [], written)
 

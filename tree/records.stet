@@ -113,13 +113,9 @@ pub inline fn Records.add_live(edit self, key: Key, tag: u8, payload: [u8]) -> S
   }
 
   at = @add_key(key, payload.size + 2)
-  spec start = @bytes[at..@end]
   @bytes[@end] = tag
   @bytes[@end + 1..@end + 1 + payload.size].copy_from(payload)
   @end += 1 + payload.size
-  prove @bytes[at..@end - 1 - payload.size] == start
-  prove @bytes[@end - 1 - payload.size..@end] == [tag] + payload
-  prove if key.name.size <= keys.max_name_size { key_at(@bytes, at) == start[header_size..] }
   at
 }
 
@@ -318,6 +314,4 @@ pub proof fn folder_order(bytes: [u8], a: Size, b: Size) {
   claim if folder_at(bytes, a) < folder_at(bytes, b) { key_at(bytes, a).less(key_at(bytes, b)) }
   claim (folder_at(bytes, a) == folder_at(bytes, b))
     == (key_at(bytes, a)[..keys.id_size] == key_at(bytes, b)[..keys.id_size])
-
-  keys.word_decides(key_at(bytes, a), key_at(bytes, b), 0)
 }

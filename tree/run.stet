@@ -128,6 +128,7 @@ fn survey_page(ref: BlockRef, block: [u8], edit hashes: List<u64>) -> Page {
   spec all = page.entries_in(block)
   spec var count = 0
   while reader.advance(block) {
+    // The reader has passed `count` of the page's entries, and each of those has been hashed.
     invariant 0 <= count <= all.size and reader.remaining(block) == all[count..]
     invariant (old hashes).is_prefix_of(hashes) and are_hashed(all[..count], hashes)
 
@@ -172,11 +173,7 @@ pub inline fn any_may_hold(runs: [Run], key: Key) -> Bool {
   }
 
   var found = false
-  for i, each in runs {
-    invariant found == runs[..i].any(earlier => earlier.may_hold(key))
-
-    found |= each.may_hold(key)
-  }
+  for each in runs { found |= each.may_hold(key) }
 
   found
 }

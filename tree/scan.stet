@@ -138,8 +138,6 @@ pub fn Scan.next(edit self, edit store: Store) -> Bool {
 
   prove (old self).comes_first(age, @entry())
   while @sources.first() is some(source) and source.cursor.key() == @key {
-    invariant @is_ordered()
-
     @dead_bytes += source.cursor.stored_size()
     @advance_first(edit store)
   }

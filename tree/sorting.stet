@@ -65,7 +65,6 @@ pub fn Sorter.sort(edit self, bytes: [u8], edit items: [Size]) {
   }
 
   @repeats.clear()
-  prove if in_one_folder(bytes, items) { all_agree(bytes, items, keys.id_size) }
   @sort_part(bytes, edit items, 0, keys.id_size, 0)
 }
 
@@ -213,10 +212,6 @@ inline fn load_words(bytes: [u8], items: [Size], from: Size, edit words: [u64]) 
 
   var any: u64 = 0, all = u64.max_value(), longest: Size = 0
   for i, at in items {
-    invariant every j in 0..i {
-      if is_record(bytes, items[j]) { words[j] == word_of(key_at(bytes, items[j]), from) }
-    }
-
     invariant every j in 0..i { words[j] & ~any == 0 and all & ~words[j] == 0 }
 
     size = records.key_size(bytes, at)
@@ -265,15 +260,7 @@ inline fn arrange(
 
   var count: Size = 0, previous = ~words[0]
   for i, word in words {
-    invariant every j in 0..i {
-      Int(words[j] & position_mask) < unsorted.size
-        and items[j] == unsorted[Int(words[j] & position_mask)]
-    }
-
     invariant count <= ties.size and previous == if i == 0 { ~words[0] } else { words[i - 1] }
-    invariant if position_mask < u64.max_value() {
-      are_ties(ties[..count], words, position_mask, i)
-    }
 
     items[i] = unsorted[Int(word & position_mask)]
     ties[count] = i
@@ -296,12 +283,9 @@ fn Sorter.sort_plainly(edit self, bytes: [u8], edit items: [Size], first: Size) 
   claim if is_stable { equal_keys_rise(bytes, items) }
 
   for i in 1..items.size {
-    invariant is_permutation(items, old items)
     invariant if is_fit {
       are_records(bytes, items) and in_order(bytes, items[..min(i, items.size)])
     }
-
-    invariant if is_stable { equal_keys_rise(bytes, items) }
 
     for j in reverse 0..i {
       invariant is_permutation(items, old items)
@@ -321,7 +305,6 @@ fn Sorter.sort_plainly(edit self, bytes: [u8], edit items: [Size], first: Size) 
   }
 
   for i in 1..items.size {
-    invariant (old @repeats).is_prefix_of(@repeats)
     invariant if is_fit {
       are_repeats(@repeats[(old @repeats).size..], bytes, items[..min(i, items.size)], first)
     }
@@ -341,9 +324,7 @@ inline fn compare(bytes: [u8], a: Size, b: Size) -> Int {
   same = records.shared_size(x, y)
   (x_size, y_size) = (records.key_size(x, 0), records.key_size(y, 0))
   proof if is_record(bytes, a) and is_record(bytes, b) {
-    prove key_at(bytes, a)[..same] == key_at(bytes, b)[..same]
     less_past(key_at(bytes, a), key_at(bytes, b), same)
-    less_past(key_at(bytes, b), key_at(bytes, a), same)
   }
 
   if same == min(x_size, y_size) { return x_size - y_size }

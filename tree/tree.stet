@@ -142,13 +142,7 @@ fn Tree.highest_key(edit self, folder: u64) -> List<u8> {
 
   range = Range.in_folder(folder, "")
   var top = @buffer.last_key(folder) else keys.of(folder, "")
-  spec buffered = top
-  for i, each in @runs {
-    invariant not top.less(buffered) and Run.last_key_in.calls.size == i
-    invariant every Run.last_key_in returned found {
-      if found is some(key) { not top.less(key) }
-    }
-
+  for each in @runs {
     if take each.last_key_in(edit @store, range) is some(key) and top.less(key) { top = key }
   }
 
@@ -380,12 +374,7 @@ pub inline fn Tree.delete(edit self, key: Key, value_size: Size) {
   @totals.live_weight =
     Size.of(@totals.live_weight - page.weight(key.size(), value_size)) else fail VolumeError.damaged
   @names.forget(key.hash)
-  if unwritten is some(at) {
-    proof keys.one_spelling(key, records.key_at(@buffer.packed.bytes, at))
-    @buffer.remove(at)
-  } else {
-    @buffer.put_marker(key)
-  }
+  if unwritten is some(at) { @buffer.remove(at) } else { @buffer.put_marker(key) }
 }
 
 // Makes every change durable.

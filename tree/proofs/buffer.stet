@@ -91,12 +91,6 @@ spec fn Folder.is_reordering_of(self, earlier: Folder, bytes: [u8]) -> Bool {
   }
 }
 
-spec fn are_reordered(before: Buffer, after: Buffer) -> Bool {
-  after.folders.size == before.folders.size and every i, folder in after.folders {
-    folder.id == before.folders[i].id and folder.is_filed(before.packed.bytes, before.starts)
-  }
-}
-
 proof fn sortable(packed: Records, starts: [Size], folder: Folder) {
   require are_apart(packed, starts), folder.is_filed(packed.bytes, starts)
   claim folder.is_sortable(packed.bytes)
@@ -105,12 +99,6 @@ proof fn sortable(packed: Records, starts: [Size], folder: Folder) {
 proof fn one_folder(bytes: [u8], items: [Size], id: u64) {
   require every at in items { records.is_record(bytes, at) and folder_at(bytes, at) == id }
   claim sorting.in_one_folder(bytes, items)
-
-  prove every at in items {
-    key_at(bytes, at)[..keys.id_size] == key_at(bytes, items[0])[..keys.id_size]
-  } by {
-    records.folder_order(bytes, at, items[0])
-  }
 }
 
 spec fn has_same_key(before: [u8], after: [u8], at: Size) -> Bool {
@@ -139,12 +127,6 @@ proof fn same_keys(before: Buffer, bytes: [u8]) {
 
   claim is_table(bytes, before.starts, before.groups, before.offsets)
   claim are_filed(bytes, before.starts, before.folders, before.positions)
-
-  prove every folder in before.folders { folder.is_filed(bytes, before.starts) } by {
-    prove folder.is_filed(before.packed.bytes, before.starts)
-    prove every at in folder.sorted { folder.count(at) > 0 and before.starts.has(at) }
-    prove every at in folder.recent { folder.count(at) > 0 and before.starts.has(at) }
-  }
 }
 
 spec fn would_be_valid(before: Buffer, packed: Records) -> Bool {
@@ -157,10 +139,6 @@ proof fn extended(before: Buffer, packed: Records) {
   require packed.extends(before.packed)
   claim every at in before.starts { is_same_record(before.packed.bytes, packed.bytes, at) }
   claim would_be_valid(before, packed)
-
-  prove every at in before.starts { is_same_record(before.packed.bytes, packed.bytes, at) } by {
-    same_record(before.packed.bytes, packed.bytes, at)
-  }
 
   same_keys(before, packed.bytes)
 }
@@ -192,14 +170,6 @@ proof fn marked_gone(before: Buffer, packed: Records, gone: Size) {
 
   claim would_be_valid(before, packed)
 
-  prove has_same_key(bytes, packed.bytes, gone)
-  prove every at in before.starts {
-    if at != gone { is_same_record(bytes, packed.bytes, at) }
-  } by {
-    same_record(bytes, packed.bytes, at)
-  }
-
-  keys_differ(before)
   same_keys(before, packed.bytes)
 }
 
@@ -251,10 +221,6 @@ proof fn filed(before: Buffer, folders: [Folder], position: Size, at: Size) {
   require folders[position].sorted == folder.sorted, folders[position].recent == folder.recent
 
   claim are_filed(bytes, before.starts + [at], folders, before.positions)
-
-  prove every i in 0..folders.size { folders[i].is_filed(bytes, before.starts + [at]) } by {
-    prove before.folders[i].is_filed(bytes, before.starts)
-  }
 }
 
 proof fn all_filed(buffer: Buffer, all: [Size]) {
@@ -264,7 +230,6 @@ proof fn all_filed(buffer: Buffer, all: [Size]) {
     if buffer.is_current(at) { all.has(at) }
   } by {
     spec folder = buffer.folders[buffer.positions[folder_at(buffer.packed.bytes, at)]]
-    prove folder.count(at) > 0
     prove (folder.sorted + folder.recent + folder.added).has(at)
   }
 
@@ -314,21 +279,6 @@ proof fn one_more_merged(
   }
 
   claim is_merged(bytes, many, few, start, i, [few[i]] + many[start..end] + done)
-
-  prove many[start..] == many[start..end] + many[end..] and few[i..] == [few[i]] + few[i + 1..]
-  prove in_order(bytes, [few[i]] + many[start..end])
-  prove in_order(bytes, [few[i]] + many[start..end] + done)
-}
-
-proof fn all_merged(bytes: [u8], many: [Size], few: [Size], end: Size, all: [Size]) {
-  require end <= all.size,
-    in_order(bytes, many),
-    is_merged(bytes, many, few, end, 0, all[end..]),
-    all[..end] == many[..end]
-  claim in_order(bytes, all)
-  claim every at: Size { all.count_of(at) == many.count_of(at) + few.count_of(at) }
-
-  prove all == many[..end] + all[end..] and many == many[..end] + many[end..]
 }
 
 // Apart from the records that are gone, no key comes twice.
@@ -350,21 +300,9 @@ proof fn distinct(buffer: Buffer, folder: Folder, sorted: [Size], recent: [Size]
 
   claim are_distinct(buffer.packed.bytes, sorted + recent)
 
-  keys_differ(buffer)
   prove every at in sorted + recent {
     folder.count(at) > 0 and buffer.starts.has(at) and (sorted + recent).count_of(at) == 1
   }
-}
-
-proof fn stretch(bytes: [u8], sorted: [Size], start: Size, end: Size, range: Range) {
-  require start <= end <= sorted.size
-  require every i, at in sorted { (start <= i < end) == range.has(key_at(bytes, at)) }
-  claim every at: Size {
-    sorted[start..end].count_of(at)
-      == if range.has(key_at(bytes, at)) { sorted.count_of(at) } else { 0 }
-  }
-
-  prove sorted == sorted[..start] + sorted[start..end] + sorted[end..]
 }
 
 proof fn shorter(bytes: [u8], sorted: [Size], recent: [Size], a: Size, b: Size) {
@@ -374,7 +312,6 @@ proof fn shorter(bytes: [u8], sorted: [Size], recent: [Size], a: Size, b: Size) 
     is_gone_at(bytes, at) or not (sorted[a..] + recent[b..]).has(at)
   }
 
-  prove sorted == sorted[..a] + sorted[a..] and recent == recent[..b] + recent[b..]
   prove every at: Size {
     (sorted + recent).count_of(at)
       == (sorted[..a] + recent[..b]).count_of(at) + (sorted[a..] + recent[b..]).count_of(at)
@@ -395,8 +332,6 @@ proof fn lowest(bytes: [u8], sorted: [Size], recent: [Size], is_recent: Bool) {
   claim every at in sorted + recent {
     at == first or is_gone_at(bytes, at) or key_at(bytes, first).less(key_at(bytes, at))
   }
-
-  prove (sorted + recent).has(first)
 }
 
 // `order` has each folder's position once, by rising id.
@@ -419,18 +354,6 @@ proof fn by_id(buffer: Buffer, order: [Size]) {
   }
 
   claim is_by_id(buffer.folders, order)
-
-  prove every j in 0..values.size {
-    every i in 0..j { values[i] != values[j] }
-  }
-
-  prove every j in 0..order.size {
-    every i in 0..j { order[i] != order[j] }
-  }
-
-  prove every i, folder in buffer.folders { values.has(i) } by {
-    prove buffer.positions.get(folder.id) == i
-  }
 }
 
 // `all` has the records of these folders, in order.
@@ -456,17 +379,11 @@ proof fn one_more_folder(buffer: Buffer, order: [Size], i: Size, all: [Size], fo
     all.count_of(at) > 0 and buffer.starts.has(at) and folder_at(bytes, at) < folder.id
   }
 
-  prove every at in folder.sorted {
-    folder.count(at) > 0 and buffer.starts.has(at) and folder_at(bytes, at) == folder.id
-  }
-
   prove every a in all {
     every b in folder.sorted { key_at(bytes, a).less(key_at(bytes, b)) }
   } by {
     records.folder_order(bytes, a, b)
   }
-
-  prove in_order(bytes, all + folder.sorted)
 }
 
 proof fn all_collected(buffer: Buffer, order: [Size], all: [Size], kept: [Size]) {
@@ -486,11 +403,7 @@ proof fn all_collected(buffer: Buffer, order: [Size], all: [Size], kept: [Size])
     prove order.has(buffer.positions[folder_at(bytes, at)])
   }
 
-  prove every at: Size { kept.count_of(at) == Int(buffer.is_current(at)) }
   prove every j in 0..kept.size {
     every i in 0..j { kept[i] != kept[j] }
   }
-
-  prove every at in kept { buffer.is_current(at) }
-  keys_differ(buffer)
 }

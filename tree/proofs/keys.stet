@@ -9,9 +9,6 @@ pub proof fn word_decides(a: [u8], b: [u8], at: Size) {
     a.less(b) == (a.load_be64(at) < b.load_be64(at))
   }
 
-  loads_64(a, at)
-  loads_64(b, at)
-  big_endian_order(a[at..at + 8], b[at..at + 8])
   less_past(a, b, at)
   if a[at..at + 8] != b[at..at + 8] { less_before(a[at..], b[at..], 8) }
 }
@@ -22,23 +19,10 @@ pub proof fn order(a: [u8], b: [u8]) {
   claim a.less(b)
     == if folder(a) == folder(b) { name(a).less(name(b)) } else { folder(a) < folder(b) }
   claim (a == b) == (folder(a) == folder(b) and name(a) == name(b))
-
-  word_decides(a, b, 0)
-  if folder(a) == folder(b) { less_past(a, b, id_size) }
 }
 
 proof fn nothing_between(key: [u8], other: [u8]) {
   claim other.less(key + [0]) == not key.less(other)
-
-  shortest = min(key.size, other.size)
-  if key[..shortest] == other[..shortest] {
-    less_past(key, other, shortest)
-    less_past(other, key + [0], shortest)
-    if other.size > key.size and other[shortest] == 0 { less_past(other, key + [0], shortest + 1) }
-  } else {
-    less_before(key, other, shortest)
-    less_before(other, key + [0], shortest)
-  }
 }
 
 spec fn byte_of(word: u64, k: Int) -> u64 {
@@ -69,13 +53,6 @@ proof fn first_difference(a: [u8], b: [u8], at: Size) {
   claim if different == 0 { end == at + 8 } else { end < at + 8 and a[end] != b[end] }
 
   lowest_byte(a.load_le64(at), b.load_le64(at))
-  prove every k in 0..8 { byte_of(a.load_le64(at), k) == a[at + k] } by { cases k }
-  prove every k in 0..8 { byte_of(b.load_le64(at), k) == b[at + k] } by { cases k }
-  prove every i in at..end { a[i] == b[i] } by {
-    prove byte_of(a.load_le64(at), i - at) == byte_of(b.load_le64(at), i - at)
-  }
-
-  prove if different != 0 {
-    byte_of(a.load_le64(at), end - at) != byte_of(b.load_le64(at), end - at)
-  }
+  prove every k in 0..8 { byte_of(a.load_le64(at), k) == a[at + k] }
+  prove every k in 0..8 { byte_of(b.load_le64(at), k) == b[at + k] }
 }

@@ -125,15 +125,7 @@ proof fn folders_rise(bytes: [u8], items: [Size]) {
   require are_records(bytes, items), records.keys_rise(bytes, items)
   claim every j in 0..items.size {
     every i in 0..j { folder_at(bytes, items[i]) <= folder_at(bytes, items[j]) }
-  } by {
-    records.folder_order(bytes, items[j], items[i])
   }
-}
-
-proof fn without_empty(bytes: [u8], items: [Size], before: [Source], after: [Source], from: Int) {
-  require are_left(bytes, items, before, from),
-    after == before.filter(source => source.next < source.end)
-  claim are_left(bytes, items, after, from)
 }
 
 // No record is left in a folder below the lowest that a source is at.
@@ -176,13 +168,6 @@ proof fn one_more_source(
   claim has_taken(bytes, items, sources, count + 1, taken + left[..size], folder)
   claim has_passed(bytes, items, source, Source { ..source, next: source.next + size }, folder)
   claim records.keys_rise(bytes, left[..size])
-
-  prove every i in source.next..source.end { left[i - source.next] == items[i] }
-  prove every at in taken {
-    every later in left { at < later }
-  }
-
-  prove offsets_rise(taken + left[..size])
 }
 
 proof fn all_passed(
@@ -205,12 +190,6 @@ proof fn sortable(bytes: [u8], items: [Size], taken: [Size], folder: u64) {
     are_all_in(bytes, items, taken, folder, folder + 1),
     offsets_rise(taken)
   claim sorting.in_one_folder(bytes, taken) and sorting.equal_keys_rise(bytes, taken)
-
-  prove every at in taken {
-    key_at(bytes, at)[..keys.id_size] == key_at(bytes, taken[0])[..keys.id_size]
-  } by {
-    records.folder_order(bytes, at, taken[0])
-  }
 }
 
 // After the sort, a version is its key's newest unless it's a repeat.
@@ -232,22 +211,9 @@ proof fn cleared(
     are_cleared(bytes, repeats, older, ordered, versions)
   claim covers(bytes, items, older, versions, folder, folder + 1)
 
-  prove are_all_in(bytes, items, ordered, folder, folder + 1)
   prove every j in 0..ordered.size {
     every i in 0..j {
       if versions[j] != 0 { key_at(bytes, ordered[i]).less(key_at(bytes, ordered[j])) }
-    }
-  } by {
-    prove key_at(bytes, ordered[j - 1]).less(key_at(bytes, ordered[j]))
-  }
-
-  prove every j in 0..ordered.size {
-    if versions[j] != 0 { is_newest(bytes, items, ordered[j]) }
-  } by {
-    prove every other in items {
-      if key_at(bytes, other) == key_at(bytes, ordered[j]) { ordered[j] <= other }
-    } by {
-      prove ordered.has(other)
     }
   }
 
@@ -257,14 +223,11 @@ proof fn cleared(
     }
   } by {
     spec j = ordered.find(at) else 0
-    prove ordered[j] == at
     prove if j > 0 {
       ordered[j - 1] != at
         and items.has(ordered[j - 1])
         and key_at(bytes, ordered[j - 1]) != key_at(bytes, at)
     }
-
-    prove versions[j] == at or is_needless_marker(bytes, at, older)
   }
 }
 
@@ -272,14 +235,6 @@ proof fn cleared(
 proof fn alone(bytes: [u8], items: [Size], older: [Run], taken: [Size], from: Int, to: Int) {
   require are_all_in(bytes, items, taken, from, to), records.keys_rise(bytes, taken)
   claim covers(bytes, items, older, taken, from, to)
-
-  prove every at in taken {
-    every other in items {
-      if key_at(bytes, other) == key_at(bytes, at) { at == other }
-    }
-  } by {
-    prove taken.has(other)
-  }
 }
 
 proof fn joined(
@@ -297,26 +252,12 @@ proof fn joined(
   require covers(bytes, items, older, earlier, 0, from),
     covers(bytes, items, older, later, folder, to)
   claim covers(bytes, items, older, earlier + later, 0, to)
-
-  prove every a in earlier {
-    every b in later {
-      if a != 0 and b != 0 { key_at(bytes, a).less(key_at(bytes, b)) }
-    }
-  } by {
-    records.folder_order(bytes, a, b)
-  }
 }
 
 proof fn last_source(bytes: [u8], items: [Size], sources: [Source], from: Int, rest: [Size]) {
   require are_left(bytes, items, sources, from), sources.size <= 1
   require rest == if sources.is_empty() { [] } else { items[sources[0].next..sources[0].end] }
   claim are_all_in(bytes, items, rest, from, 1 << 64) and records.keys_rise(bytes, rest)
-
-  prove every i, at in items {
-    if folder_at(bytes, at) >= from { rest.has(at) }
-  } by {
-    prove rest[i - sources[0].next] == at
-  }
 }
 
 proof fn finished(bytes: [u8], items: [Size], older: [Run], all: [Size], kept: [Size]) {
@@ -360,22 +301,5 @@ proof fn one_window(bytes: [u8], all: [Size], rest: [Size], window: Range, taken
       rest[..taken].has(at)
         == (not key_at(bytes, at).less(window.low) and key_at(bytes, at).less(window.high))
     }
-  }
-
-  if records.keys_rise(bytes, all) {
-    spec done = all.size - rest.size
-    prove records.in_order(bytes, first)
-    prove every i in done..all.size {
-      (i < done + taken) == key_at(bytes, all[i]).less(window.high)
-    } by {
-      prove all[i] == rest[i - done]
-      if i - done < first.size {
-        prove all[i] == first[i - done]
-      } else {
-        prove all[done + window_entries] == rest[window_entries]
-      }
-    }
-
-    prove every i in done..done + taken { rest[..taken][i - done] == all[i] }
   }
 }

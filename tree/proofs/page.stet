@@ -60,5 +60,4 @@ proof fn stands_for(stored: [u8], previous: [u8], bytes: [u8], at: Size, shared:
   claim first_entry(stored, previous) == records.entry_at(bytes, at)
 
   header_reads_back(shared, key_size - shared, value_code)
-  prove stored[..header_size].load_le32(0) == stored.load_le32(0)
 }

@@ -61,8 +61,6 @@ proof fn loads_word(bytes: [u8], at: Size, from: Size) {
 proof fn bytes_of_word(key: [u8], from: Int) {
   claim every k in 0..8 {
     padded(key, from + k) == u8.wrap(word_of(key, from) >> (56 - 8 * k))
-  } by {
-    cases k
   }
 }
 
@@ -107,7 +105,6 @@ proof fn lower_word(a: [u8], b: [u8], from: Size) {
   bytes_of_word(b, from)
   prove padded(a, from + same) < padded(b, from + same)
   spec end = min(from + same, a.size)
-  prove every i in 0..end { a[i] == b[i] } by { prove padded(a, i) == padded(b, i) }
   less_past(a, b, end)
 }
 
@@ -199,16 +196,8 @@ proof fn arranged(
     ranks(loaded[i], u64(i), mask)
   }
 
-  permutation_map(words, tagged, word => item_for(unsorted, word, mask))
   prove words.map(word => item_for(unsorted, word, mask)) == items
   prove tagged.map(word => item_for(unsorted, word, mask)) == unsorted
-  prove every word in tagged {
-    Int(word & mask) < count and word & ~mask == loaded[Int(word & mask)] & ~mask
-  }
-
-  prove every word in words {
-    Int(word & mask) < count and word & ~mask == loaded[Int(word & mask)] & ~mask
-  }
 
   if are_records(bytes, unsorted) {
     prove every i, at in items { word_of(key_at(bytes, at), from) & ~mask == words[i] & ~mask }
@@ -256,7 +245,6 @@ proof fn one_tie(ties: [Size], words: [u64], mask: u64, first: Size, next: Size,
   prove ties[next - 1] == end - 1
   prove every i in start + 1..end { words[i] & ~mask == words[i - 1] & ~mask } by {
     prove ties[first + i - start - 1] == i
-    ranks(words[i], words[i - 1], mask)
   }
 }
 
@@ -316,16 +304,6 @@ proof fn spliced(bytes: [u8], before: [Size], after: [Size], start: Size, end: S
   claim if equal_keys_rise(bytes, before) and equal_keys_rise(bytes, after[start..end]) {
     equal_keys_rise(bytes, after)
   }
-
-  prove before == before[..start] + before[start..end] + before[end..]
-  prove after == before[..start] + after[start..end] + before[end..]
-  prove every i in start..end { before[start..end].has(after[i]) } by {
-    prove after[start..end][i - start] == after[i]
-  }
-
-  prove every i in start..end {
-    any j in start..end { after[i] == before[j] }
-  }
 }
 
 proof fn still_ranked(
@@ -342,9 +320,6 @@ proof fn still_ranked(
   require all_agree(bytes, before, from), are_ranked(bytes, before, words, mask, from)
   require every i in start..end { words[i] & ~mask == words[start] & ~mask }
   claim all_agree(bytes, after, from) and are_ranked(bytes, after, words, mask, from)
-
-  spliced(bytes, before, after, start, end)
-  prove every at in after { before.has(at) }
 }
 
 proof fn ranks_order(bytes: [u8], items: [Size], words: [u64], mask: u64, from: Size, i: Size) {
@@ -354,9 +329,6 @@ proof fn ranks_order(bytes: [u8], items: [Size], words: [u64], mask: u64, from: 
 
   spec lower = key_at(bytes, items[i - 1])
   spec higher = key_at(bytes, items[i])
-  ranks(words[i], words[i - 1], mask)
-  ranks(words[i - 1], words[i], mask)
-  ranks(word_of(lower, from), word_of(higher, from), mask)
   lower_word(lower, higher, from)
 }
 
@@ -375,31 +347,6 @@ proof fn joined(
     is_done(bytes, items[start..end], later, first + start)
   require start == 0 or key_at(bytes, items[start - 1]).less(key_at(bytes, items[start]))
   claim is_done(bytes, items[..end], earlier + later, first)
-
-  prove every i in 0..start { key_at(bytes, items[i]).less(key_at(bytes, items[start])) } by {
-    prove items[..start][i] == items[i] and items[..start][start - 1] == items[start - 1]
-  }
-
-  prove every j in start..end {
-    every i in start..j { not key_at(bytes, items[j]).less(key_at(bytes, items[i])) }
-  } by {
-    prove items[start..end][i - start] == items[i] and items[start..end][j - start] == items[j]
-  }
-
-  prove in_order(bytes, items[..end])
-  prove every i in 1..end {
-    (any position in earlier + later { position == first + i })
-      == (key_at(bytes, items[i - 1]) == key_at(bytes, items[i]))
-  } by {
-    if i > start {
-      prove items[start..end][i - start - 1] == items[i - 1]
-        and items[start..end][i - start] == items[i]
-    }
-
-    if i < start {
-      prove items[..start][i - 1] == items[i - 1] and items[..start][i] == items[i]
-    }
-  }
 }
 
 // Items that don't tie are in order already.
@@ -423,6 +370,5 @@ proof fn untied(
   if done < end {
     untied(bytes, items, words, mask, from, found, first, done, end - 1)
     if end > 1 { ranks_order(bytes, items, words, mask, from, end - 1) }
-    joined(bytes, items, end - 1, end, found, [], first)
   }
 }
