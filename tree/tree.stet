@@ -335,6 +335,8 @@ fn Tree.purge_if_due(edit self) {
 // Adds a key that isn't live, whose value is the tag and then the payload. The caller keeps the
 // live weight within the capacity.
 pub inline fn Tree.insert(edit self, key: Key, tag: u8, payload: [u8]) {
+  require key.name.size <= keys.max_name_size, payload.size < page.max_value_size
+
   // The buffer has it, and neither a folder's head nor its top hides it.
   claim @buffer.is_after_put(old @buffer, key, some([tag] + payload))
   claim not @bounds.hides(key.folder, key.name)
