@@ -44,6 +44,19 @@ test "a queue that's read from its head is tidied as it goes" {
   expect Device.writes - before < files / 64
 }
 
+test "a queue of files with records is tidied too, behind a name that stays" {
+  var volume = Volume.format(buffer_size)
+  volume.create_file("/.lock")
+  for number in 0..8000 { volume.create_file(queued(number), "r".repeat(100)) }
+  volume.sync()
+
+  volume = Volume.mount(buffer_size)
+  for _ in 0..8000 by 20 {
+    for entry in volume.list("/", ".lock", 20) { volume.remove_file(entry.name) }
+    expect volume.wasted_reads("/") < 4000
+  }
+}
+
 test "heavy listing can't make changes expensive" {
   var volume = Volume.format(buffer_size)
   for number in 0..2000 { volume.create_file(queued(number)) }
