@@ -1,7 +1,8 @@
 // What storms of files cost the disk.
 
+import random
 import sortedruns { Volume }
-import ../device { Device }
+import ../device { Device, block_size }
 import ../simulated { SimulatedDisk }
 
 with Device = SimulatedDisk.new(1024)
@@ -55,6 +56,39 @@ test "a queue of files with records is tidied too, behind a name that stays" {
     for entry in volume.list("/", ".lock", 20) { volume.remove_file(entry.name) }
     expect volume.wasted_reads("/") < 4000
   }
+}
+
+// The queues share a folder, so each has live names on both sides of its dead ones.
+test "however queues are drained, a listing passes only the recently deleted, and merging is cheap" (
+  seed: u32,
+) with Device = SimulatedDisk.new(8192) {
+  set_time_limit(120s)
+  var rng = random.new(seed), volume = Volume.format()
+  (queues, batch, count) = (1 + rng.below(2), [50, 100, 500][rng.below(3)], 12_000)
+  suffix = "s".repeat([0, 40, 240][rng.below(3)])
+  record = "r".repeat([0, 100, 512][rng.below(3)])
+  for name in ["!first", "~last"] { volume.create_file(name) }
+  for number in 0..count {
+    volume.create_file("{number % queues}-{number.zero_pad(6)}{suffix}", record)
+  }
+
+  volume.sync()
+  if rng.below(2) == 0 { volume.remove_file("~last") }
+  volume.sync()
+  if rng.below(3) > 0 { volume = Volume.mount() }
+
+  // What 3,000 files and their markers take, or else too little to be worth a merge.
+  allowed = max(3000 * (2 * (23 + suffix.size) + record.size) / block_size, 100)
+  writes = Device.writes
+  for turn in 0..count / batch {
+    _ = volume.find("~last")
+    before = volume.wasted_reads("/")
+    entries = volume.list("/", "{turn % queues}", batch)
+    expect entries.size == batch and volume.wasted_reads("/") - before <= allowed
+    for entry in entries { volume.remove_file(entry.name) }
+  }
+
+  expect Device.writes - writes < count / 4
 }
 
 test "heavy listing can't make changes expensive" {
