@@ -23,5 +23,6 @@
 - `find`, `list` and `mount` never write to the disk.
 - Reads are wasted by a listing or an emptiness check that passes dead entries in the runs, counted by their bytes, and by a lookup that ends at a marker in a run, counted as one block. Neither the block cache nor jumping over the dead names at a folder's head reduces the count. Counts start again at a mount.
 - Every 256th change looks at the 8 most wasteful folders, and picks the worst whose waste is at least four times the writes that its merge would take. It's merged once the allowance of one block per 64 changes covers it. `tidy` takes the worst of all, whatever it costs.
+- That merge covers a folder from the first dead entry that was read to the last, and its writes are estimated as if all of that were live. But if the folder's most wasteful listing since the last look wasted four times the writes of merging just its own stretch, changes merge that stretch instead. Either way, the folder's count starts again.
 - A marker that's no longer needed may stay until a later merge.
 - One damaged block that's in use makes the whole mount fail, and there's no repair. If both copies of the newest root are damaged, that looks like a power cut, and a mount goes back to an earlier commit.

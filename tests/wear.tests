@@ -59,10 +59,7 @@ test "a queue of files with records is tidied too, behind a name that stays" {
 }
 
 // The queues share a folder, so each has live names on both sides of its dead ones.
-test "however queues are drained, a listing passes only the recently deleted, and merging is cheap" (
-  seed: u32,
-) with Device = SimulatedDisk.new(8192) {
-  set_time_limit(120s)
+fn drain_queues(seed: u32) {
   var rng = random.new(seed), volume = Volume.format()
   (queues, batch, count) = (1 + rng.below(2), [50, 100, 500][rng.below(3)], 12_000)
   suffix = "s".repeat([0, 40, 240][rng.below(3)])
@@ -89,6 +86,17 @@ test "however queues are drained, a listing passes only the recently deleted, an
   }
 
   expect Device.writes - writes < count / 4
+}
+
+test "however queues are drained, a listing passes only the recently deleted" (seed: u32)
+    with Device = SimulatedDisk.new(8192) {
+  set_time_limit(120s)
+  drain_queues(seed)
+}
+
+test "large batches, or a second queue, don't put off a queue's merges"
+    with Device = SimulatedDisk.new(8192) {
+  drain_queues(each(0, 255, 32_702_466))
 }
 
 test "heavy listing can't make changes expensive" {

@@ -15,7 +15,7 @@ pub const max_candidates = 8
 // `blocks` is an estimate of what the merge would write.
 pub data Candidate { wasted_reads: Size, blocks: Size }
 
-fn Candidate.is_worthwhile(self) -> Bool { @wasted_reads >= reads_per_write * @blocks }
+pub fn Candidate.is_worthwhile(self) -> Bool { @wasted_reads >= reads_per_write * @blocks }
 
 pub type Pacer { changes: Size = 0, spent_blocks: Size = 0 }
   // The merges that it approves are estimated at no more than one block for every 64 changes.

@@ -420,6 +420,12 @@ pub fn Run.blocks_to_move(self, range: Range) -> Int {
   if start == end { 0 } else { end - start + @index.size }
 }
 
+// Estimates the writes that it takes to cut a range out, which are its edge pages and the index.
+pub fn Run.blocks_to_cut(self, range: Range) -> Int {
+  (start, end) = @span(range)
+  if start == end { 0 } else { min(end - start, 2) + @index.size }
+}
+
 // Writes the blocks for a cut, and releases those that it replaces. The run stays as it is until
 // `apply`. Returns none if the run has no entry in the range.
 pub fn Run.write_cut(self, edit store: Store, range: Range) -> Cut? {

@@ -35,6 +35,9 @@ data Totals { live_weight: Size = 0, last_folder: Size = 0 }
 
 type Estimate { range: Range, blocks: Size }
 
+// The dead entries that one listing passed, and the weight of the live ones among them.
+type Stretch { dead: Waste, live_weight: Int }
+
 pub type Tree {
   store: Store,
   totals: Totals,
@@ -48,6 +51,8 @@ pub type Tree {
   waste: Ledger = Ledger.new(),
   // What it would take to merge some folders' wasteful ranges. A flush makes these stale.
   estimates: Map<u64, Estimate> = Map(),
+  // Each folder's most wasteful listing since the last check, if it had a long one.
+  stretches: Map<u64, Stretch> = Map(),
   pacer: Pacer = Pacer.new(),
   merger: Merger = Merger.new(),
 }
@@ -221,6 +226,7 @@ pub fn Tree.each_live<E>(
   var entries = Scan.new(@buffer, unknown)
   for each in @runs { entries.add(edit @store, each, range, unknown.low) }
   var wasted = copy entries.skipped, is_at_head = after.is_empty(), dead_at_head = 0
+  var live_since_dead = 0, live_weight = 0
   while entries.next(edit @store) {
     invariant if is_at_head {
       after.is_empty()
@@ -233,7 +239,12 @@ pub fn Tree.each_live<E>(
       if is_far and not is_at_head { @bounds.set_head(entries.key) }
     }
 
+    if entries.value() is some(value) and (entries.dead_bytes > 0 or wasted is not none) {
+      live_since_dead += page.weight(entries.key.size, value.size)
+    }
+
     if entries.dead_bytes > 0 {
+      live_weight = live_since_dead
       if edit wasted is some(so_far) {
         so_far.add(entries.key, entries.dead_bytes)
       } else {
@@ -247,7 +258,14 @@ pub fn Tree.each_live<E>(
   if dead_at_head >= min_jump and is_at_head { @bounds.set_head(entries.key) }
   gone_passed = entries.gone_passed()
   if gone_passed > 0 { @buffer.count_gone_passed(folder, gone_passed) }
-  if take wasted is some(total) { @waste.record(total) }
+  if take wasted is some(dead) { @record_listing(Stretch { dead, live_weight }) }
+}
+
+fn Tree.record_listing(edit self, take stretch: Stretch) {
+  folder = stretch.dead.folder()
+  longest = @stretches.get(folder)?.dead.bytes else (min_flush_blocks * block_size)
+  if stretch.dead.bytes > longest { @stretches[folder] = stretch }
+  @waste.record(take stretch.dead)
 }
 
 pub fn Tree.has_live(edit self, folder: FolderId) -> Bool {
@@ -267,10 +285,9 @@ pub fn Tree.forget_waste(edit self, folder: FolderId) { @waste.forget(folder) }
 
 // Merges the range that has wasted the most reads, or returns false if none has wasted any.
 pub fn Tree.tidy(edit self) -> Bool {
-  claim before Tree.purge(waste: chosen) {
-    (old @waste).bytes_of(chosen.folder()) == chosen.bytes and every folder: u64 {
-      ((old @waste).bytes_of(folder) else chosen.bytes) <= chosen.bytes
-    }
+  claim before Tree.purge(folder: chosen) {
+    (old @waste).bytes_of(chosen) is some(most)
+      and every folder: u64 { ((old @waste).bytes_of(folder) else most) <= most }
   }
 
   claim if succeeds {
@@ -280,13 +297,14 @@ pub fn Tree.tidy(edit self) -> Bool {
   claim if succeeds { result == Tree.purge returned _ }
 
   worst = copy @waste.worst(1).first() else return false
-  @purge(worst)
+  @purge(worst.folder(), worst.range)
   true
 }
 
-fn Tree.purge(edit self, waste: Waste) {
-  @flush(waste.range)
-  @waste.forget(waste.folder())
+// Merges a range of a folder, and starts the count of its waste again.
+fn Tree.purge(edit self, folder: u64, range: Range) {
+  @flush(range)
+  @waste.forget(folder)
 }
 
 // Merges a wasteful range if one is due, and flushes the buffer if it's full. Call this before a
@@ -298,9 +316,9 @@ pub inline fn Tree.prepare_change(edit self) {
 
 fn Tree.purge_if_due(edit self) {
   // A folder that has wasted more than the one that's merged was found not to be worth its writes.
-  claim before Tree.purge(self: tree, waste: chosen) {
-    (old @waste).bytes_of(chosen.folder()) == chosen.bytes and every folder: u64 {
-      if (old @waste).bytes_of(folder) is some(bytes) and bytes > chosen.bytes {
+  claim before Tree.purge(self: tree, folder: chosen) {
+    (old @waste).bytes_of(chosen) is some(wasted) and every folder: u64 {
+      if (old @waste).bytes_of(folder) is some(bytes) and bytes > wasted {
         tree.estimates.get(folder) is some(estimate)
           and bytes.ceil_div(block_size) < 4 * estimate.blocks
       }
@@ -308,13 +326,26 @@ fn Tree.purge_if_due(edit self) {
   }
 
   if @estimates.size > max_estimates { @estimates.clear() }
+  stretches = replace(edit @stretches, Map())
   worst = @waste.worst(pacing.max_candidates)
-  var candidates = List<Candidate>()
+  var candidates = List<Candidate>(), ranges = List<read Range>()
   for i, each in worst {
     invariant candidates.size == i
     invariant every j in 0..i {
-      candidates[j].wasted_reads == worst[j].bytes.ceil_div(block_size)
-        and @estimates.get(worst[j].folder())?.blocks == candidates[j].blocks
+      candidates[j].is_worthwhile()
+        or (candidates[j].wasted_reads == worst[j].bytes.ceil_div(block_size)
+          and @estimates.get(worst[j].folder())?.blocks == candidates[j].blocks)
+    }
+
+    // The whole range is priced as if it were live, which in a draining queue can outgrow the
+    // allowance for good. A listing has just seen how little of its stretch is live.
+    if stretches.get(each.folder()) is some(stretch) {
+      candidate = stretch.candidate(@runs)
+      if candidate.is_worthwhile() {
+        candidates.push(candidate)
+        ranges.push(stretch.dead.range)
+        continue
+      }
     }
 
     if @estimates.get(each.folder()) is not some(known) or known.range != each.range {
@@ -326,10 +357,18 @@ fn Tree.purge_if_due(edit self) {
       wasted_reads: each.reads(),
       blocks: @estimates[each.folder()].blocks,
     })
+
+    ranges.push(each.range)
   }
 
-  chosen = copy worst[@pacer.approve(candidates) else return]
-  @purge(chosen)
+  chosen = @pacer.approve(candidates) else return
+  @purge(worst[chosen].folder(), copy ranges[chosen])
+}
+
+fn Stretch.candidate(self, runs: [Run]) -> Candidate {
+  moved = @live_weight / page.full_page_weight
+  cut = runs.sum(each => each.blocks_to_cut(@dead.range))
+  Candidate { wasted_reads: @dead.reads(), blocks: min_flush_blocks + moved + cut }
 }
 
 // Adds a key that isn't live, whose value is the tag and then the payload. The caller keeps the
