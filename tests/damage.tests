@@ -33,14 +33,41 @@ test "one damaged block never loses a name or brings one back" {
 }
 
 // The same disk, cut short.
-type Shorter {}
+type Shorter { blocks: Size }
 
 Shorter is Device {
-  fn block_count(self) -> Size { Device.block_count() - 1 }
+  fn block_count(self) -> Size { @blocks }
   forward read, write, flush
 }
 
 test "a disk whose size has changed is refused" {
   _ = Volume.format()
-  with Device = Shorter {} { expect Volume.mount() fails :wrong_size }
+  with Device = Shorter { blocks: 31 } { expect Volume.mount() fails :wrong_size }
+}
+
+// Each file takes a commit of its own.
+fn format_with(blocks: Size, name: Str, files: Size) {
+  with Device = Shorter { blocks } {
+    var volume = Volume.format()
+    for i in 0..files {
+      volume.create_file("{name}-{i}")
+      volume.sync()
+    }
+  }
+}
+
+// Returns none if the mount is refused for the disk's size.
+fn mounted_names(blocks: Size) -> List<Text>? {
+  with Device = Shorter { blocks } {
+    var volume = Volume.mount() catch :wrong_size { return none }
+    volume.list("/").map(entry => entry.name)
+  }
+}
+
+test "a volume that was formatted away doesn't come back with the disk's old size"
+    with Device = SimulatedDisk.new(1024) {
+  (old_size, new_size) = each((1024, 32), (32, 1024))
+  format_with(old_size, "old", 10)
+  format_with(new_size, "new", 1)
+  expect mounted_names(old_size) is none
 }
