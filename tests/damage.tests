@@ -1,5 +1,6 @@
 // A disk that has changed behind the volume's back is reported, and never gives a wrong answer.
 
+import random
 import sortedruns { Volume }
 import ../device { Device }
 import ../simulated { SimulatedDisk }
@@ -70,4 +71,21 @@ test "a volume that was formatted away doesn't come back with the disk's old siz
   format_with(old_size, "old", 10)
   format_with(new_size, "new", 1)
   expect mounted_names(old_size) is none
+}
+
+// These have rings of 4, 6, 64 and 1,024 root slots, which is the longest.
+const sizes = [16, 100, 1024, 20_000]
+
+test "a mount finds the last volume that was formatted, and only at that volume's size" (seed: u32)
+    with Device = SimulatedDisk.new(20_000) {
+  set_time_limit(120s)
+  var rng = random.new(seed)
+  for round in 0..4 {
+    (size, files) = (sizes[rng.below(sizes.size)], rng.below([4, 40, 600][rng.below(3)]))
+    format_with(size, "{round}", files)
+    names = List.filled_by(files, i => "{round}-{i}").sorted()
+    for other in sizes {
+      expect mounted_names(other) == if other == size { some(names) } else { none }
+    }
+  }
 }
