@@ -89,3 +89,15 @@ test "a mount finds the last volume that was formatted, and only at that volume'
     }
   }
 }
+
+test "a format leaves the old volume's newest root alone, so a torn write can't undo a sync" {
+  files = each(1..5)
+  format_with(32, "old", files)
+  wear = copy Device.wear
+  _ = Volume.format()
+  for address in 0..32 {
+    if Device.wear[address] > wear[address] { Device.damage(address, 20) }
+  }
+
+  expect mounted_names(32)?.size == files
+}

@@ -18,6 +18,9 @@ pub const max_blocks = 1 << 32
 const magic = "sortedruns 1"
 const cache_size = 256
 
+// The longest ring holds this many commits.
+const max_ring_commits = 512
+
 // This has room for about 500 runs, and the merge policy keeps fewer than 120 on the largest disk.
 const max_contents_size = block_size - 64
 
@@ -57,7 +60,7 @@ pub fn Store.format(contents: [u8]) -> Store {
   require contents.size <= max_contents_size
 
   block_count = checked_block_count()
-  sequence = newest_root(block_count)?.sequence else 0
+  sequence = newest_root(block_count).map(root => first_sequence(root, block_count) - 1) else 0
   var store = Store {
     root: Root { block_count, sequence, next_block: 0, contents },
     space: Space.new(block_count - ring_size(block_count), 0),
@@ -65,6 +68,14 @@ pub fn Store.format(contents: [u8]) -> Store {
 
   store.begin()
   store
+}
+
+// The sequence number of a store that replaces another. Its root has to be the newest that's found
+// even if the disk is resized. So it's above any that lies beyond this ring, and it's in one of the
+// two pairs of slots that every ring has: one that the old root isn't in, in case the write tears.
+fn first_sequence(replaced: Root, block_count: Size) -> Size {
+  commits = ring_size(block_count) / 2
+  (replaced.sequence + max_ring_commits).round_up(commits) + Int(replaced.sequence % commits == 0)
 }
 
 // Opens the last commit. The caller has to adopt every block that its contents lead to.
@@ -151,7 +162,7 @@ fn Store.write_root(edit self, contents: [u8]) {
 fn Store.data_start(self) -> Int { ring_size(@root.block_count) }
 
 // A longer ring spreads the roots' wear further, but opening the store reads all of it.
-fn ring_size(block_count: Size) -> Int { 2 * (block_count / 32).clamp(2, 512) }
+fn ring_size(block_count: Size) -> Int { 2 * (block_count / 32).clamp(2, max_ring_commits) }
 
 fn checked_block_count() -> Size {
   block_count = Device.block_count()
