@@ -115,6 +115,22 @@ test "a full volume refuses new files, and can still be emptied and filled again
   expect volume.names("/") == [] and volume.usage().live_bytes == 0
 }
 
+// A page is just too small for six of these files.
+test "a volume can be filled and emptied with entries that pack badly"
+    with Device = SimulatedDisk.new(each(16, 64, 256)) {
+  var volume = Volume.format(each(0, default_buffer_size))
+  count = volume.usage().capacity / (15 + 165 + 512)
+  for i in 0..count {
+    volume.create_file(i.zero_pad(3).pad_end(165), "r".repeat(512))
+  }
+
+  volume.sync()
+  volume = Volume.mount(0)
+  expect volume.list("/").size == count
+  for entry in volume.list("/") { volume.remove_file(entry.name) }
+  volume.sync()
+}
+
 // Syncs this many files in a new folder, and then removes all but the last.
 fn Volume.litter(edit self, folder: Str, count: Size) {
   @create_folder(folder)

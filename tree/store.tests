@@ -53,3 +53,47 @@ test "a commit can't use more than half of the data blocks" {
 test "a tiny disk is refused" with Device = SimulatedDisk.new(15) {
   expect Store.format("") fails :wrong_size
 }
+
+// One write reaches the disk and still reports a failure, which SimulatedDisk's never do.
+type LostReply { writes_before: Int }
+
+LostReply is Device {
+  forward block_count, read, flush
+
+  fn write(edit self, address: Size, block: [u8]) fails DeviceError {
+    Device.write(address, block)
+    @writes_before -= 1
+    if @writes_before == -1 { fail DeviceError { reason: "no reply" } }
+  }
+}
+
+test "a failed commit is replaced even if the write that failed got through" {
+  var store = Store.format("old")
+  with Device = LostReply { writes_before: each(0, 1) } {
+    expect store.commit("new") fails DeviceError { .. }
+  }
+
+  store.begin()
+  expect Store.open().contents() == "old".bytes
+}
+
+test "a commit that's found after a restart is durable once the next change has begun" {
+  var store = Store.format("old")
+  Device.fail_after(3)
+  expect store.commit("new") fails DeviceError { .. }
+  Device.recover()
+  store = Store.open()
+  expect store.contents() == "new".bytes
+  store.begin()
+  Device.cut_power(each(0..20))
+  expect Store.open().contents() == "new".bytes
+}
+
+test "a read that fails leaves no wrong block in the cache" with Device = SimulatedDisk.new(1024) {
+  var store = Store.format("")
+  refs = List.filled_by(cache_size + 1, i => store.write(filled(u8(i % 7))))
+  expect store.read(refs[0]) == filled(0)
+  Device.damage(refs[cache_size].address, 9)
+  expect store.read(refs[cache_size]) fails :damaged
+  expect store.read(refs[0]) == filled(0)
+}
