@@ -134,6 +134,9 @@ pub fn Volume.list(edit self, path: Str, after: Str = "", limit: Size? = none) -
 // Replaces the record of a file that exists.
 pub fn Volume.update_file(edit self, path: Str, record: [u8])
     fails Refusal | DeviceError | VolumeError uses device.Device {
+  // Turning a folder into a file would lose its entries.
+  claim before Tree.delete(key: gone) { is_found_file(gone) }
+
   if record.size > max_record_size { fail Refusal.record_too_large }
   key = @key_of(path)
   size = @file_value_size(key)
@@ -159,9 +162,7 @@ pub fn Volume.rename(edit self, from: Str, to: Str) fails Refusal | DeviceError 
 pub simd fn Volume.remove_file(edit self, path: Str) fails Refusal | DeviceError | VolumeError
     uses device.Device {
   // It's no way round the check that a folder is empty.
-  claim before Tree.delete(key: gone) {
-    last Tree.summary(key: gone) returned some(summary) and summary.tag == file_tag
-  }
+  claim before Tree.delete(key: gone) { is_found_file(gone) }
 
   key = @key_of(path)
   size = @file_value_size(key)
@@ -209,6 +210,10 @@ pub fn Volume.tidy(edit self) -> Bool fails DeviceError | VolumeError uses devic
 }
 
 spec fn is_found_unused(key: Key) -> Bool { last Tree.has(key: key) returned false }
+
+spec fn is_found_file(key: Key) -> Bool {
+  last Tree.summary(key: key) returned some(summary) and summary.tag == file_tag
+}
 
 inline fn Volume.add(edit self, key: Key, tag: u8, payload: [u8]) {
   @check_room(page.weight(key.size(), 1 + payload.size))

@@ -44,6 +44,15 @@ pub fn Pacer.approve(edit self, candidates: [Candidate]) -> Int? {
     @spent_blocks == old @spent_blocks
   }
 
+  // It doesn't hold back a merge that's due.
+  claim every i, each in candidates {
+    if each.wasted_reads >= 4 * each.blocks
+        and 64 * (old @spent_blocks + each.blocks) <= @changes
+        and candidates[..i].all(worse => worse.wasted_reads < 4 * worse.blocks) {
+      result == i
+    }
+  }
+
   i = try candidates.find_where(each => each.is_worthwhile())
   spent = @spent_blocks + candidates[i].blocks
   if spent > @changes / changes_per_block { return none }

@@ -144,7 +144,7 @@ fn Store.write_root(edit self, contents: [u8]) {
   // The blocks that a root leads to are durable before it's written, and it's durable on return.
   claim before Device.write { Device.flush.calls.size == 1 and Device.flush returned _ }
   claim if succeeds {
-    Device.flush.calls.size == 2 and last Device.flush returned _
+    Device.write.calls.size == 2 and Device.flush.calls.size == 2 and last Device.flush returned _
   }
 
   root = Root { ..@root, sequence: @root.sequence + 1, next_block: @space.next, contents }

@@ -285,8 +285,9 @@ pub fn Tree.forget_waste(edit self, folder: FolderId) { @waste.forget(folder) }
 
 // Merges the range that has wasted the most reads, or returns false if none has wasted any.
 pub fn Tree.tidy(edit self) -> Bool {
-  claim before Tree.purge(folder: chosen) {
-    (old @waste).bytes_of(chosen) is some(most)
+  claim before Tree.purge(folder: chosen, range: merged) {
+    (old @waste).get(chosen)?.range == merged
+      and (old @waste).bytes_of(chosen) is some(most)
       and every folder: u64 { ((old @waste).bytes_of(folder) else most) <= most }
   }
 
@@ -303,6 +304,8 @@ pub fn Tree.tidy(edit self) -> Bool {
 
 // Merges a range of a folder, and starts the count of its waste again.
 fn Tree.purge(edit self, folder: u64, range: Range) {
+  claim if succeeds { Tree.merge_newest(purged: range) returned _ }
+
   @flush(range)
   @waste.forget(folder)
 }
@@ -324,6 +327,8 @@ fn Tree.purge_if_due(edit self) {
       }
     }
   }
+
+  claim before Tree.purge { last Pacer.approve returned some(_) }
 
   if @estimates.size > max_estimates { @estimates.clear() }
   stretches = replace(edit @stretches, Map())

@@ -84,7 +84,10 @@ pub fn Ledger.forget(edit self, folder: u64) -> ignorable Waste? {
 
 // Returns up to `count` folders' waste, the greatest first.
 pub fn Ledger.worst(self, count: Size) -> List<read Waste> {
-  claim every waste in result { @bytes_of(waste.folder()) == waste.bytes }
+  claim every waste in result {
+    @bytes_of(waste.folder()) == waste.bytes and @get(waste.folder())?.range == waste.range
+  }
+
   claim every j in 0..result.size {
     every i in 0..j {
       result[i].bytes >= result[j].bytes and result[i].folder() != result[j].folder()
@@ -105,7 +108,7 @@ pub fn Ledger.worst(self, count: Size) -> List<read Waste> {
       and _rest.entries() == ranked[..ranked.size - found.size]
     invariant every i, waste in found {
       (bytes, folder) = ranked[ranked.size - 1 - i].key
-      waste.is_in(folder) and waste.bytes == bytes
+      waste.is_in(folder) and waste.bytes == bytes and @get(folder)?.range == waste.range
     }
 
     if found.size == count { break }
