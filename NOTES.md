@@ -1,7 +1,7 @@
 # Notes
 
 ## Open questions
-- **Does rule 5 have to hold for large records?** It doesn't today. A long-lived file with a 512-byte record costs from a third of a block write to a whole one (README.md has the table). That record alone is an eighth of a block, and merges rewrite it. SPEC.md speaks of marker files, which do meet the rule. Meeting it for all would take a smaller limit on records, or keeping them outside the runs, which changes the disk's format.
+- **Does rule 5 have to hold for large records and long names?** It doesn't today (README.md has the table). Even an empty marker file costs from 0.33 to 0.84 block writes if its name has 255 bytes and it outlives the buffer. With a 170-byte name and a 512-byte record, a file on a nearly full volume costs 4, which is worse than updating a block in place. Such entries pack badly, so every run has to be merged again and again for room. A lower capacity would take off that peak. Meeting the rule for all would take smaller limits on names and records, or keeping records outside the runs, which changes the disk's format.
 - **Do files have contents?** SPEC.md speaks only of names and file records. Here a file's record is up to 512 bytes that the caller chooses, such as an owner, a time, a small payload or the place where larger contents are kept.
 - **When does a change have to be on the disk?** SPEC.md doesn't say, and a write for each creation would break its cost rule. So a change is durable once `sync` returns, or earlier if the buffer fills.
 
