@@ -33,6 +33,47 @@ test "one damaged block never loses a name or brings one back" {
   expect reported == volume.usage().used_blocks
 }
 
+// Leaves "a" and "b" synced, after some syncs that move the root round its ring.
+fn volume_with_a_and_b(earlier_syncs: Size) -> Volume {
+  var volume = Volume.format()
+  volume.create_file("/a")
+  for i in 0..earlier_syncs {
+    volume.update_file("/a", "{i}")
+    volume.sync()
+  }
+
+  volume.create_file("/b")
+  volume.sync()
+  volume
+}
+
+fn Volume.swap_a_for_c(edit self) {
+  @remove_file("/a")
+  @create_file("/c")
+}
+
+fn Volume.names(edit self) -> Text { @list("/").map(entry => entry.name).join(" ") }
+
+fn expect_through_damaged_pairs(names: Str) {
+  for second in 1..Device.block_count() {
+    for address in [second - 1, second] { Device.damage(address, 20) }
+    _ = {
+      var mounted = Volume.mount()
+      expect mounted.names() == names
+    } catch :damaged {}
+
+    for address in [second - 1, second] { Device.damage(address, 20) }
+  }
+}
+
+test "two damaged neighbours never undo a sync"
+    with Device = SimulatedDisk.new(each(16, 100, 1024)) {
+  var volume = volume_with_a_and_b(each(0, 1, 2, 29, 30, 31))
+  volume.swap_a_for_c()
+  volume.sync()
+  expect_through_damaged_pairs("b c")
+}
+
 // The same disk, cut short.
 type Shorter { blocks: Size }
 
