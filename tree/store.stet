@@ -147,6 +147,11 @@ fn Store.write_root(edit self, contents: [u8]) {
     Device.write.calls.size == 2 and Device.flush.calls.size == 2 and last Device.flush returned _
   }
 
+  // No two neighbouring blocks hold both copies.
+  claim before Device.write(second, _) {
+    every Device.write(first, _) returned _ { (second - first).abs() > 1 }
+  }
+
   root = Root { ..@root, sequence: @root.sequence + 1, next_block: @space.next, contents }
   block = root.encode()
   slot = 2 * root.sequence % @data_start()

@@ -1,3 +1,4 @@
+import random
 import ../simulated { SimulatedDisk }
 
 with Device = SimulatedDisk.new(16)
@@ -96,4 +97,60 @@ test "a read that fails leaves no wrong block in the cache" with Device = Simula
   Device.damage(refs[cache_size].address, 9)
   expect store.read(refs[cache_size]) fails :damaged
   expect store.read(refs[0]) == filled(0)
+}
+
+// A store that's used through failures, and what a restart may find in it.
+type History { store: Store, rng: random.Rng, since_sync: List<List<u8>> }
+
+// Tries a sync, with or without a change, and returns whether it succeeded. Then the program may
+// restart, with or without a power cut.
+fn History.step(edit self, contents: [u8], sync: fn(edit Store, [u8]?) fails DeviceError) -> Bool {
+  change: [u8]? = if @rng.below(4) > 0 { contents } else { none }
+  if change is not none { @since_sync.push(contents) }
+  Device.fail_after(@rng.below(14))
+  is_synced = {
+    sync(edit @store, change)
+    @since_sync = [@store.contents().list()]
+    true
+  } catch DeviceError(_) {
+    false
+  }
+
+  Device.recover()
+  ending = @rng.below(3)
+  if ending == 2 { Device.cut_power(@rng.below(1000)) }
+  if ending > 0 { @store = Store.open() }
+  @expect_synced()
+  is_synced
+}
+
+fn History.expect_synced(self) { expect @since_sync.has(Store.open().contents()) }
+
+fn History.expect_synced_through_damage(self) {
+  for first in 0..@store.data_start() {
+    for address in [first, first + 1] { Device.damage(address, 20) }
+    @expect_synced()
+    for address in [first, first + 1] { Device.damage(address, 20) }
+  }
+}
+
+fn Store.sync(edit self, change: [u8]?) fails DeviceError {
+  @begin()
+  if change is some(contents) {
+    @commit(contents) catch Crowded(_) { panic("it has no blocks") }
+  }
+}
+
+// The shortest rings are the likeliest, since a commit there overwrites a root that's still recent.
+fn block_count_for(seed: u32) -> Size { [16, 16, 100, 128, 170, 400][seed % 6] }
+
+test "no series of failures and cuts leaves a sync at the mercy of two neighbouring blocks" (
+  seed: u32,
+) with Device = SimulatedDisk.new(block_count_for(seed)) {
+  set_time_limit(120s)
+  var history = History { store: Store.format(""), rng: random.new(seed), since_sync: [[]] }
+  for round in 0..30 {
+    _ = history.step("{round}", (edit store, change) => store.sync(change))
+    history.expect_synced_through_damage()
+  }
 }
