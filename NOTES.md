@@ -2,7 +2,6 @@
 
 ## Open questions
 - **Does rule 5 have to hold for large records and long names?** It doesn't today (README.md has the table). Even an empty marker file costs from 0.33 to 0.84 block writes if its name has 255 bytes and it outlives the buffer. With a 170-byte name and a 512-byte record, a file on a nearly full volume costs 4, which is worse than updating a block in place. Such entries pack badly, so every run has to be merged again and again for room. A lower capacity would take off that peak. Meeting the rule for all would take smaller limits on names and records, or keeping records outside the runs, which changes the disk's format.
-- **Should a mount be refused when both copies of the newest root are damaged?** Today that looks like a power cut, so it silently opens the commit before. That loses a sync, and brings back any name that it deleted, against rules 2 and 7. The copies are neighbouring blocks. Refusing would also refuse a volume whose last commit was merely torn, unless each sync flushed once more, between the copies.
 - **Should a volume with one damaged block still be readable?** Today the whole mount fails, and there's no repair. Skipping the block could bring deleted names back, so a salvage would have to be a call of its own.
 - **Does a queue of millions have to drain quickly behind a live name, or with `after`?** A listing only jumps over dead names at the very start of a folder. Others stay until a merge, and merges get rarer as runs grow, since each rewrites a run's whole index. With 100-byte records and batches of 16, a million files take 4 s and four million take 49 s, against 0.9 s and 4 s from the folder's start. The alternative is to remember dead stretches anywhere in a folder.
 - **Do files have contents?** SPEC.md speaks only of names and file records. Here a file's record is up to 512 bytes that the caller chooses, such as an owner, a time, a small payload or the place where larger contents are kept.
@@ -15,7 +14,8 @@
 4. I can remove a folder exactly when it has no live entries.
 5. Creating a file costs a small fraction of a block write, on average.
 6. The folder that wastes the most reads on dead entries is merged first.
-7. A power cut loses nothing that I synced, and leaves the volume as it was at some moment since.
+7. A power cut loses nothing that I synced, and leaves the volume as it was at some moment since. Neither it nor a device failure ever makes a formatted volume fail to mount.
+8. One bad block, or two side by side, never silently loses what I synced or brings back a name that I deleted. The mount gives all that was synced, or fails as `:damaged`.
 
 ## Other rules
 - A name is UTF-8 of at most 255 bytes, with no NUL, and isn't `.` or `..`. Names are compared and ordered by their bytes.

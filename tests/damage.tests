@@ -2,8 +2,9 @@
 
 import random
 import sortedruns { Volume }
-import ../device { Device }
+import ../device { Device, DeviceError }
 import ../simulated { SimulatedDisk }
+import ./helpers { OldRing }
 
 with Device = SimulatedDisk.new(32)
 
@@ -34,7 +35,16 @@ test "one damaged block never loses a name or brings one back" {
 }
 
 // Leaves "a" and "b" synced, after some syncs that move the root round its ring.
-fn volume_with_a_and_b(earlier_syncs: Size) -> Volume {
+fn volume_with_a_and_b(earlier_syncs: Size, is_old: Bool) -> Volume {
+  if is_old {
+    with Device = OldRing {} { _ = new_volume_with_a_and_b(earlier_syncs) }
+    return Volume.mount()
+  }
+
+  new_volume_with_a_and_b(earlier_syncs)
+}
+
+fn new_volume_with_a_and_b(earlier_syncs: Size) -> Volume {
   var volume = Volume.format()
   volume.create_file("/a")
   for i in 0..earlier_syncs {
@@ -68,10 +78,39 @@ fn expect_through_damaged_pairs(names: Str) {
 
 test "two damaged neighbours never undo a sync"
     with Device = SimulatedDisk.new(each(16, 100, 1024)) {
-  var volume = volume_with_a_and_b(each(0, 1, 2, 29, 30, 31))
+  var volume = volume_with_a_and_b(each(0, 1, 2, 29, 30, 31), is_old: each(false, true))
   volume.swap_a_for_c()
   volume.sync()
   expect_through_damaged_pairs("b c")
+}
+
+// Swaps "a" for "c", unless an earlier try got through. The device fails after this many calls of
+// the sync, and then the power is cut.
+fn Volume.swap_through_cut(edit self, calls: Size, seed: Int) {
+  if @names() == "a b" { @swap_a_for_c() }
+  Device.fail_after(calls)
+  allowed: List<Text> = {
+    @sync()
+    ["b c"]
+  } catch DeviceError(_) {
+    ["a b", "b", "b c"]
+  }
+
+  Device.cut_power(seed)
+  self = Volume.mount()
+  expect allowed.has(@names())
+}
+
+// No sync here makes as many as 14 calls.
+test "a volume mounts after a cut at any call of a sync, however many cuts came before" (seed: u16)
+    with Device = SimulatedDisk.new([16, 100, 1024][seed % 3]) {
+  set_time_limit(120s)
+  var rng = random.new(seed)
+  var volume = volume_with_a_and_b(rng.below(4), is_old: each(false, true))
+  for _ in 0..rng.below(4) { volume.swap_through_cut(rng.below(14), rng.below(1000)) }
+  volume.swap_through_cut(each(0..=14), rng.below(1000))
+  volume.swap_through_cut(14, rng.below(1000))
+  expect volume.names() == "b c"
 }
 
 // The same disk, cut short.

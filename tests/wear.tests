@@ -4,6 +4,7 @@ import random
 import sortedruns { Volume }
 import ../device { Device, block_size }
 import ../simulated { SimulatedDisk }
+import ./helpers { OldRing }
 
 with Device = SimulatedDisk.new(1024)
 
@@ -125,4 +126,20 @@ test "frequent syncs spread their wear over the whole disk" {
   expect Device.writes <= 4 * 1001
   expect Device.wear[..64].all(wear => 31 <= wear <= 32)
   expect Device.wear[64..].all(wear => 1 <= wear <= 3)
+}
+
+// An older version's root may first have to be copied to both of its slots.
+test "a sync after a mount writes a page, an index block and one root" {
+  (is_old, most) = each((false, 4), (true, 6))
+  if is_old {
+    with Device = OldRing {} { _ = Volume.format() }
+  } else {
+    _ = Volume.format()
+  }
+
+  var volume = Volume.mount()
+  before = Device.writes
+  volume.create_file("/a")
+  volume.sync()
+  expect Device.writes - before <= most
 }

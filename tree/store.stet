@@ -1,7 +1,9 @@
 // Checksummed blocks that are never updated in place, and a root that commits them all at once.
 //
-// The disk starts with a ring of root slots, and the rest is data. Each commit takes the next two
-// slots, so that no block is written by every commit, and one bad block can't undo a commit.
+// The disk starts with a ring of root slots, and the rest is data. Each commit takes the next slot
+// in each half of the ring, so that no block is written by every commit, and bad blocks that are
+// side by side can't undo one. Older volumes have a root's two copies next to each other, so a root
+// is looked for in every slot.
 //
 //     root:  checksum (4 bytes), magic, then as varints the disk's size, the sequence number and
 //            the allocator's position, then the contents with their size, then zeros
@@ -47,10 +49,18 @@ type Root { block_count: Size, sequence: Size, next_block: Size, contents: List<
 
 type Cached { holds: BlockRef? = none, block: List<u8> = [] }
 
+// What's known of a store's root on the disk.
+type RootState =
+  // It's the newest, and it's durable in both of its slots.
+  | secure
+  // It's the newest, but it may not be durable, or may be missing from its slots.
+  | found
+  // A commit that failed may have left a newer one.
+  | unsure
+
 pub type Store {
   root: Root,
-  // Whether the disk might not have `root` durably as its newest, as after a commit that failed.
-  is_root_unsure: Bool = true,
+  root_state: RootState,
   space: Space,
   cache: List<Cached> = List.filled(cache_size, Cached {}),
 }
@@ -60,9 +70,14 @@ pub fn Store.format(contents: [u8]) -> Store {
   require contents.size <= max_contents_size
 
   block_count = checked_block_count()
-  sequence = newest_root(block_count).map(root => first_sequence(root, block_count) - 1) else 0
+  replaced = newest_root(block_count)
+
+  // If the format is cut short, the old store has to be left with its root.
+  if replaced is some(root) and root.block_count == block_count { root.secure() }
+  sequence = replaced.map(root => first_sequence(root, block_count) - 1) else 0
   var store = Store {
     root: Root { block_count, sequence, next_block: 0, contents },
+    root_state: :unsure,
     space: Space.new(block_count - ring_size(block_count), 0),
   }
 
@@ -71,8 +86,8 @@ pub fn Store.format(contents: [u8]) -> Store {
 }
 
 // The sequence number of a store that replaces another. Its root has to be the newest that's found
-// even if the disk is resized. So it's above any that lies beyond this ring, and it's in one of the
-// two pairs of slots that every ring has: one that the old root isn't in, in case the write tears.
+// even if the disk is resized. So it's above any that lies beyond this ring, and it's in slot 0 or
+// 1, which every ring has: one that the old root isn't in, in case the write tears.
 fn first_sequence(replaced: Root, block_count: Size) -> Size {
   commits = ring_size(block_count) / 2
   (replaced.sequence + max_ring_commits).round_up(commits) + Int(replaced.sequence % commits == 0)
@@ -85,7 +100,7 @@ pub fn Store.open() -> Store {
   if root.block_count != block_count { fail VolumeError.wrong_size }
   data_blocks = block_count - ring_size(block_count)
   if root.next_block > data_blocks { fail VolumeError.damaged }
-  Store { space: Space.new(data_blocks, root.next_block), root }
+  Store { space: Space.new(data_blocks, root.next_block), root, root_state: :found }
 }
 
 pub fn Store.contents(self) -> [u8] { @root.contents }
@@ -115,8 +130,14 @@ pub fn Store.read(edit self, ref: BlockRef) -> edit [u8] fails DeviceError | Vol
 
 // Starts a change, and drops any that wasn't committed. The last commit is durable afterward.
 pub fn Store.begin(edit self) {
-  // The root of a failed commit may be on the disk. Its blocks can be reused once it's replaced.
-  if @is_root_unsure { @write_root(@root.contents) }
+  match @root_state {
+    :secure => {}
+    :found => @root.secure()
+    // The failed commit's blocks can be reused once its root is replaced.
+    :unsure => @write_root(@root.contents)
+  }
+
+  @root_state = :secure
   @space.roll_back()
 }
 
@@ -147,6 +168,11 @@ fn Store.write_root(edit self, contents: [u8]) {
     Device.write.calls.size == 2 and Device.flush.calls.size == 2 and last Device.flush returned _
   }
 
+  // It can't tear the root before it, or a data block.
+  claim before Device.write(slot, _) {
+    slot < (old self).data_start() and not (old @root).slots().has(slot)
+  }
+
   // No two neighbouring blocks hold both copies.
   claim before Device.write(second, _) {
     every Device.write(first, _) returned _ { (second - first).abs() > 1 }
@@ -154,14 +180,37 @@ fn Store.write_root(edit self, contents: [u8]) {
 
   root = Root { ..@root, sequence: @root.sequence + 1, next_block: @space.next, contents }
   block = root.encode()
-  slot = 2 * root.sequence % @data_start()
+  [slot, twin] = root.slots()
   Device.flush()
-  @is_root_unsure = true
+  @root_state = :unsure
   Device.write(slot, block)
-  Device.write(slot + 1, block)
+  Device.write(twin, block)
   Device.flush()
-  @is_root_unsure = false
+  @root_state = :secure
   @root = root
+}
+
+fn Root.slots(self) -> [Int; 2] {
+  half = ring_size(@block_count) / 2
+  [@sequence % half, half + @sequence % half]
+}
+
+// Makes a root that was found on the disk durable in both of its slots. A new commit wouldn't do,
+// since it could tear this root's only copy, or both copies of the last root that was synced.
+fn Root.secure(self) {
+  // It overwrites no copy of this root, and nothing at all until this root is durable.
+  claim before Device.write {
+    Device.flush returned _ and last decode_root returned held and held != self
+  }
+
+  Device.flush()
+  var block = List.filled(block_size, u8(0))
+  for slot in @slots() {
+    Device.read(slot, edit block)
+    if decode_root(block) == self { continue }
+    Device.write(slot, @encode())
+    Device.flush()
+  }
 }
 
 fn Store.data_start(self) -> Int { ring_size(@root.block_count) }
@@ -175,12 +224,15 @@ fn checked_block_count() -> Size {
   block_count
 }
 
+// A failed commit and its replacement have the same number. A root that's in one of its own slots
+// wins that tie, since `Root.secure` leaves the other slots as they are.
 fn newest_root(block_count: Size) -> Root? {
-  var newest: Root? = none, block = List.filled(block_size, u8(0))
+  var newest: Root? = none, best = (0, true), block = List.filled(block_size, u8(0))
   for slot in 0..ring_size(block_count) {
     Device.read(slot, edit block)
     root = decode_root(block) else continue
-    if root.sequence > (newest?.sequence else 0) { newest = root }
+    rank = (Int(root.sequence), root.slots().has(slot))
+    if rank > best { (newest, best) = (root, rank) }
   }
 
   newest

@@ -100,28 +100,24 @@ test "a read that fails leaves no wrong block in the cache" with Device = Simula
 }
 
 // A store that's used through failures, and what a restart may find in it.
-type History { store: Store, rng: random.Rng, since_sync: List<List<u8>> }
+type History { store: Store, rng: random.Rng, since_sync: List<List<u8>>, sync_count: Int = 0 }
 
-// Tries a sync, with or without a change, and returns whether it succeeded. Then the program may
-// restart, with or without a power cut.
-fn History.step(edit self, contents: [u8], sync: fn(edit Store, [u8]?) fails DeviceError) -> Bool {
+// Tries a sync, with or without a change. Then the program may restart, with or without a cut.
+fn History.step(edit self, contents: [u8], sync: fn(edit Store, [u8]?) fails DeviceError) {
   change: [u8]? = if @rng.below(4) > 0 { contents } else { none }
   if change is not none { @since_sync.push(contents) }
   Device.fail_after(@rng.below(14))
-  is_synced = {
+  _ = {
     sync(edit @store, change)
     @since_sync = [@store.contents().list()]
-    true
-  } catch DeviceError(_) {
-    false
-  }
+    @sync_count += 1
+  } catch DeviceError(_) {}
 
   Device.recover()
   ending = @rng.below(3)
   if ending == 2 { Device.cut_power(@rng.below(1000)) }
   if ending > 0 { @store = Store.open() }
   @expect_synced()
-  is_synced
 }
 
 fn History.expect_synced(self) { expect @since_sync.has(Store.open().contents()) }
@@ -150,7 +146,80 @@ test "no series of failures and cuts leaves a sync at the mercy of two neighbour
   set_time_limit(120s)
   var history = History { store: Store.format(""), rng: random.new(seed), since_sync: [[]] }
   for round in 0..30 {
-    _ = history.step("{round}", (edit store, change) => store.sync(change))
+    history.step("{round}", (edit store, change) => store.sync(change))
     history.expect_synced_through_damage()
   }
+}
+
+// Older versions put a root's copies side by side, and made one durable by writing the next.
+fn Store.write_old_root(edit self, contents: [u8]) fails DeviceError {
+  root = Root { ..@root, sequence: @root.sequence + 1, contents }
+  Device.flush()
+  @root_state = :unsure
+  for twin in 0..2 {
+    Device.write(2 * root.sequence % @data_start() + twin, root.encode())
+  }
+
+  Device.flush()
+  (@root, @root_state) = (root, :secure)
+}
+
+fn Store.old_sync(edit self, change: [u8]?) fails DeviceError {
+  if @root_state != :secure { @write_old_root(@root.contents) }
+  if change is some(contents) { @write_old_root(contents) }
+}
+
+fn old_store() -> Store {
+  root = Root { block_count: Device.block_count(), sequence: 0, next_block: 0, contents: [] }
+  var store = Store { root, root_state: :unsure, space: Space.new(0, 0) }
+  store.old_sync(none)
+  store
+}
+
+fn old_history(seed: u32) -> History {
+  var history = History { store: old_store(), rng: random.new(seed), since_sync: [[]] }
+  for round in 0..history.rng.below(20) {
+    history.step("old {round}", (edit each, change) => each.old_sync(change))
+  }
+
+  History { ..history, store: Store.open(), sync_count: 0 }
+}
+
+test "an older version's store survives any cut, and any two neighbours after a sync" (seed: u32)
+    with Device = SimulatedDisk.new(block_count_for(seed)) {
+  set_time_limit(120s)
+  var history = old_history(seed)
+  for round in 0..6 {
+    history.step("{round}", (edit store, change) => store.sync(change))
+    if history.sync_count > 0 { history.expect_synced_through_damage() }
+  }
+}
+
+test "a format that's cut short leaves an older version's store, or the new one" (seed: u32)
+    with Device = SimulatedDisk.new(block_count_for(seed)) {
+  var history = old_history(seed)
+  history.since_sync.push("formatted")
+  Device.fail_after(history.store.data_start() + history.rng.below(12))
+  _ = Store.format("formatted") catch DeviceError(_) { history.store }
+  Device.cut_power(history.rng.below(1000))
+  history.expect_synced()
+}
+
+test "a sync settles a failed commit that an older version had half replaced"
+    with Device = SimulatedDisk.new(each(16, 100)) {
+  var store = old_store()
+  for _ in 0..each(0..3) { store.old_sync("kept".bytes) }
+  Device.fail_after(3)
+  expect store.old_sync("failed".bytes) fails DeviceError { .. }
+  Device.fail_after(2)
+  expect store.old_sync(none) fails DeviceError { .. }
+  Device.recover()
+
+  store = Store.open()
+  store.sync(none)
+  History {
+    since_sync: [store.contents()],
+    store,
+    rng: random.new(0),
+  }.expect_synced_through_damage()
 }
