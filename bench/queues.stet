@@ -1,0 +1,101 @@
+// Times the drains of a large queue, with its dead names in different parts of the folder. It fails
+// if a listing is wrong, or a drain costs more than README.md says. Given a number of files, it
+// only checks the listings.
+
+import sortedruns { Volume }
+import sortedruns/device { Device }
+import sortedruns/simulated { SimulatedDisk }
+
+const usual_files = 4_000_000
+const batch_size = 16
+
+// Each character of `prefixes` starts the names of one queue. `writes` is the drain's known cost.
+table Drain    | has_lock: Bool | after: Str | stuck: Int | prefixes: Str | writes: Int {
+  alone        | false          | ""         | 0          | ""            | 145_624
+  behind_lock  | true           | ""         | 0          | ""            | 145_845
+  after_lock   | true           | ".lock"    | 0          | ""            | 145_624
+  four_stuck   | false          | ""         | 4          | ""            | 146_272
+  seven_stuck  | false          | ""         | 7          | ""            | 146_717
+  two_queues   | false          | ""         | 0          | "ab"          | 236_037
+  eight_queues | false          | ""         | 0          | "abcdefgh"    | 279_654
+}
+
+type WrongListing { drain: Drain }
+
+WrongListing is Shown {
+  fn text(self) -> Text { "{@drain.name} listed the wrong names" }
+}
+
+data Cost { time: Duration, reads: Int, writes: Int }
+
+// `next` is the number of the first job that hasn't been listed.
+type Queue { prefix: Text, after: Text, next: Int = 0 }
+
+fn Queue.job(self, number: Int) -> Text { "{@prefix}{number.zero_pad(8)}.job" }
+
+fn Drain.queues(self) -> List<Queue> {
+  if @prefixes.is_empty() { return [Queue { prefix: "", after: @after }] }
+  @prefixes.char_list().map(prefix => Queue { prefix: "{prefix}", after: "{prefix}" })
+}
+
+// Lists each queue in turn, and removes the jobs that aren't stuck.
+fn Drain.run(self, edit volume: Volume, jobs: Int) {
+  var queues = @queues(), kept: List<Text> = if @has_lock { [".lock"] } else { [] }
+  spacing = jobs / (@stuck + 1) + 1
+  while queues[0].next < jobs {
+    for edit queue in queues {
+      listed = volume.list("/q", queue.after, batch_size).map(entry => entry.name)
+      ahead = kept.filter(name => name > queue.after)
+      if not listed.starts_with(ahead) { fail WrongListing { drain: self } }
+      for name in listed[ahead.size..].first_items(jobs - queue.next) {
+        if name != queue.job(queue.next) { fail WrongListing { drain: self } }
+        queue.next += 1
+        if queue.next % spacing == 0 { kept.push(name) } else { volume.remove_file("/q/{name}") }
+      }
+
+      if listed.size == ahead.size { fail WrongListing { drain: self } }
+    }
+  }
+
+  if volume.list("/q").map(entry => entry.name) != kept { fail WrongListing { drain: self } }
+}
+
+fn measure(drain: Drain, files: Size) -> Cost {
+  var disk = SimulatedDisk.new(400_000)
+  var volume = with Device = edit disk { Volume.format() }
+  (queues, record) = (drain.queues(), "r".repeat(100))
+  jobs = files / queues.size
+  with Device = edit disk {
+    volume.create_folder("/q")
+    if drain.has_lock { volume.create_file("/q/.lock") }
+    for queue in queues {
+      for number in 0..jobs { volume.create_file("/q/{queue.job(number)}", record) }
+    }
+
+    volume.sync()
+  }
+
+  (start, reads, writes) = (Clock.monotonic(), disk.reads, disk.writes)
+  with Device = edit disk { drain.run(edit volume, jobs) }
+  Cost { time: Clock.monotonic() - start, reads: disk.reads - reads, writes: disk.writes - writes }
+}
+
+fn main() -> u8 {
+  files =
+    Size.of(Env.args().first()?.to_int() else usual_files) else panic("give a number of files")
+  var lone_queue: Cost? = none, is_worse = false
+  for drain in Drain.all {
+    cost = measure(drain, files)
+    Console.print(
+      "{drain.name.pad_end(13)} {cost.time.ms()} ms, {cost.reads} reads and {cost.writes} writes"
+    )
+    first = lone_queue else cost
+    lone_queue = first
+    if cost.time > first.time * 3 or cost.reads > first.reads * 3 { is_worse = true }
+    if 10 * cost.writes > 11 * drain.writes { is_worse = true }
+  }
+
+  if files != usual_files or not is_worse { return 0 }
+  Log.line("a drain costs more than it should")
+  1
+}
