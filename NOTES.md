@@ -3,12 +3,11 @@
 ## Open questions
 - **Does rule 5 have to hold for large records and long names?** It doesn't today (README.md has the table). Even an empty marker file costs from 0.33 to 0.84 block writes if its name has 255 bytes and it outlives the buffer. With a 170-byte name and a 512-byte record, a file on a nearly full volume costs 4, which is worse than updating a block in place. Such entries pack badly, so every run has to be merged again and again for room. A lower capacity would take off that peak. Meeting the rule for all would take smaller limits on names and records, or keeping records outside the runs, which changes the disk's format.
 - **Should a volume with one damaged block still be readable?** Today the whole mount fails, and there's no repair. Skipping the block could bring deleted names back, so a salvage would have to be a call of its own.
-- **Does a queue of millions have to drain quickly behind a live name, or with `after`?** A listing only jumps over dead names at the very start of a folder. Others stay until a merge, and merges get rarer as runs grow, since each rewrites a run's whole index. With 100-byte records and batches of 16, a million files take 4 s and four million take 49 s, against 0.9 s and 4 s from the folder's start. The alternative is to remember dead stretches anywhere in a folder.
 - **Do files have contents?** SPEC.md speaks only of names and file records. Here a file's record is up to 512 bytes that the caller chooses, such as an owner, a time, a small payload or the place where larger contents are kept.
 - **When does a change have to be on the disk?** SPEC.md doesn't say, and a write for each creation would break its cost rule. So a change is durable once `sync` returns, or earlier if the buffer fills.
 
 ## Rules that must always hold
-1. A listing gives each live name once, in order, and nothing else.
+1. A listing gives each live name once, in order, and nothing else. That includes one that I've just put among long-deleted names.
 2. A name that I deleted never comes back, whatever is merged.
 3. A deletion marker stays while any older run holds that name.
 4. I can remove a folder exactly when it has no live entries.
@@ -24,7 +23,7 @@
 - A change is refused as `:full` exactly when it would take `usage().live_bytes` over the capacity. Dead entries don't count.
 - After a device failure, any call can be tried again. A `sync` that failed may or may not have saved its changes.
 - `find`, `list` and `mount` never write to the disk.
-- Reads are wasted by a listing or an emptiness check that passes dead entries in the runs, counted by their bytes, and by a lookup that ends at a marker in a run, counted as one block. Neither the block cache nor jumping over the dead names at a folder's head reduces the count. Counts start again at a mount.
+- Reads are wasted by a listing or an emptiness check that passes dead entries in the runs, counted by their bytes, and by a lookup that ends at a marker in a run, counted as one block. Neither the block cache nor jumping over a stretch of dead names reduces the count. Counts start again at a mount.
 - Every 256th change looks at the 8 most wasteful folders, and picks the worst whose waste is at least four times the writes that its merge would take. It's merged once the allowance of one block per 64 changes covers it. `tidy` takes the worst of all, whatever it costs.
 - That merge covers a folder from the first dead entry that was read to the last, and its writes are estimated as if all of that were live. But if the folder's most wasteful listing since the last look wasted four times the writes of merging just its own stretch, changes merge that stretch instead. Either way, the folder's count starts again.
 - A marker that's no longer needed may stay until a later merge.

@@ -79,9 +79,10 @@ test "wherever eight stretches of dead names lie, only one listing has to read t
   if rng.below(2) == 0 { queue.volume.sync() }
 
   // The stretches are found in pieces, and two of the eight come from names that are put back.
-  for _ in 0..rng.below(4) { _ = queue.list_after(rng.below(jobs)) }
+  var first_reads = 0
+  for _ in 0..rng.below(4) { first_reads += queue.list_after(rng.below(jobs)) }
   waste = queue.volume.wasted_reads("/q")
-  expect queue.list_after(-1) > 1000
+  expect first_reads + queue.list_after(-1) > 1000
   for _ in 0..2 {
     expect queue.list_after(-1) <= most_reads and queue.list_after(rng.below(jobs)) <= most_reads
     queue.set_live(rng.below(jobs), true)

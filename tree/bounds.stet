@@ -1,5 +1,5 @@
-// Remembers where the names of some busy folders start and end. A listing can then jump over the
-// dead names at the head of a queue, and a name above all the others needs no lookup.
+// Remembers where some busy folders have no live names. A listing can then jump over a stretch of
+// dead names, and a name above all the others needs no lookup.
 
 import ./keys { Key }
 
@@ -8,22 +8,71 @@ const slot_count = 256
 // A folder's top is worth finding once it has had this many more new names than others in its slot.
 const votes_needed = 64
 
-// Every name of the folder that's below `name` is dead.
-type Head { folder: u64 = 0, name: List<u8> = [] }
+// How many gaps the folders of one slot can have between them.
+const max_gaps = 16
+
+// Splitting a gap takes about as long as reading this many dead names.
+const split_cost = 8
+
+// Every name of the folder that's between `above` and `below` is dead.
+pub data Gap {
+  folder: u64,
+  above: List<u8>,
+  below: List<u8>,
+  // About how many dead names it has, which decides how long it's kept.
+  worth: Size = 0,
+  // How many more new names it's worth splitting for. After that, only its lower part is kept.
+  splits_left: Size = 0,
+}
+
+pub inline fn Gap.has(self, folder: u64, name: [u8]) -> Bool {
+  claim result == (@folder == folder and @above.less(name) and name.less(@below))
+
+  @folder == folder and keys.is_below(name, @below) and keys.is_below(@above, name)
+}
+
+// Starts again, with no names, at a live one.
+pub inline fn Gap.start_at(edit self, name: [u8]) {
+  @above.clear()
+  @above.extend(name)
+  @below.clear()
+  @worth = 0
+}
+
+pub inline fn Gap.end_at(edit self, name: [u8]) {
+  @below.clear()
+  @below.extend(name)
+}
 
 // If it's known, no entry of the folder, live or dead, has a name above `name`.
 type Top { folder: u64 = 0, is_known: Bool = false, votes: u8 = 0, name: List<u8> = [] }
 
 pub type Bounds {
-  heads: List<Head> = List.filled(slot_count, Head {}),
+  gaps: List<List<Gap>> = List.filled(slot_count, List<Gap>()),
   tops: List<Top> = List.filled(slot_count, Top {}),
 }
-  claim @heads.size == slot_count and @tops.size == slot_count
+  claim @gaps.size == slot_count and @tops.size == slot_count
 
 // Whether a listing would jump over this name.
 pub spec fn Bounds.skips(self, folder: u64, name: [u8]) -> Bool {
-  head = @heads[Int(folder % slot_count)]
-  head.folder == folder and name.less(head.name)
+  any_has(@gaps[Int(folder % slot_count)], folder, name)
+}
+
+spec fn any_has(gaps: [Gap], folder: u64, name: [u8]) -> Bool {
+  any gap in gaps {
+    gap.folder == folder and gap.above.less(name) and name.less(gap.below)
+  }
+}
+
+// Whether each of the gaps is inside one of the others.
+spec fn is_within(gaps: [Gap], wider: [Gap]) -> Bool {
+  every gap in gaps {
+    any each in wider {
+      each.folder == gap.folder
+        and not gap.above.less(each.above)
+        and not each.below.less(gap.below)
+    }
+  }
 }
 
 // Whether this name would be taken for unused, without a lookup.
@@ -47,29 +96,53 @@ pub fn Bounds.new() -> Bounds {
 
 inline fn slot_of(folder: u64) -> Int { Int(folder % slot_count) }
 
-// Returns a key below which the folder has nothing live.
-pub fn Bounds.head(self, folder: u64) -> List<u8>? {
-  claim if result is some(key) { key.size >= keys.id_size and keys.folder(key) == folder }
-  claim every name: List<u8> {
-    @skips(folder, name) == (result is some(key) and name.less(keys.name(key)))
+// Returns a key of the folder, such that every name after this one and below that key is dead.
+pub fn Bounds.gap_end(self, folder: u64, after: [u8]) -> List<u8>? {
+  claim if result is some(key) {
+    key.size >= keys.id_size
+      and keys.folder(key) == folder
+      and after.less(keys.name(key))
+      and every name: List<u8> {
+        if after.less(name) and name.less(keys.name(key)) { @skips(folder, name) }
+      }
   }
 
-  head = @heads[slot_of(folder)]
-  if head.folder == folder and not head.name.is_empty() { keys.of(folder, head.name) } else { none }
+  gap = try @gaps[slot_of(folder)].first_where(each => {
+    each.folder == folder
+      and keys.is_below(after, each.below)
+      and not keys.is_below(after, each.above)
+  })
+
+  keys.of(folder, gap.below)
 }
 
-// Notes that nothing is live below this key, in its folder.
-pub fn Bounds.set_head(edit self, key: [u8]) {
-  require key.size >= keys.id_size
+// Notes a gap, and joins it to any that it overlaps.
+pub fn Bounds.add_gap(edit self, gap: Gap) {
   claim every folder: u64 {
     every name: List<u8> {
-      if @hides(folder, name) and not (old self).hides(folder, name) {
-        folder == keys.folder(key) and name.less(keys.name(key))
-      }
+      if @hides(folder, name) and not (old self).hides(folder, name) { gap.has(folder, name) }
     }
   }
 
-  @heads[slot_of(keys.folder(key))] = Head { folder: keys.folder(key), name: keys.name(key) }
+  if not gap.above.less(gap.below) { return }
+  edit gaps = @gaps[slot_of(gap.folder)]
+  var joined = Gap { ..gap, splits_left: gap.worth / split_cost }
+  while gaps.find_where(each => each.overlaps(joined)) is some(i) {
+    known = gaps.remove(i)
+    joined.worth = max(joined.worth, known.worth)
+    joined.splits_left = max(joined.splits_left, known.splits_left)
+    if known.above.less(joined.above) { joined.above = take known.above }
+    if joined.below.less(known.below) { joined.below = take known.below }
+  }
+
+  gaps.push(joined)
+  drop_excess(edit gaps)
+}
+
+fn Gap.overlaps(self, other: Gap) -> Bool {
+  @folder == other.folder
+    and keys.is_below(other.above, @below)
+    and keys.is_below(@above, other.below)
 }
 
 // True only if the key's folder has no entry at or above it.
@@ -125,6 +198,39 @@ pub inline fn Bounds.note_live(edit self, key: Key) {
     if top.name.size == key.name.size { top.name.copy_from(key.name) } else { top.name = key.name }
   }
 
-  edit head = @heads[slot_of(key.folder)]
-  if head.folder == key.folder and keys.is_below(key.name, head.name) { head.name = key.name }
+  edit gaps = @gaps[slot_of(key.folder)]
+  if not gaps.is_empty() { split(edit gaps, key) }
+}
+
+// The upper part of a gap has no worth until a listing jumps over it. So if many names are put in
+// one gap, the parts between them are dropped first, and the two outer parts stay.
+fn split(edit gaps: List<Gap>, key: Key) {
+  claim not any_has(gaps, key.folder, key.name) and is_within(gaps, old gaps)
+
+  while gaps.find_where(gap => gap.has(key.folder, key.name)) is some(i) {
+    invariant is_within(gaps, old gaps)
+
+    below = replace(edit gaps[i].below, key.name.list())
+    if gaps[i].splits_left == 0 {
+      // The parts that no listing has used would only slow each new name.
+      gaps.retain(gap => gap.worth > 0)
+      continue
+    }
+
+    gaps[i].splits_left -= 1
+    upper = Gap { folder: key.folder, above: key.name, below, splits_left: gaps[i].splits_left }
+    gaps.insert(i + 1, upper)
+    drop_excess(edit gaps)
+  }
+}
+
+// Drops the first gap of least worth, if there are too many. The others lose as much, so one that
+// listings no longer use goes in the end, however large it was.
+fn drop_excess(edit gaps: List<Gap>) {
+  claim is_within(gaps, old gaps)
+
+  if gaps.size > max_gaps and gaps.find_min_by(gap => gap.worth) is some(least) {
+    dropped = gaps.remove(least)
+    for edit gap in gaps { gap.worth -= dropped.worth }
+  }
 }

@@ -543,6 +543,19 @@ pub fn Entries.next(edit self) -> Size? {
   at
 }
 
+// Drops the entries that are below a key.
+pub fn Entries.skip_to(edit self, key: [u8]) {
+  claim @bytes == old @bytes
+  claim every at: Size {
+    @has(at) == ((old self).has(at) and not key_at(@bytes, at).less(key))
+  }
+
+  in_sorted = records.count_below(@bytes, @sorted, key)
+  in_recent = records.count_below(@bytes, @recent, key)
+  proof shorter(@bytes, @sorted, @recent, in_sorted, in_recent)
+  (@sorted, @recent) = (@sorted[in_sorted..], @recent[in_recent..])
+}
+
 inline fn gone_at_start(bytes: [u8], offsets: [Size]) -> Size {
   claim result <= offsets.size and every i in 0..result { is_gone_at(bytes, offsets[i]) }
   claim result == offsets.size or not is_gone_at(bytes, offsets[result])

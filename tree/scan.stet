@@ -16,8 +16,6 @@ pub type Scan {
   // Ordered by their keys, and by age where those are equal.
   sources: List<Source> = [],
   runs_added: Size = 0,
-  // The runs' entries that `add` jumped over.
-  pub readonly skipped: Waste? = none,
   // The rest describe the entry that `next` moved to.
   pub readonly key: List<u8> = [],
   value: List<u8> = [],
@@ -74,24 +72,35 @@ pub fn Scan.new(changes: Buffer, range: Range) -> Scan {
 }
 
 // Includes a range of a run that's older than the buffer, and than each run that was added before.
-// It jumps over any entries below `start`, which have to be dead.
-pub fn Scan.add(edit self, edit store: Store, run: read Run, range: Range, start: [u8]) {
+pub fn Scan.add(edit self, edit store: Store, run: read Run, range: Range) {
   from run, range
   claim if succeeds and (old self).is_ordered() { @is_ordered() }
 
-  var cursor = run.cursor(edit store, range) else return
-  if cursor.key().less(start) {
-    var skipped = @skipped.take() else Waste { bytes: 0, range: Range { low: start, high: start } }
-    if cursor.key().less(skipped.range.low) { skipped.range.low = cursor.key() }
-    (bytes, has_more) = cursor.skip_to(edit store, start)
-    skipped.bytes += bytes
-    @skipped = skipped
-    if not has_more { return }
-  }
-
+  cursor = run.cursor(edit store, range) else return
   @sources.insert(0, Source { age: @runs_added, cursor })
   @runs_added += 1
   sift_first(edit @sources)
+}
+
+// Jumps over the entries that are below a key in its range, which have to be dead. Returns the
+// waste that reading them would have been, or none if no run had any.
+pub fn Scan.skip_to(edit self, edit store: Store, key: [u8]) -> Waste? {
+  claim if succeeds and (old self).is_ordered() { @is_ordered() }
+
+  if @buffered is some(at) and records.key(@later_buffered.bytes, at).less(key) {
+    @later_buffered.skip_to(key)
+    @buffered = @later_buffered.next()
+  }
+
+  if not @has_source_below(key) { return none }
+  var skipped = Waste { bytes: 0, range: Range { low: @sources[0].cursor.key(), high: key } }
+  while @has_source_below(key) {
+    (bytes, has_more) = @sources[0].cursor.skip_to(edit store, key)
+    skipped.bytes += bytes
+    if has_more { sift_first(edit @sources) } else { @sources.remove(0) }
+  }
+
+  skipped
 }
 
 pub fn Scan.gone_passed(self) -> Size { @later_buffered.gone_passed }

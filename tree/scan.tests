@@ -50,7 +50,7 @@ test "a scan gives each key's newest version once, in order" (
 
   changes.sort_folder(1)
   var scan = Scan.new(changes, range)
-  for older in runs { scan.add(edit store, older, range, range.low) }
+  for older in runs { scan.add(edit store, older, range) }
 
   for number in low..high {
     versions = layers.filter_map(layer => layer.get(key(number)).map(version => copy version))

@@ -6,7 +6,7 @@
 import cursor
 import leb128
 import ../device { block_size }
-import ./bounds { Bounds }
+import ./bounds { Bounds, Gap }
 import ./buffer { Buffer }
 import ./keys { FolderId, Key, Range }
 import ./merge { Merger }
@@ -25,8 +25,11 @@ const min_flush_blocks = 4
 // The name cache can grow to this many times the buffer's limit.
 const name_cache_ratio = 64
 
-// A folder's head is noted once a listing has passed this many dead names to reach it.
+// A gap is noted once a listing has passed or jumped over this many dead names in it.
 const min_jump = 16
+
+// A jump only knows its bytes, so it counts one name for this many.
+const bytes_per_name = 16
 
 const max_estimates = 256
 
@@ -201,6 +204,12 @@ simd fn Tree.search_runs(edit self, key: Key) -> Version? {
   none
 }
 
+// The name that a scan is at, or none if that's dead.
+spec fn live_name(entries: Scan) -> [u8]? {
+  (key, value) = (entries.entry().key, entries.entry().value)
+  if value is none or key.size < keys.id_size { none } else { key[keys.id_size..] }
+}
+
 // Visits the live entries of a folder whose names are above `after`, in order, until `visit`
 // returns false.
 pub fn Tree.each_live<E>(
@@ -209,36 +218,51 @@ pub fn Tree.each_live<E>(
   after: [u8],
   visit: fn([u8], [u8]) -> Bool fails E,
 ) {
-  // Only a listing from the folder's start moves its head, and only up to its first live name.
-  claim before Bounds.set_head(key: head) {
-    after.is_empty()
+  // A gap that it notes is in the part that it listed, and has none of the live names that it met.
+  claim before Bounds.add_gap(gap: noted) {
+    noted.folder == folder
+      and not noted.above.less(after)
       and every Scan.next(self: scan) returned moved {
-        not moved or scan.entry().value is none or scan.entry().key == head
+        if moved and live_name(scan) is some(name) {
+          not (noted.above.less(name) and name.less(noted.below))
+        }
       }
   }
 
+  // It only jumps to the end of a gap that it's in.
+  claim before Scan.skip_to(key: target) {
+    last Bounds.gap_end(folder: asked, after: name) returned some(end)
+      and end == target
+      and asked == folder
+      and ((Scan.next never called and name == after)
+        or (last Scan.next(self: reader) returned true and name == keys.name(reader.entry().key)))
+  }
+
   range = Range.in_folder(folder, after)
-  var unknown = copy range
-  if take @bounds.head(folder) is some(head) and range.low.less(head) { unknown.low = head }
-
-  // Dead entries that are jumped over count as waste too, so the folder's head still gets merged.
+  var jump = @bounds.gap_end(folder, after)
   @buffer.sort_folder(folder)
-  var entries = Scan.new(@buffer, unknown)
-  for each in @runs { entries.add(edit @store, each, range, unknown.low) }
-  var wasted = copy entries.skipped, is_at_head = after.is_empty(), dead_at_head = 0
-  var live_since_dead = 0, live_weight = 0
-  while entries.next(edit @store) {
-    invariant if is_at_head {
-      after.is_empty()
-        and every Scan.next(self: scan) returned moved { not moved or scan.entry().value is none }
+  var entries =
+    Scan.new(@buffer, if jump is some(end) { Range { ..range, low: end } } else { range })
+  for each in @runs { entries.add(edit @store, each, range) }
+  var gap = Gap { folder, above: after, below: [], worth: entries.gone_passed() }
+  var wasted: Waste? = none, live_since_dead = 0, live_weight = 0
+  loop {
+    invariant gap.folder == folder and not gap.above.less(after)
+    invariant every Scan.next(self: scan) returned moved {
+      if moved and live_name(scan) is some(name) { not gap.above.less(name) }
     }
 
-    if is_at_head {
-      if entries.value() is none { dead_at_head += 1 } else { is_at_head = false }
-      is_far = dead_at_head + entries.gone_passed() >= min_jump
-      if is_far and not is_at_head { @bounds.set_head(entries.key) }
+    // Dead entries that are jumped over count as waste too, so they still get merged.
+    if jump.take() is some(end) {
+      gap.end_at(keys.name(end))
+      if take entries.skip_to(edit @store, end) is some(skipped) {
+        gap.worth += skipped.bytes / bytes_per_name
+        live_weight = live_since_dead
+        if edit wasted is some(so_far) { so_far.join(skipped) } else { wasted = skipped }
+      }
     }
 
+    if not entries.next(edit @store) { break }
     if entries.value() is some(value) and (entries.dead_bytes > 0 or wasted is not none) {
       live_since_dead += page.weight(entries.key.size, value.size)
     }
@@ -252,10 +276,29 @@ pub fn Tree.each_live<E>(
       }
     }
 
-    if entries.value() is some(value) and not visit(entries.key, value) { break }
+    name = keys.name(entries.key)
+    value = entries.value() else {
+      gap.end_at(name)
+
+      // Looking for a known gap takes as long as reading a name, so it isn't done at each one.
+      if gap.worth % min_jump == 0 { jump = @bounds.gap_end(folder, name) }
+      gap.worth += 1
+      continue
+    }
+
+    if not keys.is_below(gap.above, name) or gap.has(folder, name) { panic("a scan went backward") }
+    if gap.worth >= min_jump {
+      // A gap ends at its last dead name, so that adding names above that doesn't split it. But a
+      // scan doesn't give those that died in the buffer.
+      if entries.gone_passed() > 0 { gap.end_at(name) }
+      @bounds.add_gap(gap)
+    }
+
+    gap.start_at(name)
+    if not visit(entries.key, value) { break }
   }
 
-  if dead_at_head >= min_jump and is_at_head { @bounds.set_head(entries.key) }
+  if gap.worth >= min_jump { @bounds.add_gap(gap) }
   gone_passed = entries.gone_passed()
   if gone_passed > 0 { @buffer.count_gone_passed(folder, gone_passed) }
   if take wasted is some(dead) { @record_listing(Stretch { dead, live_weight }) }
@@ -381,7 +424,7 @@ fn Stretch.candidate(self, runs: [Run]) -> Candidate {
 pub inline fn Tree.insert(edit self, key: Key, tag: u8, payload: [u8]) {
   require key.name.size <= keys.max_name_size, payload.size < page.max_value_size
 
-  // The buffer has it, and neither a folder's head nor its top hides it.
+  // The buffer has it, and neither a gap nor its folder's top hides it.
   claim @buffer.is_after_put(old @buffer, key, some([tag] + payload))
   claim not @bounds.hides(key.folder, key.name)
 

@@ -142,16 +142,21 @@ test "a disk that's kept at its capacity never runs out of blocks"
   expect tree.live_keys() == numbers(3 * count, 4 * count).map(key)
 }
 
-// The first few live keys of folder 0, and how many bytes that adds to its waste.
-fn Tree.list_head(edit self, after: [u8]) -> (List<List<u8>>, Int) {
+// The first few live keys of a folder, and how many bytes that adds to its waste.
+fn Tree.list_head(
+  edit self,
+  after: [u8],
+  folder: FolderId = 0,
+  limit: Size = 3,
+) -> (List<List<u8>>, Int) {
   var found = List<List<u8>>()
-  before = @waste.get(0)?.bytes else 0
-  @each_live(0, after, (key, _) => {
+  before = @waste.get(folder)?.bytes else 0
+  @each_live(folder, after, (key, _) => {
     found.push(key)
-    found.size < 3
+    found.size < limit
   })
 
-  (found, (@waste.get(0)?.bytes else 0) - before)
+  (found, (@waste.get(folder)?.bytes else 0) - before)
 }
 
 test "jumping over a folder's dead head changes neither a listing nor its waste" (seed: u16) {
@@ -178,6 +183,33 @@ test "jumping over a folder's dead head changes neither a listing nor its waste"
     tree.bounds = known
     expected = live.keys().sorted().filter(number => number.zero_pad(4) > after).first_items(3)
     expect jumped.0 == expected.map(key)
+  }
+}
+
+// Folders 1 and 257 share a slot of the bounds, and often have more gaps than it keeps.
+test "jumping over gaps anywhere in a folder changes neither a listing nor its waste" (seed: u32) {
+  set_time_limit(120s)
+  var tree = Tree.format(1 << 20), rng = random.new(seed), is_live = [[false; 1000]; 2]
+  for _ in 0..150 {
+    (side, start, kind) = (rng.below(2), rng.below(1000), rng.below(8))
+    folder = u64(1 + 256 * side)
+    end = min(start + rng.below([400, 3, 3, 3, 60, 60, 60, 200][kind]), 1000)
+    for number in start..end {
+      bytes = keys.of(folder, number.zero_pad(3))
+      if replace(edit is_live[side][number], kind < 4) == (kind < 4) { continue }
+      if kind < 4 { tree.insert(Key.of(bytes), 0, "") } else { tree.delete(Key.of(bytes), 1) }
+    }
+
+    if rng.below(6) == 0 { tree.sync() }
+    if rng.below(30) == 0 { _ = tree.tidy() }
+    (first, limit) = (rng.below(2) * rng.below(1000), 1 + rng.below([5, 1000][rng.below(2)]))
+    after = if first == 0 { "" } else { (first - 1).zero_pad(3) }
+    jumped = tree.list_head(after, folder, limit)
+    known = replace(edit tree.bounds, Bounds.new())
+    expect tree.list_head(after, folder, limit) == jumped
+    tree.bounds = known
+    expected = numbers(first, 1000).filter(number => is_live[side][number]).first_items(limit)
+    expect jumped.0 == expected.map(number => keys.of(folder, number.zero_pad(3)))
   }
 }
 
@@ -217,7 +249,7 @@ test "listings don't keep passing entries that died in the buffer" {
   for _ in 0..50 {
     _ = tree.list_head("")
     var entries =
-      tree.buffer.entries(Range { low: tree.bounds.head(0) else key(0), high: key(100) })
+      tree.buffer.entries(Range { low: tree.bounds.gap_end(0, "") else key(0), high: key(100) })
     while entries.next() is not none {}
     passed += entries.gone_passed
   }

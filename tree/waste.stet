@@ -22,6 +22,12 @@ pub fn Waste.add(edit self, key: [u8], bytes: Int) {
   }
 }
 
+pub fn Waste.join(edit self, other: Waste) {
+  @bytes += other.bytes
+  if other.range.low.less(@range.low) { @range.low = other.range.low }
+  if @range.high.less(other.range.high) { @range.high = other.range.high }
+}
+
 // In whole blocks, rounded up.
 pub fn Waste.reads(self) -> Int { @bytes.ceil_div(block_size) }
 
@@ -62,12 +68,7 @@ pub fn Ledger.record(edit self, take waste: Waste) {
   }
 
   folder = waste.folder()
-  if @forget(folder) is some(earlier) {
-    waste.bytes += earlier.bytes
-    if earlier.range.low.less(waste.range.low) { waste.range.low = earlier.range.low }
-    if waste.range.high.less(earlier.range.high) { waste.range.high = earlier.range.high }
-  }
-
+  if @forget(folder) is some(earlier) { waste.join(earlier) }
   _ = @ranking.put((waste.bytes, folder), ())
   @folders.put(folder, waste)
 }
