@@ -1,23 +1,23 @@
 # Notes
 
 ## Open questions
-- **Does rule 5 have to hold for large records and long names?** It doesn't today (README.md has the table). Even an empty marker file costs from 0.33 to 0.84 block writes if its name has 255 bytes and it outlives the buffer. With a 170-byte name and a 512-byte record, a file on a nearly full volume costs 4, which is worse than updating a block in place. Such entries pack badly, so every run has to be merged again and again for room. A lower capacity would take off that peak. Meeting the rule for all would take smaller limits on names and records, or keeping records outside the runs, which changes the disk's format.
-- **Should a volume with one damaged block still be readable?** Today the whole mount fails, and there's no repair. Skipping the block could bring deleted names back, so a salvage would have to be a call of its own.
-- **Do files have contents?** SPEC.md speaks only of names and file records. Here a file's record is up to 512 bytes that the caller chooses, such as an owner, a time, a small payload or the place where larger contents are kept.
-- **When does a change have to be on the disk?** SPEC.md doesn't say, and a write for each creation would break its cost rule. So a change is durable once `sync` returns, or earlier if the buffer fills.
+None.
 
 ## Rules that must always hold
 1. A listing gives each live name once, in order, and nothing else. That includes one that I've just put among long-deleted names.
 2. A name that I deleted never comes back, whatever is merged.
 3. A deletion marker stays while any older run holds that name.
 4. I can remove a folder exactly when it has no live entries.
-5. Creating a file costs a small fraction of a block write, on average.
+5. Creating a marker file, whose name and record come to about 100 bytes or less, costs a small fraction of a block write on average, if I sync in batches. README.md's table gives the cost of larger entries.
 6. The folder that wastes the most reads on dead entries is merged first.
 7. A power cut loses nothing that I synced, and leaves the volume as it was at some moment since. Neither it nor a device failure ever makes a formatted volume fail to mount.
 8. One bad block, or two side by side, never silently loses what I synced or brings back a name that I deleted. The mount gives all that was synced, or fails as `:damaged`.
 
 ## Other rules
 - A name is UTF-8 of at most 255 bytes, with no NUL, and isn't `.` or `..`. Names are compared and ordered by their bytes.
+- A file has no contents but its record.
+- A change is durable once `sync` returns, or earlier if the buffer fills or a merge is set off.
+- A mount that finds a damaged block among the runs fails as `:damaged`, and there's no salvage.
 - Every path starts at the root. Leading, trailing and repeated slashes make no difference.
 - A disk has from 16 to 2^32 blocks, and a volume can't be mounted on one whose size has changed.
 - A change is refused as `:full` exactly when it would take `usage().live_bytes` over the capacity. Dead entries don't count.
