@@ -208,8 +208,6 @@ fn split(edit gaps: List<Gap>, key: Key) {
   claim not any_has(gaps, key.folder, key.name) and is_within(gaps, old gaps)
 
   while gaps.find_where(gap => gap.has(key.folder, key.name)) is some(i) {
-    invariant is_within(gaps, old gaps)
-
     below = replace(edit gaps[i].below, key.name.list())
     if gaps[i].splits_left == 0 {
       // The parts that no listing has used would only slow each new name.

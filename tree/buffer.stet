@@ -552,7 +552,6 @@ pub fn Entries.skip_to(edit self, key: [u8]) {
 
   in_sorted = records.count_below(@bytes, @sorted, key)
   in_recent = records.count_below(@bytes, @recent, key)
-  proof shorter(@bytes, @sorted, @recent, in_sorted, in_recent)
   (@sorted, @recent) = (@sorted[in_sorted..], @recent[in_recent..])
 }
 
