@@ -107,6 +107,8 @@ pub fn Bounds.gap_end(self, folder: u64, after: [u8]) -> List<u8>? {
       }
   }
 
+  claim if @skips(folder, after) { result is not none }
+
   gap = try @gaps[slot_of(folder)].first_where(each => {
     each.folder == folder
       and keys.is_below(after, each.below)
