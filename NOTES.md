@@ -12,6 +12,9 @@ None.
 6. The folder that wastes the most reads on dead entries is merged first.
 7. A power cut loses nothing that I synced, and leaves the volume as it was at some moment since. Neither it nor a device failure ever makes a formatted volume fail to mount.
 8. One bad block, or two side by side, never silently loses what I synced or brings back a name that I deleted. The mount gives all that was synced, or fails as `:damaged`.
+9. Whatever fails, and whenever the power is cut, I see all of a group or none of it.
+10. A group that was refused or failed never shows, then or later, and hides nothing that was there.
+11. A group that lands leaves just what its steps would leave, one by one, given room.
 
 ## Other rules
 - A name is UTF-8 of at most 255 bytes, with no NUL, and isn't `.` or `..`. Names are compared and ordered by their bytes.
@@ -20,10 +23,15 @@ None.
 - A mount that finds a damaged block among the runs fails as `:damaged`, and there's no salvage.
 - Every path starts at the root. Leading, trailing and repeated slashes make no difference.
 - A disk has from 16 to 2^32 blocks, and a volume can't be mounted on one whose size has changed.
-- A change is refused as `:full` exactly when it would take `usage().live_bytes` over the capacity. Dead entries don't count.
+- A change is refused as `:full` exactly when it would take `usage().live_bytes` over the capacity. Dead entries don't count. A group's room is judged once, on its result, and only if no step is refused.
+- A group is refused at the first step that the single call would refuse, with that reason and the step's position from 0. `:full` has no position.
+- An empty or refused group writes no block, and leaves nothing more for a sync to write. A refused group's reads may count as waste, but it starts no folder's count again.
+- A group can have any number of steps, whatever the buffer's size. It becomes durable as one change does, in order with the changes around it.
+- Jobs done as groups write at most a tenth more blocks than the same single calls, and take at most three times as long, even when they're refused.
 - After a device failure, any call can be tried again. A `sync` that failed may or may not have saved its changes.
 - `find`, `list` and `mount` never write to the disk.
 - Reads are wasted by a listing or an emptiness check that passes dead entries in the runs, counted by their bytes, and by a lookup that ends at a marker in a run, counted as one block. Neither the block cache nor jumping over a stretch of dead names reduces the count. Counts start again at a mount.
 - Every 256th change looks at the 8 most wasteful folders, and picks the worst whose waste is at least four times the writes that its merge would take. It's merged once the allowance of one block per 64 changes covers it. `tidy` takes the worst of all, whatever it costs.
 - That merge covers a folder from the first dead entry that was read to the last, and its writes are estimated as if all of that were live. But if the folder's most wasteful listing since the last look wasted four times the writes of merging just its own stretch, changes merge that stretch instead. Either way, the folder's count starts again.
+- Each step of a group that lands counts as a change toward those merges, and any that it sets off come before the group. As with a single call, a group that then fails on the device may still have been counted.
 - A marker that's no longer needed may stay until a later merge.
