@@ -7,9 +7,11 @@
 pub module
 
 import ./device { DeviceError }
+import ./tree/draft { Change, Draft }
 import ./tree/keys { FolderId, Key }
 import ./tree/page
 import ./tree/paths { KnownFolders }
+import ./tree/records { Summary }
 import ./tree/store
 import ./tree/tree { Tree }
 
@@ -40,6 +42,18 @@ pub table Refusal  | reason: Str {
 
 Refusal is Shown {
   fn text(self) -> Text { @reason }
+}
+
+// One change in a group. Each does what the Volume's call of that name does.
+pub type Step = create_file(Text, List<u8>) | update_file(Text, List<u8>) | remove_file(Text)
+
+// `position` counts a group's steps from 0. It's none for `:full`, which is judged on the result.
+pub data GroupRefusal { position: Size?, refusal: Refusal }
+
+GroupRefusal is Shown {
+  fn text(self) -> Text {
+    if @position is some(at) { "step {at} was refused: {@refusal}" } else { @refusal.reason }
+  }
 }
 
 // What a name refers to. A file holds its record.
@@ -94,7 +108,7 @@ pub simd fn Volume.create_file(edit self, path: Str, record: [u8] = [])
     fails Refusal | DeviceError | VolumeError uses device.Device {
   claim before Tree.insert(key: new) { is_found_unused(new) }
 
-  if record.size > max_record_size { fail Refusal.record_too_large }
+  check_record(record)
   key = @unused_key(path)
   @add(key, file_tag, record)
 }
@@ -137,7 +151,7 @@ pub fn Volume.update_file(edit self, path: Str, record: [u8])
   // Turning a folder into a file would lose its entries.
   claim before Tree.delete(key: gone) { is_found_file(gone) }
 
-  if record.size > max_record_size { fail Refusal.record_too_large }
+  check_record(record)
   key = @key_of(path)
   size = @file_value_size(key)
   @replace(key, size, key, file_tag, record)
@@ -197,6 +211,45 @@ pub fn Volume.remove_folder(edit self, path: Str) fails Refusal | DeviceError | 
   @known_folders.forget(plain_spelling(path))
 }
 
+// Makes all of a group's changes, or none. Each step sees those before it, and room is only judged
+// on the result. The group becomes durable as one change does, so this isn't a sync.
+pub fn Volume.apply(edit self, steps: [Step]) fails GroupRefusal | DeviceError | VolumeError
+    uses device.Device {
+  if steps.is_empty() { return }
+  var draft = Draft.new()
+  for position, step in steps {
+    @draft_step(edit draft, step) catch Refusal(refusal) { fail GroupRefusal { position, refusal } }
+  }
+
+  @check_room(draft.growth) catch refusal { fail GroupRefusal { position: none, refusal } }
+  @tree.land(draft, steps.size)
+}
+
+// Checks a step as its single call would, but for room, and adds it to the draft.
+fn Volume.draft_step(edit self, edit draft: Draft, step: Step) {
+  from step
+
+  match step {
+    :create_file(path, record) => {
+      check_record(record)
+      key = @unused_key(path, draft)
+      draft.insert(key, file_tag, record)
+    }
+    :update_file(path, record) => {
+      check_record(record)
+      key = @key_of(path)
+      size = @file_value_size(key, draft)
+      draft.delete(key, size)
+      draft.insert(key, file_tag, record)
+    }
+    :remove_file(path) => {
+      key = @key_of(path)
+      size = @file_value_size(key, draft)
+      draft.delete(key, size)
+    }
+  }
+}
+
 // How many blocks' worth of dead entries have been read in a folder since it was last tidied.
 pub fn Volume.wasted_reads(edit self, path: Str) -> Int fails Refusal | DeviceError | VolumeError
     uses device.Device {
@@ -234,22 +287,46 @@ inline fn Volume.check_room(self, growth: Int) {
   if @tree.live_weight() + growth > @tree.capacity() { fail Refusal.full }
 }
 
-inline fn Volume.file_value_size(edit self, key: Key) -> Size {
-  summary = @tree.summary(key) else fail Refusal.not_found
+inline fn check_record(record: [u8]) {
+  if record.size > max_record_size { fail Refusal.record_too_large }
+}
+
+// The lookups from here on take a group's draft, if there is one, and see the tree through it.
+inline fn drafted(key: Key, draft: read Draft?) -> read Change? { (try draft).changes.get(key) }
+
+inline fn Volume.value_of(edit self, key: Key, draft: read Draft?) -> List<u8> {
+  value = if drafted(key, draft) is some(change) { copy change.value } else { @tree.get(key) }
+  value else fail Refusal.not_found
+}
+
+inline fn Volume.file_value_size(edit self, key: Key, draft: read Draft? = none) -> Size {
+  found = if drafted(key, draft) is some(change) {
+    change.value.map(value => Summary.of(value))
+  } else {
+    @tree.summary(key)
+  }
+
+  summary = found else fail Refusal.not_found
   if summary.tag != file_tag {
     // This tells a folder from damage.
-    _ = folder_in(@tree.get(key) else fail Refusal.not_found)
+    _ = folder_in(@value_of(key, draft))
     fail Refusal.is_a_folder
   }
 
   summary.size
 }
 
-inline fn Volume.unused_key(edit self, path: Str) -> Key {
+inline fn Volume.unused_key(edit self, path: Str, draft: read Draft? = none) -> Key {
   from path
 
   key = @key_of(path)
-  if @tree.has(key) { fail Refusal.exists }
+  is_used = if drafted(key, draft) is some(change) {
+    change.value is not none
+  } else {
+    @tree.has(key)
+  }
+
+  if is_used { fail Refusal.exists }
   key
 }
 

@@ -8,6 +8,7 @@ import leb128
 import ../device { block_size }
 import ./bounds { Bounds, Gap }
 import ./buffer { Buffer }
+import ./draft { Change, Draft }
 import ./keys { FolderId, Key, Range }
 import ./merge { Merger }
 import ./names { NameCache }
@@ -458,12 +459,46 @@ pub inline fn Tree.delete(edit self, key: Key, value_size: Size) {
       }
   }
 
-  // An entry that never left the buffer needs no marker, and so never costs a write.
-  unwritten = if @buffer.find(key) is some(at) and @stored(key) is none { some(at) } else { none }
+  unwritten = @find_unwritten(key)
   @totals.live_weight =
     Size.of(@totals.live_weight - page.weight(key.size(), value_size)) else fail VolumeError.damaged
   @names.forget(key.hash)
   if unwritten is some(at) { @buffer.remove(at) } else { @buffer.put_marker(key) }
+}
+
+// An entry that never left the buffer needs no marker, and so never costs a write. Returns the
+// offset of the key's record, if it's one of those.
+inline fn Tree.find_unwritten(edit self, key: Key) -> Size? {
+  if @buffer.find(key) is some(at) and @stored(key) is none { at } else { none }
+}
+
+// Makes all of a draft's changes, or fails and makes none. They count as `step_count` changes, and
+// reach the disk together. The caller keeps the live weight within the capacity.
+pub fn Tree.land(edit self, draft: Draft, step_count: Size) {
+  live_weight = Size.of(@totals.live_weight + draft.growth) else fail VolumeError.damaged
+  for _ in 0..step_count { @prepare_change() }
+  var needs_marker = List<Bool>()
+  for key, change in draft.changes {
+    needs_marker.push(change.was_live and change.value is none and @find_unwritten(key) is none)
+  }
+
+  // Nothing from here on can fail or flush.
+  @totals.live_weight = live_weight
+  for i in 0..draft.changes.size {
+    @put(draft.changes.key_at(i), draft.changes.value_at(i), needs_marker[i])
+  }
+}
+
+inline fn Tree.put(edit self, key: Key, change: Change, needs_marker: Bool) {
+  if change.was_live { @names.forget(key.hash) }
+  if change.value is some(value) {
+    @bounds.note_live(key)
+    @buffer.put_live(key, value[0], value[1..])
+  } else if needs_marker {
+    @buffer.put_marker(key)
+  } else if change.was_live and @buffer.find(key) is some(at) {
+    @buffer.remove(at)
+  }
 }
 
 // Makes every change durable.

@@ -1,0 +1,34 @@
+// The changes of a group, kept apart from the tree until the group is known to land. So a group
+// that doesn't land has nothing to undo.
+
+import ./keys { Key }
+import ./page
+
+// What a group leaves of a key. `was_live` says whether the tree has it.
+pub data Change { was_live: Bool, value: List<u8>? }
+
+// It borrows its keys' names from the group's steps.
+pub type Draft {
+  pub readonly changes: Map<Key, Change> = Map(),
+  // What it adds to the tree's live weight.
+  pub readonly growth: Int = 0,
+}
+
+pub fn Draft.new() -> Draft { Draft {} }
+
+// Adds a key that isn't live, whose value is the tag and then the payload.
+pub fn Draft.insert(edit self, key: Key, tag: u8, payload: [u8]) {
+  from key
+
+  @growth += page.weight(key.size(), 1 + payload.size)
+  @changes.get_or_insert(key, Change { was_live: false, value: none }).value =
+    concat([[tag], payload])
+}
+
+// Deletes a live key, given the size of its value.
+pub fn Draft.delete(edit self, key: Key, value_size: Size) {
+  from key
+
+  @growth -= page.weight(key.size(), value_size)
+  @changes.get_or_insert(key, Change { was_live: true, value: none }).value = none
+}
