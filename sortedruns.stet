@@ -45,7 +45,13 @@ Refusal is Shown {
 }
 
 // One change in a group. Each does what the Volume's call of that name does.
-pub type Step = create_file(Text, List<u8>) | update_file(Text, List<u8>) | remove_file(Text)
+pub type Step =
+  | create_file(Text, List<u8>)
+  | update_file(Text, List<u8>)
+  | remove_file(Text)
+  | create_folder(Text)
+  | remove_folder(Text)
+  | rename(Text, Text)
 
 // `position` counts a group's steps from 0. It's none for `:full`, which is judged on the result.
 pub data GroupRefusal { position: Size?, refusal: Refusal }
@@ -163,13 +169,9 @@ pub fn Volume.rename(edit self, from: Str, to: Str) fails Refusal | DeviceError 
   claim before Tree.insert(key: new) { is_found_unused(new) }
 
   key = @key_of(from)
-  value = @tree.get(key) else fail Refusal.not_found
+  value = @value_of(key)
   new_key = @unused_key(to)
-  if folder_in(value) is not none {
-    if names_in(to).starts_with(names_in(from)) { fail Refusal.into_itself }
-    @known_folders.clear()
-  }
-
+  if folder_in(value) is not none { @prepare_folder_move(from, to) }
   @replace(key, value.size, new_key, value[0], value[1..])
 }
 
@@ -200,7 +202,7 @@ pub fn Volume.remove_folder(edit self, path: Str) fails Refusal | DeviceError | 
   claim if succeeds { Tree.delete returned _ }
 
   key = @key_of(path)
-  value = @tree.get(key) else fail Refusal.not_found
+  value = @value_of(key)
   folder = folder_in(value) else fail Refusal.not_a_folder
   if @tree.has_live(folder) { fail Refusal.not_empty }
   @tree.forget_waste(folder)
@@ -216,7 +218,16 @@ pub fn Volume.remove_folder(edit self, path: Str) fails Refusal | DeviceError | 
 pub fn Volume.apply(edit self, steps: [Step]) fails GroupRefusal | DeviceError | VolumeError
     uses device.Device {
   if steps.is_empty() { return }
-  var draft = Draft.new()
+  @check_and_land(steps) catch failure {
+    @known_folders.forget_tentative()
+    fail failure
+  }
+
+  @known_folders.keep_tentative()
+}
+
+fn Volume.check_and_land(edit self, steps: [Step]) {
+  var draft = Draft.new(@tree.last_folder())
   for position, step in steps {
     @draft_step(edit draft, step) catch Refusal(refusal) { fail GroupRefusal { position, refusal } }
   }
@@ -237,15 +248,37 @@ fn Volume.draft_step(edit self, edit draft: Draft, step: Step) {
     }
     :update_file(path, record) => {
       check_record(record)
-      key = @key_of(path)
+      key = @key_of(path, draft)
       size = @file_value_size(key, draft)
       draft.delete(key, size)
       draft.insert(key, file_tag, record)
     }
     :remove_file(path) => {
-      key = @key_of(path)
+      key = @key_of(path, draft)
       size = @file_value_size(key, draft)
       draft.delete(key, size)
+    }
+    :create_folder(path) => {
+      key = @unused_key(path, draft)
+      id = draft.new_folder_id()
+      draft.insert(key, folder_tag, id.be_bytes())
+    }
+    :remove_folder(path) => {
+      key = @key_of(path, draft)
+      value = @value_of(key, draft)
+      folder = folder_in(value) else fail Refusal.not_a_folder
+      if @tree.has_live_after(folder, draft) { fail Refusal.not_empty }
+      draft.note_removed(folder)
+      draft.delete(key, value.size)
+      @known_folders.forget(plain_spelling(path))
+    }
+    :rename(from, to) => {
+      key = @key_of(from, draft)
+      value = @value_of(key, draft)
+      new_key = @unused_key(to, draft)
+      if folder_in(value) is not none { @prepare_folder_move(from, to) }
+      draft.delete(key, value.size)
+      draft.insert(new_key, value[0], value[1..])
     }
   }
 }
@@ -287,6 +320,11 @@ inline fn Volume.check_room(self, growth: Int) {
   if @tree.live_weight() + growth > @tree.capacity() { fail Refusal.full }
 }
 
+fn Volume.prepare_folder_move(edit self, from: Str, to: Str) {
+  if names_in(to).starts_with(names_in(from)) { fail Refusal.into_itself }
+  @known_folders.clear()
+}
+
 inline fn check_record(record: [u8]) {
   if record.size > max_record_size { fail Refusal.record_too_large }
 }
@@ -294,7 +332,7 @@ inline fn check_record(record: [u8]) {
 // The lookups from here on take a group's draft, if there is one, and see the tree through it.
 inline fn drafted(key: Key, draft: read Draft?) -> read Change? { (try draft).changes.get(key) }
 
-inline fn Volume.value_of(edit self, key: Key, draft: read Draft?) -> List<u8> {
+inline fn Volume.value_of(edit self, key: Key, draft: read Draft? = none) -> List<u8> {
   value = if drafted(key, draft) is some(change) { copy change.value } else { @tree.get(key) }
   value else fail Refusal.not_found
 }
@@ -319,7 +357,7 @@ inline fn Volume.file_value_size(edit self, key: Key, draft: read Draft? = none)
 inline fn Volume.unused_key(edit self, path: Str, draft: read Draft? = none) -> Key {
   from path
 
-  key = @key_of(path)
+  key = @key_of(path, draft)
   is_used = if drafted(key, draft) is some(change) {
     change.value is not none
   } else {
@@ -331,7 +369,7 @@ inline fn Volume.unused_key(edit self, path: Str, draft: read Draft? = none) -> 
 }
 
 // The key that a path's entry has, or would have.
-inline fn Volume.key_of(edit self, path: Str) -> Key {
+inline fn Volume.key_of(edit self, path: Str, draft: read Draft? = none) -> Key {
   from path
 
   // Most paths end in a good name, in a folder that's known.
@@ -343,7 +381,7 @@ inline fn Volume.key_of(edit self, path: Str) -> Key {
     }
   }
 
-  @key_of_any(path)
+  @key_of_any(path, draft)
 }
 
 // The name has no slash or NUL.
@@ -351,26 +389,28 @@ inline fn is_surely_good(name: [u8]) -> Bool {
   1 <= name.size <= max_name_size and (name.size > 2 or name[0] != '.')
 }
 
-fn Volume.key_of_any(edit self, path: Str) -> Key {
+fn Volume.key_of_any(edit self, path: Str, draft: read Draft?) -> Key {
   from path
 
   if names_root(path) { fail Refusal.is_root }
   (before, after) = path.trim_chars("/").cut_last('/')
   name = after else return entry_key(root_folder, before)
-  entry_key(@folder_id(before), name)
+  entry_key(@folder_id(before, draft), name)
 }
 
-fn Volume.folder_id(edit self, path: Str) -> FolderId {
+fn Volume.folder_id(edit self, path: Str, draft: read Draft? = none) -> FolderId {
   if @known_folders.get(path.trim_chars("/")) is some(known) { return known }
   spelling = plain_spelling(path)
   if @known_folders.get(spelling) is some(known) { return known }
-  var folder: FolderId = root_folder
+  var folder: FolderId = root_folder, is_tentative = false
   for name in names_in(path) {
-    value = @tree.get(entry_key(folder, name)) else fail Refusal.not_found
-    folder = folder_in(value) else fail Refusal.not_a_folder
+    key = entry_key(folder, name)
+    if drafted(key, draft) is not none { is_tentative = true }
+    folder = folder_in(@value_of(key, draft)) else fail Refusal.not_a_folder
   }
 
   @known_folders.add(spelling, folder)
+  if is_tentative { @known_folders.mark_tentative(spelling) }
   folder
 }
 

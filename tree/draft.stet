@@ -1,7 +1,7 @@
 // The changes of a group, kept apart from the tree until the group is known to land. So a group
 // that doesn't land has nothing to undo.
 
-import ./keys { Key }
+import ./keys { FolderId, Key }
 import ./page
 
 // What a group leaves of a key. `was_live` says whether the tree has it.
@@ -12,15 +12,31 @@ pub type Draft {
   pub readonly changes: Map<Key, Change> = Map(),
   // What it adds to the tree's live weight.
   pub readonly growth: Int = 0,
+  // What it adds to each folder's number of live entries.
+  counts: Map<u64, Int> = Map(),
+  // The highest id that a folder has had, in the tree or here.
+  pub readonly last_folder: Size,
+  pub readonly removed_folders: List<FolderId> = [],
 }
 
-pub fn Draft.new() -> Draft { Draft {} }
+pub fn Draft.new(last_folder: Size) -> Draft { Draft { last_folder } }
+
+pub fn Draft.new_folder_id(edit self) -> FolderId {
+  @last_folder += 1
+  u64(@last_folder)
+}
+
+pub fn Draft.note_removed(edit self, folder: FolderId) { @removed_folders.push(folder) }
+
+// How many more live entries a folder has than in the tree.
+pub fn Draft.added_to(self, folder: FolderId) -> Int { @counts.get(folder) else 0 }
 
 // Adds a key that isn't live, whose value is the tag and then the payload.
 pub fn Draft.insert(edit self, key: Key, tag: u8, payload: [u8]) {
   from key
 
   @growth += page.weight(key.size(), 1 + payload.size)
+  @counts.get_or_insert(key.folder, 0) += 1
   @changes.get_or_insert(key, Change { was_live: false, value: none }).value =
     concat([[tag], payload])
 }
@@ -30,5 +46,6 @@ pub fn Draft.delete(edit self, key: Key, value_size: Size) {
   from key
 
   @growth -= page.weight(key.size(), value_size)
+  @counts.get_or_insert(key.folder, 0) -= 1
   @changes.get_or_insert(key, Change { was_live: true, value: none }).value = none
 }

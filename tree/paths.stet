@@ -33,6 +33,8 @@ type Known { path: List<u8> = [], id: FolderId = 0 }
 pub type KnownFolders {
   groups: List<Group> = [tags.empty_group],
   slots: List<Known> = List.filled(group_size, Known {}),
+  // The paths that only hold if the group that's being checked lands.
+  tentative: List<List<u8>> = [],
 }
 
 pub fn KnownFolders.new() -> KnownFolders { KnownFolders {} }
@@ -66,6 +68,14 @@ pub fn KnownFolders.add(edit self, path: [u8], id: FolderId) {
   lane = @groups[index].find(tags.empty) else Int((hash >> 16) % group_size)
   @groups[index][lane] = tags.of(hash)
   @slots[index * group_size + lane] = Known { path, id }
+}
+
+pub fn KnownFolders.mark_tentative(edit self, path: [u8]) { @tentative.push(path) }
+
+pub fn KnownFolders.keep_tentative(edit self) { @tentative.clear() }
+
+pub fn KnownFolders.forget_tentative(edit self) {
+  while @tentative.pop() is some(path) { @forget(path) }
 }
 
 pub fn KnownFolders.forget(edit self, path: [u8]) {

@@ -87,6 +87,8 @@ pub fn Tree.live_weight(self) -> Size { @totals.live_weight }
 // While the live entries weigh no more than this, there's always room to merge all the runs.
 pub fn Tree.capacity(self) -> Int { run.capacity(@store.block_limit()) }
 
+pub fn Tree.last_folder(self) -> Size { @totals.last_folder }
+
 // Returns an id above 0 that no folder has had.
 pub fn Tree.new_folder_id(edit self) -> FolderId {
   @totals.last_folder += 1
@@ -322,6 +324,18 @@ pub fn Tree.has_live(edit self, folder: FolderId) -> Bool {
   found
 }
 
+// Whether a folder would have a live entry once a draft had landed.
+pub fn Tree.has_live_after(edit self, folder: FolderId, draft: Draft) -> Bool {
+  var count = draft.added_to(folder)
+  if count > 0 { return true }
+  @each_live(folder, "", (_, _) => {
+    count += 1
+    count <= 0
+  })
+
+  count > 0
+}
+
 pub fn Tree.wasted_reads(self, folder: FolderId) -> Int { @waste.get(folder)?.reads() else 0 }
 
 // A removed folder is never read again, so its dead entries can wait for an ordinary merge.
@@ -476,6 +490,7 @@ inline fn Tree.find_unwritten(edit self, key: Key) -> Size? {
 // reach the disk together. The caller keeps the live weight within the capacity.
 pub fn Tree.land(edit self, draft: Draft, step_count: Size) {
   live_weight = Size.of(@totals.live_weight + draft.growth) else fail VolumeError.damaged
+  for folder in draft.removed_folders { @forget_waste(folder) }
   for _ in 0..step_count { @prepare_change() }
   var needs_marker = List<Bool>()
   for key, change in draft.changes {
@@ -483,7 +498,7 @@ pub fn Tree.land(edit self, draft: Draft, step_count: Size) {
   }
 
   // Nothing from here on can fail or flush.
-  @totals.live_weight = live_weight
+  @totals = Totals { live_weight, last_folder: draft.last_folder }
   for i in 0..draft.changes.size {
     @put(draft.changes.key_at(i), draft.changes.value_at(i), needs_marker[i])
   }
