@@ -1,7 +1,8 @@
 // Groups of changes, which land whole or not at all.
 
-import sortedruns { GroupRefusal, Step, Volume }
-import ../device { Device }
+import random
+import sortedruns { Entry, GroupRefusal, Refusal, Step, Volume, VolumeError }
+import ../device { Device, DeviceError }
 import ../simulated { SimulatedDisk }
 
 with Device = SimulatedDisk.new(1024)
@@ -190,6 +191,150 @@ test "a group's room is judged once, on its result" with Device = SimulatedDisk.
   volume.sync()
   volume = Volume.mount()
   expect volume.names("/") == ["end"] + List.filled_by(32, i => "f{(i + 1).zero_pad(2)}") + ["g00"]
+}
+
+// Checks that the first few of three jobs are finished and the rest untouched, and returns how
+// many.
+fn Volume.finished_jobs(edit self) -> Int {
+  count = @list("/done").size
+  (done, waiting) = (["1", "2", "3"][..count], ["1", "2", "3"][count..])
+  expect @list("/done") == done.map(name => Entry { name, node: :file("out".bytes) })
+  expect @list("/todo") == waiting.map(name => Entry { name, node: :file("in".bytes) })
+  expect @names("/next") == done.flat_map(name => ["{name}.a", "{name}.b"])
+  count
+}
+
+// Calls 0 to 2 finish the jobs, and call 3 syncs.
+fn Volume.work(edit self, call: Int) {
+  if call < 3 { @apply(finish(call + 1)) } else { @sync() }
+}
+
+test "no device failure leaves a job half done, with a power cut or a second try" {
+  cut_seed: Int? = each(none, 0, 1, 2, 3, 4, 5, 6, 7)
+  var failed_calls = Set<Int>()
+  for good_calls in 0..100 {
+    Device.recover()
+    var volume = volume_with_jobs([1, 2, 3], 0)
+    volume.sync()
+    Device.fail_after(good_calls)
+    var failed: Int? = none
+    for call in 0..4 {
+      volume.work(call) catch DeviceError(_) {
+        failed = call
+        break
+      }
+    }
+
+    stopped_at = failed else break
+    _ = failed_calls.add(stopped_at)
+    if cut_seed is some(seed) {
+      Device.cut_power(seed)
+      volume = Volume.mount(0)
+      expect volume.finished_jobs() <= stopped_at
+    } else {
+      Device.recover()
+      expect volume.finished_jobs() == stopped_at
+      for call in stopped_at..4 { volume.work(call) }
+      volume = Volume.mount(0)
+      expect volume.finished_jobs() == 3
+    }
+  }
+
+  expect failed_calls.has_all(Set.of([1, 2, 3]))
+}
+
+// The steps are all checked in memory. Only then is the run read, to see if "/a" needs a marker.
+test "a group that meets a failure or damage at its last read leaves no trace" {
+  var volume = Volume.format()
+  volume.create_file("/a", "old")
+  volume.sync()
+  volume.update_file("/a", "new")
+  usage = volume.usage()
+  steps: List<Step> = [:create_folder("/f"), :create_file("/f/b", []), :remove_file("/a")]
+  if each(true, false) {
+    Device.fail_after(0)
+    expect volume.apply(steps) fails DeviceError { .. }
+    Device.recover()
+  } else {
+    for address in 0..1024 { Device.damage(address, 9) }
+    expect volume.apply(steps) fails VolumeError.damaged
+    for address in 0..1024 { Device.damage(address, 9) }
+  }
+
+  expect volume.usage() == usage and volume.find("/a") == :file("new".bytes)
+  expect volume.create_file("/f/b") fails :not_found
+  volume.sync()
+  expect volume.names("/") == ["a"]
+
+  volume.apply(steps)
+  expect volume.names("/") == ["f"] and volume.names("/f") == ["b"]
+}
+
+fn Volume.call(edit self, step: Step) {
+  match step {
+    :create_file(path, record) => @create_file(path, record)
+    :update_file(path, record) => @update_file(path, record)
+    :remove_file(path) => @remove_file(path)
+    :create_folder(path) => @create_folder(path)
+    :remove_folder(path) => @remove_folder(path)
+    :rename(from, to) => @rename(from, to)
+  }
+}
+
+fn Volume.everything(edit self, folder: Str = "") -> List<Entry> {
+  var found = List<Entry>()
+  for entry in @list(folder) {
+    path = "{folder}/{entry.name}"
+    found.push(Entry { ..entry, name: path })
+    if entry.node is :folder { found += @everything(path) }
+  }
+
+  found
+}
+
+fn odd_path(edit rng: random.Rng) -> Text {
+  odd_names: List<Text> = ["", ".", "..", "a\0", "n".repeat(255), "n".repeat(256)]
+  names = List.filled_by(rng.below(4), _ => {
+    if rng.below(8) == 0 { copy odd_names[rng.below(odd_names.size)] } else { "{rng.below(2)}" }
+  })
+
+  ["", "/", "//"][rng.below(3)] + names.join("/") + ["", "", "/"][rng.below(3)]
+}
+
+fn odd_step(edit rng: random.Rng) -> Step {
+  (path, record) = (odd_path(edit rng), List.filled([0, 1, 512, 513][rng.below(4)], u8(7)))
+  match rng.below(6) {
+    0 => :create_file(path, record)
+    1 => :update_file(path, record)
+    2 => :remove_file(path)
+    3 => :create_folder(path)
+    4 => :remove_folder(path)
+    else => :rename(path, odd_path(edit rng))
+  }
+}
+
+// Neither volume ever flushes, so they can share a disk. The group grows by each step that works.
+test "a step is refused just as its single call is, however odd its paths and record" (seed: u32) {
+  var rng = random.new(seed), single = Volume.format(), grouped = Volume.format()
+  var steps = List<Step>()
+  for _ in 0..300 {
+    step = odd_step(edit rng)
+    steps.push(step)
+    single.call(step) catch Refusal(refusal) {
+      grouped.apply(steps) catch GroupRefusal(found) {
+        expect found == GroupRefusal { position: steps.size - 1, refusal }
+        _ = steps.pop()
+        continue
+      }
+
+      panic("{step} wasn't refused")
+    }
+
+    if rng.below(8) == 0 {
+      grouped.apply(steps.take())
+      expect grouped.everything() == single.everything() and grouped.usage() == single.usage()
+    }
+  }
 }
 
 expect "{GroupRefusal { position: 2, refusal: :exists }}"

@@ -1,7 +1,7 @@
 // Runs random calls on a volume, and on a plain map of paths that's written from the spec's words.
 
 import random
-import sortedruns { Entry, Node, Refusal, Volume }
+import sortedruns { Entry, GroupRefusal, Node, Refusal, Step, Volume }
 import ../device { Device, DeviceError }
 import ../simulated { SimulatedDisk }
 
@@ -13,6 +13,7 @@ type Change =
   | remove_folder(Text)
   | update(Text, List<u8>)
   | rename(Text, Text)
+  | group(List<Change>)
   | sync
   | tidy
 
@@ -60,7 +61,7 @@ fn Model.check_folder(self, path: Str) fails Refusal {
 
 fn Model.node(self, path: Str) -> Node fails Refusal { @nodes.get(path) else fail :not_found }
 
-fn Model.apply(edit self, change: Change) fails Refusal {
+fn Model.apply(edit self, change: Change) fails Refusal | GroupRefusal {
   match change {
     :create(path, node) => {
       @check_folder(parent(path))
@@ -93,7 +94,32 @@ fn Model.apply(edit self, change: Change) fails Refusal {
       @take_room(live_bytes(to, node) - live_bytes(from, node))
       @nodes = Map.of_pairs(@nodes.map((path, each) => (moved(path, from, to), copy each)))
     }
+    :group(changes) => @apply_group(changes)
     :sync | :tidy => {}
+  }
+}
+
+const ample_room = 1 << 40
+
+fn Model.apply_group(edit self, changes: [Change]) fails GroupRefusal {
+  var after = Model { nodes: @nodes, room: @room + ample_room }
+  for position, change in changes {
+    after.apply(change) catch Refusal(refusal) { fail GroupRefusal { position, refusal } }
+  }
+
+  if after.room < ample_room { fail GroupRefusal { position: none, refusal: :full } }
+  (@nodes, @room) = (after.nodes, after.room - ample_room)
+}
+
+fn step_of(change: Change) -> Step {
+  match change {
+    :create(path, :file(record)) => :create_file(path, record)
+    :create(path, :folder) => :create_folder(path)
+    :remove_file(path) => :remove_file(path)
+    :remove_folder(path) => :remove_folder(path)
+    :update(path, record) => :update_file(path, record)
+    :rename(from, to) => :rename(from, to)
+    :group(_) | :sync | :tidy => panic("{change} isn't a step")
   }
 }
 
@@ -105,6 +131,7 @@ fn apply(edit volume: Volume, change: Change) {
     :remove_folder(path) => volume.remove_folder(path)
     :update(path, record) => volume.update_file(path, record)
     :rename(from, to) => volume.rename(from, to)
+    :group(changes) => volume.apply(changes.map(step_of))
     :sync => volume.sync()
     :tidy => _ = volume.tidy()
   }
@@ -112,9 +139,19 @@ fn apply(edit volume: Volume, change: Change) {
 
 // Makes a change in both, and expects the same answer. A device's failure leaves the model alone.
 fn apply_both(edit volume: Volume, edit model: Model, change: Change) {
-  apply(edit volume, change) catch Refusal(refusal) {
-    model.apply(change) catch reason {
-      expect refusal == reason
+  writes = Device.writes
+  {
+    apply(edit volume, change) catch Refusal(refusal) {
+      model.apply(change) catch Refusal(reason) {
+        expect refusal == reason
+        return
+      }
+
+      panic("{change} was wrongly refused: {refusal}")
+    }
+  } catch GroupRefusal { position, refusal } {
+    model.apply(change) catch GroupRefusal(expected) {
+      expect expected == GroupRefusal { position, refusal } and Device.writes == writes
       return
     }
 
@@ -149,6 +186,28 @@ fn random_change(edit rng: random.Rng) -> Change {
     22 => :sync
     else => :tidy
   }
+}
+
+// Few groups of random changes would land, so this leaves out most that would be refused.
+fn group_of(edit rng: random.Rng, model: Model, changes: [Change]) -> Change {
+  var after = Model { nodes: model.nodes, room: ample_room }, kept = List<Change>()
+  for change in changes {
+    if change is :sync | :tidy { continue }
+    after.apply(change) catch _ {
+      if rng.below(2 * changes.size) > 0 { continue }
+    }
+
+    kept.push(change)
+  }
+
+  if rng.below(4) == 0 { kept.push(:remove_file("/nope")) }
+  :group(kept)
+}
+
+fn random_change_or_group(edit rng: random.Rng, model: Model) -> Change {
+  if rng.below(2) == 0 { return random_change(edit rng) }
+  changes = List.filled_by(rng.below(40), _ => random_change(edit rng))
+  group_of(edit rng, model, changes)
 }
 
 fn read_tree(edit volume: Volume, folder: Str, edit model: Model) {
@@ -191,6 +250,17 @@ test "a failed call changes nothing, and a crash goes back no further than the l
   seed: u32,
 ) {
   set_time_limit(120s)
+  fail_and_crash(seed, has_groups: false)
+}
+
+// The smaller disk is often full.
+test "whatever fails, a volume shows all of a group or none of it" (seed: u32)
+    with Device = SimulatedDisk.new([16, 96][seed % 2]) {
+  set_time_limit(120s)
+  fail_and_crash(seed, has_groups: true)
+}
+
+fn fail_and_crash(seed: u32, has_groups: Bool) {
   var rng = random.new(seed)
   buffer_size = [0, 2000, 20_000][rng.below(3)]
   var volume = Volume.format(buffer_size), model = Model.new(volume)
@@ -198,7 +268,12 @@ test "a failed call changes nothing, and a crash goes back no further than the l
   for _ in 0..30 {
     Device.fail_after(rng.below(40))
     for _ in 0..20 {
-      change = random_change(edit rng)
+      change = if has_groups {
+        random_change_or_group(edit rng, model)
+      } else {
+        random_change(edit rng)
+      }
+
       apply_both(edit volume, edit model, change) catch DeviceError(_) { break }
       if change is :sync { since_sync.clear() }
       since_sync.push(model)
@@ -257,6 +332,7 @@ type Workload {
   rng: random.Rng,
   folders: List<Folder> = [],
   longest_burst: Size,
+  has_groups: Bool = false,
   // The state at the last sync, and the changes since.
   synced: Model,
   unsynced: List<Change> = [],
@@ -375,6 +451,43 @@ fn Workload.burst(edit self) {
   }
 }
 
+// One group makes several bursts of changes, and may empty, remove or swap the busy folders.
+fn Workload.group_burst(edit self) {
+  var changes = List<Change>()
+  for _ in 0..=@rng.below(4) {
+    position = @rng.below(@folders.size)
+    (folder, other) = (copy @folders[position], copy @folders[@rng.below(@folders.size)])
+    count = 1 + @rng.below([3, @longest_burst][@rng.below(2)])
+    paths = @model.list(folder.path).map(entry => "{folder.path}/{entry.name}")
+    changes.push(:create(folder.path, :folder))
+    match @rng.below(8) {
+      0 | 1 => {
+        @folders[position].appended += count
+        for number in folder.appended..folder.appended + count {
+          changes.push(:create(folder.file(number), :file(@record_for(folder))))
+        }
+      }
+      2 => for _ in 0..count {
+        changes.push(:create(@file_in(folder), :file(@record_for(folder))))
+      }
+      3 => for _ in 0..count { changes.push(:update(@file_in(folder), @record_for(folder))) }
+      4 => for path in paths.first_items(count) { changes.push(:remove_file(path)) }
+      5 => {
+        for path in paths { changes.push(:remove_file(path)) }
+        changes.push(:remove_folder(folder.path))
+      }
+      6 => for _ in 0..min(count, 4) { changes.push(:rename(@file_in(folder), @file_in(other))) }
+      else => changes += [
+        :rename(folder.path, "/aside"),
+        :rename(other.path, folder.path),
+        :rename("/aside", other.path),
+      ]
+    }
+  }
+
+  @apply(group_of(edit @rng, @model, changes))
+}
+
 // The volume has to come back as it was at the last sync, or after one of the changes since.
 fn Workload.cut_power(edit self) {
   Device.cut_power(@rng.below(1000))
@@ -393,6 +506,10 @@ fn Workload.cut_power(edit self) {
 fn Workload.run(edit self, bursts: Size) {
   for _ in 0..bursts {
     if @rng.below(6) == 0 { Device.fail_after(@rng.below(12)) }
+    if @has_groups {
+      @group_burst() catch DeviceError(_) {}
+    }
+
     @burst() catch DeviceError(_) {}
     Device.recover()
   }
@@ -415,6 +532,14 @@ test "a volume that keeps filling up refuses just what the map does" (seed: u32)
   set_time_limit(120s)
   var workload = Workload.new(seed, [0, 3000, 1 << 20][seed % 3], 60)
   workload.run(50)
+}
+
+test "groups agree with the map in busy folders, and on a volume that keeps filling up" (seed: u32)
+    with Device = SimulatedDisk.new([1024, 1024, 24][seed % 3]) {
+  set_time_limit(120s)
+  var workload = Workload.new(seed, [0, 1000, 8000, 1 << 20][seed % 4], 90)
+  workload.has_groups = true
+  workload.run(60)
 }
 
 // The runs grow to hundreds of pages, so a merge takes many windows, and the name cache overflows.
