@@ -92,6 +92,14 @@ pub inline fn Buffer.find(self, key: Key) -> Size? {
   if is_used and not records.is_gone(@packed.bytes, @offsets[slot]) { @offsets[slot] } else { none }
 }
 
+// Starts fetching the part of the table that a key's slot is probably in.
+pub inline fn Buffer.prefetch(self, key: Key) {
+  index = Int(key.hash.mul_high(u64(@groups.size)))
+  @groups.prefetch(index)
+  @offsets.prefetch(index * group_size)
+  @offsets.prefetch(index * group_size + group_size / 2)
+}
+
 // Returns the key's slot and true, or else a free slot for it and false.
 inline fn Buffer.slot_for(self, key: Key) -> (Size, Bool) {
   claim result.0 < @offsets.size and result.1 == tags.is_used(@groups, result.0)
@@ -239,16 +247,18 @@ fn Buffer.position_for(edit self, folder: u64) -> Size {
   position
 }
 
-inline fn Buffer.make_room(edit self) {
+// Makes room for a key, and for `more` after it. Growing in one step saves a large batch from being
+// copied at each doubling.
+pub inline fn Buffer.make_room(edit self, more: Size = 0) {
   claim every entry: Entry { @has(entry) == (old self).has(entry) }
 
-  if 8 * @used_slots >= 5 * @offsets.size or @packed.end > 2 * @weight + spare_garbage {
-    @rebuild()
+  if 8 * (@used_slots + more) >= 5 * @offsets.size or @packed.end > 2 * @weight + spare_garbage {
+    @rebuild(more)
   }
 }
 
-// Drops the records that are gone, and leaves the table room for as many keys again.
-fn Buffer.rebuild(edit self) {
+// Drops the records that are gone, and leaves the table room for as many keys again, and `more`.
+fn Buffer.rebuild(edit self, more: Size) {
   claim every entry: Entry { @has(entry) == (old self).has(entry) }
 
   var kept = @folders.flat_map(folder => folder.sorted + folder.recent + folder.added)
@@ -256,7 +266,7 @@ fn Buffer.rebuild(edit self) {
   drop_gone(@packed.bytes, edit kept)
   prove every at: Size { kept.has(at) == @is_current(at) }
   proof keys_differ(self)
-  @reset(max(@groups.size, groups_for(2 * kept.size)))
+  @reset(max(@groups.size, groups_for(2 * kept.size + more)))
   earlier = replace(edit @packed, Records {})
   for i, at in kept {
     invariant every entry: Entry {

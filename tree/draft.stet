@@ -47,5 +47,6 @@ pub fn Draft.delete(edit self, key: Key, value_size: Size) {
 
   @growth -= page.weight(key.size(), value_size)
   @counts.get_or_insert(key.folder, 0) -= 1
-  @changes.get_or_insert(key, Change { was_live: true, value: none }).value = none
+  edit change = @changes.get_or_insert(key, Change { was_live: true, value: none })
+  if change.was_live { change.value = none } else { @changes.swap_remove(key) }
 }

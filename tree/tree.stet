@@ -492,14 +492,18 @@ pub fn Tree.land(edit self, draft: Draft, step_count: Size) {
   live_weight = Size.of(@totals.live_weight + draft.growth) else fail VolumeError.damaged
   for folder in draft.removed_folders { @forget_waste(folder) }
   for _ in 0..step_count { @prepare_change() }
-  var needs_marker = List<Bool>()
+  var needs_marker = List<Bool>(), record_count: Size = 0
   for key, change in draft.changes {
-    needs_marker.push(change.was_live and change.value is none and @find_unwritten(key) is none)
+    is_marked = change.value is none and @find_unwritten(key) is none
+    needs_marker.push(is_marked)
+    record_count += Int(is_marked or change.value is not none)
   }
 
   // Nothing from here on can fail or flush.
   @totals = Totals { live_weight, last_folder: draft.last_folder }
+  @buffer.make_room(record_count)
   for i in 0..draft.changes.size {
+    if i + 16 < draft.changes.size { @buffer.prefetch(draft.changes.key_at(i + 16)) }
     @put(draft.changes.key_at(i), draft.changes.value_at(i), needs_marker[i])
   }
 }
@@ -511,7 +515,7 @@ inline fn Tree.put(edit self, key: Key, change: Change, needs_marker: Bool) {
     @buffer.put_live(key, value[0], value[1..])
   } else if needs_marker {
     @buffer.put_marker(key)
-  } else if change.was_live and @buffer.find(key) is some(at) {
+  } else if @buffer.find(key) is some(at) {
     @buffer.remove(at)
   }
 }
