@@ -2,7 +2,7 @@
 // if a listing is wrong, or a drain costs more than README.md says. Given a number of files, it
 // only checks the listings.
 
-import sortedruns { Volume }
+import sortedruns { Step, Volume }
 import sortedruns/device { Device }
 import sortedruns/simulated { SimulatedDisk }
 
@@ -38,8 +38,8 @@ fn Drain.queues(self) -> List<Queue> {
   @prefixes.char_list().map(prefix => Queue { prefix: "{prefix}", after: "{prefix}" })
 }
 
-// Lists each queue in turn, and removes the jobs that aren't stuck.
-fn Drain.run(self, edit volume: Volume, jobs: Int) {
+// Lists each queue in turn, and removes the jobs that aren't stuck, singly or as one group.
+fn Drain.run(self, edit volume: Volume, jobs: Int, is_grouped: Bool) {
   var queues = @queues(), kept: List<Text> = if @has_lock { [".lock"] } else { [] }
   spacing = jobs / (@stuck + 1) + 1
   while queues[0].next < jobs {
@@ -47,12 +47,20 @@ fn Drain.run(self, edit volume: Volume, jobs: Int) {
       listed = volume.list("/q", queue.after, batch_size).map(entry => entry.name)
       ahead = kept.filter(name => name > queue.after)
       if not listed.starts_with(ahead) { fail WrongListing { drain: self } }
+      var group = List<Step>()
       for name in listed[ahead.size..].first_items(jobs - queue.next) {
         if name != queue.job(queue.next) { fail WrongListing { drain: self } }
         queue.next += 1
-        if queue.next % spacing == 0 { kept.push(name) } else { volume.remove_file("/q/{name}") }
+        if queue.next % spacing == 0 {
+          kept.push(name)
+        } else if is_grouped {
+          group.push(:remove_file("/q/{name}"))
+        } else {
+          volume.remove_file("/q/{name}")
+        }
       }
 
+      if is_grouped { volume.apply(group) }
       if listed.size == ahead.size { fail WrongListing { drain: self } }
     }
   }
@@ -60,7 +68,7 @@ fn Drain.run(self, edit volume: Volume, jobs: Int) {
   if volume.list("/q").map(entry => entry.name) != kept { fail WrongListing { drain: self } }
 }
 
-fn measure(drain: Drain, files: Size) -> Cost {
+fn measure(drain: Drain, files: Size, is_grouped: Bool = false) -> Cost {
   var disk = SimulatedDisk.new(400_000)
   var volume = with Device = edit disk { Volume.format() }
   (queues, record) = (drain.queues(), "r".repeat(100))
@@ -76,8 +84,16 @@ fn measure(drain: Drain, files: Size) -> Cost {
   }
 
   (start, reads, writes) = (Clock.monotonic(), disk.reads, disk.writes)
-  with Device = edit disk { drain.run(edit volume, jobs) }
+  with Device = edit disk { drain.run(edit volume, jobs, is_grouped) }
   Cost { time: Clock.monotonic() - start, reads: disk.reads - reads, writes: disk.writes - writes }
+}
+
+fn Cost.print(self, title: Str) {
+  Console.print("{title.pad_end(13)} {@time.ms()} ms, {@reads} reads and {@writes} writes")
+}
+
+fn Cost.is_over_thrice(self, other: Cost) -> Bool {
+  @time > other.time * 3 or @reads > other.reads * 3
 }
 
 fn main() -> u8 {
@@ -86,13 +102,16 @@ fn main() -> u8 {
   var lone_queue: Cost? = none, is_worse = false
   for drain in Drain.all {
     cost = measure(drain, files)
-    Console.print(
-      "{drain.name.pad_end(13)} {cost.time.ms()} ms, {cost.reads} reads and {cost.writes} writes"
-    )
+    cost.print(drain.name)
     first = lone_queue else cost
     lone_queue = first
-    if cost.time > first.time * 3 or cost.reads > first.reads * 3 { is_worse = true }
+    if cost.is_over_thrice(first) { is_worse = true }
     if 10 * cost.writes > 11 * drain.writes { is_worse = true }
+    if drain == :after_lock {
+      grouped = measure(drain, files, is_grouped: true)
+      grouped.print("  by groups")
+      if grouped.is_over_thrice(cost) or 10 * grouped.writes > 11 * cost.writes { is_worse = true }
+    }
   }
 
   if files != usual_files or not is_worse { return 0 }

@@ -1,7 +1,7 @@
 // What storms of files cost the disk.
 
 import random
-import sortedruns { Volume }
+import sortedruns { GroupRefusal, Step, Volume }
 import ../device { Device, block_size }
 import ../simulated { SimulatedDisk }
 import ./helpers { OldRing }
@@ -60,7 +60,7 @@ test "a queue of files with records is tidied too, behind a name that stays" {
 }
 
 // The queues share a folder, so each has live names on both sides of its dead ones.
-fn drain_queues(seed: u32) {
+fn drain_queues(seed: u32, is_grouped: Bool = false) {
   var rng = random.new(seed), volume = Volume.format()
   (queues, batch, count) = (1 + rng.below(2), [50, 100, 500][rng.below(3)], 12_000)
   suffix = "s".repeat([0, 40, 240][rng.below(3)])
@@ -83,7 +83,11 @@ fn drain_queues(seed: u32) {
     before = volume.wasted_reads("/")
     entries = volume.list("/", "{turn % queues}", batch)
     expect entries.size == batch and volume.wasted_reads("/") - before <= allowed
-    for entry in entries { volume.remove_file(entry.name) }
+    if is_grouped {
+      volume.apply(entries.map(entry => Step.remove_file(entry.name)))
+    } else {
+      for entry in entries { volume.remove_file(entry.name) }
+    }
   }
 
   expect Device.writes - writes < count / 4
@@ -93,6 +97,34 @@ test "however queues are drained, a listing passes only the recently deleted" (s
     with Device = SimulatedDisk.new(8192) {
   set_time_limit(120s)
   drain_queues(seed)
+}
+
+test "a queue that's drained by groups is merged as it goes" (seed: u32)
+    with Device = SimulatedDisk.new(8192) {
+  set_time_limit(120s)
+  drain_queues(seed, is_grouped: true)
+}
+
+// The merge is due at the 512th change.
+test "each step of a group that lands counts as a change, and a refused group's don't" {
+  var volume = Volume.format()
+  for number in 0..100 { volume.create_file(queued(number), "r".repeat(100)) }
+  volume.sync()
+  volume = Volume.mount()
+  for number in 0..100 { volume.remove_file(queued(number)) }
+  for _ in 0..60 { _ = volume.list("/") }
+
+  churn = List.filled_by(411, i => if i % 2 == 0 {
+    Step.create_file("/a", [])
+  } else {
+    :remove_file("/a")
+  })
+
+  expect volume.apply(churn + churn) fails GroupRefusal { position: 411, refusal: :exists }
+  volume.apply(churn)
+  expect volume.wasted_reads("/") > 0
+  volume.apply([:remove_file("/a")])
+  expect volume.wasted_reads("/") == 0
 }
 
 test "large batches, or a second queue, don't put off a queue's merges"
