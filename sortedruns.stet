@@ -6,7 +6,7 @@
 
 pub module
 
-import ./device { DeviceError }
+import ./device { Device, DeviceError }
 import ./tree/draft { Change, Draft }
 import ./tree/keys { FolderId, Key }
 import ./tree/page
@@ -217,7 +217,8 @@ pub fn Volume.remove_folder(edit self, path: Str) fails Refusal | DeviceError | 
 // on the result. The group becomes durable as one change does, so this isn't a sync.
 pub fn Volume.apply(edit self, steps: [Step]) fails GroupRefusal | DeviceError | VolumeError
     uses device.Device {
-  if steps.is_empty() { return }
+  claim succeeds == Volume.check_and_land returned _
+
   @check_and_land(steps) catch failure {
     @known_folders.forget_tentative()
     fail failure
@@ -227,6 +228,43 @@ pub fn Volume.apply(edit self, steps: [Step]) fails GroupRefusal | DeviceError |
 }
 
 fn Volume.check_and_land(edit self, steps: [Step]) {
+  // All else that it does is to read, so the claims of `Tree.land` hold for the whole group.
+  claim never uses Device.write except [Tree.land]
+  claim before Tree.land(self: tree) { tree.has_same_entries(old @tree) and Tree.land never called }
+  claim if Tree.land never called { @tree.has_same_entries(old @tree) }
+
+  // An empty or refused group leaves nothing to write, now or later, and forgets no waste.
+  claim if steps.is_empty() { succeeds }
+  claim if steps.is_empty() or fails GroupRefusal { .. } {
+    Tree.land never called and Tree.forget_waste never called
+  }
+
+  // It stops at the first step that's refused, and only then judges the room.
+  claim if fails GroupRefusal { position: some(at), refusal } {
+    Volume.draft_step.calls.size == at + 1
+      and Volume.draft_step failed Refusal(refusal)
+      and refusal != :full
+  }
+
+  claim before Tree.land(self: tree, draft: landing, step_count: count) {
+    count == steps.size
+      and Volume.draft_step.calls.size == count
+      and Volume.draft_step never failed
+      and tree.live_weight() + landing.growth <= tree.capacity()
+  }
+
+  claim if fails GroupRefusal { position: none, refusal } {
+    refusal == :full
+      and Volume.draft_step.calls.size == steps.size
+      and Volume.draft_step never failed
+      and any Volume.check_room(growth: growth) failed _ {
+        @tree.live_weight() + growth > @tree.capacity()
+      }
+  }
+
+  claim succeeds == (steps.is_empty() or Tree.land returned _)
+
+  if steps.is_empty() { return }
   var draft = Draft.new(@tree.last_folder())
   for position, step in steps {
     @draft_step(edit draft, step) catch Refusal(refusal) { fail GroupRefusal { position, refusal } }
@@ -239,6 +277,15 @@ fn Volume.check_and_land(edit self, steps: [Step]) {
 // Checks a step as its single call would, but for room, and adds it to the draft.
 fn Volume.draft_step(edit self, edit draft: Draft, step: Step) {
   from step
+
+  // As in `remove_folder`, only a folder that has just been found empty goes.
+  claim before Draft.note_removed(folder: gone) {
+    last Tree.has_live_after(folder: gone) returned false
+  }
+
+  claim (fails Refusal.not_empty) == Tree.has_live_after returned true
+  claim if step is :remove_folder(_) and succeeds { Draft.note_removed called }
+  claim never fails Refusal.full
 
   match step {
     :create_file(path, record) => {

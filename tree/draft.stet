@@ -31,9 +31,27 @@ pub fn Draft.note_removed(edit self, folder: FolderId) { @removed_folders.push(f
 // How many more live entries a folder has than in the tree.
 pub fn Draft.added_to(self, folder: FolderId) -> Int { @counts.get(folder) else 0 }
 
+pub proof fn Draft.keys_differ(self, i: Size) {
+  require i < @changes.size
+  claim every j in 0..i {
+    (a, b) = (@changes.key_at(j), @changes.key_at(i))
+    a.folder != b.folder or a.name != b.name
+  } by {
+    map_row(@changes, i)
+    map_row(@changes, j)
+    keys.same_parts(@changes.key_at(j), @changes.key_at(i))
+  }
+}
+
 // Adds a key that isn't live, whose value is the tag and then the payload.
 pub fn Draft.insert(edit self, key: Key, tag: u8, payload: [u8]) {
   from key
+  claim @changes.get(key) is some(change)
+    and change.value == some([tag] + payload)
+    and change.was_live == ((old @changes).get(key)?.was_live else false)
+  claim every other: Key {
+    other == key or @changes.get(other) == (old @changes).get(other)
+  }
 
   @growth += page.weight(key.size(), 1 + payload.size)
   @counts.get_or_insert(key.folder, 0) += 1
@@ -44,6 +62,17 @@ pub fn Draft.insert(edit self, key: Key, tag: u8, payload: [u8]) {
 // Deletes a live key, given the size of its value.
 pub fn Draft.delete(edit self, key: Key, value_size: Size) {
   from key
+
+  // The key is only left out if the group had added it.
+  claim if (old @changes).get(key)?.was_live else true {
+    @changes.get(key) is some(change) and change.was_live and change.value is none
+  } else {
+    not @changes.has(key)
+  }
+
+  claim every other: Key {
+    other == key or @changes.get(other) == (old @changes).get(other)
+  }
 
   @growth -= page.weight(key.size(), value_size)
   @counts.get_or_insert(key.folder, 0) -= 1
