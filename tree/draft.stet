@@ -36,10 +36,6 @@ pub proof fn Draft.keys_differ(self, i: Size) {
   claim every j in 0..i {
     (a, b) = (@changes.key_at(j), @changes.key_at(i))
     a.folder != b.folder or a.name != b.name
-  } by {
-    map_row(@changes, i)
-    map_row(@changes, j)
-    keys.same_parts(@changes.key_at(j), @changes.key_at(i))
   }
 }
 

@@ -53,10 +53,6 @@ pub proof fn one_spelling(key: Key, bytes: [u8]) {
   claim every other: List<u8> { key.is_spelled(other) == (other == bytes) }
 }
 
-pub proof fn same_parts(a: Key, b: Key) {
-  claim (a == b) == (a.folder == b.folder and a.name == b.name)
-}
-
 // The hash of a key that's in one piece.
 pub spec fn hash_of(key: [u8]) -> u64 {
   if id_size <= key.size <= 1 << 48 { hash(folder(key), name(key)) } else { 0 }

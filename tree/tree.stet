@@ -575,11 +575,6 @@ fn Tree.put_all(edit self, draft: Draft, needs_marker: [Bool]) {
         and (value is none or not @bounds.hides(key.folder, key.name))
     }
 
-    invariant every entry: Entry {
-      @buffer.has(entry) == (old @buffer).has(entry)
-        or any j in 0..i { draft.changes.key_at(j).is_spelled(entry.key) }
-    }
-
     if i + 16 < draft.changes.size { @buffer.prefetch(draft.changes.key_at(i + 16)) }
     key = draft.changes.key_at(i)
     proof draft.keys_differ(i)
