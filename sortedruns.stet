@@ -1,8 +1,8 @@
 // A file system that keeps its names and file records in a log-structured merge tree, so that a
 // storm of short-lived files costs few block writes.
 //
-// Every call needs the volume's disk as its `device.Device`. Besides a Refusal, it can fail with a
-// DeviceError or a VolumeError. A call that fails changes no file or folder.
+// Every call needs the volume's disk as its `device.Device`. Besides a Refusal or a GroupRefusal,
+// it can fail with a DeviceError or a VolumeError. A call that fails changes no file or folder.
 
 pub module
 
@@ -240,6 +240,10 @@ fn Volume.check_and_land(edit self, steps: [Step]) {
   }
 
   // It stops at the first step that's refused, and only then judges the room.
+  claim before Volume.draft_step(step: next) {
+    Volume.draft_step never failed and steps.get(Volume.draft_step.calls.size) == next
+  }
+
   claim if fails GroupRefusal { position: some(at), refusal } {
     Volume.draft_step.calls.size == at + 1
       and Volume.draft_step failed Refusal(refusal)
@@ -250,6 +254,8 @@ fn Volume.check_and_land(edit self, steps: [Step]) {
     count == steps.size
       and Volume.draft_step.calls.size == count
       and Volume.draft_step never failed
+      and last Volume.draft_step(draft: whole) returned _
+      and identical(landing, whole)
       and tree.live_weight() + landing.growth <= tree.capacity()
   }
 
@@ -257,9 +263,8 @@ fn Volume.check_and_land(edit self, steps: [Step]) {
     refusal == :full
       and Volume.draft_step.calls.size == steps.size
       and Volume.draft_step never failed
-      and any Volume.check_room(growth: growth) failed _ {
-        @tree.live_weight() + growth > @tree.capacity()
-      }
+      and last Volume.draft_step(draft: whole) returned _
+      and @tree.live_weight() + whole.growth > @tree.capacity()
   }
 
   claim succeeds == (steps.is_empty() or Tree.land returned _)
