@@ -160,7 +160,7 @@ pub fn Volume.update_file(edit self, path: Str, record: [u8])
   check_record(record)
   key = @key_of(path)
   size = @file_value_size(key)
-  @replace(key, size, key, file_tag, record)
+  @rewrite(key, size, key, file_tag, record)
 }
 
 // Moves a file or a whole folder to a path that's unused. No crash leaves it at both or neither.
@@ -172,7 +172,19 @@ pub fn Volume.rename(edit self, from: Str, to: Str) fails Refusal | DeviceError 
   value = @value_of(key)
   new_key = @unused_key(to)
   if folder_in(value) is not none { @prepare_folder_move(from, to) }
-  @replace(key, value.size, new_key, value[0], value[1..])
+  @rewrite(key, value.size, new_key, value[0], value[1..])
+}
+
+// Moves a file or a whole folder, in place of any file or empty folder of its own kind that's at
+// `to`. No failure or crash leaves it half done. If the paths name one entry, it changes nothing.
+pub fn Volume.replace(edit self, from: Str, to: Str) fails Refusal | DeviceError | VolumeError
+    uses device.Device {
+  // It deletes two entries, and the tree could fail between them. A draft lands whole.
+  var draft = Draft.new(@tree.last_folder())
+  @draft_replace(edit draft, from, to)
+  if draft.changes.is_empty() { return }
+  @check_room(draft.growth)
+  @tree.land(draft, 1)
 }
 
 pub simd fn Volume.remove_file(edit self, path: Str) fails Refusal | DeviceError | VolumeError
@@ -307,8 +319,7 @@ fn Volume.draft_step(edit self, edit draft: Draft, step: Step) {
     }
     :remove_file(path) => {
       key = @key_of(path, draft)
-      size = @file_value_size(key, draft)
-      draft.delete(key, size)
+      @draft_remove_file(edit draft, key)
     }
     :create_folder(path) => {
       key = @unused_key(path, draft)
@@ -317,11 +328,7 @@ fn Volume.draft_step(edit self, edit draft: Draft, step: Step) {
     }
     :remove_folder(path) => {
       key = @key_of(path, draft)
-      value = @value_of(key, draft)
-      folder = folder_in(value) else fail Refusal.not_a_folder
-      if @tree.has_live_after(folder, draft) { fail Refusal.not_empty }
-      draft.note_removed(folder)
-      draft.delete(key, value.size)
+      @draft_remove_folder(edit draft, key)
       @known_folders.forget(plain_spelling(path))
     }
     :rename(from, to) => {
@@ -333,6 +340,43 @@ fn Volume.draft_step(edit self, edit draft: Draft, step: Step) {
       draft.insert(new_key, value[0], value[1..])
     }
   }
+}
+
+inline fn Volume.draft_remove_file(edit self, edit draft: Draft, key: Key) {
+  from key
+
+  size = @file_value_size(key, draft)
+  draft.delete(key, size)
+}
+
+inline fn Volume.draft_remove_folder(edit self, edit draft: Draft, key: Key) {
+  from key
+
+  value = @value_of(key, draft)
+  folder = folder_in(value) else fail Refusal.not_a_folder
+  if @tree.has_live_after(folder, draft) { fail Refusal.not_empty }
+  draft.note_removed(folder)
+  draft.delete(key, value.size)
+}
+
+fn Volume.draft_replace(edit self, edit draft: Draft, from: Str, to: Str) {
+  from from, to
+
+  key = @key_of(from, draft)
+  value = @value_of(key, draft)
+  new_key = @key_of(to, draft)
+  if new_key == key { return }
+
+  // Whatever is in the way has to pass the removal for the kind of entry that's moved.
+  if folder_in(value) is none {
+    @draft_remove_file(edit draft, new_key) catch Refusal.not_found {}
+  } else {
+    @prepare_folder_move(from, to)
+    @draft_remove_folder(edit draft, new_key) catch Refusal.not_found {}
+  }
+
+  draft.delete(key, value.size)
+  draft.insert(new_key, value[0], value[1..])
 }
 
 // How many blocks' worth of dead entries have been read in a folder since it was last tidied.
@@ -359,7 +403,7 @@ inline fn Volume.add(edit self, key: Key, tag: u8, payload: [u8]) {
   @tree.insert(key, tag, payload)
 }
 
-fn Volume.replace(edit self, key: Key, value_size: Size, new_key: Key, tag: u8, payload: [u8]) {
+fn Volume.rewrite(edit self, key: Key, value_size: Size, new_key: Key, tag: u8, payload: [u8]) {
   @check_room(page.weight(new_key.size(), 1 + payload.size) - page.weight(key.size(), value_size))
   @tree.prepare_change()
 

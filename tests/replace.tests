@@ -1,0 +1,140 @@
+// Moves that replace what's at their new path.
+
+import sortedruns { Entry, Volume }
+import ../device { Device }
+import ../simulated { SimulatedDisk }
+
+with Device = SimulatedDisk.new(512)
+
+fn Volume.names(edit self, path: Str) -> List<Text> { @list(path).map(entry => entry.name) }
+
+fn file(name: Str, record: Str) -> Entry { Entry { name, node: :file(record.bytes) } }
+
+test "a file replaces another, which a rename still refuses to do" {
+  var volume = Volume.format(each(0, 1 << 20))
+  volume.create_file("/state", "old")
+  if each(false, true) { volume.sync() }
+  volume.create_file("/state.tmp", "new")
+  if each(false, true) { volume.sync() }
+  expect volume.rename("/state.tmp", "/state") fails :exists
+  volume.replace("/state.tmp", "/state")
+  expect volume.list("/") == [file("state", "new")] and volume.usage().live_bytes == 23
+  expect volume.replace("/state.tmp", "/state") fails :not_found
+  expect volume.find("/state") == :file("new".bytes)
+
+  // Neither of the older entries is left to come back.
+  volume.remove_file("/state")
+  volume.sync()
+  volume = Volume.mount()
+  expect volume.list("/") == [] and volume.usage().live_bytes == 0
+}
+
+test "a replace onto an unused path is a rename, and its paths are checked in the same order" {
+  var volume = Volume.format()
+  volume.create_file("/a", "1")
+  volume.replace("/a", "/b")
+  volume.replace("/b", "//b/")
+  expect volume.replace("/b", "/x/y") fails :not_found
+  expect volume.replace("/a", "/a") fails :not_found
+  expect volume.replace("/b", "/") fails :is_root
+  expect volume.replace("/a", "/") fails :not_found
+  expect volume.replace("/", each("/", "/b", "/..")) fails :is_root
+  expect volume.replace("/b", "/..") fails :bad_name
+  expect volume.replace("/b", "/b/c") fails :not_a_folder
+  expect volume.list("/") == [file("b", "1")]
+}
+
+test "a replace of an entry by itself doesn't even flush a full buffer" {
+  var volume = Volume.format(0)
+  volume.create_folder("/d")
+  volume.create_file("/d/f", "1")
+  (usage, writes) = (volume.usage(), Device.writes)
+  volume.replace("/d", "d//")
+  volume.replace("d//f/", "/d/f")
+  expect volume.list("/d") == [file("f", "1")]
+  expect volume.usage() == usage and Device.writes == writes
+}
+
+test "a folder replaces an empty one, and its paths follow it" {
+  var volume = Volume.format()
+  volume.create_folder("/new")
+  volume.create_file("/new/x")
+  volume.create_folder("/cur")
+  if each(false, true) { volume.sync() }
+  expect volume.names("/new") == ["x"] and volume.names("/cur") == []
+  volume.replace("/new", "/cur")
+  expect volume.names("/") == ["cur"] and volume.names("/cur") == ["x"]
+  expect volume.usage().live_bytes == 42
+  expect volume.create_file("/new/y") fails :not_found
+  volume.create_file("/cur/y")
+  volume.sync()
+  volume = Volume.mount()
+  expect volume.names("/cur") == ["x", "y"]
+}
+
+test "an entry only replaces one of its own kind, and a folder can't go inside itself" {
+  var volume = Volume.format()
+  volume.create_file("/f")
+  volume.create_folder("/d")
+  expect volume.replace("/f", "/d") fails :is_a_folder
+  expect volume.replace("/d", "/f") fails :not_a_folder
+  expect volume.replace("/d", "/d/e") fails :into_itself
+  volume.create_file("/d/e")
+  expect volume.replace("/d", "/d/e") fails :into_itself
+  expect volume.replace(each("/f", "/d/e"), "/d") fails :is_a_folder
+  expect volume.names("/") == ["d", "f"] and volume.names("/d") == ["e"]
+}
+
+test "a folder is replaced exactly when it has no live entries, and its waste goes with it" {
+  var volume = Volume.format()
+  for folder in ["/new", "/cur", "/cur/inner"] { volume.create_folder(folder) }
+  expect volume.replace("/cur/inner", "/cur") fails :not_empty
+  for number in 0..100 { volume.create_file("/cur/{number}") }
+  volume.sync()
+  for number in 0..100 { volume.remove_file("/cur/{number}") }
+  expect volume.replace("/new", "/cur") fails :not_empty
+  expect volume.names("/cur") == ["inner"] and volume.wasted_reads("/cur") > 0
+
+  volume.remove_folder("/cur/inner")
+  volume.replace("/new", "/cur")
+  expect volume.usage().live_bytes == 26 and not volume.tidy()
+  expect volume.names("/") == ["cur"] and volume.names("/cur") == []
+}
+
+test "a full volume can still replace a file" with Device = SimulatedDisk.new(16) {
+  var volume = Volume.format(each(0, 1 << 20))
+  for number in 0..=32 {
+    volume.create_file("/f{number.zero_pad(2)}", "f".repeat(482))
+  }
+
+  volume.create_file("/end", "e".repeat(32))
+  expect volume.usage().capacity == 16_550 and volume.usage().live_bytes == 16_550
+  expect volume.replace("/end", "/ends") fails :full
+  volume.replace("/end", "/f00")
+  if each(false, true) {
+    volume.sync()
+    volume = Volume.mount()
+  }
+
+  expect volume.find("/f00") == :file("e".repeat(32).bytes) and volume.find("/end") is none
+  expect volume.usage().live_bytes == 16_050
+}
+
+// After a mount, the look at the 512th change is the first whose allowance covers this merge.
+test "a replace isn't a sync, and counts as one change toward merges" {
+  var volume = Volume.format()
+  volume.create_folder("/dead")
+  for number in 0..=512 { volume.create_file("/{number}") }
+  volume.create_file("/dead/lock")
+  volume.sync()
+  volume.remove_file("/dead/lock")
+  volume.sync()
+  volume = Volume.mount()
+  for _ in 0..100 { expect volume.find("/dead/lock") is none }
+
+  writes = Device.writes
+  for number in 0..511 { volume.replace("/{number}", "/{number + 1}") }
+  expect Device.writes == writes and volume.wasted_reads("/dead") == 100
+  volume.replace("/511", "/512")
+  expect volume.wasted_reads("/dead") == 0
+}
