@@ -52,6 +52,7 @@ pub type Step =
   | create_folder(Text)
   | remove_folder(Text)
   | rename(Text, Text)
+  | replace(Text, Text)
 
 // `position` counts a group's steps from 0. It's none for `:full`, which is judged on the result.
 pub data GroupRefusal { position: Size?, refusal: Refusal }
@@ -339,6 +340,7 @@ fn Volume.draft_step(edit self, edit draft: Draft, step: Step) {
       draft.delete(key, value.size)
       draft.insert(new_key, value[0], value[1..])
     }
+    :replace(from, to) => @draft_replace(edit draft, from, to)
   }
 }
 

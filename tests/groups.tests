@@ -278,6 +278,7 @@ fn Volume.call(edit self, step: Step) {
     :create_folder(path) => @create_folder(path)
     :remove_folder(path) => @remove_folder(path)
     :rename(from, to) => @rename(from, to)
+    :replace(from, to) => @replace(from, to)
   }
 }
 
@@ -303,13 +304,14 @@ fn odd_path(edit rng: random.Rng) -> Text {
 
 fn odd_step(edit rng: random.Rng) -> Step {
   (path, record) = (odd_path(edit rng), List.filled([0, 1, 512, 513][rng.below(4)], u8(7)))
-  match rng.below(6) {
+  match rng.below(7) {
     0 => :create_file(path, record)
     1 => :update_file(path, record)
     2 => :remove_file(path)
     3 => :create_folder(path)
     4 => :remove_folder(path)
-    else => :rename(path, odd_path(edit rng))
+    5 => :rename(path, odd_path(edit rng))
+    else => :replace(path, odd_path(edit rng))
   }
 }
 

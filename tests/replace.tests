@@ -1,6 +1,6 @@
 // Moves that replace what's at their new path.
 
-import sortedruns { Entry, Volume }
+import sortedruns { Entry, GroupRefusal, Step, Volume }
 import ../device { Device }
 import ../simulated { SimulatedDisk }
 
@@ -137,4 +137,52 @@ test "a replace isn't a sync, and counts as one change toward merges" {
   expect Device.writes == writes and volume.wasted_reads("/dead") == 100
   volume.replace("/511", "/512")
   expect volume.wasted_reads("/dead") == 0
+}
+
+test "a group publishes a file, and a refused one leaves the old file and writes nothing" {
+  var volume = Volume.format(each(0, 1 << 20))
+  volume.create_file("/state", "v1")
+  volume.sync()
+  steps: List<Step> = [:create_file("/t", "v2".bytes), :replace("/t", "/state"), :remove_file("/t")]
+  writes = Device.writes
+  expect volume.apply(steps) fails GroupRefusal { position: 2, refusal: :not_found }
+  volume.sync()
+  expect volume.find("/state") == :file("v1".bytes) and Device.writes == writes
+
+  volume.apply(steps[..2])
+  expect volume.list("/") == [file("state", "v2")]
+}
+
+test "a group replaces a folder that it has emptied, and a refused one leaves its path alone" {
+  var volume = Volume.format()
+  for folder in ["/new", "/cur"] { volume.create_folder(folder) }
+  volume.create_file("/new/a", "new")
+  volume.create_file("/cur/a", "old")
+  if each(false, true) { volume.sync() }
+  steps: List<Step> = [:remove_file("/cur/a"), :replace("/new", "/cur"), :create_file("/cur/b", [])]
+  expect volume.apply(steps[1..]) fails GroupRefusal { position: 0, refusal: :not_empty }
+  expect volume.apply([steps[0], steps[2], steps[1]]) fails GroupRefusal {
+    position: 2,
+    refusal: :not_empty,
+  }
+
+  expect volume.apply(steps + [:remove_folder("/new")]) fails GroupRefusal {
+    position: 3,
+    refusal: :not_found,
+  }
+
+  expect volume.list("/cur") == [file("a", "old")] and volume.list("/new") == [file("a", "new")]
+
+  volume.apply(steps)
+  expect volume.names("/") == ["cur"] and volume.list("/cur") == [file("a", "new"), file("b", "")]
+}
+
+test "a group whose only step replaces an entry by itself leaves nothing to sync" {
+  var volume = Volume.format()
+  volume.create_file("/a", "1")
+  volume.sync()
+  writes = Device.writes
+  volume.apply([:replace("/a", "a/")])
+  volume.sync()
+  expect volume.list("/") == [file("a", "1")] and Device.writes == writes
 }
