@@ -1,7 +1,7 @@
 // Moves that replace what's at their new path.
 
 import sortedruns { Entry, GroupRefusal, Step, Volume }
-import ../device { Device }
+import ../device { Device, DeviceError }
 import ../simulated { SimulatedDisk }
 
 with Device = SimulatedDisk.new(512)
@@ -185,4 +185,77 @@ test "a group whose only step replaces an entry by itself leaves nothing to sync
   volume.apply([:replace("/a", "a/")])
   volume.sync()
   expect volume.list("/") == [file("a", "1")] and Device.writes == writes
+}
+
+test "a power cut after any device call leaves the old file or the new one" {
+  seed = each(0..8)
+  (old_only, new_only) = ([file("state", "old")].list(), [file("state", "new")].list())
+  both = old_only + [file("state.tmp", "new")]
+  var seen = List<List<Entry>>()
+  for good_calls in 0..100 {
+    var volume = Volume.format(0), is_done = false
+    volume.create_file("/state", "old")
+    volume.sync()
+    Device.fail_after(good_calls)
+    {
+      volume.create_file("/state.tmp", "new")
+      volume.replace("/state.tmp", "/state")
+      volume.sync()
+      is_done = true
+    } catch DeviceError(_) {}
+
+    Device.cut_power(seed)
+    volume = Volume.mount(0)
+    found = volume.list("/")
+    expect found == new_only or (not is_done and (found == old_only or found == both))
+    seen.push_unique(found)
+    if is_done { break }
+  }
+
+  expect seen.size == 3
+}
+
+// Each name has a version in the buffer and one in a run, so deleting either may read the disk. The
+// files between the names put them in different pages.
+test "a replace that fails at any device call changes nothing, and can be tried again" {
+  (from, to) = each(("/a", "/z"), ("/z", "/a"))
+  (buffer_size, inner) = (each(0, 1 << 20), each("", "/inner"))
+  for good_calls in 0..100 {
+    var volume = Volume.format(buffer_size)
+    for number in 0..20 { volume.create_file("/m{number}", "r".repeat(512)) }
+    for path in [from, to] { volume.create_file(path, "stale") }
+    volume.sync()
+    for path in [from, to] { volume.remove_file(path) }
+    if inner == "" {
+      volume.create_file(to, "old")
+    } else {
+      for path in [from, to] { volume.create_folder(path) }
+    }
+
+    volume.create_file(from + inner, "new")
+    live_bytes = volume.usage().live_bytes
+    var has_failed = false
+    Device.fail_after(good_calls)
+    volume.replace(from, to) catch DeviceError(_) { has_failed = true }
+    Device.recover()
+    if has_failed {
+      expect volume.usage().live_bytes == live_bytes
+      if good_calls % 2 == 0 {
+        volume.sync()
+        volume = Volume.mount(buffer_size)
+      }
+
+      expect volume.find(from + inner) == :file("new".bytes)
+      expect if inner == "" { volume.find(to) == :file("old".bytes) } else { volume.list(to) == [] }
+      volume.replace(from, to)
+    }
+
+    expect volume.find(from) is none and volume.find(to + inner) == :file("new".bytes)
+    if not has_failed {
+      expect good_calls > 0
+      return
+    }
+  }
+
+  panic("the replace never succeeded")
 }
