@@ -13,6 +13,7 @@ type Change =
   | remove_folder(Text)
   | update(Text, List<u8>)
   | rename(Text, Text)
+  | replace(Text, Text)
   | group(List<Change>)
   | sync
   | tidy
@@ -94,6 +95,21 @@ fn Model.apply(edit self, change: Change) fails Refusal | GroupRefusal {
       @take_room(live_bytes(to, node) - live_bytes(from, node))
       @nodes = Map.of_pairs(@nodes.map((path, each) => (moved(path, from, to), copy each)))
     }
+    :replace(from, to) => {
+      @check_folder(parent(from))
+      node = copy @node(from)
+      @check_folder(parent(to))
+      if from == to { return }
+      if to.starts_with("{from}/") { fail :into_itself }
+      if @nodes.get(to) is some(replaced) {
+        if node is :file(_) and replaced is :folder { fail :is_a_folder }
+        if node is :folder and replaced is :file(_) { fail :not_a_folder }
+        if @nodes.any((other, _) => parent(other) == to) { fail :not_empty }
+        @remove(to)
+      }
+
+      @apply(:rename(from, to))
+    }
     :group(changes) => @apply_group(changes)
     :sync | :tidy => {}
   }
@@ -119,6 +135,7 @@ fn step_of(change: Change) -> Step {
     :remove_folder(path) => :remove_folder(path)
     :update(path, record) => :update_file(path, record)
     :rename(from, to) => :rename(from, to)
+    :replace(from, to) => :replace(from, to)
     :group(_) | :sync | :tidy => panic("{change} isn't a step")
   }
 }
@@ -131,6 +148,7 @@ fn apply(edit volume: Volume, change: Change) {
     :remove_folder(path) => volume.remove_folder(path)
     :update(path, record) => volume.update_file(path, record)
     :rename(from, to) => volume.rename(from, to)
+    :replace(from, to) => volume.replace(from, to)
     :group(changes) => volume.apply(changes.map(step_of))
     :sync => volume.sync()
     :tidy => _ = volume.tidy()
@@ -176,14 +194,16 @@ fn random_change(edit rng: random.Rng) -> Change {
   folder = folders[rng.below(folders.size)]
   path = random_path(edit rng)
   record = List.filled(rng.below(5) * 128, u8(rng.below(256)))
-  match rng.below(24) {
+  match rng.below(27) {
     0..=7 => :create(path, :file(record))
     8..=13 => :remove_file(path)
     14..=16 => :create(folder, :folder)
     17 | 18 => :remove_folder(folder)
     19 => :update(path, record)
     20 | 21 => :rename(path, random_path(edit rng))
-    22 => :sync
+    22 | 23 => :replace(path, random_path(edit rng))
+    24 => :replace(folder, folders[rng.below(folders.size)])
+    25 => :sync
     else => :tidy
   }
 }
@@ -307,6 +327,7 @@ type Burst =
   | thin_out
   | update
   | rename
+  | replace
   | look_up
   | page_through
   | remove_folder
@@ -412,6 +433,10 @@ fn Workload.burst(edit self) {
       other = copy @folders[@rng.below(@folders.size)]
       @apply(:rename(@file_in(folder), @file_in(other)))
     }
+    :replace => for _ in 0..min(count, 8) {
+      other = copy @folders[@rng.below(@folders.size)]
+      @apply(:replace(@file_in(folder), @file_in(other)))
+    }
     :look_up => for _ in 0..count {
       path = @file_in(folder)
       found = @volume.find(path)
@@ -451,7 +476,7 @@ fn Workload.burst(edit self) {
   }
 }
 
-// One group makes several bursts of changes, and may empty, remove or swap the busy folders.
+// One group makes several bursts of changes, and may empty, remove, replace or swap busy folders.
 fn Workload.group_burst(edit self) {
   var changes = List<Change>()
   for _ in 0..=@rng.below(4) {
@@ -460,7 +485,7 @@ fn Workload.group_burst(edit self) {
     count = 1 + @rng.below([3, @longest_burst][@rng.below(2)])
     paths = @model.list(folder.path).map(entry => "{folder.path}/{entry.name}")
     changes.push(:create(folder.path, :folder))
-    match @rng.below(8) {
+    match @rng.below(10) {
       0 | 1 => {
         @folders[position].appended += count
         for number in folder.appended..folder.appended + count {
@@ -477,6 +502,14 @@ fn Workload.group_burst(edit self) {
         changes.push(:remove_folder(folder.path))
       }
       6 => for _ in 0..min(count, 4) { changes.push(:rename(@file_in(folder), @file_in(other))) }
+      7 => for _ in 0..min(count, 8) {
+        changes.push(:create("/draft", :file(@record_for(folder))))
+        changes.push(:replace("/draft", @file_in(folder)))
+      }
+      8 => {
+        for path in paths { changes.push(:remove_file(path)) }
+        changes.push(:replace(other.path, folder.path))
+      }
       else => changes += [
         :rename(folder.path, "/aside"),
         :rename(other.path, folder.path),
