@@ -180,6 +180,24 @@ pub fn Volume.rename(edit self, from: Str, to: Str) fails Refusal | DeviceError 
 // `to`. No failure or crash leaves it half done. If the paths name one entry, it changes nothing.
 pub fn Volume.replace(edit self, from: Str, to: Str) fails Refusal | DeviceError | VolumeError
     uses device.Device {
+  // All else that it does is to read, so the claims of `Tree.land` hold for the whole replace.
+  claim never uses Device.write except [Tree.land]
+  claim if Tree.land never called { @tree.has_same_entries(old @tree) }
+  claim before Tree.land(self: tree, draft: landing, step_count: count) {
+    tree.has_same_entries(old @tree)
+      and Tree.land never called
+      and count == 1
+      and last Volume.draft_replace(from: moved, to: target, draft: whole) returned _
+      and (moved, target) == (from, to)
+      and identical(landing, whole)
+      and tree.live_weight() + landing.growth <= tree.capacity()
+  }
+
+  claim if fails Refusal(_) { Tree.land never called and Tree.forget_waste never called }
+  claim succeeds
+    == (Tree.land returned _
+      or (last Volume.draft_replace(draft: whole) returned _ and whole.changes.is_empty()))
+
   // It deletes two entries, and the tree could fail between them. A draft lands whole.
   var draft = Draft.new(@tree.last_folder())
   @draft_replace(edit draft, from, to)
@@ -363,6 +381,21 @@ inline fn Volume.draft_remove_folder(edit self, edit draft: Draft, key: Key) {
 
 fn Volume.draft_replace(edit self, edit draft: Draft, from: Str, to: Str) {
   from from, to
+
+  // What's moved is at its new key just as it was found, and no other entry changes.
+  claim if succeeds {
+    last Volume.key_of(path: to) returned new_key
+      and any Volume.key_of(path: path) returned key {
+        path == from
+          and if key == new_key {
+            identical(draft, old draft)
+          } else {
+            any Volume.value_of(key: asked) returned value {
+              asked == key and draft.is_after_move(old draft, key, new_key, value)
+            }
+          }
+      }
+  }
 
   key = @key_of(from, draft)
   value = @value_of(key, draft)

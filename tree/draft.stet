@@ -39,6 +39,20 @@ pub proof fn Draft.keys_differ(self, i: Size) {
   }
 }
 
+// The value has gone from one key and is at the other, and every other key is as it was.
+pub spec fn Draft.is_after_move(self, earlier: Draft, key: Key, new_key: Key, value: [u8]) -> Bool {
+  @changes.get(new_key) is some(moved)
+    and moved.value == some(value)
+    and (if @changes.get(key) is some(left) {
+      left.value is none
+    } else {
+      earlier.changes.get(key) is some(added) and not added.was_live
+    })
+    and every other: Key {
+      other == key or other == new_key or @changes.get(other) == earlier.changes.get(other)
+    }
+}
+
 // Adds a key that isn't live, whose value is the tag and then the payload.
 pub fn Draft.insert(edit self, key: Key, tag: u8, payload: [u8]) {
   from key
