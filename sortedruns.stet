@@ -397,6 +397,25 @@ fn Volume.draft_replace(edit self, edit draft: Draft, from: Str, to: Str) {
       }
   }
 
+  // It's no way round the check that a folder is empty, and a file never takes a folder's place.
+  claim before Draft.insert(key: new, tag: kind) {
+    if kind == file_tag {
+      Volume.file_value_size(key: new) returned _
+        or Volume.file_value_size(key: new) failed Refusal.not_found
+    } else {
+      Volume.value_of(key: new) failed Refusal.not_found
+        or (last Volume.value_of(key: new) returned replaced
+          and last Tree.has_live_after(folder: checked) returned false
+          and folder_in(replaced) returns some(id)
+          and id == checked)
+    }
+  }
+
+  claim (fails Refusal.not_empty) == Tree.has_live_after returned true
+
+  // Taking another entry's place frees room.
+  claim if succeeds and Draft.delete.calls.size == 2 { draft.growth < (old draft).growth }
+
   key = @key_of(from, draft)
   value = @value_of(key, draft)
   new_key = @key_of(to, draft)

@@ -63,6 +63,8 @@ pub fn Draft.insert(edit self, key: Key, tag: u8, payload: [u8]) {
     other == key or @changes.get(other) == (old @changes).get(other)
   }
 
+  claim @growth == old @growth + page.weight(key.size(), 1 + payload.size)
+
   @growth += page.weight(key.size(), 1 + payload.size)
   @counts.get_or_insert(key.folder, 0) += 1
   @changes.get_or_insert(key, Change { was_live: false, value: none }).value =
@@ -83,6 +85,8 @@ pub fn Draft.delete(edit self, key: Key, value_size: Size) {
   claim every other: Key {
     other == key or @changes.get(other) == (old @changes).get(other)
   }
+
+  claim @growth == old @growth - page.weight(key.size(), value_size)
 
   @growth -= page.weight(key.size(), value_size)
   @counts.get_or_insert(key.folder, 0) -= 1
