@@ -1,5 +1,5 @@
 // The changes of a group, kept apart from the tree until the group is known to land. So a group
-// that doesn't land has nothing to undo.
+// that doesn't land has nothing to undo. A single replace is drafted as a group of one step.
 
 import ./keys { FolderId, Key }
 import ./page
