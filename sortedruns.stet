@@ -411,10 +411,17 @@ fn Volume.draft_replace(edit self, edit draft: Draft, from: Str, to: Str) {
     }
   }
 
+  claim before Draft.note_removed(folder: gone) {
+    last Tree.has_live_after(folder: gone) returned false
+  }
+
   claim (fails Refusal.not_empty) == Tree.has_live_after returned true
+  claim never fails Refusal.full
 
   // Taking another entry's place frees room.
-  claim if succeeds and Draft.delete.calls.size == 2 { draft.growth < (old draft).growth }
+  claim if succeeds and (Volume.file_value_size returned _ or Tree.has_live_after returned false) {
+    draft.growth < (old draft).growth
+  }
 
   key = @key_of(from, draft)
   value = @value_of(key, draft)
