@@ -32,6 +32,7 @@
 - A replace onto a used path is never refused as `:full`.
 - A replace counts as one change toward merges. But a single call whose paths name the same entry isn't a change, so it isn't counted and writes no block.
 - After a device failure, any call can be tried again. A `sync` that failed may or may not have saved its changes.
+- A format that fails leaves the old volume with all that was synced, or the new, empty one. If I go on with the old volume, its syncs are durable, unless it finds that the new one has reached the disk. From then on, each sync, and each change that has to save, fails as `:not_formatted`.
 - `find`, `list` and `mount` never write to the disk.
 - Reads are wasted by a listing or an emptiness check that passes dead entries in the runs, counted by their bytes, and by a lookup that ends at a marker in a run, counted as one block. Neither the block cache nor jumping over a stretch of dead names reduces the count. Counts start again at a mount.
 - Every 256th change looks at the 8 most wasteful folders, and picks the worst whose waste is at least four times the writes that its merge would take. It's merged once the allowance of one block per 64 changes covers it. `tidy` takes the worst of all, whatever it costs.

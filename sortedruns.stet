@@ -2,7 +2,8 @@
 // storm of short-lived files costs few block writes.
 //
 // Every call needs the volume's disk as its `device.Device`. Besides a Refusal or a GroupRefusal,
-// it can fail with a DeviceError or a VolumeError. A call that fails changes no file or folder.
+// it can fail with a DeviceError or a VolumeError. A call that fails changes no file or folder,
+// except that a format may have taken effect.
 
 pub module
 
@@ -88,6 +89,9 @@ pub unique type Volume {
 
 // Makes an empty volume, in place of whatever the disk held. Changes wait in memory until they
 // take more than `buffer_size` bytes, so a larger buffer saves writes, but a crash can lose more.
+//
+// If it fails, the disk has the old volume or the new one. If it's the new one, the old Volume's
+// saves fail as `:not_formatted`, so mount or format again.
 pub fn Volume.format(buffer_size: Size = default_buffer_size) -> Volume
     fails DeviceError | VolumeError uses device.Device {
   Volume { tree: Tree.format(buffer_size) }

@@ -286,7 +286,7 @@ fn fail_and_crash(seed: u32, has_groups: Bool) {
   var volume = Volume.format(buffer_size), model = Model.new(volume)
   var since_sync: List<Model> = [model]
   for _ in 0..30 {
-    Device.fail_after(rng.below(40))
+    Device.fail_after(rng.below(50))
     for _ in 0..20 {
       change = if has_groups {
         random_change_or_group(edit rng, model)
@@ -538,7 +538,7 @@ fn Workload.cut_power(edit self) {
 // The device fails partway through some of the bursts, which mustn't leave a cache wrong.
 fn Workload.run(edit self, bursts: Size) {
   for _ in 0..bursts {
-    if @rng.below(6) == 0 { Device.fail_after(@rng.below(12)) }
+    if @rng.below(6) == 0 { Device.fail_after(@rng.below(16)) }
     if @has_groups {
       @group_burst() catch DeviceError(_) {}
     }

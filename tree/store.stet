@@ -57,6 +57,8 @@ type RootState =
   | found
   // A commit that failed may have left a newer one.
   | unsure
+  // A format has left a newer one, so no commit would be found.
+  | replaced
 
 pub type Store {
   root: Root,
@@ -81,7 +83,7 @@ pub fn Store.format(contents: [u8]) -> Store {
     space: Space.new(block_count - ring_size(block_count), 0),
   }
 
-  store.begin()
+  store.write_root(contents)
   store
 }
 
@@ -91,6 +93,12 @@ pub fn Store.format(contents: [u8]) -> Store {
 fn first_sequence(replaced: Root, block_count: Size) -> Size {
   commits = ring_size(block_count) / 2
   (replaced.sequence + max_ring_commits).round_up(commits) + Int(replaced.sequence % commits == 0)
+}
+
+// The slots that `first_sequence` can lead to.
+fn format_slots(block_count: Size) -> [Int; 4] {
+  half = ring_size(block_count) / 2
+  [0, 1, half, half + 1]
 }
 
 // Opens the last commit. The caller has to adopt every block that its contents lead to.
@@ -130,15 +138,33 @@ pub fn Store.read(edit self, ref: BlockRef) -> edit [u8] fails DeviceError | Vol
 
 // Starts a change, and drops any that wasn't committed. The last commit is durable afterward.
 pub fn Store.begin(edit self) {
+  @look_for_format()
   match @root_state {
     :secure => {}
     :found => @root.secure()
-    // The failed commit's blocks can be reused once its root is replaced.
-    :unsure => @write_root(@root.contents)
+    :unsure => {
+      // A format that failed may have kept the failed commit's root, and torn this one.
+      @root.secure()
+
+      // The failed commit's blocks can be reused once its root is replaced.
+      @write_root(@root.contents)
+    }
+    :replaced => fail VolumeError.not_formatted
   }
 
   @root_state = :secure
   @space.roll_back()
+}
+
+// A format that failed may still have written its root, and only the disk can say so.
+fn Store.look_for_format(edit self) {
+  var block = [u8(0); block_size]
+  for slot in format_slots(@root.block_count) {
+    Device.read(slot, edit block)
+    if decode_root(block) is some(root) and root.sequence > @root.sequence + 1 {
+      @root_state = :replaced
+    }
+  }
 }
 
 pub fn Store.write(edit self, block: [u8]) -> BlockRef {

@@ -103,10 +103,14 @@ test "a read that fails leaves no wrong block in the cache" with Device = Simula
 type History { store: Store, rng: random.Rng, since_sync: List<List<u8>>, sync_count: Int = 0 }
 
 // Tries a sync, with or without a change. Then the program may restart, with or without a cut.
-fn History.step(edit self, contents: [u8], sync: fn(edit Store, [u8]?) fails DeviceError) {
+fn History.step(
+  edit self,
+  contents: [u8],
+  sync: fn(edit Store, [u8]?) fails DeviceError | VolumeError,
+) {
   change: [u8]? = if @rng.below(4) > 0 { contents } else { none }
   if change is not none { @since_sync.push(contents) }
-  Device.fail_after(@rng.below(14))
+  Device.fail_after(@rng.below(21))
   _ = {
     sync(edit @store, change)
     @since_sync = [@store.contents().list()]
@@ -130,7 +134,7 @@ fn History.expect_synced_through_damage(self) {
   }
 }
 
-fn Store.sync(edit self, change: [u8]?) fails DeviceError {
+fn Store.sync(edit self, change: [u8]?) {
   @begin()
   if change is some(contents) {
     @commit(contents) catch Crowded(_) { panic("it has no blocks") }
