@@ -2,7 +2,7 @@
 
 import random
 import sortedruns { Entry, Volume, VolumeError }
-import ../device { Device, DeviceError }
+import ../device { Device, DeviceError, block_size }
 import ../simulated { SimulatedDisk }
 
 with Device = SimulatedDisk.new(1024)
@@ -73,6 +73,57 @@ test "a mount after a failed format finds the old volume or an empty one, whose 
   volume.sync()
   Device.cut_power(0)
   expect mounted_names() == "{found} b".trim()
+}
+
+// Only some bytes of one write land. It fails, and nothing more is written.
+type Tear { writes_before: Int, start: Size, end: Size, flipped: Size? = none }
+
+Tear is Device {
+  forward block_count, read, flush
+
+  fn write(edit self, address: Size, block: [u8]) fails DeviceError {
+    @writes_before -= 1
+    if @writes_before >= 0 { return Device.write(address, block) }
+    var held = [u8(0); block_size]
+    Device.read(address, edit held)
+    held[@start..@end].copy_from(block[@start..@end])
+    if @flipped is some(at) { held[at] ^= 0xff }
+    Device.write(address, held)
+    Device.flush()
+    fail DeviceError { reason: "the power went" }
+  }
+}
+
+// The disk is full of 0xff, or else the first tear spoils a byte too. No sync makes 6 writes.
+fn tear_twice(first: Tear, take second: Tear) {
+  is_used = each(true, false)
+  if is_used {
+    for address in 0..Device.block_count() { Device.write(address, [0xff; block_size]) }
+  }
+
+  var volume = volume_with_a()
+  if each(true, false) { volume.remove_file("/a") } else { volume.create_file("/x") }
+  with Device = Tear { ..first, flipped: if is_used { none } else { 4000 } } {
+    volume.sync() catch DeviceError(_) {}
+  }
+
+  volume = Volume.mount()
+  volume.sync()
+  synced = volume.names()
+  volume.create_file("/b")
+  with Device = take second {
+    volume.sync() catch DeviceError(_) {}
+  }
+
+  expect [synced, volume.names()].has(mounted_names())
+}
+
+test "two torn writes lose no sync, whichever of the syncs' writes they are"
+    with Device = SimulatedDisk.new(each(16, 1024)) {
+  tear_twice(
+    Tear { writes_before: each(0..6), start: 0, end: 512 },
+    Tear { writes_before: each(0..6), start: 512, end: block_size },
+  )
 }
 
 // A caller who carries on whatever fails. `allowed` is what a mount may find.
