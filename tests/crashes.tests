@@ -1,7 +1,6 @@
 // What was synced outlasts power cuts and failures, in formats as well as in syncs.
 
-import random
-import sortedruns { Entry, Volume, VolumeError }
+import sortedruns { Volume, VolumeError }
 import ../device { Device, DeviceError, block_size }
 import ../simulated { SimulatedDisk }
 
@@ -124,85 +123,4 @@ test "two torn writes lose no sync, whichever of the syncs' writes they are"
     Tear { writes_before: each(0..6), start: 0, end: 512 },
     Tear { writes_before: each(0..6), start: 512, end: block_size },
   )
-}
-
-// A caller who carries on whatever fails. `allowed` is what a mount may find.
-type History {
-  volume: Volume,
-  rng: random.Rng,
-  allowed: List<List<Entry>> = [[]],
-  // These two are since the volume was made or mounted.
-  has_failed_format: Bool = false,
-  has_stopped: Bool = false,
-}
-
-fn History.use(edit self, take volume: Volume) {
-  (@volume, @has_failed_format, @has_stopped) = (volume, false, false)
-}
-
-fn History.change(edit self, record: Str) {
-  path = "/{@rng.below(3)}"
-  if @volume.find(path) is none {
-    @volume.create_file(path, record)
-  } else {
-    @volume.remove_file(path)
-  }
-
-  @allowed.push(@volume.list("/"))
-}
-
-fn History.sync(edit self, good_calls: Size) {
-  entries = @volume.list("/")
-  Device.fail_after(good_calls)
-  @volume.sync() catch failure {
-    if failure is DeviceError(_) { return }
-    expect @has_failed_format
-    @has_stopped = true
-    return
-  }
-
-  expect not @has_stopped
-  @allowed = [entries]
-}
-
-fn History.format(edit self, good_calls: Size) {
-  Device.fail_after(good_calls)
-  volume = Volume.format() catch DeviceError(_) {
-    @allowed.push([])
-    @has_failed_format = true
-    return
-  }
-
-  @use(volume)
-  @allowed = [[]]
-}
-
-fn History.step(edit self, round: Int) {
-  good_calls = [@rng.below(12), @rng.below(30), 1000][@rng.below(3)]
-  if @rng.below(4) == 0 {
-    @format(format_calls() - 7 + good_calls)
-  } else {
-    if @rng.below(3) > 0 { @change("{round}") }
-    @sync(good_calls)
-  }
-
-  Device.recover()
-
-  // The program may restart, and the disk may lose power with or without that.
-  (is_cut, is_restarted) = (@rng.below(4) == 0, @rng.below(3) == 0)
-  if is_cut { Device.cut_power(@rng.below(1000)) }
-  var mounted = Volume.mount()
-  found = mounted.list("/")
-  expect @allowed.has(found)
-  if not is_restarted { return }
-  @use(mounted)
-  if is_cut { @allowed = [found] }
-}
-
-// On the smallest disks, each root overwrites one that's still recent.
-test "no series of syncs, formats, failures and cuts loses a sync" (seed: u32)
-    with Device = SimulatedDisk.new([16, 16, 100, 170][seed % 4]) {
-  set_time_limit(120s)
-  var history = History { volume: Volume.format(), rng: random.new(seed) }
-  for round in 0..100 { history.step(round) }
 }

@@ -1,0 +1,172 @@
+// Random series of syncs, formats, failures and power cuts, on a disk that's as rough as
+// device.stet allows.
+
+import random
+import sortedruns { Entry, Volume }
+import ../device { Device, DeviceError, block_size }
+
+with Device = RoughDisk.new(16, 0)
+
+// Any parts of a write may land, if it fails or the power is cut before it's flushed.
+shared type RoughDisk {
+  blocks: List<List<u8>>,
+  rng: random.Rng,
+  // Each write since the last flush, with what its block held before.
+  unflushed: List<(Size, List<u8>)> = [],
+  // The percentage of writes that fail. Flushes and reads fail less often.
+  fault_rate: Size = 0,
+}
+
+fn RoughDisk.new(block_count: Size, seed: Int) -> RoughDisk {
+  RoughDisk { blocks: List.filled(block_count, List.filled(block_size, 0)), rng: random.new(seed) }
+}
+
+fn RoughDisk.maybe_fail(edit self, rarity: Size) fails DeviceError {
+  if @rng.below(100 * rarity) < @fault_rate { fail DeviceError { reason: "a rough fault" } }
+}
+
+// A block tears at the end of a sector, and among the fields at the start of a root.
+const seams = [0, 4, 16, 512, block_size]
+
+fn RoughDisk.lose_parts(edit self, address: Size, before: [u8]) {
+  for i in 1..seams.size {
+    (start, end) = (seams[i - 1], seams[i])
+    if @rng.below(2) == 0 { @blocks[address][start..end].copy_from(before[start..end]) }
+  }
+}
+
+fn RoughDisk.cut_power(edit self) {
+  while @unflushed.pop() is some((address, before)) { @lose_parts(address, before) }
+}
+
+RoughDisk is Device {
+  fn block_count(self) -> Size { @blocks.size }
+
+  fn read(edit self, address: Size, edit into: [u8]) fails DeviceError {
+    @maybe_fail(20)
+    into.copy_from(@blocks[address])
+  }
+
+  fn write(edit self, address: Size, block: [u8]) fails DeviceError {
+    before = replace(edit @blocks[address], block.list())
+    @unflushed.push((address, before))
+    @maybe_fail(1) catch failure {
+      @lose_parts(address, before)
+      if @rng.below(2) == 0 { @blocks[address][[10, 4000][@rng.below(2)]] = 0xff }
+      fail failure
+    }
+  }
+
+  fn flush(edit self) fails DeviceError {
+    @maybe_fail(3)
+    @unflushed.clear()
+  }
+}
+
+fn ring_size() -> Size { 2 * max(Device.block_count() / 32, 2) }
+
+// What a disk held before it was formatted.
+type Past = zeros | ones | noise | spoiled_volume
+
+fn Past.fill_disk(self, edit rng: random.Rng) {
+  match self {
+    :zeros => {}
+    :ones => for edit block in Device.blocks { block.fill(0xff) }
+    :noise => for edit block in Device.blocks.first_items(ring_size()) {
+      for edit byte in block { byte = u8(rng.below(256)) }
+    }
+    :spoiled_volume => {
+      for _ in 0..2 { _ = Volume.format() }
+      var volume = Volume.mount()
+      for number in 0..ring_size() {
+        volume.create_file("/old-{number}")
+        volume.sync()
+      }
+
+      for edit block in Device.blocks { block[4000] = 0xff }
+    }
+  }
+}
+
+// A caller who carries on whatever fails. `allowed` is what a mount may find.
+type History {
+  volume: Volume,
+  rng: random.Rng,
+  allowed: List<List<Entry>> = [[]],
+  // These two are since the volume was made or mounted.
+  has_failed_format: Bool = false,
+  has_stopped: Bool = false,
+}
+
+fn History.use(edit self, take volume: Volume) {
+  (@volume, @has_failed_format, @has_stopped) = (volume, false, false)
+}
+
+fn History.change(edit self, record: Str) {
+  path = "/{@rng.below(3)}"
+  if @volume.find(path) is none {
+    @volume.create_file(path, record)
+  } else {
+    @volume.remove_file(path)
+  }
+
+  @allowed.push(@volume.list("/"))
+}
+
+fn History.sync(edit self, fault_rate: Size) {
+  entries = @volume.list("/")
+  Device.fault_rate = fault_rate
+  @volume.sync() catch failure {
+    if failure is DeviceError(_) { return }
+    expect @has_failed_format
+    @has_stopped = true
+    return
+  }
+
+  expect not @has_stopped
+  @allowed = [entries]
+}
+
+fn History.format(edit self, fault_rate: Size) {
+  Device.fault_rate = fault_rate
+  volume = Volume.format() catch DeviceError(_) {
+    @allowed.push([])
+    @has_failed_format = true
+    return
+  }
+
+  @use(volume)
+  @allowed = [[]]
+}
+
+fn History.step(edit self, round: Int) {
+  fault_rate = [0, 15, 40, 40][@rng.below(4)]
+  if @rng.below(4) == 0 {
+    @format(fault_rate)
+  } else {
+    if @rng.below(3) > 0 { @change("{round}") }
+    @sync(fault_rate)
+  }
+
+  Device.fault_rate = 0
+
+  // The program may restart, and the disk may lose power with or without that.
+  (is_cut, is_restarted) = (@rng.below(4) == 0, @rng.below(3) == 0)
+  if is_cut { Device.cut_power() }
+  var mounted = Volume.mount()
+  found = mounted.list("/")
+  expect @allowed.has(found)
+  if not is_restarted { return }
+  @use(mounted)
+  if is_cut { @allowed = [found] }
+}
+
+// On the smallest disks, each root overwrites one that's still recent.
+test "no series of syncs, formats, failures and cuts loses a sync" (seed: u32)
+    with Device = RoughDisk.new([16, 16, 100, 170][seed % 4], seed / 4) {
+  set_time_limit(120s)
+  var rng = random.new(seed)
+  Past.all[rng.below(Past.all.size)].fill_disk(edit rng)
+  var history = History { volume: Volume.format(), rng }
+  for round in 0..300 { history.step(round) }
+}
