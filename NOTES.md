@@ -10,7 +10,7 @@
 4. I can remove a folder exactly when it has no live entries.
 5. Creating a marker file, whose name and record come to about 100 bytes or less, costs a small fraction of a block write on average, if I sync in batches. README.md's table gives the cost of larger entries.
 6. The folder that wastes the most reads on dead entries is merged first.
-7. A power cut loses nothing that I synced, and leaves the volume as it was at some moment since. Neither it nor a device failure ever makes a formatted volume fail to mount.
+7. No power cut or device failure, earlier or later, loses what a sync saved, whatever the disk held before and whichever parts of a write land. A cut leaves the volume as it was at some moment since. No cut or failure makes a formatted volume fail to mount.
 8. One bad block, or two side by side, never silently loses what I synced or brings back a name that I deleted. The mount gives all that was synced, or fails as `:damaged`.
 9. Whatever fails, and whenever the power is cut, I see all of a group or none of it.
 10. A group that was refused or failed never shows, then or later, and hides nothing that was there.
@@ -33,6 +33,7 @@
 - A replace counts as one change toward merges. But a single call whose paths name the same entry isn't a change, so it isn't counted and writes no block.
 - After a device failure, any call can be tried again. A `sync` that failed may or may not have saved its changes.
 - A format that fails leaves the old volume with all that was synced, or the new, empty one. If I go on with the old volume, its syncs are durable, unless it finds that the new one has reached the disk. From then on, each sync, and each change that has to save, fails as `:not_formatted`.
+- Every sync reads four root slots, even with nothing to save. The first after a mount or a failure also wipes any that a write left torn, and mends the newest root. No other sync writes more than its changes take, unless one of those four slots has been damaged.
 - `find`, `list` and `mount` never write to the disk.
 - Reads are wasted by a listing or an emptiness check that passes dead entries in the runs, counted by their bytes, and by a lookup that ends at a marker in a run, counted as one block. Neither the block cache nor jumping over a stretch of dead names reduces the count. Counts start again at a mount.
 - Every 256th change looks at the 8 most wasteful folders, and picks the worst whose waste is at least four times the writes that its merge would take. It's merged once the allowance of one block per 64 changes covers it. `tidy` takes the worst of all, whatever it costs.

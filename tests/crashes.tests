@@ -1,8 +1,10 @@
 // What was synced outlasts power cuts and failures, in formats as well as in syncs.
 
+import random
 import sortedruns { Volume, VolumeError }
 import ../device { Device, DeviceError, block_size }
 import ../simulated { SimulatedDisk }
+import ./helpers { OldRing }
 
 with Device = SimulatedDisk.new(1024)
 
@@ -25,8 +27,8 @@ fn volume_with_a(earlier_syncs: Size = 0) -> Volume {
   volume
 }
 
-// A format reads every root slot, and then makes seven more calls.
-fn format_calls() -> Size { 2 * (Device.block_count() / 32).clamp(2, 512) + 7 }
+// A format reads every root slot, and then makes 11 more calls.
+fn format_calls() -> Size { 2 * (Device.block_count() / 32).clamp(2, 512) + 11 }
 
 fn fail_format(good_calls: Size) {
   Device.fail_after(good_calls)
@@ -93,8 +95,8 @@ Tear is Device {
   }
 }
 
-// The disk is full of 0xff, or else the first tear spoils a byte too. No sync makes 6 writes.
-fn tear_twice(first: Tear, take second: Tear) {
+// The disk is full of 0xff, or else the tear spoils a byte too.
+fn tear_a_first_sync(tear: Tear) {
   is_used = each(true, false)
   if is_used {
     for address in 0..Device.block_count() { Device.write(address, [0xff; block_size]) }
@@ -102,25 +104,60 @@ fn tear_twice(first: Tear, take second: Tear) {
 
   var volume = volume_with_a()
   if each(true, false) { volume.remove_file("/a") } else { volume.create_file("/x") }
-  with Device = Tear { ..first, flipped: if is_used { none } else { 4000 } } {
+  with Device = Tear { ..tear, flipped: if is_used { none } else { 4000 } } {
     volume.sync() catch DeviceError(_) {}
   }
+}
 
-  volume = Volume.mount()
+fn expect_sync_to_outlast(take tear: Tear) {
+  var volume = Volume.mount()
   volume.sync()
   synced = volume.names()
   volume.create_file("/b")
-  with Device = take second {
+  with Device = take tear {
     volume.sync() catch DeviceError(_) {}
   }
 
   expect [synced, volume.names()].has(mounted_names())
 }
 
+// Neither sync makes as many as 6 writes.
 test "two torn writes lose no sync, whichever of the syncs' writes they are"
     with Device = SimulatedDisk.new(each(16, 1024)) {
-  tear_twice(
-    Tear { writes_before: each(0..6), start: 0, end: 512 },
-    Tear { writes_before: each(0..6), start: 512, end: block_size },
-  )
+  tear_a_first_sync(Tear { writes_before: each(0..6), start: 0, end: 512 })
+  expect_sync_to_outlast(Tear { writes_before: each(0..6), start: 512, end: block_size })
+}
+
+test "a root that an older version left torn stays abandoned too"
+    with Device = SimulatedDisk.new(each(16, 100)) {
+  with Device = OldRing {} {
+    tear_a_first_sync(Tear { writes_before: each(0..4), start: 0, end: 512 })
+  }
+
+  expect_sync_to_outlast(Tear { writes_before: each(0..4), start: 512, end: block_size })
+}
+
+test "a used disk costs only a few more writes, in a format and in the first sync after a mount" {
+  var rng = random.new(0)
+  (is_noise, most_extra) = each((false, 0), (true, 4))
+  for address in 0..64 {
+    Device.write(address, List.filled_by(block_size, _ => {
+      if is_noise { u8(rng.below(256)) } else { 0xff }
+    }))
+  }
+
+  var writes = Device.writes, volume = Volume.format()
+  expect Device.writes - writes <= 2 + most_extra
+  for number in 0..40 {
+    if number % 10 == 5 {
+      (writes, volume) = (Device.writes, Volume.mount())
+      volume.sync()
+      expect Device.writes - writes <= most_extra
+    }
+
+    writes = Device.writes
+    volume.create_file("/{number}")
+    for _ in 0..2 { volume.sync() }
+    expect Device.writes - writes == 4
+  }
 }

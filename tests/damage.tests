@@ -101,15 +101,15 @@ fn Volume.swap_through_cut(edit self, calls: Size, seed: Int) {
   expect allowed.has(@names())
 }
 
-// No sync here makes as many as 18 calls.
+// No sync here makes as many as 20 calls.
 test "a volume mounts after a cut at any call of a sync, however many cuts came before" (seed: u16)
     with Device = SimulatedDisk.new([16, 100, 1024][seed % 3]) {
   set_time_limit(120s)
   var rng = random.new(seed)
   var volume = volume_with_a_and_b(rng.below(4), is_old: each(false, true))
-  for _ in 0..rng.below(4) { volume.swap_through_cut(rng.below(18), rng.below(1000)) }
-  volume.swap_through_cut(each(0..=18), rng.below(1000))
-  volume.swap_through_cut(18, rng.below(1000))
+  for _ in 0..rng.below(4) { volume.swap_through_cut(rng.below(20), rng.below(1000)) }
+  volume.swap_through_cut(each(0..=20), rng.below(1000))
+  volume.swap_through_cut(20, rng.below(1000))
   expect volume.names() == "b c"
 }
 

@@ -83,7 +83,7 @@ fn Past.fill_disk(self, edit rng: random.Rng) {
         volume.sync()
       }
 
-      for edit block in Device.blocks { block[4000] = 0xff }
+      for edit block in Device.blocks { block[[10, 4000][rng.below(2)]] = 0xff }
     }
   }
 }
@@ -93,14 +93,13 @@ type History {
   volume: Volume,
   rng: random.Rng,
   allowed: List<List<Entry>> = [[]],
-  // These two are since the volume was made or mounted.
+  // This is since the last sync or format that succeeded.
   has_failed_format: Bool = false,
+  // Whether this volume has refused to sync.
   has_stopped: Bool = false,
 }
 
-fn History.use(edit self, take volume: Volume) {
-  (@volume, @has_failed_format, @has_stopped) = (volume, false, false)
-}
+fn History.use(edit self, take volume: Volume) { (@volume, @has_stopped) = (volume, false) }
 
 fn History.change(edit self, record: Str) {
   path = "/{@rng.below(3)}"
@@ -124,7 +123,7 @@ fn History.sync(edit self, fault_rate: Size) {
   }
 
   expect not @has_stopped
-  @allowed = [entries]
+  (@allowed, @has_failed_format) = ([entries], false)
 }
 
 fn History.format(edit self, fault_rate: Size) {
@@ -136,7 +135,7 @@ fn History.format(edit self, fault_rate: Size) {
   }
 
   @use(volume)
-  @allowed = [[]]
+  (@allowed, @has_failed_format) = ([[]], false)
 }
 
 fn History.step(edit self, round: Int) {

@@ -5,6 +5,9 @@
 // side by side can't undo one. Older volumes have a root's two copies next to each other, so a root
 // is looked for in every slot.
 //
+// A torn write can leave part of a root, and a later one to that slot could supply the rest, since
+// all roots have the same magic and padding. So such a slot is wiped before it's used again.
+//
 //     root:  checksum (4 bytes), magic, then as varints the disk's size, the sequence number and
 //            the allocator's position, then the contents with their size, then zeros
 
@@ -63,6 +66,8 @@ type RootState =
 pub type Store {
   root: Root,
   root_state: RootState,
+  // The slots that had part of a root when the store was opened.
+  torn_slots: List<Int> = [],
   space: Space,
   cache: List<Cached> = List.filled(cache_size, Cached {}),
 }
@@ -72,7 +77,8 @@ pub fn Store.format(contents: [u8]) -> Store {
   require contents.size <= max_contents_size
 
   block_count = checked_block_count()
-  replaced = newest_root(block_count)
+  (replaced, torn_slots) = read_ring(block_count)
+  for slot in torn_slots + format_slots(block_count) { _ = wipe_if_torn(slot) }
 
   // If the format is cut short, the old store has to be left with its root.
   if replaced is some(root) and root.block_count == block_count { root.secure() }
@@ -104,11 +110,12 @@ fn format_slots(block_count: Size) -> [Int; 4] {
 // Opens the last commit. The caller has to adopt every block that its contents lead to.
 pub fn Store.open() -> Store {
   block_count = checked_block_count()
-  root = newest_root(block_count) else fail VolumeError.not_formatted
+  (newest, torn_slots) = read_ring(block_count)
+  root = newest else fail VolumeError.not_formatted
   if root.block_count != block_count { fail VolumeError.wrong_size }
   data_blocks = block_count - ring_size(block_count)
   if root.next_block > data_blocks { fail VolumeError.damaged }
-  Store { space: Space.new(data_blocks, root.next_block), root, root_state: :found }
+  Store { space: Space.new(data_blocks, root.next_block), root, root_state: :found, torn_slots }
 }
 
 pub fn Store.contents(self) -> [u8] { @root.contents }
@@ -139,29 +146,32 @@ pub fn Store.read(edit self, ref: BlockRef) -> edit [u8] fails DeviceError | Vol
 // Starts a change, and drops any that wasn't committed. The last commit is durable afterward.
 pub fn Store.begin(edit self) {
   @look_for_format()
-  match @root_state {
-    :secure => {}
-    :found => @root.secure()
-    :unsure => {
-      // A format that failed may have kept the failed commit's root, and torn this one.
-      @root.secure()
+  if @root_state == :replaced { fail VolumeError.not_formatted }
+  if @root_state != :secure { @repair_ring() }
 
-      // The failed commit's blocks can be reused once its root is replaced.
-      @write_root(@root.contents)
-    }
-    :replaced => fail VolumeError.not_formatted
-  }
-
+  // A failed commit's blocks can be reused once its root is replaced.
+  if @root_state == :unsure { @write_root(@root.contents) }
   @root_state = :secure
   @space.roll_back()
 }
 
-// A format that failed may still have written its root, and only the disk can say so.
+// Mends the root, and wipes the torn remains of any commit that didn't finish. Even a root that was
+// secure may need that, since a failed format can keep a failed commit's root and tear this one.
+fn Store.repair_ring(edit self) {
+  @root.secure()
+  next = Root { ..@root, sequence: @root.sequence + 1 }
+  for slot in @torn_slots + next.slots() {
+    // A torn write may have hidden a failed commit from the mount, and then been lost.
+    if wipe_if_torn(slot)?.sequence == next.sequence { @root_state = :unsure }
+  }
+
+  @torn_slots.clear()
+}
+
+// A format that failed may still have written its root, or part of it. Only the disk can say so.
 fn Store.look_for_format(edit self) {
-  var block = [u8(0); block_size]
   for slot in format_slots(@root.block_count) {
-    Device.read(slot, edit block)
-    if decode_root(block) is some(root) and root.sequence > @root.sequence + 1 {
+    if wipe_if_torn(slot) is some(root) and root.sequence > @root.sequence + 1 {
       @root_state = :replaced
     }
   }
@@ -230,13 +240,34 @@ fn Root.secure(self) {
   }
 
   Device.flush()
-  var block = List.filled(block_size, u8(0))
   for slot in @slots() {
-    Device.read(slot, edit block)
-    if decode_root(block) == self { continue }
+    if wipe_if_torn(slot) == self { continue }
     Device.write(slot, @encode())
     Device.flush()
   }
+}
+
+// Returns the root in a slot. If there's none, it leaves the slot blank.
+fn wipe_if_torn(slot: Size) -> Root? {
+  // It never overwrites a whole root.
+  claim before Device.write(address, _) { address == slot and last decode_root returned none }
+
+  var block = [u8(0); block_size]
+  Device.read(slot, edit block)
+  root = decode_root(block)
+  is_blank = block[1..] == block[..block_size - 1]
+  if root is not none or is_blank { return root }
+
+  // The checksum goes first, since a wipe that tears could supply a root's padding too.
+  if resembles_root(block) {
+    block.store_le32(0, 0)
+    Device.write(slot, block)
+    Device.flush()
+  }
+
+  Device.write(slot, [0; block_size])
+  Device.flush()
+  none
 }
 
 fn Store.data_start(self) -> Int { ring_size(@root.block_count) }
@@ -250,18 +281,25 @@ fn checked_block_count() -> Size {
   block_count
 }
 
+// Returns the newest root, and the slots that have part of one.
+//
 // A failed commit and its replacement have the same number. A root that's in one of its own slots
 // wins that tie, since `Root.secure` leaves the other slots as they are.
-fn newest_root(block_count: Size) -> Root? {
+fn read_ring(block_count: Size) -> (Root?, List<Int>) {
+  var torn_slots = List<Int>()
   var newest: Root? = none, best = (0, true), block = List.filled(block_size, u8(0))
   for slot in 0..ring_size(block_count) {
     Device.read(slot, edit block)
-    root = decode_root(block) else continue
+    root = decode_root(block) else {
+      if resembles_root(block) { torn_slots.push(slot) }
+      continue
+    }
+
     rank = (Int(root.sequence), root.slots().has(slot))
     if rank > best { (newest, best) = (root, rank) }
   }
 
-  newest
+  (newest, torn_slots)
 }
 
 fn Root.encode(self) -> List<u8> {
@@ -277,8 +315,22 @@ fn Root.encode(self) -> List<u8> {
 
 // Returns none for a slot that's unused, torn or damaged.
 fn decode_root(block: [u8]) -> Root? {
-  if block.load_le32(0) != crc.crc32c(0, block[4..]) { return none }
-  var input = cursor.new(try block[4..].strip_prefix(magic))
+  if has_magic(block) and block.load_le32(0) == crc.crc32c(0, block[4..]) {
+    decode_fields(block)
+  } else {
+    none
+  }
+}
+
+// This tells part of a root from the other data on a used disk, which is too costly to wipe.
+fn resembles_root(block: [u8]) -> Bool {
+  has_magic(block) or decode_fields(block)?.block_count == Device.block_count()
+}
+
+fn has_magic(block: [u8]) -> Bool { block[4..].starts_with(magic) }
+
+fn decode_fields(block: [u8]) -> Root? {
+  var input = cursor.new(block[4 + magic.size..])
   {
     Root {
       block_count: input.varint_size(),

@@ -90,6 +90,20 @@ test "a commit that's found after a restart is durable once the next change has 
   expect Store.open().contents() == "new".bytes
 }
 
+// The damage stands for torn writes that are lost after the store is opened.
+test "a failed commit that was hidden from the mount is replaced too" {
+  var store = Store.format("old")
+  Device.fail_after(3)
+  expect store.commit("new") fails DeviceError { .. }
+  Device.recover()
+  for slot in [0, 2] { Device.damage(slot, 20) }
+  store = Store.open()
+  for slot in [0, 2] { Device.damage(slot, 20) }
+  expect store.contents() == "old".bytes and Store.open().contents() == "new".bytes
+  store.begin()
+  expect Store.open().contents() == "old".bytes
+}
+
 test "a read that fails leaves no wrong block in the cache" with Device = SimulatedDisk.new(1024) {
   var store = Store.format("")
   refs = List.filled_by(cache_size + 1, i => store.write(filled(u8(i % 7))))
@@ -110,7 +124,7 @@ fn History.step(
 ) {
   change: [u8]? = if @rng.below(4) > 0 { contents } else { none }
   if change is not none { @since_sync.push(contents) }
-  Device.fail_after(@rng.below(21))
+  Device.fail_after(@rng.below(23))
   _ = {
     sync(edit @store, change)
     @since_sync = [@store.contents().list()]
@@ -203,7 +217,7 @@ test "a format that's cut short leaves an older version's store, or the new one"
     with Device = SimulatedDisk.new(block_count_for(seed)) {
   var history = old_history(seed)
   history.since_sync.push("formatted")
-  Device.fail_after(history.store.data_start() + history.rng.below(12))
+  Device.fail_after(history.store.data_start() + history.rng.below(16))
   _ = Store.format("formatted") catch DeviceError(_) { history.store }
   Device.cut_power(history.rng.below(1000))
   history.expect_synced()
