@@ -91,3 +91,22 @@ test "wherever eight stretches of dead names lie, only one listing has to read t
   expect queue.list_after(-1) <= most_reads
   expect queue.volume.wasted_reads("/q") - waste > 4 * 1700
 }
+
+// The mount empties the allowance for merges, so the dead names stay.
+test "a queue's dead names aren't read again as another queue's jobs come and go below them" {
+  var queue = Queue.new(1 << 20), after = ".a"
+  for number in 0..jobs - 1 { queue.set_live(number, false) }
+  queue.volume.sync()
+  queue.volume = Volume.mount()
+  _ = queue.list_after(-1)
+  resumes = each(true, false)
+  for number in 0..100 {
+    name = ".a{job(number)}"
+    queue.volume.create_file("/q/{name}")
+    before = Device.reads
+    expect queue.volume.names(after, 16) == [name, job(jobs - 1)]
+    expect Device.reads - before <= most_reads
+    queue.volume.remove_file("/q/{name}")
+    if resumes { after = name }
+  }
+}

@@ -1,0 +1,82 @@
+// Drains a large backlog while another queue's jobs arrive and are taken one by one. It fails if a
+// listing is wrong, or if sharing a folder costs more than README.md says. Give the number of jobs
+// that each listing of the backlog takes, which is 16 or 1, and optionally a number of files.
+
+import sortedruns { Volume }
+import sortedruns/device { Device }
+import sortedruns/simulated { SimulatedDisk }
+
+const usual_files = 4_000_000
+const record: List<u8> = List.filled(100, 'r')
+
+// Where the arriving jobs go, and whether each listing starts after the last one that was taken.
+table Arrivals | folder: Str | resumes: Bool {
+  apart        | "/p"        | true
+  resuming     | "/q"        | true
+  from_start   | "/q"        | false
+}
+
+data Cost { time: Duration, reads: Int, writes: Int }
+
+fn job(queue: Str, number: Int) -> Text { queue + number.zero_pad(8) }
+
+fn Arrivals.drain(self, edit volume: Volume, files: Size, batch_size: Size) {
+  var after = "a"
+  for round in 0..files / batch_size {
+    listed = volume.list("/q", "b", batch_size)
+    if listed.size != batch_size { panic("a listing is short") }
+    for i, entry in listed {
+      if entry.name != job("b", round * batch_size + i) { panic("a job is out of order") }
+      volume.remove_file("/q/{entry.name}")
+    }
+
+    name = job("a", round)
+    volume.create_file("{@folder}/{name}", record)
+    if volume.list(@folder, after, 16)[0].name != name { panic("the new job isn't first") }
+    volume.remove_file("{@folder}/{name}")
+    if @resumes { after = name }
+  }
+
+  if not volume.list("/q").is_empty() { panic("a job is left") }
+}
+
+fn measure(arrivals: Arrivals, files: Size, batch_size: Size) -> Cost {
+  var disk = SimulatedDisk.new(400_000)
+  var volume = with Device = edit disk { Volume.format() }
+  with Device = edit disk {
+    volume.create_folder("/q")
+    if arrivals == :apart { volume.create_folder("/p") }
+    for number in 0..files { volume.create_file("/q/{job("b", number)}", record) }
+    volume.sync()
+  }
+
+  (start, reads, writes) = (Clock.monotonic(), disk.reads, disk.writes)
+  with Device = edit disk { arrivals.drain(edit volume, files, batch_size) }
+  Cost { time: Clock.monotonic() - start, reads: disk.reads - reads, writes: disk.writes - writes }
+}
+
+fn size_argument(position: Size) -> Size? { Size.of(try Env.args().get(position)?.to_int()) }
+
+fn main() -> u8 {
+  (batch_size, files) = (size_argument(0) else 16, size_argument(1) else usual_files)
+  known_writes = if batch_size == 1 { 181_000 } else { 153_266 }
+  var apart_time = 0s, is_worse = false
+  for arrivals in Arrivals.all {
+    cost = measure(arrivals, files, batch_size)
+    Console.print(
+      "{arrivals.name.pad_end(11)} {cost.time.ms()} ms, {cost.reads} reads and {cost.writes} writes"
+    )
+
+    if arrivals == :apart {
+      apart_time = cost.time
+    } else if cost.time > apart_time * 3 or 10 * cost.reads > 4 * files {
+      is_worse = true
+    } else if files == usual_files and 10 * cost.writes > 11 * known_writes {
+      is_worse = true
+    }
+  }
+
+  if not is_worse { return 0 }
+  Log.line("a drain costs more than it should")
+  1
+}
