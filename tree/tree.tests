@@ -289,3 +289,56 @@ test "a listing's stretch weighs just the live entries that merging it would mov
   tree.purge_if_due()
   expect tree.stretches.is_empty()
 }
+
+fn job(queue: Int, number: Int) -> List<u8> {
+  keys.of(0, "{queue.zero_pad(2)}-{number.zero_pad(5)}")
+}
+
+// Each queue has a few pages of dead jobs, and some have a live one after those.
+fn Tree.add_drained_queues(edit self, queues: Size, edit rng: random.Rng) {
+  for queue in 0..queues {
+    for number in 10_000..10_100 + rng.below(2) {
+      @insert(Key.of(job(queue, number)), 0, List.filled(199, 0))
+    }
+  }
+
+  @sync()
+  for queue in 0..queues {
+    for number in 10_000..10_100 { @delete(Key.of(job(queue, number)), 200) }
+  }
+}
+
+test "sixteen stretches stay known, however jobs arrive around them and are taken" (seed: u32) {
+  set_time_limit(120s)
+  var tree = Tree.format(1 << 20), rng = random.new(seed)
+  queues = [1, 2, 5, 16][rng.below(4)]
+  tree.add_drained_queues(queues, edit rng)
+  for _ in 0..2 { _ = tree.list_head("", limit: 1000) }
+
+  // The jobs count up or down, below their queue's dead ones or above them.
+  var arrivals = List.filled_by(queues, _ => ([5000, 20_000][rng.below(2)], [1, -1][rng.below(2)]))
+  (most_in_burst, sync_gap) = ([1, 3, 30][rng.below(3)], [5, 1000][rng.below(2)])
+  for _ in 0..60 {
+    var arrived = List<List<u8>>()
+    for _ in 0..=rng.below(3) {
+      queue = rng.below(queues)
+      for _ in 0..=rng.below(most_in_burst) {
+        arrivals[queue].0 += arrivals[queue].1
+        arrived.push(job(queue, arrivals[queue].0))
+      }
+    }
+
+    for bytes in arrived { tree.insert(Key.of(bytes), 0, "") }
+    for queue in 0..queues {
+      dead = job(queue, 10_050)
+      is_merged_away = tree.stored(Key.of(dead)) is none
+      expect is_merged_away or tree.bounds.gap_end(0, keys.name(dead)) is not none
+    }
+
+    if rng.below(sync_gap) == 0 { tree.sync() }
+    is_polled_empty = rng.below(4) == 0
+    if not is_polled_empty { _ = tree.list_head("", limit: 1000) }
+    for bytes in arrived { tree.delete(Key.of(bytes), 1) }
+    if is_polled_empty { _ = tree.list_head("", limit: 1000) }
+  }
+}
