@@ -21,7 +21,7 @@ pub data Gap {
   below: List<u8>,
   // About how many dead names it has, which decides how long it's kept.
   worth: Size = 0,
-  // How many more new names it's worth splitting for. After that, only its lower part is kept.
+  // How many more new names it's worth splitting for. After that, it's forgotten.
   splits_left: Size = 0,
 }
 
@@ -185,8 +185,8 @@ pub fn Bounds.set_top(edit self, folder: u64, name: [u8]) {
   @tops[slot_of(folder)] = Top { folder, is_known: true, votes: votes_needed, name }
 }
 
-// Call this for each key that becomes live.
-pub inline fn Bounds.note_live(edit self, key: Key) {
+// Call this for each key that becomes live. `worth_of` says about how many dead names a gap has.
+pub inline fn Bounds.note_live(edit self, key: Key, worth_of: pure fn(Gap) -> Size) {
   claim not @hides(key.folder, key.name)
   claim every folder: u64 {
     every name: List<u8> {
@@ -201,24 +201,30 @@ pub inline fn Bounds.note_live(edit self, key: Key) {
   }
 
   edit gaps = @gaps[slot_of(key.folder)]
-  if not gaps.is_empty() { split(edit gaps, key) }
+  if not gaps.is_empty() { split(edit gaps, key, worth_of) }
 }
 
-// The upper part of a gap has no worth until a listing jumps over it. So if many names are put in
-// one gap, the parts between them are dropped first, and the two outer parts stay.
-fn split(edit gaps: List<Gap>, key: Key) {
+// A gap's dead names may be on either side of the new one, so each part is weighed. The empty parts
+// between a queue's new jobs are then dropped first, and can't push out one that saves reads.
+fn split(edit gaps: List<Gap>, key: Key, worth_of: pure fn(Gap) -> Size) {
   claim not any_has(gaps, key.folder, key.name) and is_within(gaps, old gaps)
 
   while gaps.find_where(gap => gap.has(key.folder, key.name)) is some(i) {
-    below = replace(edit gaps[i].below, key.name.list())
     if gaps[i].splits_left == 0 {
-      // The parts that no listing has used would only slow each new name.
+      // It's being filled again, and the empty parts would only slow each new name.
+      gaps.remove(i)
       gaps.retain(gap => gap.worth > 0)
       continue
     }
 
-    gaps[i].splits_left -= 1
-    upper = Gap { folder: key.folder, above: key.name, below, splits_left: gaps[i].splits_left }
+    edit lower = gaps[i]
+    lower.splits_left -= 1
+    var upper = Gap { ..lower, above: key.name }
+    lower.end_at(key.name)
+    lower.worth = min(lower.worth, worth_of(lower))
+
+    // If the lower part is empty, the upper one has all that the gap had.
+    if lower.worth > 0 { upper.worth = min(upper.worth, worth_of(upper)) }
     gaps.insert(i + 1, upper)
     drop_excess(edit gaps)
   }

@@ -6,6 +6,11 @@ fn Bounds.use_gap(edit self, number: Int, worth: Size) {
   @add_gap(Gap { folder: 1, above: above.bytes, below: below.bytes, worth })
 }
 
+// The worth of a gap in which every name is dead.
+fn width(gap: Gap) -> Size { number_of(gap.below) - number_of(gap.above) - 1 }
+
+fn number_of(bytes: [u8]) -> Int { bytes.to_int() else panic("each name is a number") }
+
 fn Bounds.jumps(self, from: Int, to: Int) -> Bool {
   @gap_end(1, name(from)) == keys.of(1, name(to))
 }
@@ -38,7 +43,7 @@ test "a burst of names in a gap leaves the parts on both sides of them" {
   var bounds = Bounds.new()
   for number in 0..8 { bounds.use_gap(number, 900) }
   (first, step) = each((3400, 1), (3499, -1))
-  for i in 0..100 { bounds.note_live(Key.new(1, name(first + i * step))) }
+  for i in 0..100 { bounds.note_live(Key.new(1, name(first + i * step)), width) }
   expect bounds.jumps(3000, 3400) and bounds.jumps(3499, 4000)
   for number in 0..8 { expect bounds.has_gap(number) == (number != 3) }
 
@@ -49,6 +54,6 @@ test "a burst of names in a gap leaves the parts on both sides of them" {
 test "a gap that's filled again leaves no parts to slow new names" {
   var bounds = Bounds.new()
   bounds.use_gap(0, 900)
-  for number in 1..1000 { bounds.note_live(Key.new(1, name(number))) }
-  expect bounds.gaps[1].size == 1
+  for number in 1..1000 { bounds.note_live(Key.new(1, name(number)), width) }
+  expect bounds.gaps[1].is_empty()
 }

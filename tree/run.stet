@@ -221,6 +221,13 @@ fn Run.span(self, range: Range) -> (Int, Int) {
   (start, max(start, last + Int(reaches_last)))
 }
 
+// How many pages end in a range. It reads no block.
+pub fn Run.pages_in(self, range: Range) -> Size {
+  start = @page_for(range.low)
+  has_any = @pages.get(start) is some(first) and keys.is_below(first.last_key, range.high)
+  if has_any { @page_for(range.high) - start } else { 0 }
+}
+
 pub fn Run.last_key_in(self, edit store: Store, range: Range) -> List<u8>? {
   (start, end) = @span(range)
   if start == end { return none }

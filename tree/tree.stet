@@ -313,6 +313,12 @@ pub fn Tree.each_live<E>(
   if take wasted is some(dead) { @record_listing(Stretch { dead, live_weight }) }
 }
 
+// About how many dead names the runs have in a gap, to the nearest page of each.
+fn gap_worth(runs: [Run], gap: Gap) -> Size {
+  range = Range { low: keys.of(gap.folder, gap.above), high: keys.of(gap.folder, gap.below) }
+  runs.sum(each => each.pages_in(range)) * (block_size / bytes_per_name)
+}
+
 fn Tree.record_listing(edit self, take stretch: Stretch) {
   folder = stretch.dead.folder()
   longest = @stretches.get(folder)?.dead.bytes else (min_flush_blocks * block_size)
@@ -450,7 +456,7 @@ pub inline fn Tree.insert(edit self, key: Key, tag: u8, payload: [u8]) {
   claim not @bounds.hides(key.folder, key.name)
 
   @totals.live_weight += page.weight(key.size(), 1 + payload.size)
-  @bounds.note_live(key)
+  @bounds.note_live(key, gap => gap_worth(@runs, gap))
   @buffer.put_live(key, tag, payload)
 }
 
@@ -602,7 +608,7 @@ inline fn Tree.put(edit self, key: Key, change: Change, needs_marker: Bool) {
 
   if change.was_live { @names.forget(key.hash) }
   if change.value is some(value) {
-    @bounds.note_live(key)
+    @bounds.note_live(key, gap => gap_worth(@runs, gap))
     @buffer.put_live(key, value[0], value[1..])
   } else if needs_marker {
     @buffer.put_marker(key)
