@@ -58,3 +58,28 @@ test "entries that come and go take no more and more memory" {
 
   expect buffer.is_empty() and buffer.packed.end < 2 * spare_garbage and buffer.folders.size < 5000
 }
+
+// The backlog may be put in singly or at once, and then saved, removed or both.
+test "whatever a buffer once held, later changes don't keep emptying a large table" (seed: u32) {
+  set_time_limit(120s)
+  var rng = random.new(seed), buffer = Buffer.new()
+  (count, folders) = (rng.below([1000, 200_000][rng.below(2)]), 1 + rng.below(1000))
+  backlog = List.filled_by(count, number => keys.of(u64(number % folders), "{number}"))
+  if rng.below(2) == 0 { buffer.make_room(count) }
+  for bytes in backlog { buffer.put_marker(Key.of(bytes)) }
+  if rng.below(2) == 0 {
+    for bytes in backlog { buffer.remove(try buffer.find(Key.of(bytes))) }
+  }
+
+  if not buffer.is_empty() { buffer.clear() }
+  (changes, payload) = (5000, List.filled(rng.below(513), u8(0)))
+  var emptied_groups = 0
+  for number in 0..changes {
+    (bytes, end) = (keys.of(0, "new-{number}"), buffer.packed.end)
+    buffer.put_live(Key.of(bytes), 0, payload)
+    if buffer.packed.end < end { emptied_groups += buffer.groups.size }
+    buffer.remove(try buffer.find(Key.of(bytes)))
+  }
+
+  expect emptied_groups <= 80 * changes
+}
