@@ -266,7 +266,8 @@ fn Buffer.rebuild(edit self, more: Size) {
   drop_gone(@packed.bytes, edit kept)
   prove every at: Size { kept.has(at) == @is_current(at) }
   proof keys_differ(self)
-  @reset(max(@groups.size, groups_for(2 * kept.size + more)))
+  needed = groups_for(2 * kept.size + more)
+  @reset(max(needed, @groups_to_keep(needed)))
   earlier = replace(edit @packed, Records {})
   for i, at in kept {
     invariant every entry: Entry {
@@ -287,12 +288,16 @@ fn Buffer.rebuild(edit self, more: Size) {
 
 fn groups_for(key_count: Size) -> Size { 1 + 8 * key_count / (5 * group_size) }
 
+// Each rebuild and flush empties the whole table, so one that's far too large makes them all slow.
+fn Buffer.groups_to_keep(self, needed: Size) -> Size {
+  ample = max(needed, 1024)
+  if 8 * ample < @groups.size { ample } else { @groups.size }
+}
+
 pub fn Buffer.clear(edit self) {
   claim every entry: Entry { not @has(entry) }
 
-  // A table that's far too large would make each of many small flushes slow.
-  needed = max(groups_for(@used_slots), 1024)
-  @reset(if 8 * needed < @groups.size { needed } else { @groups.size })
+  @reset(@groups_to_keep(groups_for(@used_slots)))
   @packed.clear()
   @weight = 0
 }
