@@ -1,12 +1,13 @@
-// Times a storm of short-lived files on a volume that once had a great deal waiting to be saved,
-// and then again after a mount. It fails if the first writes a block, or takes over three times as
-// long.
+// Times storms of short-lived files on a volume that once had a great deal waiting to be saved, and
+// then again after a mount. It fails if one writes a block, or is three times as fast after the
+// mount.
 
 import sortedruns { Step, Volume, default_buffer_size }
 import sortedruns/device { Device }
 import sortedruns/simulated { SimulatedDisk }
 
 const files = 10_000_000
+const record_sizes = [512, 0]
 
 table Backlog  | buffer_size: Size {
   one_group    | default_buffer_size
@@ -20,16 +21,19 @@ fn Backlog.build_up(self, edit volume: Volume) {
   }
 }
 
-fn time_storm(edit volume: Volume, record: [u8]) -> Duration {
-  start = Clock.monotonic()
-  for i in 1..=files {
-    path = "/w/{i}"
-    volume.create_file(path, record)
-    volume.remove_file(path)
-    if i % 10_000 == 0 { volume.sync() }
-  }
+// Returns a storm's time for each size of record.
+fn time_storms(edit volume: Volume) -> List<Duration> {
+  record_sizes.map(size => {
+    (record, start) = (List.filled(size, u8('r')), Clock.monotonic())
+    for i in 1..=files {
+      path = "/w/{i}"
+      volume.create_file(path, record)
+      volume.remove_file(path)
+      if i % 10_000 == 0 { volume.sync() }
+    }
 
-  Clock.monotonic() - start
+    Clock.monotonic() - start
+  })
 }
 
 fn is_forgotten(backlog: Backlog) -> Bool {
@@ -41,19 +45,20 @@ fn is_forgotten(backlog: Backlog) -> Bool {
     volume.sync()
   }
 
-  (writes, record) = (disk.writes, List.filled(512, u8('r')))
-  with Device = edit disk {
-    after_sync = time_storm(edit volume, record)
-    volume = Volume.mount(backlog.buffer_size)
-    after_mount = time_storm(edit volume, record)
+  writes = disk.writes
+  after_sync = with Device = edit disk { time_storms(edit volume) }
+  volume = with Device = edit disk { Volume.mount(backlog.buffer_size) }
+  after_mount = with Device = edit disk { time_storms(edit volume) }
+  var is_good = disk.writes == writes
+  for i, size in record_sizes {
     Console.print(
-      "{backlog.name.pad_end(13)} {after_sync.ms()} ms after a sync, {after_mount.ms()} ms after a mount"
+      "{backlog.name.pad_end(13)} {size}-byte records: {after_sync[i].ms()} ms after a sync, "
+        + "and {after_mount[i].ms()} ms after a mount"
     )
-
-    if after_sync > after_mount * 3 { return false }
+    if after_sync[i] > after_mount[i] * 3 { is_good = false }
   }
 
-  disk.writes == writes
+  is_good
 }
 
 fn main() -> u8 {

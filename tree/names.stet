@@ -57,6 +57,13 @@ inline fn NameCache.groups_for(self, hash: u64) -> (Size, Size) {
   (Int(hash.mul_high(count)), Int(hash.rotate_left(24).mul_high(count)))
 }
 
+// Starts fetching the groups that `find` and `forget` read for this hash.
+pub inline fn NameCache.prefetch(self, hash: u64) {
+  (first, second) = @groups_for(hash)
+  @groups.prefetch(first)
+  @groups.prefetch(second)
+}
+
 // Returns a bit for each slot of two groups that has a tag.
 inline fn NameCache.matches(self, pair: (Size, Size), tag: u16) -> u32 {
   claim every lane in 0..32 {
@@ -213,9 +220,7 @@ simd fn NameCache.place_all(edit self, bytes: [u8], offsets: [Size]) {
     for at in batch { bytes.prefetch(at) }
     for i, at in batch {
       hashes[i] = Key.of(records.key(bytes, at)).hash
-      (first, second) = @groups_for(hashes[i])
-      @groups.prefetch(first)
-      @groups.prefetch(second)
+      @prefetch(hashes[i])
     }
 
     for i in 0..batch.size {

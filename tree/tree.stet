@@ -128,6 +128,8 @@ simd fn Tree.uncached_summary(edit self, key: Key) -> Summary? {
 
 // Looks up a key that's expected not to be live.
 pub inline fn Tree.has(edit self, key: Key) -> Bool {
+  // A new file is often removed soon, and a large flush can leave the cache too large to be quick.
+  @names.prefetch(key.hash)
   if @bounds.is_above_top(key) { return false }
   if @bounds.wants_top(key.folder) { @find_top(key.folder) }
   if @buffer.find(key) is some(at) { return not records.is_marker(@buffer.packed.bytes, at) }
