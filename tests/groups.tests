@@ -116,6 +116,24 @@ test "only a group that lands starts a removed folder's waste again" {
   expect not volume.tidy()
 }
 
+// The files' markers are in a run, so the group meets them when it deletes the files again.
+test "a folder's waste goes with it, whether a step or a replace removes it" {
+  var volume = Volume.format()
+  for folder in ["/d", "/new"] { volume.create_folder(folder) }
+  paths = List.filled_by(100, number => "/d/{number}")
+  for path in paths { volume.create_file(path) }
+  for number in 0..5000 { volume.create_file("/{number}") }
+  volume.sync()
+  for path in paths { volume.remove_file(path) }
+  volume.sync()
+  for path in paths { volume.create_file(path) }
+
+  removal: Step = each(:remove_folder("/d"), :replace("/new", "/d"))
+  volume.apply(paths.map(path => Step.remove_file(path)) + [removal])
+  writes = Device.writes
+  expect volume.wasted_reads("/") == 0 and not volume.tidy() and Device.writes == writes
+}
+
 test "each step sees the steps before it" {
   var volume = Volume.format(each(0, 1 << 20))
   volume.create_file("/old", "1")
