@@ -140,7 +140,7 @@ fn step_of(change: Change) -> Step {
   }
 }
 
-fn apply(edit volume: Volume, change: Change) {
+fn apply(edit volume: Volume, model: Model, change: Change) {
   match change {
     :create(path, :file(record)) => volume.create_file(path, record)
     :create(path, :folder) => volume.create_folder(path)
@@ -151,15 +151,26 @@ fn apply(edit volume: Volume, change: Change) {
     :replace(from, to) => volume.replace(from, to)
     :group(changes) => volume.apply(changes.map(step_of))
     :sync => volume.sync()
-    :tidy => _ = volume.tidy()
+    :tidy => expect_tidy(edit volume, model)
   }
+}
+
+// Only a folder that's still there can have waste.
+fn expect_tidy(edit volume: Volume, model: Model) {
+  var has_waste = volume.wasted_reads("/") > 0
+  for path, node in model.nodes {
+    if node is :folder and volume.wasted_reads(path) > 0 { has_waste = true }
+  }
+
+  has_merged = volume.tidy()
+  expect has_merged == has_waste
 }
 
 // Makes a change in both, and expects the same answer. A device's failure leaves the model alone.
 fn apply_both(edit volume: Volume, edit model: Model, change: Change) {
   writes = Device.writes
   {
-    apply(edit volume, change) catch Refusal(refusal) {
+    apply(edit volume, model, change) catch Refusal(refusal) {
       model.apply(change) catch Refusal(reason) {
         expect refusal == reason
         return

@@ -525,6 +525,11 @@ pub fn Tree.land(edit self, draft: Draft, step_count: Size) {
     Pacer.count_change.calls.size == step_count and Tree.put_all called
   }
 
+  // A folder's waste goes with it.
+  claim if succeeds {
+    every folder in draft.removed_folders { @waste.bytes_of(folder) is none }
+  }
+
   // A deleted name gets a marker unless it has just been found to need none.
   claim before Tree.put_all(draft: landing, needs_marker: marked) {
     identical(landing, draft) and every i in 0..draft.changes.size {
