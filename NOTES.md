@@ -36,6 +36,7 @@
 - Every sync reads four root slots, even with nothing to save. The first after a mount or a failure also wipes any that a write left torn, and mends the newest root. No other sync writes more than its changes take, unless one of those four slots has been damaged.
 - `find`, `list` and `mount` never write to the disk.
 - Reads are wasted by a listing or an emptiness check that passes dead entries in the runs, counted by their bytes, and by a lookup that ends at a marker in a run, counted as one block. Neither the block cache nor jumping over a stretch of dead names reduces the count. Counts start again at a mount.
+- A folder's waste goes with it, whether a call, a step or a replace removes it.
 - Every 256th change looks at the 8 most wasteful folders, and picks the worst whose waste is at least four times the writes that its merge would take. It's merged once the allowance of one block per 64 changes covers it. `tidy` takes the worst of all, whatever it costs.
 - That merge covers a folder from the first dead entry that was read to the last, and its writes are estimated as if all of that were live. But if the folder's most wasteful listing since the last look wasted four times the writes of merging just its own stretch, changes merge that stretch instead. Either way, the folder's count starts again.
 - Each step of a group that lands counts as a change toward those merges, and any that it sets off come before the group. As with a single call, a group that then fails on the device may still have been counted, and may have started a folder's count again.

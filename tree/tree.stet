@@ -550,6 +550,9 @@ pub fn Tree.land(edit self, draft: Draft, step_count: Size) {
     record_count += Int(is_marked or change.value is not none)
   }
 
+  // Those lookups can count waste in a removed folder again.
+  for folder in draft.removed_folders { @forget_waste(folder) }
+
   // Nothing from here on can fail or flush.
   @totals = Totals { live_weight, last_folder: draft.last_folder }
   @buffer.make_room(record_count)
