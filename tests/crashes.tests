@@ -161,3 +161,41 @@ test "a used disk costs only a few more writes, in a format and in the first syn
     expect Device.writes - writes == 4
   }
 }
+
+test "a wipe that tears doesn't complete the root that it's wiping" {
+  tear_a_first_sync(Tear { writes_before: each(0..4), start: 0, end: 512 })
+  var volume = Volume.mount()
+  with Device = Tear { writes_before: each(0..3), start: 512, end: block_size } {
+    volume.sync() catch DeviceError(_) {}
+  }
+
+  expect mounted_names() == volume.names()
+}
+
+// Removing the last file writes only roots, and the first is in slot 3.
+test "an abandoned root is wiped even if too little of it landed to look like one" {
+  var volume = volume_with_a()
+  volume.remove_file("/a")
+  with Device = Tear { writes_before: 0, start: 0, end: block_size } {
+    expect volume.sync() fails DeviceError { .. }
+  }
+
+  for offset in 4..18 { Device.damage(3, offset) }
+  expect mounted_names() == "a"
+  expect_sync_to_outlast(Tear { writes_before: 2, start: 4, end: 18 })
+}
+
+test "a torn write doesn't complete a root that the disk held before it was formatted" {
+  _ = volume_with_a(40)
+  offset = each(10, 4000)
+  for slot in 0..64 { Device.damage(slot, offset) }
+  var volume = Volume.format()
+  volume.create_file("/new")
+  volume.sync()
+  volume.create_file("/b")
+  with Device = Tear { writes_before: 2, start: offset, end: offset + 1 } {
+    expect volume.sync() fails DeviceError { .. }
+  }
+
+  expect mounted_names() == "new"
+}

@@ -145,6 +145,9 @@ pub fn Store.read(edit self, ref: BlockRef) -> edit [u8] fails DeviceError | Vol
 
 // Starts a change, and drops any that wasn't committed. The last commit is durable afterward.
 pub fn Store.begin(edit self) {
+  // Replacing a failed commit can tear both of its copies, so the root before it has to be whole.
+  claim before Store.write_root { Root.secure returned _ }
+
   @look_for_format()
   if @root_state == :replaced { fail VolumeError.not_formatted }
   if @root_state != :secure { @repair_ring() }
