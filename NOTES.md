@@ -1,7 +1,7 @@
 # Notes
 
 ## Open questions
-- Should a replace remove a folder that has live entries? The ticket says that the entry at the new path is removed, with no exception, but rule 4 and SPEC.md only let an empty folder go. I kept rule 4, so it's refused as `:not_empty`. To publish over such a folder, empty it earlier in the same group.
+None.
 
 ## Rules that must always hold
 1. A listing gives each live name once, in order, and nothing else. That includes one that I've just put among long-deleted names.
@@ -29,6 +29,7 @@
 - An empty or refused group writes no block, and leaves nothing more for a sync to write. A refused group's reads may count as waste, but it starts no folder's count again.
 - In sustained work, jobs done as groups write at most a tenth more blocks than the same single calls. Short runs may differ. They take at most three times as long, even when they're refused.
 - A replace checks the old path, the new path, whether they name the same entry, `:into_itself`, the kinds, `:not_empty` and then the room. So the root is refused as `:is_root` even onto itself, and a folder can't replace one that it's in.
+- A replace onto a folder that has live entries is refused as `:not_empty`, as rule 4 asks.
 - A replace onto a used path is never refused as `:full`.
 - A replace counts as one change toward merges. But a single call whose paths name the same entry isn't a change, so it isn't counted and writes no block.
 - After a device failure, any call can be tried again. A `sync` that failed may or may not have saved its changes.
@@ -40,4 +41,6 @@
 - Every 256th change looks at the 8 most wasteful folders, and picks the worst whose waste is at least four times the writes that its merge would take. It's merged once the allowance of one block per 64 changes covers it. `tidy` takes the worst of all, whatever it costs.
 - That merge covers a folder from the first dead entry that was read to the last, and its writes are estimated as if all of that were live. But if the folder's most wasteful listing since the last look wasted four times the writes of merging just its own stretch, changes merge that stretch instead. Either way, the folder's count starts again.
 - Each step of a group that lands counts as a change toward those merges, and any that it sets off come before the group. As with a single call, a group that then fails on the device may still have been counted, and may have started a folder's count again.
+- A drain's time is in proportion to its files, within README.md's limit of stretches, whichever queues are getting jobs.
+- However much was once waiting to be saved, a storm after a sync takes at most three times as long as it does after a mount.
 - A marker that's no longer needed may stay until a later merge.

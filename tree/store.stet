@@ -29,7 +29,8 @@ const max_ring_commits = 512
 // This has room for about 500 runs, and the merge policy keeps fewer than 120 on the largest disk.
 const max_contents_size = block_size - 64
 
-// The disk doesn't hold what a volume would have written there.
+// The disk doesn't hold what a volume would have written there. A save fails as `:not_formatted` if
+// a format has replaced its volume.
 pub type VolumeError = not_formatted | wrong_size | damaged
 
 VolumeError is Shown {
