@@ -11,20 +11,18 @@ import ./device { Device, DeviceError }
 import ./tree/draft { Change, Draft }
 import ./tree/keys { FolderId, Key }
 import ./tree/page
-import ./tree/paths { KnownFolders }
 import ./tree/records { Summary }
 import ./tree/store
 import ./tree/tree { Tree }
+import ./volume/folders { KnownFolders }
+import ./volume/paths
+import ./volume/values { file_tag, folder_in, folder_tag }
 
 pub const max_name_size = keys.max_name_size
-pub const max_record_size = page.max_value_size - 1
+pub const max_record_size = values.max_record_size
 pub const default_buffer_size = 1 << 20
 
 const root_folder = 0
-
-// An entry's value is one of these, followed by the file's record or the folder's id.
-const file_tag = 0
-const folder_tag = 1
 
 pub type VolumeError = store.VolumeError
 
@@ -64,8 +62,8 @@ GroupRefusal is Shown {
   }
 }
 
-// What a name refers to. A file holds its record.
-pub type Node = file(List<u8>) | folder
+// What a name refers to: `:file(record)` or `:folder`.
+pub type Node = values.Node
 
 pub data Entry { name: Text, node: Node }
 
@@ -83,7 +81,7 @@ pub data Usage {
 // `sync` first.
 pub unique type Volume {
   tree: Tree,
-  // The ids of recently used folders, by their paths as `plain_spelling` gives them.
+  // The ids of recently used folders, by their paths as `paths.plain_spelling` gives them.
   known_folders: KnownFolders = KnownFolders.new(),
 }
 
@@ -129,15 +127,15 @@ pub fn Volume.create_folder(edit self, path: Str) fails Refusal | DeviceError | 
   claim before Tree.insert(key: new) { is_found_unused(new) }
 
   key = @unused_key(path)
-  @add(key, folder_tag, @tree.new_folder_id().be_bytes())
+  @add(key, folder_tag, values.folder_payload(@tree.new_folder_id()))
 }
 
 // Returns none if the path, or a folder on the way to it, doesn't exist.
 pub simd fn Volume.find(edit self, path: Str) -> Node? fails Refusal | DeviceError | VolumeError
     uses device.Device {
-  if names_root(path) { return :folder }
+  if paths.is_root(path) { return :folder }
   key = @key_of(path) catch Refusal.not_found { return none }
-  node_of(try @tree.get(key))
+  values.node_of(try @tree.get(key))
 }
 
 // Returns the first `limit` entries whose names are above `after`, ordered by their names' bytes.
@@ -149,7 +147,7 @@ pub fn Volume.list(edit self, path: Str, after: Str = "", limit: Size? = none) -
   if limit == 0 { return entries }
   @tree.each_live(folder, after, (key, value) => {
     name = keys.name(key).utf8() else fail VolumeError.damaged
-    entries.push(Entry { name, node: node_of(value) })
+    entries.push(Entry { name, node: values.node_of(value) })
     limit != entries.size
   })
 
@@ -245,7 +243,7 @@ pub fn Volume.remove_folder(edit self, path: Str) fails Refusal | DeviceError | 
   @tree.delete(key, value.size)
 
   // It's empty, so no known path leads through it.
-  @known_folders.forget(plain_spelling(path))
+  @known_folders.forget(paths.plain_spelling(path))
 }
 
 // Makes all of a group's changes, or none. Each step sees those before it, and room is only judged
@@ -347,12 +345,12 @@ fn Volume.draft_step(edit self, edit draft: Draft, step: Step) {
     :create_folder(path) => {
       key = @unused_key(path, draft)
       id = draft.new_folder_id()
-      draft.insert(key, folder_tag, id.be_bytes())
+      draft.insert(key, folder_tag, values.folder_payload(id))
     }
     :remove_folder(path) => {
       key = @key_of(path, draft)
       @draft_remove_folder(edit draft, key)
-      @known_folders.forget(plain_spelling(path))
+      @known_folders.forget(paths.plain_spelling(path))
     }
     :rename(from, to) => {
       key = @key_of(from, draft)
@@ -482,7 +480,7 @@ inline fn Volume.check_room(self, growth: Int) {
 }
 
 fn Volume.prepare_folder_move(edit self, from: Str, to: Str) {
-  if names_in(to).starts_with(names_in(from)) { fail Refusal.into_itself }
+  if paths.is_within(to, from) { fail Refusal.into_itself }
   @known_folders.clear()
 }
 
@@ -535,7 +533,7 @@ inline fn Volume.key_of(edit self, path: Str, draft: read Draft? = none) -> Key 
 
   // Most paths end in a good name, in a folder that's known.
   bytes = path.bytes
-  if paths.last_name_start(bytes) is some(start) and is_surely_good(bytes[start..]) {
+  if paths.last_name_start(bytes) is some(start) and paths.is_surely_good(bytes[start..]) {
     if start <= 1 { return Key.new(root_folder, bytes[start..]) }
     if @known_folders.get(bytes[Int(bytes[0] == '/')..start - 1]) is some(folder) {
       return Key.new(folder, bytes[start..])
@@ -545,26 +543,20 @@ inline fn Volume.key_of(edit self, path: Str, draft: read Draft? = none) -> Key 
   @key_of_any(path, draft)
 }
 
-// The name has no slash or NUL.
-inline fn is_surely_good(name: [u8]) -> Bool {
-  1 <= name.size <= max_name_size and (name.size > 2 or name[0] != '.')
-}
-
 fn Volume.key_of_any(edit self, path: Str, draft: read Draft?) -> Key {
   from path
 
-  if names_root(path) { fail Refusal.is_root }
-  (before, after) = path.trim_chars("/").cut_last('/')
-  name = after else return entry_key(root_folder, before)
-  entry_key(@folder_id(before, draft), name)
+  if paths.is_root(path) { fail Refusal.is_root }
+  (parent, name) = paths.split(path)
+  entry_key(if parent is some(inner) { @folder_id(inner, draft) } else { root_folder }, name)
 }
 
 fn Volume.folder_id(edit self, path: Str, draft: read Draft? = none) -> FolderId {
   if @known_folders.get(path.trim_chars("/")) is some(known) { return known }
-  spelling = plain_spelling(path)
+  spelling = paths.plain_spelling(path)
   if @known_folders.get(spelling) is some(known) { return known }
   var folder: FolderId = root_folder, is_tentative = false
-  for name in names_in(path) {
+  for name in paths.names_in(path) {
     key = entry_key(folder, name)
     if drafted(key, draft) is not none { is_tentative = true }
     folder = folder_in(@value_of(key, draft)) else fail Refusal.not_a_folder
@@ -575,27 +567,7 @@ fn Volume.folder_id(edit self, path: Str, draft: read Draft? = none) -> FolderId
   folder
 }
 
-// The path's names, with one slash between each and the next.
-fn plain_spelling(path: Str) -> Text {
-  if path.contains("//") { names_in(path).join("/") } else { path.trim_chars("/") }
-}
-
-fn names_root(path: Str) -> Bool { path.bytes.all(byte => byte == '/') }
-
-fn names_in(path: Str) -> List<Str> { path.split('/').filter(name => not name.is_empty()) }
-
 fn entry_key(folder: FolderId, name: Str) -> Key {
-  if name.size > max_name_size or name.has(0) or name is "." | ".." { fail Refusal.bad_name }
+  if not paths.is_good_name(name) { fail Refusal.bad_name }
   Key.new(folder, name.bytes)
-}
-
-// Returns the id in a folder's value, and none for a file's.
-fn folder_in(value: [u8]) -> FolderId? {
-  if value.first() == file_tag { return none }
-  if value.size != 1 + keys.id_size or value[0] != folder_tag { fail VolumeError.damaged }
-  FolderId.of(value.load_be64(1)) else fail VolumeError.damaged
-}
-
-fn node_of(value: [u8]) -> Node {
-  if folder_in(value) is none { :file(value[1..]) } else { :folder }
 }

@@ -1,31 +1,9 @@
-// Splits paths, and remembers the ids of recently used folders.
+// Remembers the ids of recently used folders, by their paths.
 
-import masks
-import ./keys { FolderId }
-import ./tags { Group, group_size }
+import ../tree/keys { FolderId }
+import ../tree/tags { Group, group_size }
 
 const max_groups = 256
-
-// Returns where a path's last name starts. Returns none if that name has a NUL.
-pub inline fn last_name_start(path: [u8]) -> Size? {
-  if path.size < 16 {
-    at = path.find_last_where(byte => byte == '/' or byte == 0) else return 0
-    return if path[at] == 0 { none } else { at + 1 }
-  }
-
-  var start = path.size - 16
-  loop {
-    row = path[start..start + 16]
-    stops = masks.bitmask_x16(k => (row[k] == '/') | (row[k] == 0))
-    if stops != 0 {
-      end = start + stops.bit_width()
-      return if path[end - 1] == 0 { none } else { end }
-    }
-
-    if start == 0 { return 0 }
-    start = max(start - 16, 0)
-  }
-}
 
 type Known { path: List<u8> = [], id: FolderId = 0 }
 
