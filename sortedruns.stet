@@ -117,17 +117,16 @@ pub simd fn Volume.create_file(edit self, path: Str, record: [u8] = [])
     fails Refusal | DeviceError | VolumeError uses device.Device {
   claim before Tree.insert(key: new) { is_found_unused(new) }
 
-  check_record(record)
-  key = @unused_key(path)
-  @add(key, file_tag, record)
+  key = @check_create(path, record)
+  @insert(key, file_tag, record)
 }
 
 pub fn Volume.create_folder(edit self, path: Str) fails Refusal | DeviceError | VolumeError
     uses device.Device {
   claim before Tree.insert(key: new) { is_found_unused(new) }
 
-  key = @unused_key(path)
-  @add(key, folder_tag, values.folder_payload(@tree.new_folder_id()))
+  key = @check_create(path)
+  @insert(key, folder_tag, values.folder_payload(@tree.new_folder_id()))
 }
 
 // Returns none if the path, or a folder on the way to it, doesn't exist.
@@ -160,9 +159,7 @@ pub fn Volume.update_file(edit self, path: Str, record: [u8])
   // Turning a folder into a file would lose its entries.
   claim before Tree.delete(key: gone) { is_found_file(gone) }
 
-  check_record(record)
-  key = @key_of(path)
-  size = @file_value_size(key)
+  (key, size) = @check_update_file(path, record)
   @rewrite(key, size, key, file_tag, record)
 }
 
@@ -171,10 +168,7 @@ pub fn Volume.rename(edit self, from: Str, to: Str) fails Refusal | DeviceError 
     uses device.Device {
   claim before Tree.insert(key: new) { is_found_unused(new) }
 
-  key = @key_of(from)
-  value = @value_of(key)
-  new_key = @unused_key(to)
-  if folder_in(value) is not none { @prepare_folder_move(from, to) }
+  (key, value, new_key) = @check_rename(from, to)
   @rewrite(key, value.size, new_key, value[0], value[1..])
 }
 
@@ -213,10 +207,8 @@ pub simd fn Volume.remove_file(edit self, path: Str) fails Refusal | DeviceError
   // It's no way round the check that a folder is empty.
   claim before Tree.delete(key: gone) { is_found_file(gone) }
 
-  key = @key_of(path)
-  size = @file_value_size(key)
-  @tree.prepare_change()
-  @tree.delete(key, size)
+  (key, size) = @check_remove_file(path)
+  @delete(key, size)
 }
 
 // Removes a folder that has no live entries, however many dead ones are still on the disk.
@@ -234,13 +226,9 @@ pub fn Volume.remove_folder(edit self, path: Str) fails Refusal | DeviceError | 
   claim if fails Refusal(_) { Tree.has_live never returned false }
   claim if succeeds { Tree.delete returned _ }
 
-  key = @key_of(path)
-  value = @value_of(key)
-  folder = folder_in(value) else fail Refusal.not_a_folder
-  if @tree.has_live(folder) { fail Refusal.not_empty }
+  (key, folder) = @check_remove_folder(path)
   @tree.forget_waste(folder)
-  @tree.prepare_change()
-  @tree.delete(key, value.size)
+  @delete(key, values.folder_value_size)
 
   // It's empty, so no known path leads through it.
   @known_folders.forget(paths.plain_spelling(path))

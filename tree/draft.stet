@@ -93,3 +93,18 @@ pub fn Draft.delete(edit self, key: Key, value_size: Size) {
   edit change = @changes.get_or_insert(key, Change { was_live: true, value: none })
   if change.was_live { change.value = none } else { @changes.swap_remove(key) }
 }
+
+// Deletes a live key, and adds the same key again or one that isn't live.
+pub inline fn Draft.rewrite(
+  edit self,
+  key: Key,
+  value_size: Size,
+  new_key: Key,
+  tag: u8,
+  payload: [u8],
+) {
+  from key, new_key
+
+  @delete(key, value_size)
+  @insert(new_key, tag, payload)
+}

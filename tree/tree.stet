@@ -328,19 +328,9 @@ fn Tree.record_listing(edit self, take stretch: Stretch) {
   @waste.record(take stretch.dead)
 }
 
-pub fn Tree.has_live(edit self, folder: FolderId) -> Bool {
-  var found = false
-  @each_live(folder, "", (_, _) => {
-    found = true
-    false
-  })
-
-  found
-}
-
-// Whether a folder would have a live entry once a draft had landed.
-pub fn Tree.has_live_after(edit self, folder: FolderId, draft: Draft) -> Bool {
-  var count = draft.added_to(folder)
+// Whether a folder has a live entry, or would have one once a draft had landed.
+pub fn Tree.has_live(edit self, folder: FolderId, draft: read Draft?) -> Bool {
+  var count = if draft is some(pending) { pending.added_to(folder) } else { 0 }
   if count > 0 { return true }
   @each_live(folder, "", (_, _) => {
     count += 1

@@ -54,73 +54,48 @@ fn Volume.check_and_land(edit self, steps: [Step]) {
   @tree.land(draft, steps.size)
 }
 
-// Checks a step as its single call would, but for room, and adds it to the draft.
+// Gives a step its single call's check, and adds it to the draft. The comment on `Volume.insert`
+// says why the two don't also share the lines after that check.
 fn Volume.draft_step(edit self, edit draft: Draft, step: Step) {
   from step
 
   // As in `remove_folder`, only a folder that has just been found empty goes.
-  claim before Draft.note_removed(folder: gone) {
-    last Tree.has_live_after(folder: gone) returned false
-  }
+  claim before Draft.note_removed(folder: gone) { last Tree.has_live(folder: gone) returned false }
 
-  claim (fails Refusal.not_empty) == Tree.has_live_after returned true
+  claim (fails Refusal.not_empty) == Tree.has_live returned true
   claim if step is :remove_folder(_) and succeeds { Draft.note_removed called }
   claim never fails Refusal.full
 
   match step {
     :create_file(path, record) => {
-      check_record(record)
-      key = @unused_key(path, draft)
+      key = @check_create(path, record, draft)
       draft.insert(key, file_tag, record)
     }
     :update_file(path, record) => {
-      check_record(record)
-      key = @key_of(path, draft)
-      size = @file_value_size(key, draft)
-      draft.delete(key, size)
-      draft.insert(key, file_tag, record)
+      (key, size) = @check_update_file(path, record, draft)
+      draft.rewrite(key, size, key, file_tag, record)
     }
     :remove_file(path) => {
-      key = @key_of(path, draft)
-      @draft_remove_file(edit draft, key)
+      (key, size) = @check_remove_file(path, draft)
+      draft.delete(key, size)
     }
     :create_folder(path) => {
-      key = @unused_key(path, draft)
+      key = @check_create(path, draft: draft)
       id = draft.new_folder_id()
       draft.insert(key, folder_tag, values.folder_payload(id))
     }
     :remove_folder(path) => {
-      key = @key_of(path, draft)
-      @draft_remove_folder(edit draft, key)
+      (key, folder) = @check_remove_folder(path, draft)
+      draft.note_removed(folder)
+      draft.delete(key, values.folder_value_size)
       @known_folders.forget(paths.plain_spelling(path))
     }
     :rename(from, to) => {
-      key = @key_of(from, draft)
-      value = @value_of(key, draft)
-      new_key = @unused_key(to, draft)
-      if folder_in(value) is not none { @prepare_folder_move(from, to) }
-      draft.delete(key, value.size)
-      draft.insert(new_key, value[0], value[1..])
+      (key, value, new_key) = @check_rename(from, to, draft)
+      draft.rewrite(key, value.size, new_key, value[0], value[1..])
     }
     :replace(from, to) => @draft_replace(edit draft, from, to)
   }
-}
-
-inline fn Volume.draft_remove_file(edit self, edit draft: Draft, key: Key) {
-  from key
-
-  size = @file_value_size(key, draft)
-  draft.delete(key, size)
-}
-
-inline fn Volume.draft_remove_folder(edit self, edit draft: Draft, key: Key) {
-  from key
-
-  value = @value_of(key, draft)
-  folder = folder_in(value) else fail Refusal.not_a_folder
-  if @tree.has_live_after(folder, draft) { fail Refusal.not_empty }
-  draft.note_removed(folder)
-  draft.delete(key, value.size)
 }
 
 fn Volume.draft_replace(edit self, edit draft: Draft, from: Str, to: Str) {
@@ -149,21 +124,19 @@ fn Volume.draft_replace(edit self, edit draft: Draft, from: Str, to: Str) {
     } else {
       Volume.value_of(key: new) failed Refusal.not_found
         or (last Volume.value_of(key: new) returned replaced
-          and last Tree.has_live_after(folder: checked) returned false
+          and last Tree.has_live(folder: checked) returned false
           and folder_in(replaced) returns some(id)
           and id == checked)
     }
   }
 
-  claim before Draft.note_removed(folder: gone) {
-    last Tree.has_live_after(folder: gone) returned false
-  }
+  claim before Draft.note_removed(folder: gone) { last Tree.has_live(folder: gone) returned false }
 
-  claim (fails Refusal.not_empty) == Tree.has_live_after returned true
+  claim (fails Refusal.not_empty) == Tree.has_live returned true
   claim never fails Refusal.full
 
   // Taking another entry's place frees room.
-  claim if succeeds and (Volume.file_value_size returned _ or Tree.has_live_after returned false) {
+  claim if succeeds and (Volume.file_value_size returned _ or Tree.has_live returned false) {
     draft.growth < (old draft).growth
   }
 
@@ -173,13 +146,17 @@ fn Volume.draft_replace(edit self, edit draft: Draft, from: Str, to: Str) {
   if new_key == key { return }
 
   // Whatever is in the way has to pass the removal for the kind of entry that's moved.
-  if folder_in(value) is none {
-    @draft_remove_file(edit draft, new_key) catch Refusal.not_found {}
-  } else {
-    @prepare_folder_move(from, to)
-    @draft_remove_folder(edit draft, new_key) catch Refusal.not_found {}
-  }
+  {
+    if folder_in(value) is none {
+      size = @file_value_size(new_key, draft)
+      draft.delete(new_key, size)
+    } else {
+      @prepare_folder_move(from, to)
+      folder = @empty_folder_id(new_key, draft)
+      draft.note_removed(folder)
+      draft.delete(new_key, values.folder_value_size)
+    }
+  } catch Refusal.not_found {}
 
-  draft.delete(key, value.size)
-  draft.insert(new_key, value[0], value[1..])
+  draft.rewrite(key, value.size, new_key, value[0], value[1..])
 }

@@ -7,12 +7,12 @@ const root_folder = 0
 
 inline fn drafted(key: Key, draft: read Draft?) -> read Change? { (try draft).changes.get(key) }
 
-inline fn Volume.value_of(edit self, key: Key, draft: read Draft? = none) -> List<u8> {
+inline fn Volume.value_of(edit self, key: Key, draft: read Draft?) -> List<u8> {
   value = if drafted(key, draft) is some(change) { copy change.value } else { @tree.get(key) }
   value else fail Refusal.not_found
 }
 
-inline fn Volume.file_value_size(edit self, key: Key, draft: read Draft? = none) -> Size {
+inline fn Volume.file_value_size(edit self, key: Key, draft: read Draft?) -> Size {
   found = if drafted(key, draft) is some(change) {
     change.value.map(value => Summary.of(value))
   } else {
@@ -29,7 +29,13 @@ inline fn Volume.file_value_size(edit self, key: Key, draft: read Draft? = none)
   summary.size
 }
 
-inline fn Volume.unused_key(edit self, path: Str, draft: read Draft? = none) -> Key {
+inline fn Volume.empty_folder_id(edit self, key: Key, draft: read Draft?) -> FolderId {
+  folder = folder_in(@value_of(key, draft)) else fail Refusal.not_a_folder
+  if @tree.has_live(folder, draft) { fail Refusal.not_empty }
+  folder
+}
+
+inline fn Volume.unused_key(edit self, path: Str, draft: read Draft?) -> Key {
   from path
 
   key = @key_of(path, draft)
