@@ -448,8 +448,7 @@ pub inline fn Tree.insert(edit self, key: Key, tag: u8, payload: [u8]) {
   claim not @bounds.hides(key.folder, key.name)
 
   @totals.live_weight += page.weight(key.size(), 1 + payload.size)
-  @bounds.note_live(key, gap => gap_worth(@runs, gap))
-  @buffer.put_live(key, tag, payload)
+  @put_live(key, tag, payload)
 }
 
 // Deletes a live key, given the size of its value.
@@ -480,6 +479,18 @@ pub inline fn Tree.delete(edit self, key: Key, value_size: Size) {
   unwritten = @find_unwritten(key)
   @totals.live_weight =
     Size.of(@totals.live_weight - page.weight(key.size(), value_size)) else fail VolumeError.damaged
+  @put_dead(key, unwritten)
+}
+
+// Every change enters the buffer through this or `put_dead`, whether it's single or from a draft.
+// The name cache mustn't have the key.
+inline fn Tree.put_live(edit self, key: Key, tag: u8, payload: [u8]) {
+  @bounds.note_live(key, gap => gap_worth(@runs, gap))
+  @buffer.put_live(key, tag, payload)
+}
+
+// `unwritten` is the offset of the key's record in the buffer, if it needs no marker.
+inline fn Tree.put_dead(edit self, key: Key, unwritten: Size?) {
   @names.forget(key.hash)
   if unwritten is some(at) { @buffer.remove(at) } else { @buffer.put_marker(key) }
 }
@@ -606,14 +617,12 @@ inline fn Tree.put(edit self, key: Key, change: Change, needs_marker: Bool) {
     }
   }
 
-  if change.was_live { @names.forget(key.hash) }
   if change.value is some(value) {
-    @bounds.note_live(key, gap => gap_worth(@runs, gap))
-    @buffer.put_live(key, value[0], value[1..])
-  } else if needs_marker {
-    @buffer.put_marker(key)
-  } else if @buffer.find(key) is some(at) {
-    @buffer.remove(at)
+    if change.was_live { @names.forget(key.hash) }
+    @put_live(key, value[0], value[1..])
+  } else {
+    // An offset from `find_unwritten` wouldn't have lasted, since the buffer may have been rebuilt.
+    @put_dead(key, if needs_marker { none } else { @buffer.find(key) })
   }
 }
 
