@@ -14,7 +14,8 @@ const max_gaps = 16
 // Splitting a gap takes about as long as reading this many dead names.
 const split_cost = 8
 
-// Every name of the folder that's between `above` and `below` is dead.
+// What README.md calls a stretch. Every name of the folder that's between `above` and `below` is
+// dead.
 pub data Gap {
   folder: u64,
   above: List<u8>,

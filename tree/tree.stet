@@ -43,7 +43,7 @@ pub type Tree {
   // What it would take to merge some folders' wasteful ranges. A flush makes these stale.
   estimates: Map<u64, Estimate> = Map(),
   // Each folder's most wasteful listing since the last check, if it had a long one.
-  stretches: Map<u64, Stretch> = Map(),
+  worst_listings: Map<u64, ListingWaste> = Map(),
   pacer: Pacer = Pacer.new(),
   merger: Merger = Merger.new(),
 }

@@ -276,18 +276,18 @@ test "a merge's estimated writes follow its range and the runs" {
   expect tree.estimates[0].blocks == min_flush_blocks + 3 + 2
 }
 
-test "a listing's stretch weighs just the live entries that merging it would move" {
+test "a listing's waste weighs just the live entries that merging it would move" {
   var tree = Tree.format(1 << 20)
   tree.add(numbers(0, 100))
   tree.sync()
   tree.drop(numbers(3, 50) + numbers(52, 96))
   tree.add([3, 95])
   _ = tree.live_keys()
-  expect tree.stretches[0].dead.range == Range { low: key(3), high: keys.after(key(95)) }
-  expect tree.stretches[0].live_weight == [3, 50, 51, 95].size * page.weight(12, 200)
+  expect tree.worst_listings[0].dead.range == Range { low: key(3), high: keys.after(key(95)) }
+  expect tree.worst_listings[0].live_weight == [3, 50, 51, 95].size * page.weight(12, 200)
 
   tree.purge_if_due()
-  expect tree.stretches.is_empty()
+  expect tree.worst_listings.is_empty()
 }
 
 fn job(queue: Int, number: Int) -> List<u8> {

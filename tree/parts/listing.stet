@@ -1,4 +1,5 @@
-// Goes through a folder's live entries in order.
+// Goes through a folder's live entries in order. On the way, a GapFinder learns where the dead
+// names lie, for later listings to jump over, and a WasteCounter adds up what they cost.
 
 part of tree
 
@@ -9,7 +10,7 @@ const min_jump = 16
 const bytes_per_name = 16
 
 // The dead entries that one listing passed, and the weight of the live ones among them.
-type Stretch { dead: Waste, live_weight: Int }
+type ListingWaste { dead: Waste, live_weight: Int }
 
 // The name that a scan is at, or none if that's dead.
 spec fn live_name(entries: Scan) -> [u8]? {
@@ -51,70 +52,36 @@ pub fn Tree.each_live<E>(
   var entries =
     Scan.new(@buffer, if jump is some(end) { Range { ..range, low: end } } else { range })
   for each in @runs { entries.add(edit @store, each, range) }
-  var gap = Gap { folder, above: after, below: [], worth: entries.gone_passed() }
-  var wasted: Waste? = none, live_since_dead = 0, live_weight = 0
+  var finder = GapFinder.new(folder, after, entries.gone_passed()), counter = WasteCounter {}
   loop {
-    invariant gap.folder == folder and not gap.above.less(after)
+    invariant finder.gap.folder == folder and not finder.gap.above.less(after)
     invariant every Scan.next(self: scan) returned moved {
-      if moved and live_name(scan) is some(name) { not gap.above.less(name) }
+      if moved and live_name(scan) is some(name) { not finder.gap.above.less(name) }
     }
 
-    // Dead entries that are jumped over count as waste too, so they still get merged.
     if jump.take() is some(end) {
-      gap.end_at(keys.name(end))
-      if take entries.skip_to(edit @store, end) is some(skipped) {
-        gap.worth += skipped.bytes / bytes_per_name
-        live_weight = live_since_dead
-        if edit wasted is some(so_far) { so_far.join(skipped) } else { wasted = skipped }
-      }
+      skipped = entries.skip_to(edit @store, end)
+      finder.pass_jump(keys.name(end), skipped?.bytes else 0)
+      if take skipped is some(dead) { counter.count_jump(dead) }
     }
 
     if not entries.next(edit @store) { break }
-    if entries.value() is some(value) and (entries.dead_bytes > 0 or wasted is not none) {
-      live_since_dead += page.weight(entries.key.size, value.size)
-    }
-
-    if entries.dead_bytes > 0 {
-      live_weight = live_since_dead
-      if edit wasted is some(so_far) {
-        so_far.add(entries.key, entries.dead_bytes)
-      } else {
-        wasted = Waste.at(entries.key, entries.dead_bytes)
-      }
-    }
-
+    counter.count_entry(entries)
     name = keys.name(entries.key)
     value = entries.value() else {
-      gap.end_at(name)
-
-      // Looking for a known gap takes as long as reading a name, so it isn't done at each one.
-      if gap.worth % min_jump == 0 { jump = @bounds.gap_end(folder, name) }
-      gap.worth += 1
+      if finder.is_due_to_look() { jump = @bounds.gap_end(folder, name) }
+      finder.pass_dead(name)
       continue
     }
 
-    if not keys.is_below(gap.above, name) or gap.has(folder, name) { panic("a scan went backward") }
-    if gap.worth >= min_jump {
-      // A gap ends at its last dead name, so that adding names above that doesn't split it. But a
-      // scan doesn't give those that died in the buffer.
-      if entries.gone_passed() > 0 { gap.end_at(name) }
-      @bounds.add_gap(gap)
-    }
-
-    gap.start_at(name)
+    finder.pass_live(edit @bounds, name, has_unseen_dead: entries.gone_passed() > 0)
     if not visit(entries.key, value) { break }
   }
 
-  if gap.worth >= min_jump { @bounds.add_gap(gap) }
+  finder.finish(edit @bounds)
   gone_passed = entries.gone_passed()
   if gone_passed > 0 { @buffer.count_gone_passed(folder, gone_passed) }
-  if take wasted is some(dead) { @record_listing(Stretch { dead, live_weight }) }
-}
-
-// About how many dead names the runs have in a gap, to the nearest page of each.
-fn gap_worth(runs: [Run], gap: Gap) -> Size {
-  range = Range { low: keys.of(gap.folder, gap.above), high: keys.of(gap.folder, gap.below) }
-  runs.sum(each => each.pages_in(range)) * (block_size / bytes_per_name)
+  if take counter.finish() is some(wasted) { @record_listing(wasted) }
 }
 
 // Whether a folder has a live entry, or would have one once a draft had landed.
@@ -129,9 +96,84 @@ pub fn Tree.has_live(edit self, folder: FolderId, draft: read Draft?) -> Bool {
   count > 0
 }
 
-fn Tree.record_listing(edit self, take stretch: Stretch) {
-  folder = stretch.dead.folder()
-  longest = @stretches.get(folder)?.dead.bytes else (min_flush_blocks * block_size)
-  if stretch.dead.bytes > longest { @stretches[folder] = stretch }
-  @waste.record(take stretch.dead)
+// `gap` has the dead names that a listing has passed since its last live one.
+type GapFinder { gap: Gap }
+
+inline fn GapFinder.new(folder: FolderId, after: [u8], dead_count: Size) -> GapFinder {
+  GapFinder { gap: Gap { folder, above: after, below: [], worth: dead_count } }
+}
+
+// Looking for a known gap to jump over takes as long as reading a name, so it isn't done at each.
+inline fn GapFinder.is_due_to_look(self) -> Bool { @gap.worth % min_jump == 0 }
+
+inline fn GapFinder.pass_dead(edit self, name: [u8]) {
+  @gap.end_at(name)
+  @gap.worth += 1
+}
+
+inline fn GapFinder.pass_jump(edit self, end: [u8], bytes: Int) {
+  @gap.end_at(end)
+  @gap.worth += bytes / bytes_per_name
+}
+
+// Notes the gap that a live name ends, if it's long enough, and starts the next.
+inline fn GapFinder.pass_live(edit self, edit bounds: Bounds, name: [u8], has_unseen_dead: Bool) {
+  if not keys.is_below(@gap.above, name) or @gap.has(@gap.folder, name) {
+    panic("a scan went backward")
+  }
+
+  if @gap.worth >= min_jump {
+    // A gap ends at its last dead name, so that adding names above that doesn't split it. But a
+    // scan doesn't give those that died in the buffer.
+    if has_unseen_dead { @gap.end_at(name) }
+    bounds.add_gap(@gap)
+  }
+
+  @gap.start_at(name)
+}
+
+inline fn GapFinder.finish(self, edit bounds: Bounds) {
+  if @gap.worth >= min_jump { bounds.add_gap(@gap) }
+}
+
+// About how many dead names the runs have in a gap, to the nearest page of each.
+fn gap_worth(runs: [Run], gap: Gap) -> Size {
+  range = Range { low: keys.of(gap.folder, gap.above), high: keys.of(gap.folder, gap.below) }
+  runs.sum(each => each.pages_in(range)) * (block_size / bytes_per_name)
+}
+
+// Both weights are of the live entries from the first dead one on.
+type WasteCounter { dead: Waste? = none, weight_so_far: Int = 0, weight_to_last_dead: Int = 0 }
+
+// A live entry has dead bytes too, if it hides older versions.
+inline fn WasteCounter.count_entry(edit self, entries: Scan) {
+  has_dead = entries.dead_bytes > 0
+  if entries.value() is some(value) and (has_dead or @dead is not none) {
+    @weight_so_far += page.weight(entries.key.size, value.size)
+  }
+
+  if not has_dead { return }
+  @weight_to_last_dead = @weight_so_far
+  if edit @dead is some(so_far) {
+    so_far.add(entries.key, entries.dead_bytes)
+  } else {
+    @dead = Waste.at(entries.key, entries.dead_bytes)
+  }
+}
+
+// Dead entries that are jumped over count as waste too, so they still get merged.
+inline fn WasteCounter.count_jump(edit self, take skipped: Waste) {
+  @weight_to_last_dead = @weight_so_far
+  if edit @dead is some(so_far) { so_far.join(skipped) } else { @dead = skipped }
+}
+
+inline fn WasteCounter.finish(take self) -> ListingWaste? {
+  ListingWaste { dead: try take @dead, live_weight: @weight_to_last_dead }
+}
+
+fn Tree.record_listing(edit self, take listing: ListingWaste) {
+  folder = listing.dead.folder()
+  worst = @worst_listings.get(folder)?.dead.bytes else (min_flush_blocks * block_size)
+  if listing.dead.bytes > worst { @worst_listings[folder] = listing }
+  @waste.record(take listing.dead)
 }

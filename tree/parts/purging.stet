@@ -55,7 +55,7 @@ fn Tree.purge_if_due(edit self) {
   claim before Tree.purge { last Pacer.approve returned some(_) }
 
   if @estimates.size > max_estimates { @estimates.clear() }
-  stretches = replace(edit @stretches, Map())
+  listings = replace(edit @worst_listings, Map())
   worst = @waste.worst(pacing.max_candidates)
   var candidates = List<Candidate>(), ranges = List<read Range>()
   for i, each in worst {
@@ -67,12 +67,12 @@ fn Tree.purge_if_due(edit self) {
     }
 
     // The whole range is priced as if it were live, which in a draining queue can outgrow the
-    // allowance for good. A listing has just seen how little of its stretch is live.
-    if stretches.get(each.folder()) is some(stretch) {
-      candidate = stretch.candidate(@runs)
+    // allowance for good. A listing has just seen how little of its own range is live.
+    if listings.get(each.folder()) is some(listing) {
+      candidate = listing.candidate(@runs)
       if candidate.is_worthwhile() {
         candidates.push(candidate)
-        ranges.push(stretch.dead.range)
+        ranges.push(listing.dead.range)
         continue
       }
     }
@@ -94,7 +94,7 @@ fn Tree.purge_if_due(edit self) {
   @purge(worst[chosen].folder(), copy ranges[chosen])
 }
 
-fn Stretch.candidate(self, runs: [Run]) -> Candidate {
+fn ListingWaste.candidate(self, runs: [Run]) -> Candidate {
   moved = @live_weight / page.full_page_weight
   cut = runs.sum(each => each.blocks_to_cut(@dead.range))
   Candidate { wasted_reads: @dead.reads(), blocks: min_flush_blocks + moved + cut }
