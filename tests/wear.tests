@@ -127,6 +127,22 @@ test "each step of a group that lands counts as a change, and a refused group's 
   expect volume.wasted_reads("/") == 0
 }
 
+// The merge would be due at the 512th change, which is one of the group's own.
+test "a group doesn't set off a merge for a folder that it removes" {
+  var volume = Volume.format()
+  volume.create_folder("/q")
+  for number in 0..100 { volume.create_file("/q{queued(number)}", "r".repeat(100)) }
+  volume.sync()
+  volume = Volume.mount()
+  for number in 0..100 { volume.remove_file("/q{queued(number)}") }
+  for _ in 0..60 { _ = volume.list("/q") }
+
+  steps = List.filled_by(500, number => Step.create_file(queued(number), []))
+  (is_removed, writes) = (each(true, false), Device.writes)
+  volume.apply(if is_removed { steps + [:remove_folder("/q")] } else { steps })
+  expect (Device.writes == writes) == is_removed
+}
+
 test "large batches, or a second queue, don't put off a queue's merges"
     with Device = SimulatedDisk.new(8192) {
   drain_queues(each(0, 255, 32_702_466))

@@ -36,6 +36,8 @@ pub fn Tree.land(edit self, draft: Draft, step_count: Size) {
   }
 
   live_weight = Size.of(@totals.live_weight + draft.growth) else fail VolumeError.damaged
+
+  // Otherwise these changes could set off a merge for a folder that's about to go.
   for folder in draft.removed_folders { @forget_waste(folder) }
   for _ in 0..step_count { @prepare_change() }
   var needs_marker = List<Bool>(), record_count: Size = 0
