@@ -9,7 +9,7 @@ test "a store opens at its last commit, however often the ring has gone round" {
   expect Store.open() fails :not_formatted
   var store = Store.format("empty")
   for round in 0..7 {
-    store.begin()
+    store.roll_back_and_sync()
     store.commit("round {round}")
     expect Store.open().contents() == "round {round}".bytes
   }
@@ -38,7 +38,7 @@ test "a commit that failed is never found once the next change has begun" {
   Device.fail_after(each(0..4))
   expect store.commit("new") fails DeviceError { .. }
   Device.recover()
-  store.begin()
+  store.roll_back_and_sync()
   Device.cut_power(each(0..5))
   expect Store.open().contents() == "old".bytes and store.used_blocks() == 0
 }
@@ -74,7 +74,7 @@ test "a failed commit is replaced even if the write that failed got through" {
     expect store.commit("new") fails DeviceError { .. }
   }
 
-  store.begin()
+  store.roll_back_and_sync()
   expect Store.open().contents() == "old".bytes
 }
 
@@ -85,7 +85,7 @@ test "a commit that's found after a restart is durable once the next change has 
   Device.recover()
   store = Store.open()
   expect store.contents() == "new".bytes
-  store.begin()
+  store.roll_back_and_sync()
   Device.cut_power(each(0..20))
   expect Store.open().contents() == "new".bytes
 }
@@ -100,7 +100,7 @@ test "a failed commit that was hidden from the mount is replaced too" {
   store = Store.open()
   for slot in [0, 2] { Device.damage(slot, 20) }
   expect store.contents() == "old".bytes and Store.open().contents() == "new".bytes
-  store.begin()
+  store.roll_back_and_sync()
   expect Store.open().contents() == "old".bytes
 }
 
@@ -149,7 +149,7 @@ fn History.expect_synced_through_damage(self) {
 }
 
 fn Store.sync(edit self, change: [u8]?) {
-  @begin()
+  @roll_back_and_sync()
   if change is some(contents) {
     @commit(contents) catch Crowded(_) { panic("it has no blocks") }
   }
@@ -169,30 +169,9 @@ test "no series of failures and cuts leaves a sync at the mercy of two neighbour
   }
 }
 
-// Older versions put a root's copies side by side, and made one durable by writing the next.
-fn Store.write_old_root(edit self, contents: [u8]) fails DeviceError {
-  root = Root { ..@root, sequence: @root.sequence + 1, contents }
-  Device.flush()
-  @root_state = :unsure
-  for twin in 0..2 {
-    Device.write(2 * root.sequence % @data_start() + twin, root.encode())
-  }
+fn Store.old_sync(edit self, change: [u8]?) fails DeviceError { ring.old_sync(edit @ring, change) }
 
-  Device.flush()
-  (@root, @root_state) = (root, :secure)
-}
-
-fn Store.old_sync(edit self, change: [u8]?) fails DeviceError {
-  if @root_state != :secure { @write_old_root(@root.contents) }
-  if change is some(contents) { @write_old_root(contents) }
-}
-
-fn old_store() -> Store {
-  root = Root { block_count: Device.block_count(), sequence: 0, next_block: 0, contents: [] }
-  var store = Store { root, root_state: :unsure, space: Space.new(0, 0) }
-  store.old_sync(none)
-  store
-}
+fn old_store() -> Store { Store.new(ring.old_format()) }
 
 fn old_history(seed: u32) -> History {
   var history = History { store: old_store(), rng: random.new(seed), since_sync: [[]] }

@@ -4,7 +4,7 @@ part of tree
 
 // Makes every change durable.
 pub fn Tree.sync(edit self) {
-  if @buffer.is_empty() { @store.begin() } else { @flush(Range.nothing()) }
+  if @buffer.is_empty() { @store.roll_back_and_sync() } else { @flush(Range.nothing()) }
 }
 
 // Moves the buffer into a new run, along with the live entries that any run has in `purged`. So no
@@ -29,7 +29,7 @@ fn Tree.merge_newest(edit self, buffered: [Size], depth: Size, purged: Range) {
     @buffer.has_same_records(old @buffer) and identical(@runs, old @runs)
   }
 
-  @store.begin()
+  @store.roll_back_and_sync()
   newest = @merger.write(edit @store, @buffer.packed.bytes, buffered, @runs, depth, purged)
   for each in @runs[..depth] { each.release(edit @store) }
 
