@@ -159,4 +159,7 @@ fn Volume.draft_replace(edit self, edit draft: Draft, from: Str, to: Str) {
   } catch Refusal.not_found {}
 
   draft.rewrite(key, value.size, new_key, value[0], value[1..])
+
+  // Without this step, the first claim takes a long search.
+  prove draft.is_after_move(old draft, key, new_key, value)
 }

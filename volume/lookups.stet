@@ -67,6 +67,7 @@ inline fn Volume.key_of(edit self, path: Str, draft: read Draft? = none) -> Key 
 
 fn Volume.key_of_any(edit self, path: Str, draft: read Draft?) -> Key {
   from path
+  claim never fails Refusal.not_empty
 
   if paths.is_root(path) { fail Refusal.is_root }
   (parent, name) = paths.split(path)

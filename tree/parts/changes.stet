@@ -62,6 +62,8 @@ inline fn Tree.put_live(edit self, key: Key, tag: u8, payload: [u8]) {
 
 // `unwritten` is the offset of the key's record in the buffer, if it needs no marker.
 inline fn Tree.put_dead(edit self, key: Key, unwritten: Size?) {
+  proved require if unwritten is some(at) { @buffer.is_current(at) }
+
   @names.forget(key.hash)
   if unwritten is some(at) { @buffer.remove(at) } else { @buffer.put_marker(key) }
 }

@@ -117,8 +117,10 @@ inline fn Tree.put(edit self, key: Key, change: Change, needs_marker: Bool) {
   if change.value is some(value) {
     if change.was_live { @names.forget(key.hash) }
     @put_live(key, value[0], value[1..])
+  } else if needs_marker {
+    @put_dead(key, unwritten: none)
   } else {
-    // An offset from `find_unwritten` wouldn't have lasted, since the buffer may have been rebuilt.
-    @put_dead(key, if needs_marker { none } else { @buffer.find(key) })
+    // The offset from `find_unwritten` wouldn't do, since the buffer may have been rebuilt.
+    @put_dead(key, unwritten: @buffer.find(key))
   }
 }
