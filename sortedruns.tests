@@ -1,11 +1,8 @@
 import ./device { Device }
 import ./simulated { SimulatedDisk }
+import ./tests/helpers { names_in }
 
 with Device = SimulatedDisk.new(64)
-
-fn Volume.names(edit self, path: Str, after: Str = "", limit: Size? = none) -> List<Text> {
-  @list(path, after, limit).map(entry => entry.name)
-}
 
 test "a listing has each live name once, in order, wherever its versions are" {
   var volume = Volume.format(each(0, default_buffer_size))
@@ -18,10 +15,10 @@ test "a listing has each live name once, in order, wherever its versions are" {
   volume.remove_file("/jobs/b")
   volume.create_file("/jobs/b", "second")
 
-  expect volume.names("/jobs") == ["B", "a", "b", "é"]
-  expect volume.names("/jobs", after: "a", limit: 1) == ["b"]
-  expect volume.names("/jobs", after: "z".repeat(300)) == ["é"]
-  expect volume.names("/jobs", limit: 0) == []
+  expect names_in(edit volume, "/jobs") == ["B", "a", "b", "é"]
+  expect names_in(edit volume, "/jobs", after: "a", limit: 1) == ["b"]
+  expect names_in(edit volume, "/jobs", after: "z".repeat(300)) == ["é"]
+  expect names_in(edit volume, "/jobs", limit: 0) == []
   expect volume.find("jobs//b") == :file("second".bytes) and volume.find("/jobs/") == :folder
   expect volume.find("/jobs/ab") is none and volume.find("/nowhere/a") is none
   expect volume.find("/") == :folder
@@ -38,7 +35,7 @@ test "a folder can be removed once its last entry is, and its path then leads no
   volume.remove_folder("/jobs")
   expect volume.create_file("/jobs/b") fails :not_found
   volume.create_folder("/jobs")
-  expect volume.names("/jobs") == []
+  expect names_in(edit volume, "/jobs") == []
 }
 
 test "a removed folder is gone under every spelling of its path" {
@@ -79,7 +76,7 @@ test "a mount finds what was synced, and gives new folders new ids" {
   volume = Volume.mount()
   expect volume.usage() == usage and usage.live_bytes == (15 + 3 + 8) + (15 + 4)
   volume.create_folder("/new")
-  expect volume.names("/old") == ["kept"] and volume.names("/new") == []
+  expect names_in(edit volume, "/old") == ["kept"] and names_in(edit volume, "/new") == []
 }
 
 test "a call that makes no sense is refused" {
@@ -97,7 +94,7 @@ test "a call that makes no sense is refused" {
   expect volume.create_file(each("/..", "/./a", "/a\0b", "n".repeat(256))) fails :bad_name
   expect volume.create_file("/a", "r".repeat(513)) fails :record_too_large
   expect volume.update_file("/file", "r".repeat(513)) fails :record_too_large
-  expect volume.names("/") == ["file", "folder"]
+  expect names_in(edit volume, "/") == ["file", "folder"]
 }
 
 test "a full volume refuses new files, and can still be emptied and filled again" {
@@ -112,7 +109,7 @@ test "a full volume refuses new files, and can still be emptied and filled again
     for i in 0..count { volume.remove_file("{i}".pad_end(name_size)) }
   }
 
-  expect volume.names("/") == [] and volume.usage().live_bytes == 0
+  expect names_in(edit volume, "/") == [] and volume.usage().live_bytes == 0
 }
 
 // A page is just too small for six of these files.
@@ -151,9 +148,9 @@ test "the folder that wastes the most reads is tidied first, and not the one wit
   for _ in 0..10 { _ = volume.list("/busy") }
   expect volume.wasted_reads("/quiet") == 9 and volume.wasted_reads("/busy") == 26
 
-  expect volume.tidy() and volume.names("/busy") == ["0099"]
+  expect volume.tidy() and names_in(edit volume, "/busy") == ["0099"]
   expect volume.wasted_reads("/quiet") == 9 and volume.wasted_reads("/busy") == 0
-  expect volume.tidy() and volume.names("/quiet") == ["0299"]
+  expect volume.tidy() and names_in(edit volume, "/quiet") == ["0299"]
   expect volume.wasted_reads("/quiet") == 0 and not volume.tidy()
 }
 
@@ -181,7 +178,7 @@ test "a full volume refuses only the changes that would take more room" {
 }
 
 // Ids 1 and 257 share a slot of the bounds.
-test "one folder's dead head hides nothing in another" {
+test "one folder's stretch of dead names hides nothing in another" {
   var volume = Volume.format()
   for i in 0..=256 { volume.create_folder("/f{i}") }
   for i in 0..40 { volume.create_file("/f0/n{i.zero_pad(2)}") }
@@ -189,8 +186,8 @@ test "one folder's dead head hides nothing in another" {
   volume.sync()
   for i in 0..30 { volume.remove_file("/f0/n{i.zero_pad(2)}") }
 
-  expect volume.names("/f0") == List.filled_by(10, i => "n{30 + i}")
-  expect volume.names("/f256") == ["a"]
+  expect names_in(edit volume, "/f0") == List.filled_by(10, i => "n{30 + i}")
+  expect names_in(edit volume, "/f256") == ["a"]
   expect volume.remove_folder("/f256") fails :not_empty
 }
 

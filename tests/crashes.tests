@@ -4,16 +4,9 @@ import random
 import sortedruns { Volume, VolumeError }
 import ../device { Device, DeviceError, block_size }
 import ../simulated { SimulatedDisk }
-import ./helpers { OldRing }
+import ./helpers { OldRing, mounted_names, names_in, ring_size }
 
 with Device = SimulatedDisk.new(1024)
-
-fn Volume.names(edit self) -> Text { @list("/").map(entry => entry.name).join(" ") }
-
-fn mounted_names() -> Text {
-  var volume = Volume.mount()
-  volume.names()
-}
 
 fn volume_with_a(earlier_syncs: Size = 0) -> Volume {
   var volume = Volume.format()
@@ -28,7 +21,7 @@ fn volume_with_a(earlier_syncs: Size = 0) -> Volume {
 }
 
 // A format reads every root slot, and then makes 11 more calls.
-fn format_calls() -> Size { 2 * (Device.block_count() / 32).clamp(2, 512) + 11 }
+fn format_calls() -> Size { ring_size() + 11 }
 
 fn fail_format(good_calls: Size) {
   Device.fail_after(good_calls)
@@ -39,12 +32,12 @@ fn fail_format(good_calls: Size) {
 fn go_on_after_failed_format(earlier_syncs: Size, good_calls: Size) {
   var volume = volume_with_a(earlier_syncs)
   fail_format(good_calls)
-  allowed: List<Text> = {
+  allowed: List<List<Text>> = {
     volume.create_file("/b")
     volume.sync()
-    ["a b"]
+    [["a", "b"]]
   } catch VolumeError(_) {
-    ["a", "a b", ""]
+    [["a"], ["a", "b"], []]
   }
 
   if each(false, true) { Device.cut_power(each(0..4)) }
@@ -68,12 +61,12 @@ test "a mount after a failed format finds the old volume or an empty one, whose 
   fail_format(each(0..format_calls()))
   if each(false, true) { Device.cut_power(each(0..4)) }
   var volume = Volume.mount()
-  found = volume.names()
-  expect found is "a" | ""
+  found = names_in(edit volume)
+  expect found == ["a"] or found == []
   volume.create_file("/b")
   volume.sync()
   Device.cut_power(0)
-  expect mounted_names() == "{found} b".trim()
+  expect mounted_names() == found + ["b"]
 }
 
 // Only some bytes of one write land. It fails, and nothing more is written.
@@ -112,13 +105,13 @@ fn tear_a_first_sync(tear: Tear) {
 fn expect_sync_to_outlast(take tear: Tear) {
   var volume = Volume.mount()
   volume.sync()
-  synced = volume.names()
+  synced = names_in(edit volume)
   volume.create_file("/b")
   with Device = take tear {
     volume.sync() catch DeviceError(_) {}
   }
 
-  expect [synced, volume.names()].has(mounted_names())
+  expect [synced, names_in(edit volume)].has(mounted_names())
 }
 
 // Neither sync makes as many as 6 writes.
@@ -140,7 +133,7 @@ test "a root that an older version left torn stays abandoned too"
 test "a used disk costs only a few more writes, in a format and in the first sync after a mount" {
   var rng = random.new(0)
   (is_noise, most_extra) = each((false, 0), (true, 4))
-  for address in 0..64 {
+  for address in 0..ring_size() {
     Device.write(address, List.filled_by(block_size, _ => {
       if is_noise { u8(rng.below(256)) } else { 0xff }
     }))
@@ -169,7 +162,7 @@ test "a wipe that tears doesn't complete the root that it's wiping" {
     volume.sync() catch DeviceError(_) {}
   }
 
-  expect mounted_names() == volume.names()
+  expect mounted_names() == names_in(edit volume)
 }
 
 // Removing the last file writes only roots, and the first is in slot 3.
@@ -181,14 +174,14 @@ test "an abandoned root is wiped even if too little of it landed to look like on
   }
 
   for offset in 4..18 { Device.damage(3, offset) }
-  expect mounted_names() == "a"
+  expect mounted_names() == ["a"]
   expect_sync_to_outlast(Tear { writes_before: 2, start: 4, end: 18 })
 }
 
 test "a torn write doesn't complete a root that the disk held before it was formatted" {
   _ = volume_with_a(40)
   offset = each(10, 4000)
-  for slot in 0..64 { Device.damage(slot, offset) }
+  for slot in 0..ring_size() { Device.damage(slot, offset) }
   var volume = Volume.format()
   volume.create_file("/new")
   volume.sync()
@@ -197,5 +190,5 @@ test "a torn write doesn't complete a root that the disk held before it was form
     expect volume.sync() fails DeviceError { .. }
   }
 
-  expect mounted_names() == "new"
+  expect mounted_names() == ["new"]
 }

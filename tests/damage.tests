@@ -4,7 +4,7 @@ import random
 import sortedruns { Volume }
 import ../device { Device, DeviceError }
 import ../simulated { SimulatedDisk }
-import ./helpers { OldRing }
+import ./helpers { OldRing, mounted_names, names_in }
 
 with Device = SimulatedDisk.new(32)
 
@@ -62,14 +62,12 @@ fn Volume.swap_a_for_c(edit self) {
   @create_file("/c")
 }
 
-fn Volume.names(edit self) -> Text { @list("/").map(entry => entry.name).join(" ") }
-
-fn expect_through_damaged_pairs(names: Str) {
+fn expect_through_damaged_pairs(names: [Text]) {
   for second in 1..Device.block_count() {
     for address in [second - 1, second] { Device.damage(address, 20) }
     _ = {
-      var mounted = Volume.mount()
-      expect mounted.names() == names
+      found = mounted_names()
+      expect found == names
     } catch :damaged {}
 
     for address in [second - 1, second] { Device.damage(address, 20) }
@@ -81,24 +79,24 @@ test "two damaged neighbours never undo a sync"
   var volume = volume_with_a_and_b(each(0, 1, 2, 29, 30, 31), is_old: each(false, true))
   volume.swap_a_for_c()
   volume.sync()
-  expect_through_damaged_pairs("b c")
+  expect_through_damaged_pairs(["b", "c"])
 }
 
 // Swaps "a" for "c", unless an earlier try got through. The device fails after this many calls of
 // the sync, and then the power is cut.
 fn Volume.swap_through_cut(edit self, calls: Size, seed: Int) {
-  if @names() == "a b" { @swap_a_for_c() }
+  if names_in(edit self) == ["a", "b"] { @swap_a_for_c() }
   Device.fail_after(calls)
-  allowed: List<Text> = {
+  allowed: List<List<Text>> = {
     @sync()
-    ["b c"]
+    [["b", "c"]]
   } catch DeviceError(_) {
-    ["a b", "b", "b c"]
+    [["a", "b"], ["b"], ["b", "c"]]
   }
 
   Device.cut_power(seed)
   self = Volume.mount()
-  expect allowed.has(@names())
+  expect allowed.has(names_in(edit self))
 }
 
 // No sync here makes as many as 20 calls.
@@ -110,7 +108,7 @@ test "a volume mounts after a cut at any call of a sync, however many cuts came 
   for _ in 0..rng.below(4) { volume.swap_through_cut(rng.below(20), rng.below(1000)) }
   volume.swap_through_cut(each(0..=20), rng.below(1000))
   volume.swap_through_cut(20, rng.below(1000))
-  expect volume.names() == "b c"
+  expect names_in(edit volume) == ["b", "c"]
 }
 
 // The same disk, cut short.
@@ -138,10 +136,9 @@ fn format_with(blocks: Size, name: Str, files: Size) {
 }
 
 // Returns none if the mount is refused for the disk's size.
-fn mounted_names(blocks: Size) -> List<Text>? {
+fn names_at_size(blocks: Size) -> List<Text>? {
   with Device = Shorter { blocks } {
-    var volume = Volume.mount() catch :wrong_size { return none }
-    volume.list("/").map(entry => entry.name)
+    mounted_names() catch :wrong_size { return none }
   }
 }
 
@@ -150,7 +147,7 @@ test "a volume that was formatted away doesn't come back with the disk's old siz
   (old_size, new_size) = each((1024, 32), (32, 1024))
   format_with(old_size, "old", 10)
   format_with(new_size, "new", 1)
-  expect mounted_names(old_size) is none
+  expect names_at_size(old_size) is none
 }
 
 // These have rings of 4, 6, 64 and 1,024 root slots, which is the longest.
@@ -165,7 +162,7 @@ test "a mount finds the last volume that was formatted, and only at that volume'
     format_with(size, "{round}", files)
     names = List.filled_by(files, i => "{round}-{i}").sorted()
     for other in sizes {
-      expect mounted_names(other) == if other == size { some(names) } else { none }
+      expect names_at_size(other) == if other == size { some(names) } else { none }
     }
   }
 }
@@ -179,5 +176,5 @@ test "a format leaves the old volume's newest root alone, so a torn write can't 
     if Device.wear[address] > wear[address] { Device.damage(address, 20) }
   }
 
-  expect mounted_names(32)?.size == files
+  expect names_at_size(32)?.size == files
 }

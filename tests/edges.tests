@@ -3,12 +3,9 @@
 import sortedruns { Volume }
 import ../device { Device, DeviceError }
 import ../simulated { SimulatedDisk }
+import ./helpers { mounted_names, names_in }
 
 with Device = SimulatedDisk.new(1024)
-
-fn names(edit volume: Volume, path: Str = "/", after: Str = "") -> List<Text> {
-  volume.list(path, after).map(entry => entry.name)
-}
 
 test "names are measured and ordered by their bytes" {
   var volume = Volume.format()
@@ -16,7 +13,7 @@ test "names are measured and ordered by their bytes" {
   volume.create_file(longest)
   expect volume.create_file("é".repeat(128)) fails :bad_name
   for name in ["...", "é", "f", "e\u{301}"] { volume.create_file(name) }
-  expect names(edit volume) == ["...", "e\u{301}", "f", "é", longest]
+  expect names_in(edit volume) == ["...", "e\u{301}", "f", "é", longest]
   expect volume.usage().live_bytes == 339 and volume.usage().capacity == 1_585_490
 }
 
@@ -29,8 +26,8 @@ fn volume_with_a_folder() -> Volume {
 
 test "a listing can start after any text, and a limit of 0 still checks the path" {
   var volume = volume_with_a_folder()
-  expect names(edit volume, "/d", after: ".") == ["a", "a.1", "a0"]
-  expect names(edit volume, "/d", after: "a/b") == ["a0"]
+  expect names_in(edit volume, "/d", after: ".") == ["a", "a.1", "a0"]
+  expect names_in(edit volume, "/d", after: "a/b") == ["a0"]
   expect volume.list("/nope", limit: 0) fails :not_found
   expect volume.list("/f", limit: 0) fails :not_a_folder
 }
@@ -71,8 +68,7 @@ test "waste follows a folder that's moved, and only a tidy that merges is a sync
   volume.create_file("/y")
   expect not volume.tidy()
   Device.cut_power(each(0..4))
-  volume = Volume.mount()
-  expect names(edit volume) == ["d", "e", "x"]
+  expect mounted_names() == ["d", "e", "x"]
 }
 
 test "a mount starts the count of waste again" {
@@ -110,7 +106,6 @@ test "a volume that a failed format has replaced still lists, and writes nothing
   volume.create_file("/b")
   expect volume.create_file("/c") fails :not_formatted
   for _ in 0..2 { expect volume.sync() fails :not_formatted }
-  expect names(edit volume) == ["a", "b"] and Device.writes == writes
-  volume = Volume.mount()
-  expect names(edit volume) == []
+  expect names_in(edit volume) == ["a", "b"] and Device.writes == writes
+  expect mounted_names() == []
 }

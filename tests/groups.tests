@@ -4,10 +4,9 @@ import random
 import sortedruns { Entry, GroupRefusal, Refusal, Step, Volume, VolumeError }
 import ../device { Device, DeviceError }
 import ../simulated { SimulatedDisk }
+import ./helpers { names_in }
 
 with Device = SimulatedDisk.new(1024)
-
-fn Volume.names(edit self, path: Str) -> List<Text> { @list(path).map(entry => entry.name) }
 
 fn finish(job: Int) -> List<Step> {
   [
@@ -28,7 +27,7 @@ fn volume_with_jobs(jobs: [Int], buffer_size: Size) -> Volume {
 test "a group finishes a job, and only once" {
   var volume = volume_with_jobs([7], each(0, 1 << 20))
   volume.apply(finish(7))
-  expect volume.names("/todo") == [] and volume.names("/next") == ["7.a", "7.b"]
+  expect names_in(edit volume, "/todo") == [] and names_in(edit volume, "/next") == ["7.a", "7.b"]
   expect volume.find("/done/7") == :file("out".bytes)
   expect volume.apply(finish(7)) fails GroupRefusal { position: 0, refusal: :exists }
 }
@@ -47,7 +46,7 @@ test "a group replaces a folder, and a refused one leaves no path to the new fol
   ]
 
   expect volume.apply(steps) fails GroupRefusal { position: 2, refusal: :not_empty }
-  expect volume.names("/cur") == ["a"]
+  expect names_in(edit volume, "/cur") == ["a"]
   expect volume.create_file("/new/b") fails :not_found
 
   landing = [Step.remove_file("/cur/a")] + steps
@@ -56,10 +55,10 @@ test "a group replaces a folder, and a refused one leaves no path to the new fol
     refusal: :not_empty,
   }
 
-  expect volume.names("/cur") == ["a"]
+  expect names_in(edit volume, "/cur") == ["a"]
 
   volume.apply(landing)
-  expect volume.names("/") == ["cur"] and volume.names("/cur") == ["b", "c"]
+  expect names_in(edit volume, "/") == ["cur"] and names_in(edit volume, "/cur") == ["b", "c"]
 }
 
 test "a refused group that's far larger than the buffer writes nothing and hides nothing" {
@@ -78,16 +77,16 @@ test "a refused group that's far larger than the buffer writes nothing and hides
   }
 
   volume.sync()
-  expect Device.writes == before and volume.names("/q") == names
+  expect Device.writes == before and names_in(edit volume, "/q") == names
   if each(false, true) { volume = Volume.mount(1000) }
-  expect volume.names("/q") == names
+  expect names_in(edit volume, "/q") == names
   expect volume.remove_folder("/q") fails :not_empty
 
   volume.apply(steps)
   expect volume.usage().live_bytes == 16
   volume.sync()
   volume = Volume.mount()
-  expect volume.names("/") == ["q"] and volume.usage().live_bytes == 16
+  expect names_in(edit volume, "/") == ["q"] and volume.usage().live_bytes == 16
 }
 
 test "a group's folders keep their ids to themselves" {
@@ -97,14 +96,14 @@ test "a group's folders keep their ids to themselves" {
   if each(false, true) { volume = Volume.mount() }
   volume.create_folder("/c")
   volume.apply([:create_folder("/d")])
-  for folder in ["/a", "/c", "/d"] { expect volume.names(folder) == [] }
+  for folder in ["/a", "/c", "/d"] { expect names_in(edit volume, folder) == [] }
 }
 
 test "only a group that lands starts a removed folder's waste again" {
   var volume = volume_with_jobs(List.filled_by(100, job => job), 1 << 20)
   volume.sync()
   for job in 0..100 { volume.remove_file("/todo/{job}") }
-  expect volume.names("/todo") == [] and volume.wasted_reads("/todo") > 0
+  expect names_in(edit volume, "/todo") == [] and volume.wasted_reads("/todo") > 0
   expect volume.apply([:remove_folder("/todo"), :remove_file("/nope")]) fails GroupRefusal {
     position: 1,
     refusal: :not_found,
@@ -157,7 +156,7 @@ test "each step sees the steps before it" {
     :create_file("/a", []),
     :remove_file("/b"),
   ]) fails GroupRefusal { position: 1, refusal: :exists }
-  expect volume.names("/") == ["new", "old"] and volume.usage().live_bytes == 20 + 19
+  expect names_in(edit volume, "/") == ["new", "old"] and volume.usage().live_bytes == 20 + 19
   expect volume.find("/old") == :file("2".bytes) and volume.find("/new") == :file("44".bytes)
 }
 
@@ -208,7 +207,8 @@ test "a group's room is judged once, on its result" with Device = SimulatedDisk.
 
   volume.sync()
   volume = Volume.mount()
-  expect volume.names("/") == ["end"] + List.filled_by(32, i => "f{(i + 1).zero_pad(2)}") + ["g00"]
+  expect names_in(edit volume, "/")
+    == ["end"] + List.filled_by(32, i => "f{(i + 1).zero_pad(2)}") + ["g00"]
 }
 
 // Checks that the first few of three jobs are finished and the rest untouched, and returns how
@@ -218,7 +218,7 @@ fn Volume.finished_jobs(edit self) -> Int {
   (done, waiting) = (["1", "2", "3"][..count], ["1", "2", "3"][count..])
   expect @list("/done") == done.map(name => Entry { name, node: :file("out".bytes) })
   expect @list("/todo") == waiting.map(name => Entry { name, node: :file("in".bytes) })
-  expect @names("/next") == done.flat_map(name => ["{name}.a", "{name}.b"])
+  expect names_in(edit self, "/next") == done.flat_map(name => ["{name}.a", "{name}.b"])
   count
 }
 
@@ -282,10 +282,10 @@ test "a group that meets a failure or damage at its last read leaves no trace" {
   expect volume.usage() == usage and volume.find("/a") == :file("new".bytes)
   expect volume.create_file("/f/b") fails :not_found
   volume.sync()
-  expect volume.names("/") == ["a"]
+  expect names_in(edit volume, "/") == ["a"]
 
   volume.apply(steps)
-  expect volume.names("/") == ["f"] and volume.names("/f") == ["b"]
+  expect names_in(edit volume, "/") == ["f"] and names_in(edit volume, "/f") == ["b"]
 }
 
 fn Volume.call(edit self, step: Step) {

@@ -4,6 +4,7 @@
 import random
 import sortedruns { Entry, Volume }
 import ../device { Device, DeviceError, block_size }
+import ./helpers { ring_size }
 
 with Device = RoughDisk.new(16, 0)
 
@@ -62,8 +63,6 @@ RoughDisk is Device {
     @unflushed.clear()
   }
 }
-
-fn ring_size() -> Size { 2 * max(Device.block_count() / 32, 2) }
 
 // What a disk held before it was formatted.
 type Past = zeros | ones | noise | spoiled_volume

@@ -4,14 +4,11 @@ import random
 import sortedruns { Volume }
 import ../device { Device }
 import ../simulated { SimulatedDisk }
+import ./helpers { names_in }
 
 with Device = SimulatedDisk.new(8192)
 
 fn job(number: Int) -> Text { "{number.zero_pad(8)}.job" }
-
-fn Volume.names(edit self, after: Str = "", limit: Size? = none) -> List<Text> {
-  @list("/q", after, limit).map(entry => entry.name)
-}
 
 test "a name that's put among long-deleted ones is listed, and keeps its folder from going" {
   var volume = Volume.format()
@@ -21,18 +18,19 @@ test "a name that's put among long-deleted ones is listed, and keeps its folder 
   for number in 0..10_000 { volume.create_file("/q/{job(number)}", record) }
   volume.sync()
   for _ in 0..9008 by 16 {
-    for name in volume.names(".lock", 16) { volume.remove_file("/q/{name}") }
+    for name in names_in(edit volume, "/q", ".lock", 16) { volume.remove_file("/q/{name}") }
   }
 
-  expect volume.names(limit: 2) == [".lock", job(9008)]
+  expect names_in(edit volume, "/q", limit: 2) == [".lock", job(9008)]
   volume.create_file("/q/{job(5000)}")
   volume.rename("/x", "/q/{job(7000)}")
   volume.create_folder("/q/{job(100)}")
-  expect volume.names(limit: 5) == [".lock", job(100), job(5000), job(7000), job(9008)]
+  expect names_in(edit volume, "/q", limit: 5)
+    == [".lock", job(100), job(5000), job(7000), job(9008)]
 
-  expect volume.names(job(5000), 2) == [job(7000), job(9008)]
+  expect names_in(edit volume, "/q", job(5000), 2) == [job(7000), job(9008)]
   volume.remove_folder("/q/{job(100)}")
-  for name in volume.names() {
+  for name in names_in(edit volume, "/q") {
     if name != job(5000) { volume.remove_file("/q/{name}") }
   }
 
@@ -63,7 +61,7 @@ fn Queue.set_live(edit self, number: Int, is_live: Bool) {
 // Checks a listing of all that's after a job, and returns how many blocks it read.
 fn Queue.list_after(edit self, number: Int) -> Int {
   before = Device.reads
-  names = @volume.names(if number < 0 { "" } else { job(number) })
+  names = names_in(edit @volume, "/q", if number < 0 { "" } else { job(number) })
   expect names == List.filled_by(jobs, i => i).filter(i => i > number and @is_live[i]).map(job)
   Device.reads - before
 }
@@ -104,7 +102,7 @@ test "a queue's dead names aren't read again as another queue's jobs come and go
     name = ".a{job(number)}"
     queue.volume.create_file("/q/{name}")
     before = Device.reads
-    expect queue.volume.names(after, 16) == [name, job(jobs - 1)]
+    expect names_in(edit queue.volume, "/q", after, 16) == [name, job(jobs - 1)]
     expect Device.reads - before <= most_reads
     queue.volume.remove_file("/q/{name}")
     if resumes { after = name }

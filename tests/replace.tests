@@ -3,10 +3,9 @@
 import sortedruns { Entry, GroupRefusal, Step, Volume }
 import ../device { Device, DeviceError }
 import ../simulated { SimulatedDisk }
+import ./helpers { names_in }
 
 with Device = SimulatedDisk.new(512)
-
-fn Volume.names(edit self, path: Str) -> List<Text> { @list(path).map(entry => entry.name) }
 
 fn file(name: Str, record: Str) -> Entry { Entry { name, node: :file(record.bytes) } }
 
@@ -61,15 +60,15 @@ test "a folder replaces an empty one, and its paths follow it" {
   volume.create_file("/new/x")
   volume.create_folder("/cur")
   if each(false, true) { volume.sync() }
-  expect volume.names("/new") == ["x"] and volume.names("/cur") == []
+  expect names_in(edit volume, "/new") == ["x"] and names_in(edit volume, "/cur") == []
   volume.replace("/new", "/cur")
-  expect volume.names("/") == ["cur"] and volume.names("/cur") == ["x"]
+  expect names_in(edit volume, "/") == ["cur"] and names_in(edit volume, "/cur") == ["x"]
   expect volume.usage().live_bytes == 42
   expect volume.create_file("/new/y") fails :not_found
   volume.create_file("/cur/y")
   volume.sync()
   volume = Volume.mount()
-  expect volume.names("/cur") == ["x", "y"]
+  expect names_in(edit volume, "/cur") == ["x", "y"]
 }
 
 test "an entry only replaces one of its own kind, and a folder can't go inside itself" {
@@ -82,7 +81,7 @@ test "an entry only replaces one of its own kind, and a folder can't go inside i
   volume.create_file("/d/e")
   expect volume.replace("/d", "/d/e") fails :into_itself
   expect volume.replace(each("/f", "/d/e"), "/d") fails :is_a_folder
-  expect volume.names("/") == ["d", "f"] and volume.names("/d") == ["e"]
+  expect names_in(edit volume, "/") == ["d", "f"] and names_in(edit volume, "/d") == ["e"]
 }
 
 test "a folder is replaced exactly when it has no live entries, and its waste goes with it" {
@@ -93,12 +92,12 @@ test "a folder is replaced exactly when it has no live entries, and its waste go
   volume.sync()
   for number in 0..100 { volume.remove_file("/cur/{number}") }
   expect volume.replace("/new", "/cur") fails :not_empty
-  expect volume.names("/cur") == ["inner"] and volume.wasted_reads("/cur") > 0
+  expect names_in(edit volume, "/cur") == ["inner"] and volume.wasted_reads("/cur") > 0
 
   volume.remove_folder("/cur/inner")
   volume.replace("/new", "/cur")
   expect volume.usage().live_bytes == 26 and not volume.tidy()
-  expect volume.names("/") == ["cur"] and volume.names("/cur") == []
+  expect names_in(edit volume, "/") == ["cur"] and names_in(edit volume, "/cur") == []
 }
 
 test "a full volume can still replace a file" with Device = SimulatedDisk.new(16) {
@@ -174,7 +173,8 @@ test "a group replaces a folder that it has emptied, and a refused one leaves it
   expect volume.list("/cur") == [file("a", "old")] and volume.list("/new") == [file("a", "new")]
 
   volume.apply(steps)
-  expect volume.names("/") == ["cur"] and volume.list("/cur") == [file("a", "new"), file("b", "")]
+  expect names_in(edit volume, "/") == ["cur"]
+    and volume.list("/cur") == [file("a", "new"), file("b", "")]
 }
 
 test "a group whose only step replaces an entry by itself leaves nothing to sync" {

@@ -4,7 +4,7 @@ import random
 import sortedruns { GroupRefusal, Step, Volume }
 import ../device { Device, block_size }
 import ../simulated { SimulatedDisk }
-import ./helpers { OldRing }
+import ./helpers { OldRing, ring_size }
 
 with Device = SimulatedDisk.new(1024)
 
@@ -172,8 +172,8 @@ test "frequent syncs spread their wear over the whole disk" {
   // Each sync writes 2 of the 64 root slots and 2 of the 960 data blocks. The rotation skips a
   // block that's still in use.
   expect Device.writes <= 4 * 1001
-  expect Device.wear[..64].all(wear => 31 <= wear <= 32)
-  expect Device.wear[64..].all(wear => 1 <= wear <= 3)
+  expect Device.wear[..ring_size()].all(wear => 31 <= wear <= 32)
+  expect Device.wear[ring_size()..].all(wear => 1 <= wear <= 3)
 }
 
 // An older version's root may first have to be copied to both of its slots.

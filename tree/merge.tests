@@ -1,7 +1,7 @@
 import random
 import ../device { Device }
 import ../simulated { SimulatedDisk }
-import ./helpers { add_entry }
+import ./helpers { add_entry, add_record }
 import ./keys
 import ./run { Version }
 
@@ -36,7 +36,8 @@ test "a merge keeps each key's newest version, and each marker that an older run
   }
 
   var store = Store.format(""), buffer = Records {}, merger = Merger.new()
-  buffered = layers[0].map((number, version) => buffer.add(key(number), value_of(version)))
+  buffered =
+    layers[0].map((number, version) => add_record(edit buffer, key(number), value_of(version)))
   runs = layers[1..].filter_map(layer => {
     var writer = Writer.new()
     for number, version in layer {
@@ -72,7 +73,7 @@ test "a gathered window has each source's records in order, the newest source fi
 
   range = Range { low: key(600 + a), high: key(601 + a + b) }
   expected = layers.map(layer => layer.filter(each => range.has(each)))
-  buffered = expected[0].map(each => buffer.add(each, none))
+  buffered = expected[0].map(each => add_record(edit buffer, each, none))
   merger.gather(edit store, buffer.bytes, buffered, runs, range)
 
   offsets = merger.sources.map(source => copy merger.items[source.next..source.end])

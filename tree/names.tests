@@ -1,8 +1,10 @@
 import random
+import ./helpers { add_record }
 
 fn NameCache.add(edit self, entries: [(List<u8>, List<u8>?)]) {
   var packed = Records {}
-  offsets = entries.map(((key, value)) => packed.add(key, value.map(bytes => bytes[..])))
+  offsets =
+    entries.map(((key, value)) => add_record(edit packed, key, value.map(bytes => bytes[..])))
   @add_all(packed, offsets)
 }
 

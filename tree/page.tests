@@ -1,4 +1,5 @@
 import random
+import ./helpers { add_record }
 
 type Entry = (List<u8>, List<u8>?)
 
@@ -50,7 +51,7 @@ fn Header.bits(self) -> u32 {
 // Returns a page, and the entries that fit in it. They're added in batches of this size.
 fn build(entries: [Entry], batch_size: Size = 50) -> (List<u8>, [Entry]) {
   var packed = Records {}, builder = Builder.new(), count = 0
-  items = entries.map(((key, value)) => packed.add(key, value.map(bytes => bytes[..])))
+  items = entries.map(((key, value)) => add_record(edit packed, key, value.map(bytes => bytes[..])))
   for batch in items.chunks(batch_size) {
     added = builder.add(packed, batch)
     count += added

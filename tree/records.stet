@@ -91,20 +91,6 @@ pub inline fn Records.reserve(edit self, size: Size) {
   if @end + size + slack > @bytes.size { @bytes.grow_to(2 * (@end + size + slack), 0) }
 }
 
-pub fn Records.add(edit self, key: [u8], value: [u8]?) -> Size {
-  require keys.id_size <= key.size <= keys.max_key_size
-
-  value_bytes = value else []
-  at = @end
-  @reserve(header_size + key.size + value_bytes.size)
-  @bytes.store_le32(at, header(key.size, if value is none { 0 } else { value_bytes.size + 1 }))
-  value_start = at + header_size + key.size
-  @end = value_start + value_bytes.size
-  @bytes[at + header_size..value_start].copy_from(key)
-  @bytes[value_start..@end].copy_from(value_bytes)
-  at
-}
-
 // The value is the tag and then the payload.
 pub inline fn Records.add_live(edit self, key: Key, tag: u8, payload: [u8]) -> Size {
   claim result == old @end and @extends(old self)

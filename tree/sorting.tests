@@ -1,4 +1,5 @@
 import random
+import ./helpers { add_record }
 import ./records { Records }
 
 // Few letters make many ties, and a stem makes keys differ only far from their start.
@@ -8,7 +9,7 @@ test "records are sorted as a plain stable sort would" (seed: u32) {
   stems = List.filled_by(1 + rng.below(3), _ => List.filled(rng.below(40) * rng.below(7), u8(7)))
   for _ in 0..rng.below([8, 300][rng.below(2)]) {
     ending = List.filled_by(rng.below(12), _ => u8(rng.below(letters)))
-    items.push(packed.add(keys.of(5, stems[rng.below(stems.size)] + ending), "value"))
+    items.push(add_record(edit packed, keys.of(5, stems[rng.below(stems.size)] + ending), "value"))
   }
 
   expected = items.sorted_by(at => records.key(packed.bytes, at))

@@ -159,7 +159,7 @@ fn Tree.list_head(
   (found, (@waste.get(folder)?.bytes else 0) - before)
 }
 
-test "jumping over a folder's dead head changes neither a listing nor its waste" (seed: u16) {
+test "jumping over a folder's first gap changes neither a listing nor its waste" (seed: u16) {
   var tree = Tree.format(each(3000, 100_000))
   var rng = random.new(seed)
   var live = Set.of(numbers(0, 100))
