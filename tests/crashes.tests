@@ -4,7 +4,8 @@ import random
 import sortedruns { Volume, VolumeError }
 import ../device { Device, DeviceError, block_size }
 import ../simulated { SimulatedDisk }
-import ./helpers { OldRing, mounted_names, names_in, ring_size }
+import ./devices { OldRing, Tear }
+import ./helpers { mounted_names, names_in, ring_size }
 
 with Device = SimulatedDisk.new(1024)
 
@@ -67,25 +68,6 @@ test "a mount after a failed format finds the old volume or an empty one, whose 
   volume.sync()
   Device.cut_power(0)
   expect mounted_names() == found + ["b"]
-}
-
-// Only some bytes of one write land. It fails, and nothing more is written.
-type Tear { writes_before: Int, start: Size, end: Size, flipped: Size? = none }
-
-Tear is Device {
-  forward block_count, read, flush
-
-  fn write(edit self, address: Size, block: [u8]) fails DeviceError {
-    @writes_before -= 1
-    if @writes_before >= 0 { return Device.write(address, block) }
-    var held = [u8(0); block_size]
-    Device.read(address, edit held)
-    held[@start..@end].copy_from(block[@start..@end])
-    if @flipped is some(at) { held[at] ^= 0xff }
-    Device.write(address, held)
-    Device.flush()
-    fail DeviceError { reason: "the power went" }
-  }
 }
 
 // The disk is full of 0xff, or else the tear spoils a byte too.
@@ -169,9 +151,7 @@ test "a wipe that tears doesn't complete the root that it's wiping" {
 test "an abandoned root is wiped even if too little of it landed to look like one" {
   var volume = volume_with_a()
   volume.remove_file("/a")
-  with Device = Tear { writes_before: 0, start: 0, end: block_size } {
-    expect volume.sync() fails DeviceError { .. }
-  }
+  with Device = Tear { writes_before: 0 } { expect volume.sync() fails DeviceError { .. } }
 
   for offset in 4..18 { Device.damage(3, offset) }
   expect mounted_names() == ["a"]

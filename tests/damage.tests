@@ -4,7 +4,8 @@ import random
 import sortedruns { Volume }
 import ../device { Device, DeviceError }
 import ../simulated { SimulatedDisk }
-import ./helpers { OldRing, mounted_names, names_in }
+import ./devices { OldRing, Shorter }
+import ./helpers { mounted_names, names_in }
 
 with Device = SimulatedDisk.new(32)
 
@@ -109,14 +110,6 @@ test "a volume mounts after a cut at any call of a sync, however many cuts came 
   volume.swap_through_cut(each(0..=20), rng.below(1000))
   volume.swap_through_cut(20, rng.below(1000))
   expect names_in(edit volume) == ["b", "c"]
-}
-
-// The same disk, cut short.
-type Shorter { blocks: Size }
-
-Shorter is Device {
-  fn block_count(self) -> Size { @blocks }
-  forward read, write, flush
 }
 
 test "a disk whose size has changed is refused" {

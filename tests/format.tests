@@ -4,7 +4,7 @@ import crc
 import sortedruns { Volume }
 import ../device { Device, block_size }
 import ../simulated { SimulatedDisk }
-import ./helpers { OldRing }
+import ./devices { OldRing }
 
 with Device = SimulatedDisk.new(256)
 

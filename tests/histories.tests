@@ -3,66 +3,11 @@
 
 import random
 import sortedruns { Entry, Volume }
-import ../device { Device, DeviceError, block_size }
+import ../device { Device, DeviceError }
+import ./devices { RoughDisk }
 import ./helpers { ring_size }
 
 with Device = RoughDisk.new(16, 0)
-
-// Any parts of a write may land, if it fails or the power is cut before it's flushed.
-shared type RoughDisk {
-  blocks: List<List<u8>>,
-  rng: random.Rng,
-  // Each write since the last flush, with what its block held before.
-  unflushed: List<(Size, List<u8>)> = [],
-  // The percentage of writes that fail. Flushes and reads fail less often.
-  fault_rate: Size = 0,
-}
-
-fn RoughDisk.new(block_count: Size, seed: Int) -> RoughDisk {
-  RoughDisk { blocks: List.filled(block_count, List.filled(block_size, 0)), rng: random.new(seed) }
-}
-
-fn RoughDisk.maybe_fail(edit self, rarity: Size) fails DeviceError {
-  if @rng.below(100 * rarity) < @fault_rate { fail DeviceError { reason: "a rough fault" } }
-}
-
-// A block tears at the end of a sector, and among the fields at the start of a root.
-const seams = [0, 4, 16, 512, block_size]
-
-fn RoughDisk.lose_parts(edit self, address: Size, before: [u8]) {
-  for i in 1..seams.size {
-    (start, end) = (seams[i - 1], seams[i])
-    if @rng.below(2) == 0 { @blocks[address][start..end].copy_from(before[start..end]) }
-  }
-}
-
-fn RoughDisk.cut_power(edit self) {
-  while @unflushed.pop() is some((address, before)) { @lose_parts(address, before) }
-}
-
-RoughDisk is Device {
-  fn block_count(self) -> Size { @blocks.size }
-
-  fn read(edit self, address: Size, edit into: [u8]) fails DeviceError {
-    @maybe_fail(20)
-    into.copy_from(@blocks[address])
-  }
-
-  fn write(edit self, address: Size, block: [u8]) fails DeviceError {
-    before = replace(edit @blocks[address], block.list())
-    @unflushed.push((address, before))
-    @maybe_fail(1) catch failure {
-      @lose_parts(address, before)
-      if @rng.below(2) == 0 { @blocks[address][[10, 4000][@rng.below(2)]] = 0xff }
-      fail failure
-    }
-  }
-
-  fn flush(edit self) fails DeviceError {
-    @maybe_fail(3)
-    @unflushed.clear()
-  }
-}
 
 // What a disk held before it was formatted.
 type Past = zeros | ones | noise | spoiled_volume

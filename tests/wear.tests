@@ -4,7 +4,8 @@ import random
 import sortedruns { GroupRefusal, Step, Volume }
 import ../device { Device, block_size }
 import ../simulated { SimulatedDisk }
-import ./helpers { OldRing, ring_size }
+import ./devices { OldRing }
+import ./helpers { ring_size }
 
 with Device = SimulatedDisk.new(1024)
 

@@ -1,5 +1,6 @@
 import random
 import ../simulated { SimulatedDisk }
+import ../tests/devices { Tear }
 
 with Device = SimulatedDisk.new(16)
 
@@ -55,22 +56,9 @@ test "a tiny disk is refused" with Device = SimulatedDisk.new(15) {
   expect Store.format("") fails :wrong_size
 }
 
-// One write reaches the disk and still reports a failure, which SimulatedDisk's never do.
-type LostReply { writes_before: Int }
-
-LostReply is Device {
-  forward block_count, read, flush
-
-  fn write(edit self, address: Size, block: [u8]) fails DeviceError {
-    Device.write(address, block)
-    @writes_before -= 1
-    if @writes_before == -1 { fail DeviceError { reason: "no reply" } }
-  }
-}
-
 test "a failed commit is replaced even if the write that failed got through" {
   var store = Store.format("old")
-  with Device = LostReply { writes_before: each(0, 1) } {
+  with Device = Tear { writes_before: each(0, 1) } {
     expect store.commit("new") fails DeviceError { .. }
   }
 
