@@ -4,8 +4,8 @@ import random
 import sortedruns { Volume, VolumeError }
 import ../device { Device, DeviceError, block_size }
 import ../simulated { SimulatedDisk }
-import ./devices { OldRing, Tear }
-import ./helpers { mounted_names, names_in, ring_size }
+import ./devices { OldRing, Tear, ring_size }
+import ./helpers { mounted_names, names_in, swap_a_for_c, volume_with_a_and_b }
 
 with Device = SimulatedDisk.new(1024)
 
@@ -68,6 +68,35 @@ test "a mount after a failed format finds the old volume or an empty one, whose 
   volume.sync()
   Device.cut_power(0)
   expect mounted_names() == found + ["b"]
+}
+
+// Swaps "a" for "c", unless an earlier try got through. The device fails after this many calls of
+// the sync, and then the power is cut.
+fn Volume.swap_through_cut(edit self, calls: Size, seed: Int) {
+  if names_in(edit self) == ["a", "b"] { swap_a_for_c(edit self) }
+  Device.fail_after(calls)
+  allowed: List<List<Text>> = {
+    @sync()
+    [["b", "c"]]
+  } catch DeviceError(_) {
+    [["a", "b"], ["b"], ["b", "c"]]
+  }
+
+  Device.cut_power(seed)
+  self = Volume.mount()
+  expect allowed.has(names_in(edit self))
+}
+
+// No sync here makes as many as 20 calls.
+test "a volume mounts after a cut at any call of a sync, however many cuts came before" (seed: u16)
+    with Device = SimulatedDisk.new([16, 100, 1024][seed % 3]) {
+  set_time_limit(120s)
+  var rng = random.new(seed)
+  var volume = volume_with_a_and_b(rng.below(4), is_old: each(false, true))
+  for _ in 0..rng.below(4) { volume.swap_through_cut(rng.below(20), rng.below(1000)) }
+  volume.swap_through_cut(each(0..=20), rng.below(1000))
+  volume.swap_through_cut(20, rng.below(1000))
+  expect names_in(edit volume) == ["b", "c"]
 }
 
 // The disk is full of 0xff, or else the tear spoils a byte too.

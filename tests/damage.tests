@@ -2,10 +2,10 @@
 
 import random
 import sortedruns { Volume }
-import ../device { Device, DeviceError }
+import ../device { Device }
 import ../simulated { SimulatedDisk }
-import ./devices { OldRing, Shorter }
-import ./helpers { mounted_names, names_in }
+import ./devices { Shorter }
+import ./helpers { mounted_names, swap_a_for_c, volume_with_a_and_b }
 
 with Device = SimulatedDisk.new(32)
 
@@ -35,34 +35,6 @@ test "one damaged block never loses a name or brings one back" {
   expect reported == volume.usage().used_blocks
 }
 
-// Leaves "a" and "b" synced, after some syncs that move the root round its ring.
-fn volume_with_a_and_b(earlier_syncs: Size, is_old: Bool) -> Volume {
-  if is_old {
-    with Device = OldRing {} { _ = new_volume_with_a_and_b(earlier_syncs) }
-    return Volume.mount()
-  }
-
-  new_volume_with_a_and_b(earlier_syncs)
-}
-
-fn new_volume_with_a_and_b(earlier_syncs: Size) -> Volume {
-  var volume = Volume.format()
-  volume.create_file("/a")
-  for i in 0..earlier_syncs {
-    volume.update_file("/a", "{i}")
-    volume.sync()
-  }
-
-  volume.create_file("/b")
-  volume.sync()
-  volume
-}
-
-fn Volume.swap_a_for_c(edit self) {
-  @remove_file("/a")
-  @create_file("/c")
-}
-
 fn expect_through_damaged_pairs(names: [Text]) {
   for second in 1..Device.block_count() {
     for address in [second - 1, second] { Device.damage(address, 20) }
@@ -78,38 +50,9 @@ fn expect_through_damaged_pairs(names: [Text]) {
 test "two damaged neighbours never undo a sync"
     with Device = SimulatedDisk.new(each(16, 100, 1024)) {
   var volume = volume_with_a_and_b(each(0, 1, 2, 29, 30, 31), is_old: each(false, true))
-  volume.swap_a_for_c()
+  swap_a_for_c(edit volume)
   volume.sync()
   expect_through_damaged_pairs(["b", "c"])
-}
-
-// Swaps "a" for "c", unless an earlier try got through. The device fails after this many calls of
-// the sync, and then the power is cut.
-fn Volume.swap_through_cut(edit self, calls: Size, seed: Int) {
-  if names_in(edit self) == ["a", "b"] { @swap_a_for_c() }
-  Device.fail_after(calls)
-  allowed: List<List<Text>> = {
-    @sync()
-    [["b", "c"]]
-  } catch DeviceError(_) {
-    [["a", "b"], ["b"], ["b", "c"]]
-  }
-
-  Device.cut_power(seed)
-  self = Volume.mount()
-  expect allowed.has(names_in(edit self))
-}
-
-// No sync here makes as many as 20 calls.
-test "a volume mounts after a cut at any call of a sync, however many cuts came before" (seed: u16)
-    with Device = SimulatedDisk.new([16, 100, 1024][seed % 3]) {
-  set_time_limit(120s)
-  var rng = random.new(seed)
-  var volume = volume_with_a_and_b(rng.below(4), is_old: each(false, true))
-  for _ in 0..rng.below(4) { volume.swap_through_cut(rng.below(20), rng.below(1000)) }
-  volume.swap_through_cut(each(0..=20), rng.below(1000))
-  volume.swap_through_cut(20, rng.below(1000))
-  expect names_in(edit volume) == ["b", "c"]
 }
 
 test "a disk whose size has changed is refused" {

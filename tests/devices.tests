@@ -2,7 +2,9 @@
 
 import random
 import ../device { Device, DeviceError, block_size }
-import ./helpers { ring_size }
+
+// How many root slots the disk has. It's worked out apart from the code, whose format it pins.
+pub fn ring_size() -> Size { 2 * (Device.block_count() / 32).clamp(2, 512) }
 
 // Puts a root's copies side by side, as older versions did. A new volume that's written through
 // this has just the bytes that they gave it, which format.tests checks.

@@ -2,6 +2,7 @@
 
 import sortedruns { Volume }
 import ../device { Device }
+import ./devices { OldRing }
 
 pub fn names_in(
   edit volume: Volume,
@@ -18,5 +19,30 @@ pub fn mounted_names() -> List<Text> {
   names_in(edit volume)
 }
 
-// How many root slots the disk has. It's worked out apart from the code, whose format it pins.
-pub fn ring_size() -> Size { 2 * (Device.block_count() / 32).clamp(2, 512) }
+// Leaves "a" and "b" synced, after some syncs that move the root round its ring.
+pub fn volume_with_a_and_b(earlier_syncs: Size, is_old: Bool) -> Volume {
+  if is_old {
+    with Device = OldRing {} { _ = new_volume_with_a_and_b(earlier_syncs) }
+    return Volume.mount()
+  }
+
+  new_volume_with_a_and_b(earlier_syncs)
+}
+
+fn new_volume_with_a_and_b(earlier_syncs: Size) -> Volume {
+  var volume = Volume.format()
+  volume.create_file("/a")
+  for i in 0..earlier_syncs {
+    volume.update_file("/a", "{i}")
+    volume.sync()
+  }
+
+  volume.create_file("/b")
+  volume.sync()
+  volume
+}
+
+pub fn swap_a_for_c(edit volume: Volume) {
+  volume.remove_file("/a")
+  volume.create_file("/c")
+}

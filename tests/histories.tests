@@ -4,8 +4,7 @@
 import random
 import sortedruns { Entry, Volume }
 import ../device { Device, DeviceError }
-import ./devices { RoughDisk }
-import ./helpers { ring_size }
+import ./devices { RoughDisk, ring_size }
 
 with Device = RoughDisk.new(16, 0)
 

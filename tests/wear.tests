@@ -4,8 +4,7 @@ import random
 import sortedruns { GroupRefusal, Step, Volume }
 import ../device { Device, block_size }
 import ../simulated { SimulatedDisk }
-import ./devices { OldRing }
-import ./helpers { ring_size }
+import ./devices { OldRing, ring_size }
 
 with Device = SimulatedDisk.new(1024)
 
