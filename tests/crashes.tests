@@ -4,7 +4,7 @@ import random
 import sortedruns { Volume, VolumeError }
 import ../device { Device, DeviceError, block_size }
 import ../simulated { SimulatedDisk }
-import ./devices { OldRing, Tear, ring_size }
+import ./devices { DryRun, OldRing, Tear, ring_size }
 import ./helpers { mounted_names, names_in, swap_a_for_c, volume_with_a_and_b }
 
 with Device = SimulatedDisk.new(1024)
@@ -21,8 +21,20 @@ fn volume_with_a(earlier_syncs: Size = 0) -> Volume {
   volume
 }
 
-// A format reads every root slot, and then makes 11 more calls.
-fn format_calls() -> Size { ring_size() + 11 }
+// A sync's last writes are those of its root.
+const root_copies = 2
+
+fn dry_sync(volume: Volume) -> DryRun {
+  var run = DryRun {}, twin = copy volume
+  with Device = edit run { twin.sync() }
+  run
+}
+
+fn format_calls() -> Size {
+  var run = DryRun {}
+  with Device = edit run { _ = Volume.format() }
+  run.calls
+}
 
 fn fail_format(good_calls: Size) {
   Device.fail_after(good_calls)
@@ -30,8 +42,7 @@ fn fail_format(good_calls: Size) {
   Device.recover()
 }
 
-fn go_on_after_failed_format(earlier_syncs: Size, good_calls: Size) {
-  var volume = volume_with_a(earlier_syncs)
+fn go_on_after_failed_format(take volume: Volume, good_calls: Size) {
   fail_format(good_calls)
   allowed: List<List<Text>> = {
     volume.create_file("/b")
@@ -47,13 +58,15 @@ fn go_on_after_failed_format(earlier_syncs: Size, good_calls: Size) {
 
 test "after a format fails at any call, the old volume's sync is durable or fails"
     with Device = SimulatedDisk.new(each(16, 1024)) {
-  go_on_after_failed_format(0, each(0..format_calls()))
+  volume = volume_with_a()
+  go_on_after_failed_format(volume, each(0..format_calls()))
 }
 
 test "the same holds wherever in its ring the old volume's root is"
     with Device = SimulatedDisk.new(each(16, 1024, 400_000)) {
   set_time_limit(120s)
-  go_on_after_failed_format(each(0, 1, 29, 30, 31, 510), format_calls() - each(1, 2, 3))
+  volume = volume_with_a(each(0, 1, 29, 30, 31, 510))
+  go_on_after_failed_format(volume, format_calls() - each(1, 2, 3))
 }
 
 test "a mount after a failed format finds the old volume or an empty one, whose syncs last"
@@ -70,11 +83,11 @@ test "a mount after a failed format finds the old volume or an empty one, whose 
   expect mounted_names() == found + ["b"]
 }
 
-// Swaps "a" for "c", unless an earlier try got through. The device fails after this many calls of
-// the sync, and then the power is cut.
-fn Volume.swap_through_cut(edit self, calls: Size, seed: Int) {
+// Swaps "a" for "c", unless an earlier try got through, and cuts the power during the sync or after
+// it. `good_calls` is given how many calls the sync makes, and says how many of them succeed.
+fn Volume.swap_through_cut(edit self, seed: Int, good_calls: fn(Size) -> Size) {
   if names_in(edit self) == ["a", "b"] { swap_a_for_c(edit self) }
-  Device.fail_after(calls)
+  Device.fail_after(good_calls(dry_sync(self).calls))
   allowed: List<List<Text>> = {
     @sync()
     [["b", "c"]]
@@ -87,20 +100,23 @@ fn Volume.swap_through_cut(edit self, calls: Size, seed: Int) {
   expect allowed.has(names_in(edit self))
 }
 
-// No sync here makes as many as 20 calls.
 test "a volume mounts after a cut at any call of a sync, however many cuts came before" (seed: u16)
     with Device = SimulatedDisk.new([16, 100, 1024][seed % 3]) {
   set_time_limit(120s)
   var rng = random.new(seed)
   var volume = volume_with_a_and_b(rng.below(4), is_old: each(false, true))
-  for _ in 0..rng.below(4) { volume.swap_through_cut(rng.below(20), rng.below(1000)) }
-  volume.swap_through_cut(each(0..=20), rng.below(1000))
-  volume.swap_through_cut(20, rng.below(1000))
+  for _ in 0..rng.below(4) {
+    volume.swap_through_cut(rng.below(1000), calls => rng.below(calls + 1))
+  }
+
+  volume.swap_through_cut(rng.below(1000), calls => each(0..=calls))
+  volume.swap_through_cut(rng.below(1000), calls => calls)
   expect names_in(edit volume) == ["b", "c"]
 }
 
-// The disk is full of 0xff, or else the tear spoils a byte too.
-fn tear_a_first_sync(tear: Tear) {
+// Only the first sector of one write lands, or else the sync is whole. The disk is full of 0xff, or
+// else the tear spoils a byte too.
+fn tear_a_first_sync() {
   is_used = each(true, false)
   if is_used {
     for address in 0..Device.block_count() { Device.write(address, [0xff; block_size]) }
@@ -108,37 +124,36 @@ fn tear_a_first_sync(tear: Tear) {
 
   var volume = volume_with_a()
   if each(true, false) { volume.remove_file("/a") } else { volume.create_file("/x") }
-  with Device = Tear { ..tear, flipped: if is_used { none } else { 4000 } } {
+  writes_before = each(0..=dry_sync(volume).writes)
+  with Device = Tear { writes_before, end: 512, flipped: if is_used { none } else { 4000 } } {
     volume.sync() catch DeviceError(_) {}
   }
 }
 
-fn expect_sync_to_outlast(take tear: Tear) {
+// `tear_for` is given how many writes the second sync makes.
+fn expect_sync_to_outlast(tear_for: fn(Size) -> Tear) {
   var volume = Volume.mount()
   volume.sync()
   synced = names_in(edit volume)
   volume.create_file("/b")
-  with Device = take tear {
+  with Device = tear_for(dry_sync(volume).writes) {
     volume.sync() catch DeviceError(_) {}
   }
 
   expect [synced, names_in(edit volume)].has(mounted_names())
 }
 
-// Neither sync makes as many as 6 writes.
 test "two torn writes lose no sync, whichever of the syncs' writes they are"
     with Device = SimulatedDisk.new(each(16, 1024)) {
-  tear_a_first_sync(Tear { writes_before: each(0..6), start: 0, end: 512 })
-  expect_sync_to_outlast(Tear { writes_before: each(0..6), start: 512, end: block_size })
+  tear_a_first_sync()
+  expect_sync_to_outlast(writes => Tear { writes_before: each(0..=writes), start: 512 })
 }
 
 test "a root that an older version left torn stays abandoned too"
     with Device = SimulatedDisk.new(each(16, 100)) {
-  with Device = OldRing {} {
-    tear_a_first_sync(Tear { writes_before: each(0..4), start: 0, end: 512 })
-  }
+  with Device = OldRing {} { tear_a_first_sync() }
 
-  expect_sync_to_outlast(Tear { writes_before: each(0..4), start: 512, end: block_size })
+  expect_sync_to_outlast(writes => Tear { writes_before: each(0..=writes), start: 512 })
 }
 
 test "a used disk costs only a few more writes, in a format and in the first sync after a mount" {
@@ -167,9 +182,9 @@ test "a used disk costs only a few more writes, in a format and in the first syn
 }
 
 test "a wipe that tears doesn't complete the root that it's wiping" {
-  tear_a_first_sync(Tear { writes_before: each(0..4), start: 0, end: 512 })
+  tear_a_first_sync()
   var volume = Volume.mount()
-  with Device = Tear { writes_before: each(0..3), start: 512, end: block_size } {
+  with Device = Tear { writes_before: each(0..=dry_sync(volume).writes), start: 512 } {
     volume.sync() catch DeviceError(_) {}
   }
 
@@ -184,7 +199,7 @@ test "an abandoned root is wiped even if too little of it landed to look like on
 
   for offset in 4..18 { Device.damage(3, offset) }
   expect mounted_names() == ["a"]
-  expect_sync_to_outlast(Tear { writes_before: 2, start: 4, end: 18 })
+  expect_sync_to_outlast(writes => Tear { writes_before: writes - root_copies, start: 4, end: 18 })
 }
 
 test "a torn write doesn't complete a root that the disk held before it was formatted" {
@@ -195,7 +210,8 @@ test "a torn write doesn't complete a root that the disk held before it was form
   volume.create_file("/new")
   volume.sync()
   volume.create_file("/b")
-  with Device = Tear { writes_before: 2, start: offset, end: offset + 1 } {
+  writes_before = dry_sync(volume).writes - root_copies
+  with Device = Tear { writes_before, start: offset, end: offset + 1 } {
     expect volume.sync() fails DeviceError { .. }
   }
 

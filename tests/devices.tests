@@ -35,6 +35,29 @@ pub Shorter is Device {
   forward read, write, flush
 }
 
+// Counts the calls that some work makes, and keeps its writes from the disk. A test that fails each
+// call in turn tries the work on this first, with a copy of its volume, to learn how many there
+// are.
+pub data DryRun { calls: Size = 0, writes: Size = 0, written: Map<Int, List<u8>> = Map() }
+
+pub DryRun is Device {
+  forward block_count
+
+  fn read(edit self, address: Size, edit into: [u8]) fails DeviceError {
+    @calls += 1
+    if @written.get(address) is some(block) { return into.copy_from(block) }
+    Device.read(address, edit into)
+  }
+
+  fn write(edit self, address: Size, block: [u8]) {
+    @calls += 1
+    @writes += 1
+    @written[address] = block
+  }
+
+  fn flush(edit self) { @calls += 1 }
+}
+
 // One write fails, and yet some or all of its bytes land, which SimulatedDisk's never do.
 pub data Tear { writes_before: Int, start: Size = 0, end: Size = block_size, flipped: Size? = none }
 

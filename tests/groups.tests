@@ -4,7 +4,7 @@ import random
 import sortedruns { Entry, GroupRefusal, Refusal, Step, Volume, VolumeError }
 import ../device { Device, DeviceError }
 import ../simulated { SimulatedDisk }
-import ./helpers { names_in }
+import ./helpers { names_in, until_done }
 
 with Device = SimulatedDisk.new(1024)
 
@@ -230,7 +230,7 @@ fn Volume.work(edit self, call: Int) {
 test "no device failure leaves a job half done, with a power cut or a second try" {
   cut_seed: Int? = each(none, 0, 1, 2, 3, 4, 5, 6, 7)
   var failed_calls = Set<Int>()
-  for good_calls in 0..100 {
+  for good_calls in 0..until_done {
     Device.recover()
     var volume = volume_with_jobs([1, 2, 3], 0)
     volume.sync()

@@ -4,6 +4,9 @@ import sortedruns { Volume }
 import ../device { Device }
 import ./devices { OldRing }
 
+// The end of a loop that lets more and more of the device's calls succeed, until its work is done.
+pub const until_done = Size.largest()
+
 pub fn names_in(
   edit volume: Volume,
   path: Str = "/",

@@ -3,7 +3,7 @@
 import sortedruns { Entry, GroupRefusal, Step, Volume }
 import ../device { Device, DeviceError }
 import ../simulated { SimulatedDisk }
-import ./helpers { names_in }
+import ./helpers { names_in, until_done }
 
 with Device = SimulatedDisk.new(512)
 
@@ -192,7 +192,7 @@ test "a power cut after any device call leaves the old file or the new one" {
   (old_only, new_only) = ([file("state", "old")].list(), [file("state", "new")].list())
   both = old_only + [file("state.tmp", "new")]
   var seen = List<List<Entry>>()
-  for good_calls in 0..100 {
+  for good_calls in 0..until_done {
     var volume = Volume.format(0), is_done = false
     volume.create_file("/state", "old")
     volume.sync()
@@ -220,7 +220,7 @@ test "a power cut after any device call leaves the old file or the new one" {
 test "a replace that fails at any device call changes nothing, and can be tried again" {
   (from, to) = each(("/a", "/z"), ("/z", "/a"))
   (buffer_size, inner) = (each(0, 1 << 20), each("", "/inner"))
-  for good_calls in 0..100 {
+  for good_calls in 0..until_done {
     var volume = Volume.format(buffer_size)
     for number in 0..20 { volume.create_file("/m{number}", "r".repeat(512)) }
     for path in [from, to] { volume.create_file(path, "stale") }
@@ -256,6 +256,4 @@ test "a replace that fails at any device call changes nothing, and can be tried 
       return
     }
   }
-
-  panic("the replace never succeeded")
 }
