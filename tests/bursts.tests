@@ -10,22 +10,26 @@ import ./model { Change, Model }
 
 with Device = SimulatedDisk.new(1024)
 
-type Burst =
-  | append
-  | scatter
-  | repeat_name
-  | drain_head
-  | drain_middle
-  | thin_out
-  | update
-  | rename
-  | replace
-  | look_up
-  | page_through
-  | remove_folder
-  | sync
-  | tidy
-  | cut_power
+// Each column says how often a kind of burst is drawn, as single calls or as part of a group.
+// Appending gets the most, so that folders grow.
+table Burst         | singly: Size | grouped: Size {
+  append            | 12           | 2
+  scatter           | 3            | 1
+  repeat_name       | 3            | 0
+  drain_head        | 3            | 1
+  thin_out          | 3            | 0
+  update            | 3            | 1
+  rename            | 3            | 1
+  replace           | 3            | 0
+  publish           | 0            | 1
+  remove_folder     | 2            | 0
+  empty_and_remove  | 1            | 1
+  empty_and_replace | 0            | 1
+  swap_folders      | 0            | 1
+}
+
+// What else happens between bursts. No group can have one of these.
+type Event = drain_middle | look_up | page_through | sync | tidy | cut_power
 
 // With 4 digits, these make names on each side of the sizes at which the code changes its method:
 // 8 and 32 bytes, a slot of the name cache, one step of a copy, and the longest name.
@@ -46,6 +50,7 @@ type Workload {
   folders: List<Folder> = [],
   longest_burst: Size,
   has_groups: Bool = false,
+  most_used_blocks: Int = 0,
   // The state at the last sync, and the changes since.
   synced: Model,
   unsynced: List<Change> = [],
@@ -87,47 +92,61 @@ fn Workload.file_in(edit self, folder: Folder) -> Text {
   folder.file(@rng.below(folder.appended + 20))
 }
 
-fn Workload.burst(edit self) {
-  position = @rng.below(@folders.size)
-  folder = copy @folders[position]
-  count = 1 + @rng.below([3, @longest_burst][@rng.below(2)])
-  @apply(:create(folder.path, :folder))
-  if not @model.nodes.has(folder.path) { return }
-  listed = @model.list(folder.path)
-  paths = listed.map(entry => "{folder.path}/{entry.name}")
+// A name in any of the folders.
+fn Workload.any_file(edit self) -> Text { @file_in(copy @folders[@rng.below(@folders.size)]) }
 
-  // Appending gets the extra choices, so that folders grow.
-  match Burst.all.get(@rng.below(Burst.all.size + 3)) else :append {
+fn Workload.draw_burst(edit self, odds: fn(Burst) -> Size) -> Burst {
+  tickets = Burst.all.flat_map(burst => List.filled(odds(burst), burst))
+  tickets[@rng.below(tickets.size)]
+}
+
+fn Workload.draw_count(edit self) -> Size { 1 + @rng.below([3, @longest_burst][@rng.below(2)]) }
+
+// The changes of one burst, in the folder at this position.
+fn Workload.changes(edit self, burst: Burst, position: Size) -> List<Change> {
+  (folder, count) = (copy @folders[position], @draw_count())
+  other = copy @folders[@rng.below(@folders.size)].path
+  paths = @model.list(folder.path).map(entry => "{folder.path}/{entry.name}")
+  emptying = paths.map(path => Change.remove_file(path))
+  match burst {
     :append => {
       @folders[position].appended += count
-      for number in folder.appended..folder.appended + count {
-        @apply(:create(folder.file(number), :file(@record_for(folder))))
-      }
+      List.filled_by(
+        count,
+        i => :create(folder.file(folder.appended + i), :file(@record_for(folder))),
+      )
     }
-    :scatter => for _ in 0..count {
-      @apply(:create(@file_in(folder), :file(@record_for(folder))))
-    }
-    :repeat_name => {
-      for path in paths.first_items(count) + paths.last_items(count) {
-        @apply(:create(path, :folder))
-      }
-    }
-    :drain_head => for path in paths.first_items(count) { @apply(:remove_file(path)) }
+    :scatter => List.filled_by(count, _ => :create(@file_in(folder), :file(@record_for(folder))))
+    :repeat_name =>
+      (paths.first_items(count) + paths.last_items(count)).map(path => :create(path, :folder))
+    :drain_head => emptying.first_items(count)
+    :thin_out => List.filled_by(count, _ => :remove_file(@file_in(folder)))
+    :update => List.filled_by(count, _ => :update(@file_in(folder), @record_for(folder)))
+    :rename => List.filled_by(min(count, 4), _ => :rename(@file_in(folder), @any_file()))
+    :replace => List.filled_by(min(count, 8), _ => :replace(@file_in(folder), @any_file()))
+    :publish => List.filled_by(min(count, 8), _ => @file_in(folder)).flat_map(path => [
+      Change.create("/draft", :file(@record_for(folder))),
+      :replace("/draft", path),
+    ])
+    :remove_folder => [:remove_folder(folder.path)]
+    :empty_and_remove => emptying + [:remove_folder(folder.path)]
+    :empty_and_replace => emptying + [:replace(other, folder.path)]
+    :swap_folders => [
+      :rename(folder.path, "/aside"),
+      :rename(other, folder.path),
+      :rename("/aside", other),
+    ]
+  }
+}
+
+fn Workload.make_happen(edit self, event: Event, folder: Folder) {
+  (listed, count) = (@model.list(folder.path), @draw_count())
+  match event {
     :drain_middle => if listed.get(@rng.below(listed.size + 1)) is some(before) {
       later = listed.filter(entry => entry.name > before.name)
       for entry in later.first_items(count) { @apply(:remove_file("{folder.path}/{entry.name}")) }
       found = @volume.list(folder.path, before.name, 2)
       expect found == later[min(count, later.size)..].first_items(2)
-    }
-    :thin_out => for _ in 0..count { @apply(:remove_file(@file_in(folder))) }
-    :update => for _ in 0..count { @apply(:update(@file_in(folder), @record_for(folder))) }
-    :rename => for _ in 0..min(count, 4) {
-      other = copy @folders[@rng.below(@folders.size)]
-      @apply(:rename(@file_in(folder), @file_in(other)))
-    }
-    :replace => for _ in 0..min(count, 8) {
-      other = copy @folders[@rng.below(@folders.size)]
-      @apply(:replace(@file_in(folder), @file_in(other)))
     }
     :look_up => for _ in 0..count {
       path = @file_in(folder)
@@ -145,19 +164,26 @@ fn Workload.burst(edit self) {
       rest = @volume.list(folder.path, after)
       expect rest == []
     }
-    :remove_folder => {
-      if @rng.below(3) == 0 {
-        for path in paths { @apply(:remove_file(path)) }
-      }
-
-      @apply(:remove_folder(folder.path))
-    }
     :sync => {
       @apply(:sync)
       (@synced, @unsynced) = (@model, [])
     }
     :tidy => @apply(:tidy)
     :cut_power => if @rng.below(3) == 0 { @cut_power() }
+  }
+}
+
+// Makes one burst as single calls, or else has an event.
+fn Workload.take_single_turn(edit self) {
+  position = @rng.below(@folders.size)
+  folder = copy @folders[position]
+  @apply(:create(folder.path, :folder))
+  if not @model.nodes.has(folder.path) { return }
+  if @rng.below(3) == 0 {
+    @make_happen(Event.all[@rng.below(Event.all.size)], folder)
+  } else {
+    changes = @changes(@draw_burst(burst => burst.singly), position)
+    for change in changes { @apply(change) }
   }
 
   // A listing changes what's cached, so it doesn't follow every burst.
@@ -168,46 +194,13 @@ fn Workload.burst(edit self) {
   }
 }
 
-// One group makes several bursts of changes, and may empty, remove, replace or swap busy folders.
-fn Workload.group_burst(edit self) {
+// Makes several bursts as one group.
+fn Workload.take_group_turn(edit self) {
   var changes = List<Change>()
   for _ in 0..=@rng.below(4) {
     position = @rng.below(@folders.size)
-    (folder, other) = (copy @folders[position], copy @folders[@rng.below(@folders.size)])
-    count = 1 + @rng.below([3, @longest_burst][@rng.below(2)])
-    paths = @model.list(folder.path).map(entry => "{folder.path}/{entry.name}")
-    changes.push(:create(folder.path, :folder))
-    match @rng.below(10) {
-      0 | 1 => {
-        @folders[position].appended += count
-        for number in folder.appended..folder.appended + count {
-          changes.push(:create(folder.file(number), :file(@record_for(folder))))
-        }
-      }
-      2 => for _ in 0..count {
-        changes.push(:create(@file_in(folder), :file(@record_for(folder))))
-      }
-      3 => for _ in 0..count { changes.push(:update(@file_in(folder), @record_for(folder))) }
-      4 => for path in paths.first_items(count) { changes.push(:remove_file(path)) }
-      5 => {
-        for path in paths { changes.push(:remove_file(path)) }
-        changes.push(:remove_folder(folder.path))
-      }
-      6 => for _ in 0..min(count, 4) { changes.push(:rename(@file_in(folder), @file_in(other))) }
-      7 => for _ in 0..min(count, 8) {
-        changes.push(:create("/draft", :file(@record_for(folder))))
-        changes.push(:replace("/draft", @file_in(folder)))
-      }
-      8 => {
-        for path in paths { changes.push(:remove_file(path)) }
-        changes.push(:replace(other.path, folder.path))
-      }
-      else => changes += [
-        :rename(folder.path, "/aside"),
-        :rename(other.path, folder.path),
-        :rename("/aside", other.path),
-      ]
-    }
+    changes.push(:create(@folders[position].path, :folder))
+    changes += @changes(@draw_burst(burst => burst.grouped), position)
   }
 
   @apply(group_of(edit @rng, @model, changes))
@@ -232,11 +225,12 @@ fn Workload.run(edit self, bursts: Size) {
   for _ in 0..bursts {
     if @rng.below(6) == 0 { Device.fail_after(@rng.below(16)) }
     if @has_groups {
-      @group_burst() catch DeviceError(_) {}
+      @take_group_turn() catch DeviceError(_) {}
     }
 
-    @burst() catch DeviceError(_) {}
+    @take_single_turn() catch DeviceError(_) {}
     Device.recover()
+    @most_used_blocks = max(@most_used_blocks, @volume.usage().used_blocks)
   }
 
   expect contents(edit @volume) == @model
@@ -269,7 +263,10 @@ test "groups agree with the map in busy folders, and on a volume that keeps fill
 // The runs grow to hundreds of pages, so a merge takes many windows, and the name cache overflows.
 test "a volume with large runs agrees with the map" with Device = SimulatedDisk.new(4096) {
   set_time_limit(300s)
-  (seed, buffer_size) = each((1, 4000), (2, 100_000), (3, 1 << 20))
+  (seed, buffer_size) = each((5, 4000), (1, 100_000), (3, 1 << 20))
   var workload = Workload.new(seed, buffer_size, 2000)
   workload.run(120)
+
+  // Only some seeds get this far, and a change to the draws may call for others.
+  expect workload.most_used_blocks > 300
 }
