@@ -4,10 +4,8 @@
 
 import sortedruns { Volume }
 import sortedruns/device { Device }
-import sortedruns/simulated { SimulatedDisk }
-
-const usual_files = 4_000_000
-const record: List<u8> = List.filled(100, 'r')
+import ./backlog { Backlog, record, usual_files }
+import ./costs { Cost, is_over_a_tenth_more }
 
 // Where the arriving jobs go, and whether each listing starts after the last one that was taken.
 table Arrivals | folder: Str | resumes: Bool {
@@ -15,8 +13,6 @@ table Arrivals | folder: Str | resumes: Bool {
   resuming     | "/q"        | true
   from_start   | "/q"        | false
 }
-
-data Cost { time: Duration, reads: Int, writes: Int }
 
 fn job(queue: Str, number: Int) -> Text { queue + number.zero_pad(8) }
 
@@ -41,18 +37,11 @@ fn Arrivals.drain(self, edit volume: Volume, files: Size, batch_size: Size) {
 }
 
 fn measure(arrivals: Arrivals, files: Size, batch_size: Size) -> Cost {
-  var disk = SimulatedDisk.new(400_000)
-  var volume = with Device = edit disk { Volume.format() }
-  with Device = edit disk {
-    volume.create_folder("/q")
-    if arrivals == :apart { volume.create_folder("/p") }
-    for number in 0..files { volume.create_file("/q/{job("b", number)}", record) }
-    volume.sync()
-  }
-
-  (start, reads, writes) = (Clock.monotonic(), disk.reads, disk.writes)
-  with Device = edit disk { arrivals.drain(edit volume, files, batch_size) }
-  Cost { time: Clock.monotonic() - start, reads: disk.reads - reads, writes: disk.writes - writes }
+  folders: List<Text> = if arrivals == :apart { [arrivals.folder] } else { [] }
+  var jobs = Backlog.new(files, number => job("b", number), folders)
+  jobs.cost_of((edit disk, edit volume) => {
+    with Device = edit disk { arrivals.drain(edit volume, files, batch_size) }
+  })
 }
 
 fn size_argument(position: Size) -> Size? { Size.of(try Env.args().get(position)?.to_int()) }
@@ -63,15 +52,12 @@ fn main() -> u8 {
   var apart_time = 0s, is_worse = false
   for arrivals in Arrivals.all {
     cost = measure(arrivals, files, batch_size)
-    Console.print(
-      "{arrivals.name.pad_end(11)} {cost.time.ms()} ms, {cost.reads} reads and {cost.writes} writes"
-    )
-
+    Console.print("{arrivals.name.pad_end(11)} {cost}")
     if arrivals == :apart {
       apart_time = cost.time
     } else if cost.time > apart_time * 3 or 10 * cost.reads > 4 * files {
       is_worse = true
-    } else if files == usual_files and 10 * cost.writes > 11 * known_writes {
+    } else if files == usual_files and is_over_a_tenth_more(cost.writes, known_writes) {
       is_worse = true
     }
   }

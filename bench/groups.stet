@@ -5,6 +5,7 @@ import random
 import sortedruns { GroupRefusal, Refusal, Step, Volume, default_buffer_size }
 import sortedruns/device { Device, DeviceError }
 import sortedruns/simulated { SimulatedDisk }
+import ./costs { Cost, is_over_a_tenth_more }
 
 const jobs = 50_000
 const record: List<u8> = List.filled(64, 'r')
@@ -23,8 +24,6 @@ table Work      | block_count: Size | buffer_size: Size {
   refused_1_gib | 32_768            | 1 << 30
   million_steps | 65_536            | default_buffer_size
 }
-
-data Cost { time: Duration, writes: Int }
 
 fn Way.apply(self, edit volume: Volume, steps: [Step]) {
   if self == :grouped { return volume.apply(steps) }
@@ -91,13 +90,12 @@ fn Work.run(self, edit volume: Volume, way: Way) {
 fn measure(work: Work, way: Way) -> Cost {
   var disk = SimulatedDisk.new(work.block_count)
   var volume = with Device = edit disk { work.new_volume() }
-  (start, writes) = (Clock.monotonic(), disk.writes)
-  with Device = edit disk {
-    work.run(edit volume, way)
-    if work == :million_steps { volume.sync() }
-  }
-
-  Cost { time: Clock.monotonic() - start, writes: disk.writes - writes }
+  Cost.of(edit disk, (edit measured) => {
+    with Device = edit measured {
+      work.run(edit volume, way)
+      if work == :million_steps { volume.sync() }
+    }
+  })
 }
 
 fn is_cheap_enough(work: Work) -> Bool {
@@ -111,7 +109,7 @@ fn is_cheap_enough(work: Work) -> Bool {
     "{work.name.pad_end(14)} singly {singly.time.ms()} ms and {singly.writes} writes, "
       + "grouped {grouped.time.ms()} ms and {grouped.writes} writes"
   )
-  grouped.time <= singly.time * 3 and 10 * grouped.writes <= 11 * singly.writes
+  grouped.time <= singly.time * 3 and not is_over_a_tenth_more(grouped.writes, singly.writes)
 }
 
 // Fails the device at a random call, cuts the power, and sees whether a job is half done.

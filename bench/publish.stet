@@ -4,6 +4,7 @@
 import sortedruns { Node, Step, Volume, max_name_size, max_record_size }
 import sortedruns/device { Device }
 import sortedruns/simulated { SimulatedDisk }
+import ./costs { is_over_a_tenth_more }
 
 const results = 1_000_000
 const names = 50_000
@@ -72,8 +73,8 @@ fn measure(shape: Shape, way: Way) -> Int {
 
 fn main() -> u8 {
   for shape in Shape.all {
-    most = measure(shape, :looking_up) * 11 / 10
-    if measure(shape, :replacing) > most or measure(shape, :one_group) > most {
+    usual = measure(shape, :looking_up)
+    if [Way.replacing, :one_group].any(way => is_over_a_tenth_more(measure(shape, way), usual)) {
       Log.line("replacing took too many writes")
       return 1
     }

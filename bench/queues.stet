@@ -4,9 +4,9 @@
 
 import sortedruns { Step, Volume }
 import sortedruns/device { Device }
-import sortedruns/simulated { SimulatedDisk }
+import ./backlog { Backlog, usual_files }
+import ./costs { Cost, is_over_a_tenth_more }
 
-const usual_files = 4_000_000
 const batch_size = 16
 
 // Each character of `prefixes` starts the names of one queue. `writes` is the drain's known cost.
@@ -25,8 +25,6 @@ type WrongListing { drain: Drain }
 WrongListing is Shown {
   fn text(self) -> Text { "{@drain.name} listed the wrong names" }
 }
-
-data Cost { time: Duration, reads: Int, writes: Int }
 
 // `next` is the number of the first job that hasn't been listed.
 type Queue { prefix: Text, after: Text, next: Int = 0 }
@@ -69,31 +67,19 @@ fn Drain.run(self, edit volume: Volume, jobs: Int, is_grouped: Bool) {
 }
 
 fn measure(drain: Drain, files: Size, is_grouped: Bool = false) -> Cost {
-  var disk = SimulatedDisk.new(400_000)
-  var volume = with Device = edit disk { Volume.format() }
-  (queues, record) = (drain.queues(), "r".repeat(100))
+  queues = drain.queues()
   jobs = files / queues.size
-  with Device = edit disk {
-    volume.create_folder("/q")
-    if drain.has_lock { volume.create_file("/q/.lock") }
-    for queue in queues {
-      for number in 0..jobs { volume.create_file("/q/{queue.job(number)}", record) }
-    }
-
-    volume.sync()
-  }
-
-  (start, reads, writes) = (Clock.monotonic(), disk.reads, disk.writes)
-  with Device = edit disk { drain.run(edit volume, jobs, is_grouped) }
-  Cost { time: Clock.monotonic() - start, reads: disk.reads - reads, writes: disk.writes - writes }
+  locks: List<Text> = if drain.has_lock { ["/q/.lock"] } else { [] }
+  var filled = Backlog.new(queues.size * jobs, i => queues[i / jobs].job(i % jobs), files: locks)
+  filled.cost_of((edit disk, edit volume) => {
+    with Device = edit disk { drain.run(edit volume, jobs, is_grouped) }
+  })
 }
 
-fn Cost.print(self, title: Str) {
-  Console.print("{title.pad_end(13)} {@time.ms()} ms, {@reads} reads and {@writes} writes")
-}
+fn print(title: Str, cost: Cost) { Console.print("{title.pad_end(13)} {cost}") }
 
-fn Cost.is_over_thrice(self, other: Cost) -> Bool {
-  @time > other.time * 3 or @reads > other.reads * 3
+fn is_over_thrice(cost: Cost, than: Cost) -> Bool {
+  cost.time > than.time * 3 or cost.reads > than.reads * 3
 }
 
 fn main() -> u8 {
@@ -102,15 +88,17 @@ fn main() -> u8 {
   var lone_queue: Cost? = none, is_worse = false
   for drain in Drain.all {
     cost = measure(drain, files)
-    cost.print(drain.name)
+    print(drain.name, cost)
     first = lone_queue else cost
     lone_queue = first
-    if cost.is_over_thrice(first) { is_worse = true }
-    if 10 * cost.writes > 11 * drain.writes { is_worse = true }
+    if is_over_thrice(cost, first) { is_worse = true }
+    if is_over_a_tenth_more(cost.writes, drain.writes) { is_worse = true }
     if drain == :after_lock {
       grouped = measure(drain, files, is_grouped: true)
-      grouped.print("  by groups")
-      if grouped.is_over_thrice(cost) or 10 * grouped.writes > 11 * cost.writes { is_worse = true }
+      print("  by groups", grouped)
+      if is_over_thrice(grouped, cost) or is_over_a_tenth_more(grouped.writes, cost.writes) {
+        is_worse = true
+      }
     }
   }
 

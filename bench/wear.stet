@@ -4,6 +4,7 @@
 import sortedruns { Volume }
 import sortedruns/device { Device }
 import sortedruns/simulated { SimulatedDisk }
+import ./costs { is_over_a_tenth_more }
 
 const disk_blocks = 65_536
 
@@ -65,7 +66,7 @@ fn main() -> u8 {
       "{storm.name_size}-byte names, {storm.record_size}-byte records, "
         + "{storm.percent_full}% full: {writes} writes for 1,000 files"
     )
-    if 10 * writes > 11 * storm.writes { is_worse = true }
+    if is_over_a_tenth_more(writes, storm.writes) { is_worse = true }
   }
 
   if is_worse { Log.line("a storm costs more than it did") }
