@@ -16,8 +16,6 @@
 
 ## Other rules
 ### Paths, room and refusals
-- A name is UTF-8 of at most 255 bytes, with no NUL, and isn't `.` or `..`. Names are compared and ordered by their bytes.
-- A file has no contents but its record.
 - Every path starts at the root. Leading, trailing and repeated slashes make no difference.
 - A change is refused as `:full` exactly when it would take `usage().live_bytes` over the capacity. Dead entries don't count, so a replace onto a used path always has room. A group's room is judged once, on its result, and only if no step is refused.
 - A replace checks the old path, the new path, whether they name the same entry, `:into_itself`, the kinds, `:not_empty` and then the room. So the root is refused as `:is_root` even onto itself, and a folder can't replace one that it's in. A file onto a folder is refused as `:is_a_folder`, and a folder onto a file as `:not_a_folder`. If the paths name the same entry, it succeeds and changes nothing.
@@ -25,8 +23,6 @@
 ### The disk
 - A disk has from 16 to 2^32 blocks, and a volume can't be mounted on one whose size has changed.
 - A volume that an older version wrote still opens, and rule 8 holds for it from its next successful save.
-- A change is durable once `sync` returns, or earlier if the buffer fills or a merge is set off.
-- A mount that finds a damaged block among the runs fails as `:damaged`, and there's no salvage.
 - After a device failure, any call can be tried again. A `sync` that failed may or may not have saved its changes.
 - A format that fails leaves the old volume with all that was synced, or the new, empty one. If I go on with the old volume, its syncs are durable, unless it finds that the new one has reached the disk. From then on, each sync, and each change that has to save, fails as `:not_formatted`.
 - Every sync reads four root slots, even with nothing to save. The first after a mount or a failure also mends the newest root, and wipes any slot that a write left torn, as a format does. A wipe takes up to two writes. No other sync writes more than its changes take, unless one of those four slots has been damaged.
@@ -34,13 +30,13 @@
 
 ### Waste and merges
 - Reads are wasted by a listing or an emptiness check that passes dead entries in the runs, counted by their bytes, and by a lookup that ends at a marker in a run, counted as one block. That includes reads that are cached or jumped over, and those of a refused group.
-- A folder's count of waste starts again at a mount, and when its dead entries are merged. It goes with the folder, whether a call, a step or a replace removes it. A refused group starts no count again.
-- Each single change, including a replace that changes something, and each step of a group that lands, counts as one change toward merges. Any merge that it sets off comes before the call's own changes. So a call or a group that then fails on the device may still have been counted, and may have started a folder's count again.
+- A folder's count of waste starts again at a mount, and after a merge for that folder or of all the runs. It goes with the folder, whether a call, a step or a replace removes it. A refused group starts no count again.
+- Each single change, including a replace that changes something, and each step of a group that lands, counts as one change toward merges. Any merge that it sets off comes before the call's own changes, and isn't for a folder that the call removes. So a call or a group that then fails on the device may still have been counted, and may have started a folder's count again.
 - Every 256th change looks at the 8 most wasteful folders, and picks the worst whose waste is at least four times the writes that its merge would take. It's merged once the allowance of one block per 64 changes covers it. `tidy` takes the worst of all, whatever it costs.
 - That merge covers a folder from the first dead entry that was read to the last, and its writes are estimated as if all of that were live. But if the folder's most wasteful listing since the last look wasted four times the writes of merging just the range that it found dead entries in, changes merge that range instead.
 - A marker that's no longer needed may stay until a later merge.
 
 ### Speed
 - In sustained work, jobs done as groups write at most a tenth more blocks than the same single calls. Short runs may differ. They take at most three times as long, even when they're refused.
-- A drain's time is in proportion to its files, within README.md's limit of stretches, whichever queues are getting jobs.
+- Files that die in the buffer are only jumped over where a listing starts, which only shows with a huge buffer.
 - However much was once waiting to be saved, a storm after a sync takes at most three times as long as it does after a mount.

@@ -255,7 +255,8 @@ pub fn Volume.wasted_reads(edit self, path: Str) -> Int fails Refusal | DeviceEr
 }
 
 // Merges away the dead entries that were read in the most wasteful folder, which also syncs.
-// Returns false, and does nothing, if no folder has wasted any reads.
+// Returns false, and does nothing, if no folder has wasted any reads. It merges whatever that
+// costs, so calling it until it returns false can wear the disk far more than the work did.
 pub fn Volume.tidy(edit self) -> Bool fails DeviceError | VolumeError uses device.Device {
   @tree.tidy()
 }

@@ -1,6 +1,7 @@
 // Drains a large backlog while another queue's jobs arrive and are taken one by one. It fails if a
-// listing is wrong, or if sharing a folder costs more than README.md says. Give the number of jobs
-// that each listing of the backlog takes, which is 16 or 1, and optionally a number of files.
+// listing is wrong, or if sharing a folder takes over three times as long, 0.4 reads a file, or a
+// tenth more writes than it's known to. Give the number of jobs that each listing of the backlog
+// takes, which is 16 or 1, and optionally a number of files.
 
 import sortedruns { Volume }
 import sortedruns/device { Device }

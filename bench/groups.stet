@@ -1,5 +1,5 @@
 // Compares groups with the same changes made singly, and cuts the power on them. It fails if a
-// group is seen in part, or costs more than README.md says.
+// group is seen in part, or costs more than NOTES.md allows.
 
 import random
 import sortedruns { GroupRefusal, Refusal, Step, Volume, default_buffer_size }

@@ -1,6 +1,6 @@
 // Times the drains of a large queue, with its dead names in different parts of the folder. It fails
-// if a listing is wrong, or a drain costs more than README.md says. Given a number of files, it
-// only checks the listings.
+// if a listing is wrong, or a drain takes over three times a lone queue's time or reads, or a tenth
+// more writes than it's known to. Given a number of files, it only checks the listings.
 
 import sortedruns { Step, Volume }
 import sortedruns/device { Device }

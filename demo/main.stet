@@ -52,6 +52,9 @@ fn clean_up() {
   for entry in volume.list("/running") { volume.remove_file("/running/{entry.name}") }
   _ = volume.list("/running")
   Console.print("with every marker deleted, it has wasted {volume.wasted_reads("/running")} reads")
+
+  // Only one folder has waste here. With many, this loop can wear the disk far more than the work
+  // did, since each pass is a merge and a sync. README.md has the figures, under Limits.
   while volume.tidy() {}
   volume.remove_folder("/running")
   volume.sync()
