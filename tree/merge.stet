@@ -111,6 +111,7 @@ pub fn Merger.write(
       not reached.less(Range.everything().high)
     }
 
+    // `rest` has the buffered entries that no window has taken yet.
     invariant is_rest(buffer, buffered, rest, reached)
 
     var window = copy part

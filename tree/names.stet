@@ -90,7 +90,6 @@ pub inline fn NameCache.find(self, key: Key) -> Size? {
   pair = @groups_for(key.hash)
   var matches = @matches(pair, tags.of(key.hash))
   while matches != 0 {
-    prove is_used(@groups, slot_in(pair, matches.trailing_zeros()))
     at = first_slot(pair, matches) * slot_size
     if records.has_key(@slots, at, key) { return at }
     matches &= matches - 1

@@ -180,7 +180,6 @@ pub simd fn Builder.add(edit self, packed: Records, items: [Size]) -> Size {
     spec written = block[end..end + header_size + size]
     prove block[..end + header_size + size] == stored + written
     prove written.load_le32(0) == shared | ((key_size - shared) << 9) | (value_code << 18)
-    prove records.key_at(bytes, at) == records.key_at(record, 0)
     proof stands_for(written, last_key_of(decode(stored, []), []), bytes, at, shared)
     proof one_more(stored, [], written)
 

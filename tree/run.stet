@@ -128,8 +128,10 @@ fn survey_page(ref: BlockRef, block: [u8], edit hashes: List<u64>) -> Page {
   spec all = page.entries_in(block)
   spec var count = 0
   while reader.advance(block) {
-    // The reader has passed `count` of the page's entries, and each of those has been hashed.
+    // The reader has passed `count` of the page's entries.
     invariant 0 <= count <= all.size and reader.remaining(block) == all[count..]
+
+    // Each of those has been hashed.
     invariant (old hashes).is_prefix_of(hashes) and are_hashed(all[..count], hashes)
 
     spec count = min(count + 1, all.size)

@@ -113,7 +113,6 @@ simd fn Sorter.sort_part(
   spec loaded = @words[..count]
   for i, edit word in @words[..count] { word = (word & ~position_mask) | u64(i) }
   spec tagged = @words[..count]
-  prove every i in 0..count { tagged[i] == (loaded[i] & ~position_mask) | u64(i) }
   numbers.sort_u64s(edit @words[..count])
   @unsorted[..count].copy_from(items)
   tie_count =
@@ -125,20 +124,18 @@ simd fn Sorter.sort_part(
   spec var done = 0
   var tie = 0
   while tie < tie_count {
-    invariant 0 <= tie <= tie_count and 0 <= done <= count and top + tie_count <= @ties.size
     invariant @ties[top..top + tie_count] == ties
-    invariant (old @ties).size <= @ties.size
-      and every i in 0..min(top, (old @ties).size) { @ties[i] == (old @ties)[i] }
-    invariant every i in 0..tie_count {
-      if i < tie { ties[i] < done } else { ties[i] > done }
-    }
 
-    invariant is_permutation(items, old items) and (old @repeats).is_prefix_of(@repeats)
     invariant if is_fit {
       all_agree(bytes, items, from) and are_ranked(bytes, items, words, position_mask, from)
     }
 
     invariant if is_fit { is_done(bytes, items[..done], @repeats[earlier..], first) }
+
+    // Sorting the ties loses no item.
+    invariant is_permutation(items, old items) and (old @repeats).is_prefix_of(@repeats)
+
+    // Nor does it reorder equal keys.
     invariant if is_stable { equal_keys_rise(bytes, items) }
 
     spec first_tie = tie
@@ -147,7 +144,6 @@ simd fn Sorter.sort_part(
     tie += 1
     while tie < tie_count and @ties[top + tie] == end {
       invariant first_tie < tie <= tie_count and end == start + 1 + tie - first_tie
-      invariant every i in first_tie..tie { ties[i] == start + 1 + i - first_tie }
 
       end += 1
       tie += 1
@@ -174,20 +170,16 @@ simd fn Sorter.sort_part(
 
     prove items == before[..start] + items[start..end] + before[end..]
     prove is_permutation(items[start..end], before[start..end])
-    prove found.is_prefix_of(@repeats)
     prove if is_fit {
       is_done(bytes, items[start..end], @repeats[found.size..], first + start)
     }
 
-    prove if is_stable { equal_keys_rise(bytes, items[start..end]) }
     proof spliced(bytes, before, items, start, end)
     proof if is_fit {
       still_ranked(bytes, before, items, words, position_mask, from, start, end)
-      prove items[..done] == before[..done]
       untied(bytes, items, words, position_mask, from, found[earlier..], first, done, start)
       if start > 0 { ranks_order(bytes, items, words, position_mask, from, start) }
       joined(bytes, items, start, end, found[earlier..], @repeats[found.size..], first)
-      prove @repeats[earlier..] == found[earlier..] + @repeats[found.size..]
     }
 
     spec done = end
@@ -288,7 +280,6 @@ fn Sorter.sort_plainly(edit self, bytes: [u8], edit items: [Size], first: Size) 
     }
 
     for j in reverse 0..i {
-      invariant is_permutation(items, old items)
       invariant if is_fit {
         are_records(bytes, items) and every b in 0..i + 1 {
           every a in 0..b {
@@ -296,8 +287,6 @@ fn Sorter.sort_plainly(edit self, bytes: [u8], edit items: [Size], first: Size) 
           }
         }
       }
-
-      invariant if is_stable { equal_keys_rise(bytes, items) }
 
       if compare(bytes, items[j], items[j + 1]) <= 0 { break }
       items.swap(j, j + 1)

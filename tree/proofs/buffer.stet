@@ -311,11 +311,6 @@ proof fn shorter(bytes: [u8], sorted: [Size], recent: [Size], a: Size, b: Size) 
   claim every at in sorted[..a] + recent[..b] {
     is_gone_at(bytes, at) or not (sorted[a..] + recent[b..]).has(at)
   }
-
-  prove every at: Size {
-    (sorted + recent).count_of(at)
-      == (sorted[..a] + recent[..b]).count_of(at) + (sorted[a..] + recent[b..]).count_of(at)
-  }
 }
 
 proof fn lowest(bytes: [u8], sorted: [Size], recent: [Size], is_recent: Bool) {
@@ -401,9 +396,5 @@ proof fn all_collected(buffer: Buffer, order: [Size], all: [Size], kept: [Size])
     any position in order { buffer.folders.get(position)?.id == folder_at(bytes, at) }
   } by {
     prove order.has(buffer.positions[folder_at(bytes, at)])
-  }
-
-  prove every j in 0..kept.size {
-    every i in 0..j { kept[i] != kept[j] }
   }
 }

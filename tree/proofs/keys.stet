@@ -8,9 +8,6 @@ pub proof fn word_decides(a: [u8], b: [u8], at: Size) {
   } else {
     a.less(b) == (a.load_be64(at) < b.load_be64(at))
   }
-
-  less_past(a, b, at)
-  if a[at..at + 8] != b[at..at + 8] { less_before(a[at..], b[at..], 8) }
 }
 
 // Keys sort by folder, and then by name.

@@ -200,7 +200,6 @@ proof fn arranged(
   prove tagged.map(word => item_for(unsorted, word, mask)) == unsorted
 
   if are_records(bytes, unsorted) {
-    prove every i, at in items { word_of(key_at(bytes, at), from) & ~mask == words[i] & ~mask }
     prove every j in 0..count {
       every i in 0..j { words[i] <= words[j] }
     }
